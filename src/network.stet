@@ -1,0 +1,105 @@
+// The network. Each node has one outgoing link, which sends a packet at a time onto a shared wire.
+//
+// Packets come off the wire in the order that they went on. The machine relies on that: once a
+// write is on the wire, nothing that its thread does later can get anywhere ahead of it.
+import ./delay { Cycle, Delay, Latency }
+import ./instruction { Span, Update }
+import ./layout { Node, NodeCount }
+
+const word_bytes = 8
+const program_counter_bytes = 2
+
+pub type Bandwidth = u16 where it >= 1  // In bytes a cycle.
+
+// A client runs one thread at a time, so a packet names its thread by the client.
+pub type Client = u32
+
+pub type Cargo =
+  | thread(live_registers: u8)
+  | request(to: Span, address: Int)
+  | reply(words: u8)
+  | write(update: Update, address: Int, value: Int)
+  | result(value: Int)
+
+pub data Packet { client: Client, to: Node, cargo: Cargo }
+
+pub data Flow { packets: Int = 0, bytes: Int = 0 }
+
+pub data Traffic {
+  threads: Flow = Flow {},
+  requests: Flow = Flow {},
+  replies: Flow = Flow {},
+  writes: Flow = Flow {},
+  results: Flow = Flow {},
+}
+
+pub fn Traffic.bytes(self) -> Int {
+  @threads.bytes + @requests.bytes + @replies.bytes + @writes.bytes + @results.bytes
+}
+
+fn Traffic.count(edit self, cargo: Cargo, bytes: Int) {
+  edit flow = match cargo {
+    :thread(_) => @threads
+    :request(_, _) => @requests
+    :reply(_) => @replies
+    :write(_, _, _) => @writes
+    :result(_) => @results
+  }
+
+  flow.packets += 1
+  flow.bytes += bytes
+}
+
+fn Cargo.bytes(self) -> Int {
+  match self {
+    :thread(live_registers) => program_counter_bytes + word_bytes * Int(live_registers)
+    :reply(words) => word_bytes * Int(words)
+    :write(_, _, _) => 2 * word_bytes
+    :request(_, _) | :result(_) => word_bytes
+  }
+}
+
+// `bytes_sent` is how much of the first packet has gone.
+type Link { queue: Deque<Packet> = Deque(), bytes_sent: Int = 0 }
+
+pub type Network {
+  header_bytes: u8,
+  bandwidth: Bandwidth,
+  links: List<Link>,
+  pub readonly wire: Delay<Packet>,
+  pub readonly traffic: Traffic = Traffic {},
+}
+
+pub fn Network.new(
+  nodes: NodeCount,
+  header_bytes: u8,
+  bandwidth: Bandwidth,
+  latency: Latency,
+) -> Network {
+  Network { header_bytes, bandwidth, links: List.filled(nodes, Link {}), wire: delay.new(latency) }
+}
+
+pub fn Network.send(edit self, from: Node, packet: Packet) {
+  require packet.to != from
+
+  @links[from].queue.push_back(packet)
+}
+
+// Returns the packets that haven't left the node yet.
+pub fn Network.outbox(self, node: Node) -> read Deque<Packet> { @links[node].queue }
+
+// Runs a node's link for one cycle, and returns the packet that it finished sending, if any.
+pub inline fn Network.transmit(edit self, from: Node, now: Cycle) -> Packet? {
+  edit link = @links[from]
+  bytes = @header_bytes + (try link.queue.first()).cargo.bytes()
+  link.bytes_sent += @bandwidth
+  if link.bytes_sent < bytes { return none }
+
+  link.bytes_sent = 0
+  packet = try link.queue.pop_front()
+  @traffic.count(packet.cargo, bytes)
+  @wire.push(now, packet)
+  packet
+}
+
+pub fn Network.receive(edit self, now: Cycle) -> Packet? { @wire.pop_due(now) }
