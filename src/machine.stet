@@ -1,0 +1,259 @@
+// The machine, a cycle at a time.
+//
+// In each cycle, packets arrive and memory reads finish. Then every node runs one instruction of
+// its next ready thread, and sends a little more on its link.
+import bitset { BitSet }
+import ./delay { Cycle, Delay, Latency }
+import ./instruction { Position, Span, Update }
+import ./layout { Layout, Node, NodeCount }
+import ./memory { Memory }
+import ./network { Bandwidth, Cargo, Client, Network, Packet, Traffic }
+import ./record { Entry }
+import ./registers
+import ./thread { Thread }
+import ./workload { Workload }
+
+pub type Count = Int where it >= 1
+
+pub data Hardware {
+  nodes: NodeCount,
+  slots: Count,    // How many threads a node can hold at once.
+  threads: Count,  // How many threads the whole machine runs at once.
+  latency: Latency,
+  memory_latency: Latency,
+  bandwidth: Bandwidth,
+  header_bytes: u8,
+}
+
+pub data Outcome {
+  answer: Int,  // The sum of what the threads returned, which wraps as the machine's sums do.
+  checksum: u64,
+  cycles: Cycle,
+  traffic: Traffic,
+}
+
+// A thread used memory that's outside the catalog, or in more than one record.
+pub data Fault { entry: Entry, position: Position, address: Int }
+
+// A thread holds a slot from when it's admitted until it has ended or left, even while it waits for
+// memory or for the link.
+type NodeState {
+  free_slots: Size,
+  ready: Deque<Client> = Deque(),
+  waiting: Deque<Client> = Deque(),  // These threads are here, but have no slot yet.
+}
+
+// Client c of n runs jobs c, c + n and so on, each when the last one's result has come home.
+type ClientState { home: Node, job: Size, thread: Thread, writes_in_flight: Size = 0 }
+
+// A read that a node's memory is working on.
+type Access { node: Node, client: Client }
+
+type Machine {
+  workload: read Workload,
+  holders: List<Node>,  // For each entry.
+  memory: Memory,
+  accesses: Delay<Access>,
+  network: Network,
+  nodes: List<NodeState>,
+  clients: List<ClientState> = [],
+  busy: BitSet = BitSet(),  // The nodes that have a ready thread or a packet to send.
+  now: Cycle = 0,
+  answer: Int = 0,
+  jobs_done: Size = 0,
+}
+
+pub fn run(workload: Workload, hardware: Hardware, layout: Layout) -> Outcome {
+  var machine = Machine(workload, hardware, layout)
+  while machine.next_cycle() is some(cycle) { machine.run_cycle(cycle) }
+  machine.outcome()
+}
+
+fn Machine.new(workload: read Workload, hardware: Hardware, layout: Layout) -> Machine {
+  var machine = Machine {
+    workload,
+    holders: layout.place(workload.catalog, hardware.nodes),
+    memory: Memory(workload.catalog),
+    accesses: delay.new(hardware.memory_latency),
+    network: Network(hardware.nodes, hardware.header_bytes, hardware.bandwidth, hardware.latency),
+    nodes: List.filled(hardware.nodes, NodeState {
+      free_slots: min(hardware.slots, workload.jobs.size),
+    }),
+  }
+
+  for job, entry in workload.jobs.first_items(hardware.threads) {
+    home = Node(job % hardware.nodes)
+    machine.clients.push(ClientState { home, job, thread: Thread(entry, home) })
+    machine.admit(home, Client(job))
+  }
+
+  machine
+}
+
+// Returns the next cycle in which anything happens, or none if the run is over.
+fn Machine.next_cycle(self) -> Cycle? {
+  if not @busy.is_empty() { return @now }
+  match (@network.wire.next_due(), @accesses.next_due()) {
+    (some(arrival), some(access)) => min(arrival, access)
+    (arrival, access) => arrival else access
+  }
+}
+
+fn Machine.run_cycle(edit self, cycle: Cycle) {
+  @now = cycle
+  while @network.receive(@now) is some(packet) { @deliver(packet) }
+  while @accesses.pop_due(@now) is some(access) { @make_ready(access.node, access.client) }
+
+  // Nothing that a node does reaches another in the same cycle.
+  var from = 0
+  while @busy.first_from(from) is some(index) {
+    node = Node(index)
+    if @nodes[node].ready.pop_front() is some(client) { @issue(node, client) }
+    if @network.transmit(node, @now) is some(packet) { @after_sending(node, packet) }
+    if @nodes[node].ready.is_empty() and @network.outbox(node).is_empty() { @busy.remove(node) }
+    from = index + 1
+  }
+
+  @now += 1
+}
+
+fn Machine.outcome(self) -> Outcome {
+  if @jobs_done != @workload.jobs.size { panic("the machine stopped with a thread unfinished") }
+  Outcome { answer: @answer, checksum: @memory.checksum(), cycles: @now, traffic: @network.traffic }
+}
+
+// Runs a thread's next instruction.
+fn Machine.issue(edit self, node: Node, client: Client) {
+  edit thread = @clients[client].thread
+  if not thread.is_at(node) { panic("a thread ran on a node that it isn't at") }
+  step = @workload.program.instructions[thread.position]
+  match registers.execute(edit thread.registers, step, thread.position) {
+    :go_to(position) => {
+      thread.position = position
+      @nodes[node].ready.push_back(client)
+    }
+    :read(to, address) => @read(node, client, to, address)
+    :write(update, address, value) => @write(node, client, update, address, value)
+    :finish(value) => @finish(node, client, value)
+  }
+}
+
+fn Machine.holder_of(self, client: Client, address: Int, count: u8) -> Node {
+  thread = @clients[client].thread
+  entry = @memory.entry_at(address, count)
+    else fail Fault { entry: thread.entry, position: thread.position, address }
+  @holders[entry]
+}
+
+fn Machine.read(edit self, node: Node, client: Client, to: Span, address: Int) {
+  holder = @holder_of(client, address, to.count)
+  if holder == node {
+    @complete_load(client, to, address)
+    @accesses.push(@now, Access { node, client })
+  } else {
+    // The thread stays at this load, and runs it again when it gets there.
+    live = @workload.live[@clients[client].thread.position]
+    @send(node, client, holder, :thread(u8(live.count_ones())))
+  }
+}
+
+fn Machine.complete_load(edit self, client: Client, to: Span, address: Int) {
+  edit thread = @clients[client].thread
+  registers.fill(edit thread.registers, to, @memory.read(address, to.count))
+  thread.position += 1
+}
+
+fn Machine.write(edit self, node: Node, client: Client, update: Update, address: Int, value: Int) {
+  holder = @holder_of(client, address, 1)
+  @clients[client].thread.position += 1
+  if holder == node {
+    @memory.write(update, address, value)
+    @nodes[node].ready.push_back(client)
+  } else {
+    @clients[client].writes_in_flight += 1
+    @send(node, client, holder, :write(update, address, value))
+  }
+}
+
+fn Machine.finish(edit self, node: Node, client: Client, value: Int) {
+  home = @clients[client].home
+  if home == node {
+    @clients[client].thread.end(node)
+    @release_slot(node)
+    @take_result(client, value)
+  } else {
+    @send(node, client, home, :result(value))
+  }
+}
+
+fn Machine.take_result(edit self, client: Client, value: Int) {
+  @answer = @answer +% value
+  @jobs_done += 1
+  client_count = @clients.size
+  edit state = @clients[client]
+  if state.thread.place is not :ended { panic("a result came from a thread that hasn't ended") }
+  state.job += client_count
+  entry = @workload.jobs.get(state.job) else return
+  state.thread = Thread(entry, state.home)
+  home = state.home
+  @admit(home, client)
+}
+
+fn Machine.send(edit self, node: Node, client: Client, to: Node, cargo: Cargo) {
+  @network.send(node, Packet { client, to, cargo })
+  @busy.add(node)
+}
+
+// A thread waits until its packet has left the node, but not for it to arrive.
+fn Machine.after_sending(edit self, node: Node, packet: Packet) {
+  edit thread = @clients[packet.client].thread
+  match packet.cargo {
+    :thread(_) => {
+      thread.depart(node, @workload.live[thread.position])
+      @release_slot(node)
+    }
+    :result(_) => {
+      thread.end(node)
+      @release_slot(node)
+    }
+    :write(_, _, _) => @make_ready(node, packet.client)
+    :request(_, _) | :reply(_) => {}
+  }
+}
+
+fn Machine.deliver(edit self, packet: Packet) {
+  edit state = @clients[packet.client]
+  match packet.cargo {
+    :thread(_) => {
+      if state.writes_in_flight > 0 { panic("a thread overtook its own write") }
+      state.thread.arrive(packet.to, @workload.live[state.thread.position])
+      @admit(packet.to, packet.client)
+    }
+    :write(update, address, value) => {
+      state.writes_in_flight -= 1
+      @memory.write(update, address, value)
+    }
+    :result(value) => @take_result(packet.client, value)
+    :request(_, _) | :reply(_) => panic("this machine doesn't fetch")
+  }
+}
+
+fn Machine.admit(edit self, node: Node, client: Client) {
+  edit state = @nodes[node]
+  if state.free_slots == 0 { return state.waiting.push_back(client) }
+  state.free_slots -= 1
+  @make_ready(node, client)
+}
+
+// The slot goes to the thread that has waited longest.
+fn Machine.release_slot(edit self, node: Node) {
+  match @nodes[node].waiting.pop_front() {
+    some(client) => @make_ready(node, client)
+    none => @nodes[node].free_slots += 1
+  }
+}
+
+fn Machine.make_ready(edit self, node: Node, client: Client) {
+  @nodes[node].ready.push_back(client)
+  @busy.add(node)
+}

@@ -1,0 +1,93 @@
+import ./assembly
+import ./catalog { Catalog }
+import ./network { Flow }
+
+const three_nodes = Hardware {
+  nodes: 3,
+  slots: 4,
+  threads: 8,
+  latency: 100,
+  memory_latency: 10,
+  bandwidth: 8,
+  header_bytes: 8,
+}
+
+// A root whose files have these sizes. Striped, the root is on node 0, at address 6, and the first
+// two files are on nodes 1 and 2, at addresses 12 and 18.
+fn flat_workload(source: Str, sizes: [Int] = [5, 7]) -> Workload {
+  var catalog = Catalog()
+  for size in sizes { catalog.add(0, size) }
+  Workload(assembly.assemble(source), catalog, seed: 1)
+}
+
+// Runs one thread, for the root, from node 0.
+fn run_for_root(lines: Str) -> Outcome {
+  run(flat_workload(".each folder\n{lines}"), three_nodes, :striped)
+}
+
+test "local work sends nothing" {
+  outcome = run_for_root("load r1, [r0 + child]\nstore [r0 + total], r1\nreturn r1")
+  expect outcome.answer == 12 and outcome.traffic == Traffic {}
+  expect outcome.cycles == 10 + 1 + 1
+}
+
+test "a remote read moves the thread with its live registers, and its result comes home" {
+  outcome = run_for_root("set r2, 1000\nset r3, 9\nload r1, [r0 + 6]\nadd r1, r1, r2\nreturn r1")
+  expect outcome.answer == 1005
+  expect outcome.traffic == Traffic {
+    threads: Flow { packets: 1, bytes: 8 + 2 + 2 * 8 },
+    results: Flow { packets: 1, bytes: 16 },
+  }
+
+  // Two sets, 4 cycles on the link, the wire, the load, the add, 2 on the link and the wire again.
+  expect outcome.cycles == 2 + 4 + 100 + 10 + 1 + 2 + 100 - 1
+}
+
+test "a remote write is a message, and the thread stays put" {
+  outcome = run_for_root("store [r0 + 6], r0\ntally [r0 + 12], r0\nreturn 0")
+  expect outcome.traffic == Traffic { writes: Flow { packets: 2, bytes: 48 } }
+}
+
+test "a thread sees the writes that it sent, even if it goes by way of another node" {
+  source = """
+    set r1, 40
+    store [r0 + 6], r1
+    tally [r0 + 6], r1
+    load r2, [r0 + {each(0, 6, 12)}]
+    load r2, [r0 + 6]
+    return r2
+    """
+  expect run_for_root(source).answer == 80
+}
+
+test "threads that share a slot all finish, and none of their tallies is lost" {
+  source = """
+    .each file
+    load r1, [r0 + size]
+    load r2, [r0 + parent]
+    tally [r2 + total], r1
+    load r3, [r2 + child]
+    return r1
+    """
+  workload = flat_workload(source, List.filled_by(100, size => size))
+  crowded = run(workload, Hardware { ..three_nodes, slots: 1, threads: 100 }, :striped)
+  var expected = Memory(workload.catalog)
+  expected.write(:replace, 6 + 4, 4950)
+  expect crowded.answer == 4950 and crowded.checksum == expected.checksum()
+  expect crowded.cycles > run(workload, Hardware { ..three_nodes, threads: 100 }, :striped).cycles
+}
+
+test "a bad address is a fault" {
+  expect run_for_root("load r1, [r0 + parent]\nload r1, [r1 + next]\nreturn 0") fails Fault {
+    entry: 0,
+    position: 1,
+    address: 1,
+  }
+
+  expect run_for_root("store [r0 + 18], r0\nreturn 0") fails Fault { position: 0, address: 24, .. }
+  expect run_for_root("load r1-r2, [r0 + spare]\nreturn 0") fails Fault { address: 11, .. }
+}
+
+test "a run with no jobs takes no time" {
+  expect run(flat_workload(".each folder\nreturn 1", []), three_nodes, :striped).cycles == 0
+}
