@@ -25,6 +25,9 @@ pub data Hardware {
   header_bytes: u8,
 }
 
+// What a thread does when it reads another node's memory. Nothing else differs between the two.
+pub type Strategy = migrate | fetch
+
 pub data Outcome {
   answer: Int,  // The sum of what the threads returned, which wraps as the machine's sums do.
   checksum: u64,
@@ -46,11 +49,12 @@ type NodeState {
 // Client c of n runs jobs c, c + n and so on, each when the last one's result has come home.
 type ClientState { home: Node, job: Size, thread: Thread, writes_in_flight: Size = 0 }
 
-// A read that a node's memory is working on.
-type Access { node: Node, client: Client }
+// A read that a node's memory is working on, for a thread of its own or for another node's.
+type Access = local(node: Node, client: Client) | fetched(node: Node, reply: Packet)
 
 type Machine {
   workload: read Workload,
+  strategy: Strategy,
   holders: List<Node>,  // For each entry.
   memory: Memory,
   accesses: Delay<Access>,
@@ -63,15 +67,21 @@ type Machine {
   jobs_done: Size = 0,
 }
 
-pub fn run(workload: Workload, hardware: Hardware, layout: Layout) -> Outcome {
-  var machine = Machine(workload, hardware, layout)
+pub fn run(workload: Workload, hardware: Hardware, layout: Layout, strategy: Strategy) -> Outcome {
+  var machine = Machine(workload, hardware, layout, strategy)
   while machine.next_cycle() is some(cycle) { machine.run_cycle(cycle) }
   machine.outcome()
 }
 
-fn Machine.new(workload: read Workload, hardware: Hardware, layout: Layout) -> Machine {
+fn Machine.new(
+  workload: read Workload,
+  hardware: Hardware,
+  layout: Layout,
+  strategy: Strategy,
+) -> Machine {
   var machine = Machine {
     workload,
+    strategy,
     holders: layout.place(workload.catalog, hardware.nodes),
     memory: Memory(workload.catalog),
     accesses: delay.new(hardware.memory_latency),
@@ -102,7 +112,7 @@ fn Machine.next_cycle(self) -> Cycle? {
 fn Machine.run_cycle(edit self, cycle: Cycle) {
   @now = cycle
   while @network.receive(@now) is some(packet) { @deliver(packet) }
-  while @accesses.pop_due(@now) is some(access) { @make_ready(access.node, access.client) }
+  while @accesses.pop_due(@now) is some(access) { @after_access(access) }
 
   // Nothing that a node does reaches another in the same cycle.
   var from = 0
@@ -149,11 +159,26 @@ fn Machine.read(edit self, node: Node, client: Client, to: Span, address: Int) {
   holder = @holder_of(client, address, to.count)
   if holder == node {
     @complete_load(client, to, address)
-    @accesses.push(@now, Access { node, client })
-  } else {
-    // The thread stays at this load, and runs it again when it gets there.
-    live = @workload.live[@clients[client].thread.position]
-    @send(node, client, holder, :thread(u8(live.count_ones())))
+    @accesses.push(@now, :local(node, client))
+    return
+  }
+
+  match @strategy {
+    :migrate => @migrate(node, client, holder)
+    :fetch => @send(node, client, holder, :request(to, address))
+  }
+}
+
+// The thread stays at its load, and runs it again when it gets there.
+fn Machine.migrate(edit self, node: Node, client: Client, to: Node) {
+  live = @workload.live[@clients[client].thread.position]
+  @send(node, client, to, :thread(u8(live.count_ones())))
+}
+
+fn Machine.after_access(edit self, access: Access) {
+  match access {
+    :local(node, client) => @make_ready(node, client)
+    :fetched(node, reply) => @send(node, reply.client, reply.to, reply.cargo)
   }
 }
 
@@ -234,7 +259,16 @@ fn Machine.deliver(edit self, packet: Packet) {
       @memory.write(update, address, value)
     }
     :result(value) => @take_result(packet.client, value)
-    :request(_, _) | :reply(_) => panic("this machine doesn't fetch")
+    :request(to, address) => {
+      if state.writes_in_flight > 0 { panic("a fetch overtook its thread's write") }
+
+      // The thread is stalled until the reply comes, so the words can go straight into its
+      // registers. The reply only has to take the right time and bytes.
+      reply = Packet { client: packet.client, to: state.home, cargo: :reply(to.count) }
+      @complete_load(packet.client, to, address)
+      @accesses.push(@now, :fetched(packet.to, reply))
+    }
+    :reply(_) => @make_ready(packet.to, packet.client)
   }
 }
 

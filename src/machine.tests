@@ -21,8 +21,8 @@ fn flat_workload(source: Str, sizes: [Int] = [5, 7]) -> Workload {
 }
 
 // Runs one thread, for the root, from node 0.
-fn run_for_root(lines: Str) -> Outcome {
-  run(flat_workload(".each folder\n{lines}"), three_nodes, :striped)
+fn run_for_root(lines: Str, strategy: Strategy = :migrate) -> Outcome {
+  run(flat_workload(".each folder\n{lines}"), three_nodes, :striped, strategy)
 }
 
 test "local work sends nothing" {
@@ -39,8 +39,19 @@ test "a remote read moves the thread with its live registers, and its result com
     results: Flow { packets: 1, bytes: 16 },
   }
 
-  // Two sets, 4 cycles on the link, the wire, the load, the add, 2 on the link and the wire again.
-  expect outcome.cycles == 2 + 4 + 100 + 10 + 1 + 2 + 100 - 1
+  // Two sets, 4 cycles on the link, the wire, the load, the add, 2 on the link, the wire again, and
+  // the cycle in which the result arrives. A packet's last cycle on the link is its first of 100.
+  expect outcome.cycles == 2 + 4 + 99 + 10 + 1 + 2 + 99 + 1
+}
+
+test "a fetch brings just the words that the load names, and the thread stays put" {
+  outcome = run_for_root("load r1-r2, [r0 + 6]\nadd r1, r1, r2\nreturn r1", :fetch)
+  expect outcome.answer == 5 + 18
+  expect outcome.traffic
+    == Traffic { requests: Flow { packets: 1, bytes: 16 }, replies: Flow { packets: 1, bytes: 24 } }
+
+  // 2 cycles on the link, the wire, the memory, 3 on the link, the wire, the add and the return.
+  expect outcome.cycles == 2 + 99 + 10 + 3 + 99 + 2
 }
 
 test "a remote write is a message, and the thread stays put" {
@@ -57,7 +68,7 @@ test "a thread sees the writes that it sent, even if it goes by way of another n
     load r2, [r0 + 6]
     return r2
     """
-  expect run_for_root(source).answer == 80
+  expect run_for_root(source, each(Strategy.all)).answer == 80
 }
 
 test "threads that share a slot all finish, and none of their tallies is lost" {
@@ -70,11 +81,12 @@ test "threads that share a slot all finish, and none of their tallies is lost" {
     return r1
     """
   workload = flat_workload(source, List.filled_by(100, size => size))
-  crowded = run(workload, Hardware { ..three_nodes, slots: 1, threads: 100 }, :striped)
+  crowded = run(workload, Hardware { ..three_nodes, slots: 1, threads: 100 }, :striped, :migrate)
   var expected = Memory(workload.catalog)
   expected.write(:replace, 6 + 4, 4950)
   expect crowded.answer == 4950 and crowded.checksum == expected.checksum()
-  expect crowded.cycles > run(workload, Hardware { ..three_nodes, threads: 100 }, :striped).cycles
+  expect crowded.cycles
+    > run(workload, Hardware { ..three_nodes, threads: 100 }, :striped, :migrate).cycles
 }
 
 test "a bad address is a fault" {
@@ -89,5 +101,6 @@ test "a bad address is a fault" {
 }
 
 test "a run with no jobs takes no time" {
-  expect run(flat_workload(".each folder\nreturn 1", []), three_nodes, :striped).cycles == 0
+  expect run(flat_workload(".each folder\nreturn 1", []), three_nodes, :striped, :migrate).cycles
+    == 0
 }
