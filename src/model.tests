@@ -1,0 +1,270 @@
+// A plain version of the machine, and tests that the real one agrees.
+//
+// It runs one thread at a time to its end, applies each write at once and never drops a register.
+// So agreeing with it shows that threads see their own writes and lose nothing on the way.
+// It shares the memory, the layouts and the arithmetic with the machine. Those have their own
+// tests.
+import ./catalog
+import ./instruction { Condition, Instruction, Location, Operand, Operator, Register, Span, Update }
+import ./layout { Layout }
+import ./machine { Hardware, Strategy }
+import ./memory { Memory }
+import ./network { Flow, Traffic }
+import ./program { Program }
+import ./workload { Workload }
+
+// Searches for a path from `start` that reads the register before it overwrites it.
+fn is_live(steps: [Instruction], start: Int, register: Int) -> Bool {
+  var seen = Set<Int>(), pending: List<Int> = [start]
+  while pending.pop() is some(at) {
+    if not seen.add(at) { continue }
+    named: Operand = :register(Register(register))
+    match steps[at] {
+      :set(to, value) => {
+        if value == named { return true }
+        if to != register { pending.push(at + 1) }
+      }
+      :compute(_, to, left, right) => {
+        if left == register or right == named { return true }
+        if to != register { pending.push(at + 1) }
+      }
+      :load(to, from) => {
+        if from.base == register { return true }
+        if register < to.first or register >= to.first + to.count { pending.push(at + 1) }
+      }
+      :write(_, to, value) => {
+        if to.base == register or value == register { return true }
+        pending.push(at + 1)
+      }
+      :jump(target) => pending.push(target)
+      :branch(_, left, right, target) => {
+        if left == register or right == named { return true }
+        pending.extend([Int(target), at + 1])
+      }
+      :finish(value) => if value == named { return true }
+    }
+  }
+
+  false
+}
+
+type Model {
+  hardware: Hardware,
+  strategy: Strategy,
+  holders: List<u16>,
+  memory: Memory,
+  answer: Int = 0,
+  traffic: Traffic = Traffic {},
+  now: Int = 0,     // The time, if the threads run one after another.
+  cycles: Int = 0,  // The last cycle in which anything happened, plus 1.
+}
+
+// Counts a packet, and returns how many cycles it spends on the link.
+fn send(edit flow: Flow, hardware: Hardware, payload: Int) -> Int {
+  flow.packets += 1
+  flow.bytes += hardware.header_bytes + payload
+  (hardware.header_bytes + payload).ceil_div(hardware.bandwidth)
+}
+
+fn value(registers: [Int], operand: Operand) -> Int {
+  match operand {
+    :register(register) => registers[register]
+    :number(number) => number
+  }
+}
+
+fn Model.run_thread(edit self, steps: [Instruction], entry: Int, home: Int) {
+  var registers = [0; 16], at = 0, node = home
+  registers[0] = 6 * entry + 6
+  wire = @hardware.latency - 1
+  loop {
+    var next = at + 1
+    match steps[at] {
+      :set(to, from) => {
+        registers[to] = value(registers, from)
+        @now += 1
+      }
+      :compute(operator, to, left, right) => {
+        registers[to] = operator.apply(registers[left], value(registers, right))
+        @now += 1
+      }
+      :jump(target) => {
+        next = target
+        @now += 1
+      }
+      :branch(condition, left, right, target) => {
+        if condition.holds(registers[left], value(registers, right)) { next = target }
+        @now += 1
+      }
+      :load(to, from) => {
+        address = registers[from.base] + from.offset
+        holder = Int(@holders[address / 6 - 1])
+        if holder != node and @strategy == :fetch {
+          @now += send(edit @traffic.requests, @hardware, 8) + wire
+          @now += send(edit @traffic.replies, @hardware, 8 * Int(to.count)) + wire
+        } else if holder != node {
+          var payload = 2
+          for register in 0..16 {
+            if is_live(steps, at, register) { payload += 8 }
+          }
+
+          @now += send(edit @traffic.threads, @hardware, payload) + wire
+          node = holder
+        }
+
+        for index in 0..to.count {
+          registers[to.first + index] = @memory.read(address + index, 1)[0]
+        }
+
+        @now += @hardware.memory_latency
+      }
+      :write(update, to, from) => {
+        address = registers[to.base] + to.offset
+        @memory.write(update, address, registers[from])
+        if @holders[address / 6 - 1] == node {
+          @now += 1
+        } else {
+          @now += send(edit @traffic.writes, @hardware, 16)
+          @cycles = @now + wire + 1
+        }
+      }
+      :finish(result) => {
+        @answer = @answer +% value(registers, result)
+        @now += if node == home { 1 } else { send(edit @traffic.results, @hardware, 8) + wire }
+        @cycles = max(@cycles, if node == home { @now } else { @now + 1 })
+        return
+      }
+    }
+
+    at = next
+  }
+}
+
+// Parts of a program in which no thread reads what another writes, so that the order they run in
+// can't matter. r0 keeps the thread's own entry, r1 roams the catalog, and r2 to r15 hold data.
+pub type Data = u8 where 2 <= it <= 15
+pub type Link = next | child | parent
+
+pub type Part =
+  | compute(Operator, Data, Data, Data)
+  | set(Data, i8)
+  | follow(Link)
+  | walk_to_end(Link, sum: Data)
+  | read_record(Data)
+  | write_own(Update, Data)
+  | read_own(Data)
+  | tally_other(Data)
+  | skip_unless(Condition, Data, Data, skipped: Data)
+
+fn field(base: Register, offset: Int) -> Location { Location { base, offset: i32(offset) } }
+fn load(to: Register, from: Location) -> Instruction { :load(Span { first: to, count: 1 }, from) }
+
+fn Part.instructions(self, at: u16) -> List<Instruction> {
+  match self {
+    :compute(operator, to, left, right) => [:compute(operator, to, left, :register(right))]
+    :set(to, number) => [:set(to, :number(number))]
+    :follow(link) => [
+      load(1, field(1, Int(link) + 1)),
+      :branch(:unequal, 1, :number(0), at + 3),
+      :set(1, :register(0)),
+    ]
+    :walk_to_end(link, sum) => [
+      :compute(:add, sum, sum, :register(1)),
+      load(1, field(1, Int(link) + 1)),
+      :branch(:equal, 1, :number(0), at + 4),
+      :jump(at),
+      :set(1, :register(0)),
+    ]
+    :read_record(first) => [:load(Span { first, count: min(4, 16 - first) }, field(1, 0))]
+    :write_own(update, from) => [:write(update, field(0, 4), from)]
+    :read_own(to) => [load(to, field(0, 4))]
+    :tally_other(from) => [:write(:increase, field(1, 5), from)]
+    :skip_unless(condition, left, right, skipped) => [
+      :branch(condition, left, :register(right), at + 2),
+      :set(skipped, :number(77)),
+    ]
+  }
+}
+
+// Every data register starts out different in each thread, and `kept` ones go into the result.
+pub fn workload_of(parts: [Part], kept: [Data], seed: Int) -> Workload {
+  var steps: List<Instruction> = [:set(1, :register(0))]
+  for register in u8(2)..16 {
+    steps.push(:compute(:multiply, register, 0, :number(register)))
+  }
+
+  for part in parts { steps.append(part.instructions(u16(steps.size))) }
+  for register in kept { steps.push(:compute(:add, 1, 1, :register(register))) }
+  steps.push(:finish(:register(1)))
+  Workload(Program(:entry, steps), catalog.generate(24, seed), seed)
+}
+
+pub type Few = Int where 1 <= it <= 5
+
+pub data SmallHardware {
+  nodes: Few,
+  slots: Few,
+  threads: Few,
+  latency: Few,
+  memory_latency: Few,
+  bandwidth: Few,
+  header_bytes: Few,
+}
+
+// Squares spread the few choices over a useful range.
+pub fn SmallHardware.hardware(self) -> Hardware {
+  Hardware {
+    nodes: @nodes,
+    slots: @slots,
+    threads: @threads * @threads,
+    latency: @latency * @latency,
+    memory_latency: @memory_latency * @memory_latency,
+    bandwidth: u16(@bandwidth * @bandwidth),
+    header_bytes: u8(2 * (@header_bytes - 1)),
+  }
+}
+
+fn check(workload: Workload, hardware: Hardware, layout: Layout, strategy: Strategy) {
+  holders = layout.place(workload.catalog, hardware.nodes)
+  var model = Model { hardware, strategy, holders, memory: Memory(workload.catalog) }
+  for job, entry in workload.jobs {
+    model.run_thread(workload.program.instructions, entry, job % hardware.threads % hardware.nodes)
+  }
+
+  outcome = machine.run(workload, hardware, layout, strategy)
+  expect outcome.answer == model.answer
+  expect outcome.checksum == model.memory.checksum()
+  expect outcome.traffic == model.traffic
+  if hardware.threads == 1 { expect outcome.cycles == model.cycles }
+}
+
+test "the machine agrees with the plain version" (
+  parts: List<Part>,
+  kept: List<Data>,
+  small: SmallHardware,
+  layout: Layout,
+  seed: Int,
+) {
+  workload = workload_of(parts, kept, seed)
+  for strategy in Strategy.all { check(workload, small.hardware(), layout, strategy) }
+}
+
+test "a thread reads back each write, however slow the links and wherever it has gone since" (
+  small: SmallHardware,
+  layout: Layout,
+  detour: Link,
+) {
+  parts: List<Part> = [
+    :follow(:parent),
+    :read_record(4),
+    :write_own(:replace, 2),
+    :write_own(:increase, 3),
+    :read_own(8),
+    :read_record(4),
+    :write_own(:increase, 8),
+    :walk_to_end(detour, 9),
+    :read_own(10),
+  ]
+  workload = workload_of(parts, [8, 10], seed: 1)
+  for strategy in Strategy.all { check(workload, small.hardware(), layout, strategy) }
+}
