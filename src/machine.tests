@@ -1,5 +1,6 @@
 import ./assembly
 import ./catalog { Catalog }
+import ./model { Part, SmallHardware }
 import ./network { Flow }
 
 const three_nodes = Hardware {
@@ -103,4 +104,72 @@ test "a bad address is a fault" {
 test "a run with no jobs takes no time" {
   expect run(flat_workload(".each folder\nreturn 1", []), three_nodes, :striped, :migrate).cycles
     == 0
+}
+
+// A trace of a thread in one of the machine's queues. `node` is none for a thread on the wire.
+type Sighting { client: Client, node: Node?, has_slot: Bool }
+
+fn Machine.sighting_of(self, packet: Packet, leaving: Node?) -> Sighting? {
+  client = packet.client
+  match packet.cargo {
+    :thread(_) => Sighting { client, node: leaving, has_slot: leaving is not none }
+    :request(_, _) | :reply(_) => Sighting { client, node: @clients[client].home, has_slot: true }
+
+    // Once one of these has left, it no longer holds its thread up.
+    :write(_, _, _) | :result(_) => Sighting { client, node: try leaving, has_slot: true }
+  }
+}
+
+fn Machine.sightings(self) -> List<Sighting> {
+  var found = List<Sighting?>()
+  for index, state in @nodes {
+    node = Node(index)
+    for client in state.ready { found.push(Sighting { client, node, has_slot: true }) }
+    for client in state.waiting { found.push(Sighting { client, node, has_slot: false }) }
+    for packet in @network.outbox(node) { found.push(@sighting_of(packet, node)) }
+  }
+
+  for (_, packet) in @network.wire.items { found.push(@sighting_of(packet, none)) }
+  for (_, access) in @accesses.items {
+    found.push(match access {
+      :local(node, client) => Sighting { client, node, has_slot: true }
+      :fetched(node, reply) => @sighting_of(reply, node)
+    })
+  }
+
+  found.filter_map(sighting => sighting)
+}
+
+fn Machine.take_census(self, slots: Int) {
+  sightings = @sightings()
+  for client, state in @clients {
+    places = sightings.filter(sighting => sighting.client == client).map(sighting => sighting.node)
+    match state.thread.place {
+      :at(node) => expect places == [some(node)]
+      :in_transit(_) => expect places == [none]
+      :ended => expect places.is_empty()
+    }
+  }
+
+  for index, state in @nodes {
+    occupied = sightings.count(sighting => sighting.node == Node(index) and sighting.has_slot)
+    expect occupied <= slots
+    expect state.waiting.is_empty() or occupied == slots
+  }
+}
+
+test "in every cycle, each thread is in exactly one place, and no node has too many" (
+  parts: List<Part>,
+  small: SmallHardware,
+  layout: Layout,
+  strategy: Strategy,
+) {
+  workload = model.workload_of(parts.first_items(6), [], seed: 1)
+  var machine = Machine(workload, small.hardware(), layout, strategy)
+  while machine.next_cycle() is some(cycle) {
+    machine.take_census(small.slots)
+    machine.run_cycle(cycle)
+  }
+
+  expect machine.jobs_done == workload.jobs.size
 }
