@@ -3,23 +3,46 @@ import cli
 import io
 import system
 import ./assembly
+import ./catalog { EntryCount }
+import ./comparison
+import ./delay { Latency }
+import ./layout { Layout, NodeCount }
 import ./listing
+import ./machine { Count, Hardware }
+import ./network { Bandwidth }
 import ./program { Program }
+import ./report
+import ./workload { Workload }
 
 // Emulates a machine whose threads move to the data that they read.
 type Command =
+  | run(program: cli.File, Experiment)   // compare migrating with fetching, under each layout
   | show(program: cli.File)              // list a program's bytes and live registers
   | assemble(program: cli.File, Output)  // save a program as bytes
+
+data Experiment {
+  layouts: List<Layout>,          // a layout to try, in place of all of them
+  entries: EntryCount = 100_000,  // the size of the catalog to generate
+  seed: Int = 1,                  // chooses the catalog and the order of the threads
+  nodes: NodeCount = 16,          // how many nodes the machine has
+  slots: Count = 16,              // how many threads a node can hold
+  threads: Count = 128,           // how many threads run at a time
+  latency: Latency = 100,         // cycles for a packet to cross the network
+  memory_latency: Latency = 20,   // cycles for a node to read its own memory
+  bandwidth: Bandwidth = 8,       // bytes that a node can send in a cycle
+  header_bytes: u8 = 8,           // bytes that every packet has, beside its contents
+}
 
 data Output {
   out: cli.File,  // where to save it
 }
 
 Command is cli.Cli
+Experiment is cli.Cli { layouts as "--layout" }
 Output is cli.Cli { out as "-o --out" }
 
 // The ways that a command can fail. Each one holds the message for the user.
-type Failure = bad_input(Text) | write_failed(Text)
+type Failure = run_failed(Text) | bad_input(Text) | write_failed(Text)
 
 // Reads either assembly or a byte program.
 fn read_program(file: cli.File) -> Program {
@@ -56,8 +79,37 @@ fn save_bytes(source: cli.File, out: cli.File) {
   }
 }
 
+fn Experiment.hardware(self) -> Hardware {
+  Hardware {
+    nodes: @nodes,
+    slots: @slots,
+    threads: @threads,
+    latency: @latency,
+    memory_latency: @memory_latency,
+    bandwidth: @bandwidth,
+    header_bytes: @header_bytes,
+  }
+}
+
+fn run_experiment(file: cli.File, experiment: Experiment) {
+  workload = Workload(
+    read_program(file),
+    catalog.generate(experiment.entries, experiment.seed),
+    experiment.seed,
+  )
+  hardware = experiment.hardware()
+  layouts =
+    Layout.all.filter(layout => experiment.layouts.is_empty() or experiment.layouts.has(layout))
+  comparisons = comparison.compare(workload, hardware, layouts) catch fault {
+    fail Failure.run_failed(report.fault_text(workload, fault))
+  }
+
+  print(report.report(workload, hardware, comparisons))
+}
+
 fn perform(command: Command) {
   match command {
+    :run(file, experiment) => run_experiment(file, experiment)
     :show(file) => print(listing.listing(read_program(file)))
     :assemble(file, output) => save_bytes(file, output.out)
   }
@@ -72,6 +124,7 @@ fn main() -> u8 {
   command = cli.read<Command>("roam") catch e { return cli.report(e) }
   perform(command) catch failure {
     return match failure {
+      :run_failed(message) => report_error(1, message)
       :bad_input(message) => report_error(2, message)
       :write_failed(message) => report_error(3, message)
     }

@@ -53,3 +53,72 @@ test "a reader that goes away ends the tool with 141" with scenarios {
     expect process.wait_for_exit(1m) == 141
   })
 }
+
+// Striped over two nodes, the root and its second file are on node 0, and its first is on node 1.
+const tiny_run = "--entries 3 --nodes 2 --layout striped"
+const hop_source = """
+  .each folder
+  load r1, [r0 + child]
+  load r1, [r1 + next]
+  store [r0 + total], r1
+  load r1, [r1 + parent]
+  return r1
+  """
+
+test "a run prints its report" with scenarios {
+  expected = """
+    1 thread, one for each folder in a catalog of 3 entries
+    1 at a time, on 2 nodes with 16 slots each
+
+    Traffic
+    layout   strategy  migrations  bytes carried  fetches  writes  all bytes  cycles
+    striped  migrate            2             44        0       1         68     269
+    striped  fetch              0              0        1       0         32     264
+
+    Migrating against fetching (below 1, migrating wins)
+    layout   bytes  cycles
+    striped   2.13    1.02
+
+    Every run gave the answer 6, and left the same memory.
+
+    """
+  with_tool(() => {
+    write_file("hop.asm", hop_source)
+    expect run_command("run hop.asm {tiny_run}") == CommandResult { stdout: expected }
+  })
+}
+
+test "the same command gives the same report, from assembly or from bytes" with scenarios {
+  with_tool(() => {
+    _ = run_command("assemble size.asm -o size.bin")
+    first = run_command("run size.asm --entries 200")
+    expect first.exit_code == 0 and run_command("run size.bin --entries 200") == first
+    expect run_command("run size.asm --entries 200 --seed 2") != first
+  })
+}
+
+test "a race between threads is pointed out" with scenarios {
+  with_tool(() => {
+    write_file("race.asm", ".each file\nload r1, [r2 + 10]\nstore [r2 + 10], r0\nreturn r1")
+    expect run_command("run race.asm --entries 200").stdout.contains("The runs disagree")
+  })
+}
+
+test "a fault names its instruction and its thread" with scenarios {
+  message = "roam: instruction 1 (load r1, [r1 + next]), in the thread for entry 0: "
+    + "the access at address 1 isn't inside one record\n"
+  with_tool(() => {
+    write_file("null.asm", ".each folder\nload r1, [r0 + parent]\nload r1, [r1 + next]\nreturn 0")
+    expect run_command("run null.asm {tiny_run}") == CommandResult { exit_code: 1, stderr: message }
+  })
+}
+
+test "a machine that can't exist is refused" with scenarios {
+  with_tool(() => {
+    for option in [
+      "nodes", "slots", "threads", "entries", "latency", "memory-latency", "bandwidth",
+    ] {
+      expect run_command("run size.asm --{option} 0").exit_code == 2
+    }
+  })
+}

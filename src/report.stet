@@ -1,0 +1,110 @@
+// A comparison's results, as tables for a person to read.
+import unicode { Align }
+import ./assembly
+import ./comparison { Comparison }
+import ./machine { Fault, Hardware, Strategy }
+import ./workload { Workload }
+
+type Rows = List<List<Text>>
+
+pub fn report(workload: Workload, hardware: Hardware, comparisons: [Comparison]) -> Text {
+  sections = [
+    summary(workload, hardware),
+    traffic(comparisons),
+    verdicts(comparisons),
+    answers(comparisons),
+  ]
+  sections.join("\n")
+}
+
+pub fn fault_text(workload: Workload, fault: Fault) -> Text {
+  step = assembly.instruction_text(workload.program.instructions[fault.position])
+  "instruction {fault.position} ({step}), in the thread for entry {fault.entry}: "
+    + "the access at address {fault.address} isn't inside one record"
+}
+
+fn summary(workload: Workload, hardware: Hardware) -> Text {
+  threads = counted(workload.jobs.size, "thread", "threads")
+  entries = counted(workload.catalog.count(), "entry", "entries")
+  nodes = counted(hardware.nodes, "node", "nodes")
+  slots = counted(hardware.slots, "slot", "slots")
+  at_once = min(hardware.threads, workload.jobs.size).with_commas()
+  "{threads}, one for each {workload.program.subject.name} in a catalog of {entries}\n"
+    + "{at_once} at a time, on {nodes} with {slots} each\n"
+}
+
+fn traffic(comparisons: [Comparison]) -> Text {
+  var rows: Rows = [
+    [
+      "layout", "strategy", "migrations", "bytes carried", "fetches", "writes", "all bytes",
+      "cycles",
+    ],
+  ]
+  for comparison in comparisons {
+    for strategy in Strategy.all {
+      outcome = comparison.outcome(strategy)
+      sent = outcome.traffic
+      numbers = [
+        sent.threads.packets,
+        sent.threads.bytes,
+        sent.requests.packets,
+        sent.writes.packets,
+        sent.bytes(),
+        outcome.cycles,
+      ]
+      names: List<Text> = [comparison.layout.name, strategy.name]
+      rows.push(names + numbers.map(number => number.with_commas()))
+    }
+  }
+
+  section("Traffic", rows, text_columns: 2)
+}
+
+fn verdicts(comparisons: [Comparison]) -> Text {
+  var rows: Rows = [["layout", "bytes", "cycles"]]
+  for Comparison { layout, migrate, fetch } in comparisons {
+    bytes = ratio(migrate.traffic.bytes(), fetch.traffic.bytes())
+    rows.push([layout.name, bytes, ratio(migrate.cycles, fetch.cycles)])
+  }
+
+  section("Migrating against fetching (below 1, migrating wins)", rows, text_columns: 1)
+}
+
+// Threads that race can get different answers, and then the runs didn't do the same work.
+fn answers(comparisons: [Comparison]) -> Text {
+  var rows: Rows = [["layout", "strategy", "answer", "memory checksum"]]
+  var endings = Set<(Int, u64)>()
+  for comparison in comparisons {
+    for strategy in Strategy.all {
+      outcome = comparison.outcome(strategy)
+      endings.add((outcome.answer, outcome.checksum))
+      rows.push([
+        comparison.layout.name,
+        strategy.name,
+        outcome.answer.with_commas(),
+        outcome.checksum.hex(16),
+      ])
+    }
+  }
+
+  if endings.keys() is [(answer, _)] {
+    return "Every run gave the answer {answer.with_commas()}, and left the same memory.\n"
+  }
+
+  section("The runs disagree, so this program's threads race", rows, text_columns: 2)
+}
+
+// The first columns hold text, and the rest hold numbers.
+fn section(title: Str, rows: Rows, text_columns: Size) -> Text {
+  alignments =
+    List.filled_by(rows[0].size, at => if at < text_columns { Align.left } else { Align.right })
+  "{title}\n" + unicode.format_table(rows, alignments)
+}
+
+fn ratio(part: Int, whole: Int) -> Text {
+  if whole == 0 { "-" } else { (F64(part) / F64(whole)).to_fixed(2) }
+}
+
+fn counted(count: Int, one: Str, many: Str) -> Text {
+  "{count.with_commas()} {if count == 1 { one } else { many }}"
+}
