@@ -28,11 +28,16 @@ pub data Hardware {
 // What a thread does when it reads another node's memory. Nothing else differs between the two.
 pub type Strategy = migrate | fetch
 
+// The migrations that one load caused. A bounce is one that took the thread straight back to the
+// node that it had come from.
+pub data LoadStats { migrations: Int = 0, bounces: Int = 0 }
+
 pub data Outcome {
   answer: Int,  // The sum of what the threads returned, which wraps as the machine's sums do.
   checksum: u64,
   cycles: Cycle,
   traffic: Traffic,
+  loads: List<LoadStats>,  // For each instruction.
 }
 
 // A thread used memory that's outside the catalog, or in more than one record.
@@ -65,6 +70,7 @@ type Machine {
   now: Cycle = 0,
   answer: Int = 0,
   jobs_done: Size = 0,
+  loads: List<LoadStats>,
 }
 
 pub fn run(workload: Workload, hardware: Hardware, layout: Layout, strategy: Strategy) -> Outcome {
@@ -82,6 +88,7 @@ fn Machine.new(
   var machine = Machine {
     workload,
     strategy,
+    loads: List.filled(workload.program.instructions.size, LoadStats {}),
     holders: layout.place(workload.catalog, hardware.nodes),
     memory: Memory(workload.catalog),
     accesses: delay.new(hardware.memory_latency),
@@ -129,7 +136,13 @@ fn Machine.run_cycle(edit self, cycle: Cycle) {
 
 fn Machine.outcome(self) -> Outcome {
   if @jobs_done != @workload.jobs.size { panic("the machine stopped with a thread unfinished") }
-  Outcome { answer: @answer, checksum: @memory.checksum(), cycles: @now, traffic: @network.traffic }
+  Outcome {
+    answer: @answer,
+    checksum: @memory.checksum(),
+    cycles: @now,
+    traffic: @network.traffic,
+    loads: @loads,
+  }
 }
 
 // Runs a thread's next instruction.
@@ -171,7 +184,11 @@ fn Machine.read(edit self, node: Node, client: Client, to: Span, address: Int) {
 
 // The thread stays at its load, and runs it again when it gets there.
 fn Machine.migrate(edit self, node: Node, client: Client, to: Node) {
-  live = @workload.live[@clients[client].thread.position]
+  thread = @clients[client].thread
+  edit stats = @loads[thread.position]
+  stats.migrations += 1
+  if thread.came_from == to { stats.bounces += 1 }
+  live = @workload.live[thread.position]
   @send(node, client, to, :thread(u8(live.count_ones())))
 }
 

@@ -72,6 +72,13 @@ test "a thread sees the writes that it sent, even if it goes by way of another n
   expect run_for_root(source, each(Strategy.all)).answer == 80
 }
 
+test "going straight back is a bounce, and going round in a circle isn't" {
+  route = [6, 12, 0, 12, 0].map(offset => "load r1, [r0 + {offset}]\n").join("")
+  loads = run_for_root("{route}return 0").loads
+  expect loads.map(load => load.migrations) == [1, 1, 1, 1, 1, 0]
+  expect loads.map(load => load.bounces) == [0, 0, 0, 1, 1, 0]
+}
+
 test "threads that share a slot all finish, and none of their tallies is lost" {
   source = """
     .each file

@@ -79,6 +79,10 @@ test "a run prints its report" with scenarios {
     layout   bytes  cycles
     striped   2.13    1.02
 
+    Loads that most often send a thread straight back where it came from
+    layout   load                       migrations  bounces  share
+    striped  3: load r1, [r1 + parent]           1        1   100%
+
     Every run gave the answer 6, and left the same memory.
 
     """

@@ -7,7 +7,7 @@
 import ./catalog
 import ./instruction { Condition, Instruction, Location, Operand, Operator, Register, Span, Update }
 import ./layout { Layout }
-import ./machine { Hardware, Strategy }
+import ./machine { Hardware, LoadStats, Strategy }
 import ./memory { Memory }
 import ./network { Flow, Traffic }
 import ./program { Program }
@@ -53,6 +53,7 @@ type Model {
   strategy: Strategy,
   holders: List<u16>,
   memory: Memory,
+  loads: List<LoadStats>,
   answer: Int = 0,
   traffic: Traffic = Traffic {},
   now: Int = 0,     // The time, if the threads run one after another.
@@ -74,7 +75,7 @@ fn value(registers: [Int], operand: Operand) -> Int {
 }
 
 fn Model.run_thread(edit self, steps: [Instruction], entry: Int, home: Int) {
-  var registers = [0; 16], at = 0, node = home
+  var registers = [0; 16], at = 0, node = home, visited: List<Int> = [home]
   registers[0] = 6 * entry + 6
   wire = @hardware.latency - 1
   loop {
@@ -110,6 +111,9 @@ fn Model.run_thread(edit self, steps: [Instruction], entry: Int, home: Int) {
 
           @now += send(edit @traffic.threads, @hardware, payload) + wire
           node = holder
+          visited.push(node)
+          @loads[at].migrations += 1
+          if visited.get(visited.size - 3) == node { @loads[at].bounces += 1 }
         }
 
         for index in 0..to.count {
@@ -226,7 +230,8 @@ pub fn SmallHardware.hardware(self) -> Hardware {
 
 fn check(workload: Workload, hardware: Hardware, layout: Layout, strategy: Strategy) {
   holders = layout.place(workload.catalog, hardware.nodes)
-  var model = Model { hardware, strategy, holders, memory: Memory(workload.catalog) }
+  loads = workload.program.instructions.map(_ => LoadStats {})
+  var model = Model { hardware, strategy, holders, loads, memory: Memory(workload.catalog) }
   for job, entry in workload.jobs {
     model.run_thread(workload.program.instructions, entry, job % hardware.threads % hardware.nodes)
   }
@@ -235,6 +240,7 @@ fn check(workload: Workload, hardware: Hardware, layout: Layout, strategy: Strat
   expect outcome.answer == model.answer
   expect outcome.checksum == model.memory.checksum()
   expect outcome.traffic == model.traffic
+  expect outcome.loads == model.loads
   if hardware.threads == 1 { expect outcome.cycles == model.cycles }
 }
 

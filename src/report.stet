@@ -7,11 +7,14 @@ import ./workload { Workload }
 
 type Rows = List<List<Text>>
 
+const worst_shown = 3  // For each run.
+
 pub fn report(workload: Workload, hardware: Hardware, comparisons: [Comparison]) -> Text {
   sections = [
     summary(workload, hardware),
     traffic(comparisons),
     verdicts(comparisons),
+    bouncing_loads(workload, comparisons),
     answers(comparisons),
   ]
   sections.join("\n")
@@ -70,6 +73,41 @@ fn verdicts(comparisons: [Comparison]) -> Text {
   section("Migrating against fetching (below 1, migrating wins)", rows, text_columns: 1)
 }
 
+fn bouncing_loads(workload: Workload, comparisons: [Comparison]) -> Text {
+  var rows: Rows = [["layout", "load", "migrations", "bounces", "share"]]
+  for Comparison { layout, migrate, .. } in comparisons {
+    for at in worst(migrate.loads.map(load => i128(load.bounces))) {
+      load = migrate.loads[at]
+      rows.push([
+        layout.name,
+        "{at}: {assembly.instruction_text(workload.program.instructions[at])}",
+        load.migrations.with_commas(),
+        load.bounces.with_commas(),
+        percent(load.bounces, load.migrations),
+      ])
+    }
+  }
+
+  if rows.size == 1 { return "No load bounced.\n" }
+  section(
+    "Loads that most often send a thread straight back where it came from",
+    rows,
+    text_columns: 2,
+  )
+}
+
+// Returns the indexes of the highest scores above 0, highest first.
+fn worst(scores: [i128]) -> List<Int> {
+  var indexes = List<Int>()
+  for index, score in scores {
+    if score > 0 { indexes.push(index) }
+  }
+
+  indexes.sort_by(index => -scores[index])
+  indexes.truncate(worst_shown)
+  indexes
+}
+
 // Threads that race can get different answers, and then the runs didn't do the same work.
 fn answers(comparisons: [Comparison]) -> Text {
   var rows: Rows = [["layout", "strategy", "answer", "memory checksum"]]
@@ -105,6 +143,13 @@ fn ratio(part: Int, whole: Int) -> Text {
   if whole == 0 { "-" } else { (F64(part) / F64(whole)).to_fixed(2) }
 }
 
+fn percent(part: Int, whole: Int) -> Text { "{(100.0 * F64(part) / F64(whole)).to_fixed(0)}%" }
+
 fn counted(count: Int, one: Str, many: Str) -> Text {
   "{count.with_commas()} {if count == 1 { one } else { many }}"
+}
+
+test "the worst come first, ties keep their order, and a score of 0 isn't listed" {
+  expect worst([1, 5, 0, 9, 5]) == [3, 1, 4]
+  expect worst([0, 2]) == [1]
 }

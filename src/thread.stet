@@ -10,6 +10,7 @@ pub type Place = at(Node) | in_transit(Packed) | ended
 pub type Thread {
   pub readonly entry: Entry,  // The entry that it was started for.
   pub readonly place: Place,
+  pub readonly came_from: Node? = none,  // The node that it last left.
   pub position: Position = 0,
   pub registers: Registers,
 }
@@ -27,6 +28,7 @@ pub fn Thread.depart(edit self, from: Node, live: RegisterSet) {
   require @is_at(from)
 
   @place = :in_transit(registers.pack(@registers, live))
+  @came_from = from
 }
 
 pub fn Thread.arrive(edit self, node: Node, live: RegisterSet) {
