@@ -32,12 +32,21 @@ pub type Strategy = migrate | fetch
 // node that it had come from.
 pub data LoadStats { migrations: Int = 0, bounces: Int = 0 }
 
+// How crowded one node was.
+pub data NodeStats {
+  visits: Int = 0,  // The threads that started here or arrived.
+  waits: Int = 0,   // Those of them that found every slot taken.
+  longest_queue: Size = 0,
+  cycles_waited: i128 = 0,  // By all of them together.
+}
+
 pub data Outcome {
   answer: Int,  // The sum of what the threads returned, which wraps as the machine's sums do.
   checksum: u64,
   cycles: Cycle,
   traffic: Traffic,
   loads: List<LoadStats>,  // For each instruction.
+  nodes: List<NodeStats>,
 }
 
 // A thread used memory that's outside the catalog, or in more than one record.
@@ -48,8 +57,12 @@ pub data Fault { entry: Entry, position: Position, address: Int }
 type NodeState {
   free_slots: Size,
   ready: Deque<Client> = Deque(),
-  waiting: Deque<Client> = Deque(),  // These threads are here, but have no slot yet.
+  waiting: Deque<Waiter> = Deque(),
+  stats: NodeStats = NodeStats {},
 }
+
+// A thread that's at a node, but has no slot yet.
+type Waiter { client: Client, since: Cycle }
 
 // Client c of n runs jobs c, c + n and so on, each when the last one's result has come home.
 type ClientState { home: Node, job: Size, thread: Thread, writes_in_flight: Size = 0 }
@@ -142,6 +155,7 @@ fn Machine.outcome(self) -> Outcome {
     cycles: @now,
     traffic: @network.traffic,
     loads: @loads,
+    nodes: @nodes.map(state => state.stats),
   }
 }
 
@@ -291,16 +305,26 @@ fn Machine.deliver(edit self, packet: Packet) {
 
 fn Machine.admit(edit self, node: Node, client: Client) {
   edit state = @nodes[node]
-  if state.free_slots == 0 { return state.waiting.push_back(client) }
-  state.free_slots -= 1
-  @make_ready(node, client)
+  state.stats.visits += 1
+  if state.free_slots > 0 {
+    state.free_slots -= 1
+    return @make_ready(node, client)
+  }
+
+  state.waiting.push_back(Waiter { client, since: @now })
+  state.stats.waits += 1
+  state.stats.longest_queue = max(state.stats.longest_queue, state.waiting.size)
 }
 
 // The slot goes to the thread that has waited longest.
 fn Machine.release_slot(edit self, node: Node) {
-  match @nodes[node].waiting.pop_front() {
-    some(client) => @make_ready(node, client)
-    none => @nodes[node].free_slots += 1
+  edit state = @nodes[node]
+  match state.waiting.pop_front() {
+    some(waiter) => {
+      state.stats.cycles_waited += @now - waiter.since
+      @make_ready(node, waiter.client)
+    }
+    none => state.free_slots += 1
   }
 }
 

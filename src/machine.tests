@@ -97,6 +97,19 @@ test "threads that share a slot all finish, and none of their tallies is lost" {
     > run(workload, Hardware { ..three_nodes, threads: 100 }, :striped, :migrate).cycles
 }
 
+test "threads wait for a slot in turn, and their waits are counted" {
+  workload = flat_workload(".each entry\nload r1, [r0]\nreturn r1")
+  hardware = Hardware { ..three_nodes, nodes: 1, slots: 1 }
+  outcome = run(workload, hardware, :striped, :migrate)
+  expect outcome.cycles == 3 * 11
+  expect outcome.nodes
+    == [NodeStats { visits: 3, waits: 2, longest_queue: 2, cycles_waited: 10 + 21 }]
+
+  // With a slot each, they overlap their loads.
+  roomy = run(workload, Hardware { ..hardware, slots: 3 }, :striped, :migrate)
+  expect roomy.cycles == 13 and roomy.nodes == [NodeStats { visits: 3 }]
+}
+
 test "a bad address is a fault" {
   expect run_for_root("load r1, [r0 + parent]\nload r1, [r1 + next]\nreturn 0") fails Fault {
     entry: 0,
@@ -132,7 +145,10 @@ fn Machine.sightings(self) -> List<Sighting> {
   for index, state in @nodes {
     node = Node(index)
     for client in state.ready { found.push(Sighting { client, node, has_slot: true }) }
-    for client in state.waiting { found.push(Sighting { client, node, has_slot: false }) }
+    for Waiter { client, .. } in state.waiting {
+      found.push(Sighting { client, node, has_slot: false })
+    }
+
     for packet in @network.outbox(node) { found.push(@sighting_of(packet, node)) }
   }
 

@@ -79,6 +79,8 @@ test "a run prints its report" with scenarios {
     layout   bytes  cycles
     striped   2.13    1.02
 
+    No thread lost a cycle waiting for a slot.
+
     Loads that most often send a thread straight back where it came from
     layout   load                       migrations  bounces  share
     striped  3: load r1, [r1 + parent]           1        1   100%
@@ -89,6 +91,18 @@ test "a run prints its report" with scenarios {
   with_tool(() => {
     write_file("hop.asm", hop_source)
     expect run_command("run hop.asm {tiny_run}") == CommandResult { stdout: expected }
+  })
+}
+
+test "a crowded node is reported" with scenarios {
+  expected = """
+    layout   strategy  node  visits  had to wait  longest queue  mean wait
+    striped  migrate      0       4            3              3         41
+    striped  fetch        0       4            3              3         41
+    """
+  with_tool(() => {
+    result = run_command("run size.asm --entries 5 --nodes 1 --slots 1 --layout striped")
+    expect result.stdout.contains(expected)
   })
 }
 

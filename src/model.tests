@@ -54,6 +54,7 @@ type Model {
   holders: List<u16>,
   memory: Memory,
   loads: List<LoadStats>,
+  visits: List<Int>,
   answer: Int = 0,
   traffic: Traffic = Traffic {},
   now: Int = 0,     // The time, if the threads run one after another.
@@ -136,6 +137,7 @@ fn Model.run_thread(edit self, steps: [Instruction], entry: Int, home: Int) {
         @answer = @answer +% value(registers, result)
         @now += if node == home { 1 } else { send(edit @traffic.results, @hardware, 8) + wire }
         @cycles = max(@cycles, if node == home { @now } else { @now + 1 })
+        for place in visited { @visits[place] += 1 }
         return
       }
     }
@@ -231,7 +233,15 @@ pub fn SmallHardware.hardware(self) -> Hardware {
 fn check(workload: Workload, hardware: Hardware, layout: Layout, strategy: Strategy) {
   holders = layout.place(workload.catalog, hardware.nodes)
   loads = workload.program.instructions.map(_ => LoadStats {})
-  var model = Model { hardware, strategy, holders, loads, memory: Memory(workload.catalog) }
+  var model = Model {
+    hardware,
+    strategy,
+    holders,
+    loads,
+    visits: List.filled(hardware.nodes, 0),
+    memory: Memory(workload.catalog),
+  }
+
   for job, entry in workload.jobs {
     model.run_thread(workload.program.instructions, entry, job % hardware.threads % hardware.nodes)
   }
@@ -241,6 +251,7 @@ fn check(workload: Workload, hardware: Hardware, layout: Layout, strategy: Strat
   expect outcome.checksum == model.memory.checksum()
   expect outcome.traffic == model.traffic
   expect outcome.loads == model.loads
+  expect outcome.nodes.map(node => node.visits) == model.visits
   if hardware.threads == 1 { expect outcome.cycles == model.cycles }
 }
 

@@ -14,6 +14,7 @@ pub fn report(workload: Workload, hardware: Hardware, comparisons: [Comparison])
     summary(workload, hardware),
     traffic(comparisons),
     verdicts(comparisons),
+    crowded_nodes(comparisons),
     bouncing_loads(workload, comparisons),
     answers(comparisons),
   ]
@@ -71,6 +72,36 @@ fn verdicts(comparisons: [Comparison]) -> Text {
   }
 
   section("Migrating against fetching (below 1, migrating wins)", rows, text_columns: 1)
+}
+
+fn crowded_nodes(comparisons: [Comparison]) -> Text {
+  var rows: Rows = [
+    ["layout", "strategy", "node", "visits", "had to wait", "longest queue", "mean wait"],
+  ]
+  for comparison in comparisons {
+    for strategy in Strategy.all {
+      nodes = comparison.outcome(strategy).nodes
+      for index in worst(nodes.map(node => node.cycles_waited)) {
+        node = nodes[index]
+        rows.push([
+          comparison.layout.name,
+          strategy.name,
+          "{index}",
+          node.visits.with_commas(),
+          node.waits.with_commas(),
+          node.longest_queue.with_commas(),
+          (F64(node.cycles_waited) / F64(node.waits)).to_fixed(0).with_commas(),
+        ])
+      }
+    }
+  }
+
+  if rows.size == 1 { return "No thread lost a cycle waiting for a slot.\n" }
+  section(
+    "Crowded nodes, where threads spent the most cycles waiting for a slot",
+    rows,
+    text_columns: 2,
+  )
 }
 
 fn bouncing_loads(workload: Workload, comparisons: [Comparison]) -> Text {
