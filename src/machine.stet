@@ -1,7 +1,7 @@
 // The machine, a cycle at a time.
 //
-// In each cycle, packets arrive and memory reads finish. Then every node runs one instruction of
-// its next ready thread, and sends a little more on its link.
+// In each cycle, packets arrive, memory reads finish and new threads start. Then every node runs
+// one instruction of its next ready thread, and sends a little more on its link.
 import bitset { BitSet }
 import ./delay { Cycle, Delay, Latency }
 import ./instruction { Position, Span, Update }
@@ -15,6 +15,11 @@ import ./workload { Workload }
 
 pub type Count = Int where it >= 1
 
+// Where a thread starts, which is also where its result has to go.
+pub type Start =
+  | spread  // on its client's node, wherever its entry is
+  | local   // on the node that holds its entry
+
 pub data Hardware {
   nodes: NodeCount,
   slots: Count,    // How many threads a node can hold at once.
@@ -23,6 +28,7 @@ pub data Hardware {
   memory_latency: Latency,
   bandwidth: Bandwidth,
   header_bytes: u8,
+  start: Start = :spread,
 }
 
 // What a thread does when it reads another node's memory. Nothing else differs between the two.
@@ -72,6 +78,7 @@ type Access = local(node: Node, client: Client) | fetched(node: Node, reply: Pac
 
 type Machine {
   workload: read Workload,
+  hardware: Hardware,
   strategy: Strategy,
   holders: List<Node>,  // For each entry.
   memory: Memory,
@@ -79,7 +86,8 @@ type Machine {
   network: Network,
   nodes: List<NodeState>,
   clients: List<ClientState> = [],
-  busy: BitSet = BitSet(),  // The nodes that have a ready thread or a packet to send.
+  starting: Deque<Client> = Deque(),  // These clients are about to start their next threads.
+  busy: BitSet = BitSet(),            // The nodes that have a ready thread or a packet to send.
   now: Cycle = 0,
   answer: Int = 0,
   jobs_done: Size = 0,
@@ -100,6 +108,7 @@ fn Machine.new(
 ) -> Machine {
   var machine = Machine {
     workload,
+    hardware,
     strategy,
     loads: List.filled(workload.program.instructions.size, LoadStats {}),
     holders: layout.place(workload.catalog, hardware.nodes),
@@ -112,7 +121,7 @@ fn Machine.new(
   }
 
   for job, entry in workload.jobs.first_items(hardware.threads) {
-    home = Node(job % hardware.nodes)
+    home = machine.home_for(Client(job), entry)
     machine.clients.push(ClientState { home, job, thread: Thread(entry, home) })
     machine.admit(home, Client(job))
   }
@@ -120,9 +129,16 @@ fn Machine.new(
   machine
 }
 
+fn Machine.home_for(self, client: Client, entry: Entry) -> Node {
+  match @hardware.start {
+    :spread => Node(client % @hardware.nodes)
+    :local => @holders[entry]
+  }
+}
+
 // Returns the next cycle in which anything happens, or none if the run is over.
 fn Machine.next_cycle(self) -> Cycle? {
-  if not @busy.is_empty() { return @now }
+  if not @busy.is_empty() or not @starting.is_empty() { return @now }
   match (@network.wire.next_due(), @accesses.next_due()) {
     (some(arrival), some(access)) => min(arrival, access)
     (arrival, access) => arrival else access
@@ -133,6 +149,7 @@ fn Machine.run_cycle(edit self, cycle: Cycle) {
   @now = cycle
   while @network.receive(@now) is some(packet) { @deliver(packet) }
   while @accesses.pop_due(@now) is some(access) { @after_access(access) }
+  while @starting.pop_front() is some(client) { @start_thread(client) }
 
   // Nothing that a node does reaches another in the same cycle.
   var from = 0
@@ -245,13 +262,17 @@ fn Machine.finish(edit self, node: Node, client: Client, value: Int) {
 fn Machine.take_result(edit self, client: Client, value: Int) {
   @answer = @answer +% value
   @jobs_done += 1
-  client_count = @clients.size
-  edit state = @clients[client]
-  if state.thread.place is not :ended { panic("a result came from a thread that hasn't ended") }
-  state.job += client_count
-  entry = @workload.jobs.get(state.job) else return
-  state.thread = Thread(entry, state.home)
-  home = state.home
+  if @clients[client].thread.place is not :ended { panic("a thread's result came before it ended") }
+  job = @clients[client].job + @clients.size
+  @clients[client].job = job
+  if job < @workload.jobs.size { @starting.push_back(client) }
+}
+
+fn Machine.start_thread(edit self, client: Client) {
+  entry = @workload.jobs[@clients[client].job]
+  home = @home_for(client, entry)
+  @clients[client].home = home
+  @clients[client].thread = Thread(entry, home)
   @admit(home, client)
 }
 

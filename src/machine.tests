@@ -110,6 +110,12 @@ test "threads wait for a slot in turn, and their waits are counted" {
   expect roomy.cycles == 13 and roomy.nodes == [NodeStats { visits: 3 }]
 }
 
+test "a client's next thread doesn't start in the cycle that its last one ended, on any node" {
+  workload = flat_workload(".each entry\nreturn 1", List.filled(29, 0))
+  hardware = Hardware { ..three_nodes, threads: 1, start: :local }
+  expect run(workload, hardware, :striped, :migrate).cycles == 30
+}
+
 test "a bad address is a fault" {
   expect run_for_root("load r1, [r0 + parent]\nload r1, [r1 + next]\nreturn 0") fails Fault {
     entry: 0,

@@ -8,7 +8,7 @@ import ./comparison
 import ./delay { Latency }
 import ./layout { Layout, NodeCount }
 import ./listing
-import ./machine { Count, Hardware }
+import ./machine { Count, Hardware, Start }
 import ./network { Bandwidth }
 import ./program { Program }
 import ./report
@@ -24,6 +24,7 @@ data Experiment {
   layouts: List<Layout>,          // a layout to try, in place of all of them
   entries: EntryCount = 100_000,  // the size of the catalog to generate
   seed: Int = 1,                  // chooses the catalog and the order of the threads
+  start: Start = :spread,         // where each thread starts: anywhere, or local to its entry
   nodes: NodeCount = 16,          // how many nodes the machine has
   slots: Count = 16,              // how many threads a node can hold
   threads: Count = 128,           // how many threads run at a time
@@ -38,7 +39,7 @@ data Output {
 }
 
 Command is cli.Cli
-Experiment is cli.Cli { layouts as "--layout" }
+Experiment is cli.Cli { layouts as "--layout", start as "--start" }
 Output is cli.Cli { out as "-o --out" }
 
 // The ways that a command can fail. Each one holds the message for the user.
@@ -88,6 +89,7 @@ fn Experiment.hardware(self) -> Hardware {
     memory_latency: @memory_latency,
     bandwidth: @bandwidth,
     header_bytes: @header_bytes,
+    start: @start,
   }
 }
 

@@ -115,6 +115,14 @@ test "the same command gives the same report, from assembly or from bytes" with 
   })
 }
 
+test "threads that start at their entries read them without any traffic" with scenarios {
+  with_tool(() => {
+    report = run_command("run size.asm --entries 200 --layout scattered --start local").stdout
+    row = report.lines().first_where(line => line.contains("fetch ")) else panic("no row")
+    expect row.words().list()[..7] == ["scattered", "fetch", "0", "0", "0", "0", "0"]
+  })
+}
+
 test "a race between threads is pointed out" with scenarios {
   with_tool(() => {
     write_file("race.asm", ".each file\nload r1, [r2 + 10]\nstore [r2 + 10], r0\nreturn r1")

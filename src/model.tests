@@ -7,7 +7,7 @@
 import ./catalog
 import ./instruction { Condition, Instruction, Location, Operand, Operator, Register, Span, Update }
 import ./layout { Layout }
-import ./machine { Hardware, LoadStats, Strategy }
+import ./machine { Hardware, LoadStats, Start, Strategy }
 import ./memory { Memory }
 import ./network { Flow, Traffic }
 import ./program { Program }
@@ -215,6 +215,7 @@ pub data SmallHardware {
   memory_latency: Few,
   bandwidth: Few,
   header_bytes: Few,
+  start: Start,
 }
 
 // Squares spread the few choices over a useful range.
@@ -227,6 +228,7 @@ pub fn SmallHardware.hardware(self) -> Hardware {
     memory_latency: @memory_latency * @memory_latency,
     bandwidth: u16(@bandwidth * @bandwidth),
     header_bytes: u8(2 * (@header_bytes - 1)),
+    start: @start,
   }
 }
 
@@ -243,7 +245,12 @@ fn check(workload: Workload, hardware: Hardware, layout: Layout, strategy: Strat
   }
 
   for job, entry in workload.jobs {
-    model.run_thread(workload.program.instructions, entry, job % hardware.threads % hardware.nodes)
+    home = match hardware.start {
+      :spread => job % hardware.threads % hardware.nodes
+      :local => Int(holders[entry])
+    }
+
+    model.run_thread(workload.program.instructions, entry, home)
   }
 
   outcome = machine.run(workload, hardware, layout, strategy)
