@@ -29,6 +29,7 @@ pub data Hardware {
   bandwidth: Bandwidth,
   header_bytes: u8,
   start: Start = :spread,
+  max_cycles: Count? = none,
 }
 
 // What a thread does when it reads another node's memory. Nothing else differs between the two.
@@ -57,6 +58,10 @@ pub data Outcome {
 
 // A thread used memory that's outside the catalog, or in more than one record.
 pub data Fault { entry: Entry, position: Position, address: Int }
+
+// A run needed more than `max_cycles`. It may never end, as when threads that wait in a loop hold
+// all of a node's slots.
+pub data OutOfTime { layout: Layout, strategy: Strategy, unfinished: Size }
 
 // A thread holds a slot from when it's admitted until it has ended or left, even while it waits for
 // memory or for the link.
@@ -96,7 +101,14 @@ type Machine {
 
 pub fn run(workload: Workload, hardware: Hardware, layout: Layout, strategy: Strategy) -> Outcome {
   var machine = Machine(workload, hardware, layout, strategy)
-  while machine.next_cycle() is some(cycle) { machine.run_cycle(cycle) }
+  while machine.next_cycle() is some(cycle) {
+    if hardware.max_cycles is some(limit) and cycle >= limit {
+      fail OutOfTime { layout, strategy, unfinished: workload.jobs.size - machine.jobs_done }
+    }
+
+    machine.run_cycle(cycle)
+  }
+
   machine.outcome()
 }
 

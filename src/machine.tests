@@ -127,6 +127,17 @@ test "a bad address is a fault" {
   expect run_for_root("load r1-r2, [r0 + spare]\nreturn 0") fails Fault { address: 11, .. }
 }
 
+test "a run may use all of its cycles, and no more" {
+  workload = flat_workload(".each folder\nload r1, [r0]\nreturn r1")
+  expect run(workload, Hardware { ..three_nodes, max_cycles: 11 }, :striped, :fetch).cycles == 11
+  expect run(
+    workload,
+    Hardware { ..three_nodes, max_cycles: 10 },
+    :striped,
+    :fetch,
+  ) fails OutOfTime { unfinished: 1, .. }
+}
+
 test "a run with no jobs takes no time" {
   expect run(flat_workload(".each folder\nreturn 1", []), three_nodes, :striped, :migrate).cycles
     == 0

@@ -32,6 +32,7 @@ data Experiment {
   memory_latency: Latency = 20,   // cycles for a node to read its own memory
   bandwidth: Bandwidth = 8,       // bytes that a node can send in a cycle
   header_bytes: u8 = 8,           // bytes that every packet has, beside its contents
+  max_cycles: Count?,             // give up on a run that needs more cycles than this
 }
 
 data Output {
@@ -90,6 +91,7 @@ fn Experiment.hardware(self) -> Hardware {
     bandwidth: @bandwidth,
     header_bytes: @header_bytes,
     start: @start,
+    max_cycles: @max_cycles,
   }
 }
 
@@ -102,8 +104,11 @@ fn run_experiment(file: cli.File, experiment: Experiment) {
   hardware = experiment.hardware()
   layouts =
     Layout.all.filter(layout => experiment.layouts.is_empty() or experiment.layouts.has(layout))
-  comparisons = comparison.compare(workload, hardware, layouts) catch fault {
-    fail Failure.run_failed(report.fault_text(workload, fault))
+  comparisons = comparison.compare(workload, hardware, layouts) catch e {
+    fail Failure.run_failed(match e {
+      machine.Fault(fault) => report.fault_text(workload, fault)
+      machine.OutOfTime(late) => report.out_of_time_text(late)
+    })
   }
 
   print(report.report(workload, hardware, comparisons))

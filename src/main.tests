@@ -139,6 +139,15 @@ test "a fault names its instruction and its thread" with scenarios {
   })
 }
 
+test "an endless program stops at --max-cycles" with scenarios {
+  message = "roam: the striped layout's migrate run reached --max-cycles with 2 threads left\n"
+  with_tool(() => {
+    write_file("spin.asm", ".each file\nagain: jump again")
+    expect run_command("run spin.asm {tiny_run} --max-cycles 500")
+      == CommandResult { exit_code: 1, stderr: message }
+  })
+}
+
 test "a machine that can't exist is refused" with scenarios {
   with_tool(() => {
     for option in [

@@ -2,7 +2,7 @@
 import unicode { Align }
 import ./assembly
 import ./comparison { Comparison }
-import ./machine { Fault, Hardware, Strategy }
+import ./machine { Fault, Hardware, OutOfTime, Strategy }
 import ./workload { Workload }
 
 type Rows = List<List<Text>>
@@ -25,6 +25,11 @@ pub fn fault_text(workload: Workload, fault: Fault) -> Text {
   step = assembly.instruction_text(workload.program.instructions[fault.position])
   "instruction {fault.position} ({step}), in the thread for entry {fault.entry}: "
     + "the access at address {fault.address} isn't inside one record"
+}
+
+pub fn out_of_time_text(late: OutOfTime) -> Text {
+  threads = counted(late.unfinished, "thread", "threads")
+  "the {late.layout.name} layout's {late.strategy.name} run reached --max-cycles with {threads} left"
 }
 
 fn summary(workload: Workload, hardware: Hardware) -> Text {
