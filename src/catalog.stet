@@ -24,6 +24,8 @@ pub fn Catalog.add(edit self, parent: Entry, size: Int) -> ignorable Entry {
   Entry(@parents.size - 1)
 }
 
+pub fn Catalog.set_size(edit self, entry: Entry, size: Int) { @sizes[entry] = size }
+
 // A folder is an entry that has entries in it. Any other is a file.
 pub fn Catalog.folder_flags(self) -> List<Bool> {
   var is_folder = List.filled(@count(), false)

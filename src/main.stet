@@ -3,16 +3,19 @@ import cli
 import io
 import system
 import ./assembly
-import ./catalog { EntryCount }
+import ./catalog { Catalog, EntryCount }
 import ./comparison
 import ./delay { Latency }
 import ./layout { Layout, NodeCount }
 import ./listing
 import ./machine { Count, Hardware, Start }
 import ./network { Bandwidth }
+import ./path_reader { PathReader }
 import ./program { Program }
 import ./report
 import ./workload { Workload }
+
+const default_entries = 100_000
 
 // Emulates a machine whose threads move to the data that they read.
 type Command =
@@ -21,19 +24,20 @@ type Command =
   | assemble(program: cli.File, Output)  // save a program as bytes
 
 data Experiment {
-  layouts: List<Layout>,          // a layout to try, in place of all of them
-  entries: EntryCount = 100_000,  // the size of the catalog to generate
-  seed: Int = 1,                  // chooses the catalog and the order of the threads
-  start: Start = :spread,         // where each thread starts: anywhere, or local to its entry
-  nodes: NodeCount = 16,          // how many nodes the machine has
-  slots: Count = 16,              // how many threads a node can hold
-  threads: Count = 128,           // how many threads run at a time
-  latency: Latency = 100,         // cycles for a packet to cross the network
-  memory_latency: Latency = 20,   // cycles for a node to read its own memory
-  bandwidth: Bandwidth = 8,       // bytes that a node can send in a cycle
-  header_bytes: u8 = 8,           // bytes that every packet has, beside its contents
-  max_cycles: Count?,             // give up on a run that needs more cycles than this
-}
+  layouts: List<Layout>,         // a layout to try, in place of all of them
+  catalog: cli.FileOrDash?,      // lines of SIZE PATH, to use in place of a generated catalog
+  entries: EntryCount?,          // the size of the catalog to generate (100000 by default)
+  seed: Int = 1,                 // chooses the catalog and the order of the threads
+  start: Start = :spread,        // where each thread starts: anywhere, or local to its entry
+  nodes: NodeCount = 16,         // how many nodes the machine has
+  slots: Count = 16,             // how many threads a node can hold
+  threads: Count = 128,          // how many threads run at a time
+  latency: Latency = 100,        // cycles for a packet to cross the network
+  memory_latency: Latency = 20,  // cycles for a node to read its own memory
+  bandwidth: Bandwidth = 8,      // bytes that a node can send in a cycle
+  header_bytes: u8 = 8,          // bytes that every packet has, beside its contents
+  max_cycles: Count?,            // give up on a run that needs more cycles than this
+} where catalog is none or entries is none, "give either --catalog or --entries"
 
 data Output {
   out: cli.File,  // where to save it
@@ -59,6 +63,28 @@ fn read_program(file: cli.File) -> Program {
   assembly.assemble(bytes.utf8_lossy()) catch e {
     place = e.line.map(line => ":{line}") else ""
     fail Failure.bad_input("{file}{place}: {e.message}")
+  }
+}
+
+fn read_catalog(file: cli.FileOrDash) -> Catalog {
+  var reader = PathReader(), line_number = 0
+  io.reader_or_stdin(file.path()).each_line(line => {
+    line_number += 1
+    reader.add_line(line)
+  }) catch e {
+    fail Failure.bad_input(match e {
+      path_reader.LineError(error) => "line {line_number} of the catalog: {error.message}"
+      io.Error(error) => "{error.unquoted()}"
+    })
+  }
+
+  reader.finish()
+}
+
+fn Experiment.make_catalog(self) -> Catalog {
+  match @catalog {
+    some(file) => read_catalog(file)
+    none => catalog.generate(@entries else default_entries, @seed)
   }
 }
 
@@ -96,11 +122,7 @@ fn Experiment.hardware(self) -> Hardware {
 }
 
 fn run_experiment(file: cli.File, experiment: Experiment) {
-  workload = Workload(
-    read_program(file),
-    catalog.generate(experiment.entries, experiment.seed),
-    experiment.seed,
-  )
+  workload = Workload(read_program(file), experiment.make_catalog(), experiment.seed)
   hardware = experiment.hardware()
   layouts =
     Layout.all.filter(layout => experiment.layouts.is_empty() or experiment.layouts.has(layout))

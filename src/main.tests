@@ -123,6 +123,25 @@ test "threads that start at their entries read them without any traffic" with sc
   })
 }
 
+test "a catalog can come from a file or from standard input" with scenarios {
+  lines = "4096 .\n4096 ./a\n1000 ./a/x\n234 ./y\n"
+  with_tool(() => {
+    write_file("files.txt", lines)
+    from_file = run_command("run size.asm --catalog files.txt")
+    expect from_file.stdout.contains("Every run gave the answer 1,234,")
+    expect run_command("run size.asm --catalog -", input: lines) == from_file
+  })
+}
+
+test "a catalog that can't be used is refused with the reason" with scenarios {
+  with_tool(() => {
+    expect run_command("run size.asm --catalog x") == refused("x: no such file or folder")
+    expect run_command("run size.asm --catalog -", input: "1 a\nb\n")
+      == refused("line 2 of the catalog: expected a size, a space and a path")
+    expect run_command("run size.asm --catalog - --entries 5").exit_code == 2
+  })
+}
+
 test "a race between threads is pointed out" with scenarios {
   with_tool(() => {
     write_file("race.asm", ".each file\nload r1, [r2 + 10]\nstore [r2 + 10], r0\nreturn r1")

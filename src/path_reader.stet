@@ -1,0 +1,44 @@
+// Builds a catalog from real files, listed as `find . -printf '%s %p\n'` prints them.
+import ./catalog { Catalog, max_entries }
+import ./record { Entry }
+
+pub table LineError | message: Str {
+  no_size           | "expected a size, a space and a path"
+  repeated          | "this path was already listed"
+  too_many          | "a catalog can have at most 4,294,967,295 entries"
+}
+
+pub type PathReader {
+  catalog: Catalog = Catalog(),
+  by_name: Map<(Entry, List<u8>), Entry> = Map(),  // The key is a folder and a name in it.
+  is_listed: List<Bool> = [false],  // This is false for a folder that has only been implied.
+}
+
+pub fn PathReader.new() -> PathReader { PathReader {} }
+
+// Lines may come in any order, and a folder that has no line of its own has a size of 0.
+pub fn PathReader.add_line(edit self, line: [u8]) {
+  if line.is_empty() { return }
+  (digits, some(path)) = line.cut(' ') else fail LineError.no_size
+  size = digits.parse_digits(10) else fail LineError.no_size
+
+  var entry: Entry = 0
+  for name in path.split('/') {
+    if not name.is_empty() and name != "." { entry = @find_or_add(entry, name) }
+  }
+
+  if replace(edit @is_listed[entry], true) { fail LineError.repeated }
+  @catalog.set_size(entry, size)
+}
+
+fn PathReader.find_or_add(edit self, folder: Entry, name: [u8]) -> Entry {
+  key = (folder, copy name)
+  if @by_name.get(key) is some(entry) { return entry }
+  if @catalog.count() == max_entries { fail LineError.too_many }
+  added = @catalog.add(folder, 0)
+  @by_name[key] = added
+  @is_listed.push(false)
+  added
+}
+
+pub fn PathReader.finish(take self) -> Catalog { @catalog }

@@ -1,0 +1,28 @@
+fn read_lines(lines: [Str]) -> Catalog {
+  var reader = PathReader()
+  for line in lines { reader.add_line(line) }
+  reader.finish()
+}
+
+test "paths become a tree, and a name is only unique in its folder" {
+  tree = read_lines(["4 .", "8 ./a", "1 ./a/my notes", "", "2 ./my notes"])
+  expect tree.parents == [0, 0, 1, 0] and tree.sizes == [4, 8, 1, 2]
+}
+
+test "a folder may be listed late, or never" {
+  tree = read_lines(["1 /a/b/c", "5 a/"])
+  expect tree.parents == [0, 0, 1, 2] and tree.sizes == [0, 5, 0, 1]
+}
+
+test "a line without a size, and a path that's listed twice, are refused" {
+  expect read_lines([each("a", "12", "-1 a", " a", "9223372036854775808 a")]) fails :no_size
+  expect read_lines(["1 a/b", "2 ./a//b"]) fails :repeated
+}
+
+test "any bytes are read or refused, without a panic" (lines: List<List<u8>>) {
+  var reader = PathReader()
+  for line in lines {
+    reader.add_line(line) catch _ {}
+    reader.add_line(concat(["1 ", line])) catch _ {}
+  }
+}
