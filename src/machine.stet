@@ -8,7 +8,7 @@ import ./instruction { Position, Span, Update }
 import ./layout { Layout, Node, NodeCount }
 import ./memory { Memory }
 import ./network { Bandwidth, Cargo, Client, Network, Packet, Traffic }
-import ./record { Entry }
+import ./record { Entry, record_words }
 import ./registers
 import ./thread { Thread }
 import ./workload { Workload }
@@ -244,8 +244,16 @@ fn Machine.after_access(edit self, access: Access) {
 
 fn Machine.complete_load(edit self, client: Client, to: Span, address: Int) {
   edit thread = @clients[client].thread
-  registers.fill(edit thread.registers, to, @memory.read(address, to.count))
+  words = @memory.read(address, to.count)
+  registers.fill(edit thread.registers, to, words)
   thread.position += 1
+
+  // Any word may be a link that the thread will follow. On a large catalog that would miss the
+  // host's cache, so start bringing it in while the other threads run.
+  for word in words {
+    @holders.prefetch(word / record_words - 1)
+    @memory.prefetch(word)
+  }
 }
 
 fn Machine.write(edit self, node: Node, client: Client, update: Update, address: Int, value: Int) {
@@ -256,6 +264,7 @@ fn Machine.write(edit self, node: Node, client: Client, update: Update, address:
     @nodes[node].ready.push_back(client)
   } else {
     @clients[client].writes_in_flight += 1
+    @memory.prefetch(address)
     @send(node, client, holder, :write(update, address, value))
   }
 }
@@ -285,6 +294,7 @@ fn Machine.start_thread(edit self, client: Client) {
   home = @home_for(client, entry)
   @clients[client].home = home
   @clients[client].thread = Thread(entry, home)
+  @memory.prefetch(record.address_of(entry))
   @admit(home, client)
 }
 

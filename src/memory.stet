@@ -32,6 +32,9 @@ pub fn Memory.entry_at(self, address: Int, count: u8) -> Entry? {
 
 pub fn Memory.read(self, address: Int, count: u8) -> [Int] { @words[address..address + count] }
 
+// A hint to the host's cache, which takes any address.
+pub fn Memory.prefetch(self, address: Int) { @words.prefetch(address) }
+
 pub fn Memory.write(edit self, update: Update, address: Int, value: Int) {
   @words[address] = match update {
     :replace => value
