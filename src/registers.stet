@@ -38,8 +38,27 @@ pub inline fn execute(edit registers: Registers, step: Instruction, at: Position
 // Completes a load.
 pub fn fill(edit registers: Registers, span: Span, words: [Int]) {
   require words.size == span.count
+  claim every register: Register {
+    registers[register]
+      == if span.first <= register < span.first + span.count {
+        words[register - span.first]
+      } else {
+        (old registers)[register]
+      }
+  }
 
-  for index, word in words { registers[span.first + index] = word }
+  for index, word in words {
+    invariant every register: Register {
+      registers[register]
+        == if span.first <= register < span.first + index {
+          words[register - span.first]
+        } else {
+          (old registers)[register]
+        }
+    }
+
+    registers[span.first + index] = word
+  }
 }
 
 fn value_of(registers: Registers, operand: Operand) -> Int {
