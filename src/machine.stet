@@ -79,7 +79,7 @@ type Waiter { client: Client, since: Cycle }
 type ClientState { home: Node, job: Size, thread: Thread, writes_in_flight: Size = 0 }
 
 // A read that a node's memory is working on, for a thread of its own or for another node's.
-type Access = local(node: Node, client: Client) | fetched(node: Node, reply: Packet)
+type Access = local(node: Node, client: Client) | fetched(node: Node, client: Client, words: u8)
 
 type Machine {
   workload: read Workload,
@@ -212,6 +212,9 @@ fn Machine.holder_of(self, client: Client, address: Int, count: u8) -> Node {
 }
 
 fn Machine.read(edit self, node: Node, client: Client, to: Span, address: Int) {
+  proved require client < @clients.size and @clients[client].thread.is_at(node)
+  proved require @address_to_read(client) == address
+
   holder = @holder_of(client, address, to.count)
   if holder == node {
     @complete_load(client, to, address)
@@ -226,7 +229,7 @@ fn Machine.read(edit self, node: Node, client: Client, to: Span, address: Int) {
 }
 
 // The thread stays at its load, and runs it again when it gets there.
-fn Machine.migrate(edit self, node: Node, client: Client, to: Node) {
+inline fn Machine.migrate(edit self, node: Node, client: Client, to: Node) {
   thread = @clients[client].thread
   edit stats = @loads[thread.position]
   stats.migrations += 1
@@ -238,7 +241,7 @@ fn Machine.migrate(edit self, node: Node, client: Client, to: Node) {
 fn Machine.after_access(edit self, access: Access) {
   match access {
     :local(node, client) => @make_ready(node, client)
-    :fetched(node, reply) => @send(node, reply.client, reply.to, reply.cargo)
+    :fetched(node, client, words) => @send(node, client, @clients[client].home, :reply(words))
   }
 }
 
@@ -298,7 +301,25 @@ fn Machine.start_thread(edit self, client: Client) {
   @admit(home, client)
 }
 
+// The address that the thread's next instruction reads, if that's a load.
+spec fn Machine.address_to_read(self, client: Client) -> Int? {
+  thread = (try @clients.get(client)).thread
+  :load(_, from) = try @workload.program.instructions.get(thread.position) else return none
+  thread.registers[from.base] +% Int(from.offset)
+}
+
+// Every packet goes through here.
 fn Machine.send(edit self, node: Node, client: Client, to: Node, cargo: Cargo) {
+  // A thread migrates only when a read needs memory held elsewhere, and goes to that memory.
+  proved require if cargo is :thread(_) {
+    client < @clients.size
+      and @strategy == :migrate
+      and to != node
+      and @clients[client].thread.is_at(node)
+      and @address_to_read(client) is some(address)
+      and @holders.get(address / record_words - 1) == to
+  }
+
   @network.send(node, Packet { client, to, cargo })
   @busy.add(node)
 }
@@ -338,9 +359,8 @@ fn Machine.deliver(edit self, packet: Packet) {
 
       // The thread is stalled until the reply comes, so the words can go straight into its
       // registers. The reply only has to take the right time and bytes.
-      reply = Packet { client: packet.client, to: state.home, cargo: :reply(to.count) }
       @complete_load(packet.client, to, address)
-      @accesses.push(@now, :fetched(packet.to, reply))
+      @accesses.push(@now, :fetched(packet.to, packet.client, to.count))
     }
     :reply(_) => @make_ready(packet.to, packet.client)
   }

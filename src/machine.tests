@@ -173,7 +173,7 @@ fn Machine.sightings(self) -> List<Sighting> {
   for (_, access) in @accesses.items {
     found.push(match access {
       :local(node, client) => Sighting { client, node, has_slot: true }
-      :fetched(node, reply) => @sighting_of(reply, node)
+      :fetched(_, client, _) => Sighting { client, node: @clients[client].home, has_slot: true }
     })
   }
 
