@@ -8,3 +8,10 @@ printf '.each file\nload r1, [r0 + size]\nreturn r1\n' > size.asm
 "$PROGRAM" show size.bin > from-bytes
 diff from-text from-bytes
 grep -qF 'load r1, [r0 + size]' from-bytes
+
+# A real folder, listed through a pipe.
+mkdir -p tree/inner
+printf 12345 > tree/a
+printf 678 > 'tree/inner/b c'
+find tree -printf '%s %p\n' | "$PROGRAM" run size.bin --catalog - > report
+grep -qF 'Every run gave the answer 8,' report

@@ -1,0 +1,17 @@
+#!/bin/sh
+# Runs the built program on a large catalog, a very deep one and the largest machine.
+set -eu
+programs=$(dirname "$0")/../programs
+
+answer() {
+  "$PROGRAM" run "$@" > report
+  grep 'Every run gave the answer' report
+}
+
+million=$(answer "$programs/list.asm" --entries 1000000)
+widest=$(answer "$programs/list.asm" --entries 1000000 --nodes 65536 --threads 1000000 --slots 1 \
+  --layout folders)
+[ "$million" = "$widest" ]
+
+awk 'BEGIN { printf "1 "; for (i = 0; i < 500000; i++) printf "d/"; print "file" }' > deep.txt
+answer "$programs/depth.asm" --catalog deep.txt | grep -qF 'answer 500,001,'
