@@ -5,6 +5,7 @@ SPEC.md is a short brief, so these were decided here. Each can change which side
 - **Does the fetching machine have a cache?** It has none. A load may name several words of one record, and one fetch brings exactly those. A cache would help fetching most on data that every thread reads, such as the root folder.
 - **What does a packet cost?** A header, plus 8 bytes for each register, address or value in it. A thread also carries a 2-byte program counter.
 - **Does a thread have to come home?** No, but its result does, as a message that counts as traffic.
+- **Where does a thread start?** On a node that has nothing to do with its entry, as a query from outside would. `--start local` starts it at its entry, and that launch costs no traffic.
 - **Are writes acknowledged?** No. The network keeps packets in order, which is enough for a thread to see its own writes.
 
 ## Rules that must always hold
@@ -14,3 +15,15 @@ SPEC.md is a short brief, so these were decided here. Each can change which side
 4. A thread always sees its own earlier writes, even ones sent as messages.
 5. A node never holds more threads than it has slots, and a thread that waits for one isn't lost.
 6. The report counts every byte that crosses the network once, and the same command always gives the same report.
+
+## Other rules
+- A folder is an entry that has entries in it, so an empty directory counts as a file.
+- A catalog's lines may come in any order. A folder with no line of its own has size 0, a path that's listed twice is refused, and `..` is an ordinary name.
+- The root is entry 0, and entry n is at address 6 × (n + 1).
+- Entries are shuffled by the seed, and then dealt to `--threads` clients. Each starts its next thread when its last one's result has come home.
+- A thread that's leaving is still at its node, and holds its slot, until its last byte is sent. Only sending is limited by bandwidth, and receiving isn't.
+- Messages and fetches need no slot at the node that they go to.
+- A thread isn't evicted, so threads that wait in a loop can hold every slot of a node forever. There's no limit on cycles unless `--max-cycles` gives one.
+- Threads that race can give different answers in different runs. The report then lists each run's answer, and the exit code is still 0.
+- The report lists at most three crowded nodes and three bouncing loads for each run, worst first.
+- `assemble` refuses to overwrite its own input.
