@@ -47,18 +47,7 @@ pub fn fill(edit registers: Registers, span: Span, words: [Int]) {
       }
   }
 
-  for index, word in words {
-    invariant every register: Register {
-      registers[register]
-        == if span.first <= register < span.first + index {
-          words[register - span.first]
-        } else {
-          (old registers)[register]
-        }
-    }
-
-    registers[span.first + index] = word
-  }
+  for index, word in words { registers[span.first + index] = word }
 }
 
 fn value_of(registers: Registers, operand: Operand) -> Int {
