@@ -1,5 +1,6 @@
 // A program that has been checked, and the file that holds it as bytes.
-import ./instruction { Instruction }
+import ./instruction { Instruction, Position }
+import ./registers { Registers }
 
 pub const max_instructions = 1 << 16  // A program counter has two bytes.
 
@@ -72,4 +73,19 @@ pub fn decode(bytes: [u8]) -> Program {
   }
 
   Program(subject, instructions)
+}
+
+// Says what `stays_inside` is for without using it, so that a slip there can't go unnoticed.
+// Nothing calls it.
+pub fn threads_stay_inside(program: Program, at: Position, before: Registers) -> Bool {
+  require at < program.instructions.size
+  claim never panics
+  claim result
+
+  var values = before
+  match registers.execute(edit values, program.instructions[at], at) {
+    :go_to(position) => position < program.instructions.size
+    :read(_, _) | :write(_, _, _) => Int(at) + 1 < program.instructions.size
+    :finish(_) => true
+  }
 }
