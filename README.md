@@ -15,7 +15,7 @@ Here is what migrating costs as a share of fetching, with the default settings:
 
 | programs/ | What it shows | Layout | Bytes | Cycles |
 |-|-|-|-:|-:|
-| list.asm | Following a list with two live registers | scattered | 0.67 | 0.57 |
+| list.asm | Following a list with two live registers | scattered | 0.67 | 0.58 |
 | list.asm | The same, when the list is on one node | folders | 0.08 | 0.16 |
 | spread.asm | The same reads, with seven live registers | scattered | 1.67 | 0.65 |
 | largest.asm | A load that bounces throws that layout's gain away | folders | 0.78 | 0.58 |
@@ -31,7 +31,7 @@ On four cores, all ten runs of list.asm over 10 million entries take about 8 sec
 - **A remote load** moves the thread, or on the fetching machine sends a request and waits for those words. There's no cache.
 - **A remote write** is a message on both machines. The thread waits for it to leave the node, but not to arrive.
 - **A packet** is a header and its contents: 2 bytes and 8 for each live register for a thread, 8 for a request, 8 a word for a reply, 16 for a write and 8 for a result. Each node sends one at a time, and they arrive in the order they left.
-- **A result** goes back to the node where its thread started. Threads start evenly over the nodes, or with `--start local` on their entries' nodes, which is much kinder to fetching.
+- **A result** goes back to the node where its thread started. Threads start evenly over the nodes, or with `--start local` on their entries' nodes.
 - **A bounce** is a migration straight back to the node that the thread last left.
 
 ## Programs
