@@ -94,6 +94,57 @@ test "a run prints its report" with scenarios {
   })
 }
 
+// Returns the first row that the report has for each strategy, as words.
+fn traffic_rows(report: Str) -> List<Text> {
+  report.lines()[5..7].map(line => line.words().list()[1..].join(" "))
+}
+
+// Migrating takes 3 loads, a return, packets of 18, 16 and 10 bytes beside their headers, and 2
+// crossings. Fetching takes 3 loads, a store, a return, 2 packets of 8 bytes, and 2 crossings.
+test "each timing option changes the run by what it should" with scenarios {
+  with_tool(() => {
+    write_file("hop.asm", hop_source)
+    for (options, migrate, fetch) in [
+      ("--latency 50", "2 44 0 1 68 169", "0 0 1 0 32 164"),
+      ("--memory-latency 5", "2 44 0 1 68 224", "0 0 1 0 32 219"),
+      ("--bandwidth 4", "2 44 0 1 68 277", "0 0 1 0 32 268"),
+      ("--header-bytes 0", "2 28 0 1 44 266", "0 0 1 0 16 262"),
+      (
+        "--latency 7 --memory-latency 3 --bandwidth 2 --header-bytes 4",
+        "2 36 0 1 56 50",
+        "0 0 1 0 24 35",
+      ),
+    ] {
+      expect traffic_rows(run_command("run hop.asm {tiny_run} {options}").stdout)
+        == ["migrate {migrate}", "fetch {fetch}"]
+    }
+  })
+}
+
+test "every option reaches the run that's reported" with scenarios {
+  options = "--entries 60 --seed 9 --start local --nodes 3 --slots 2 --threads 11 --latency 13 "
+    + "--memory-latency 7 --bandwidth 5 --header-bytes 4 --layout subtrees --layout scattered"
+  hardware = Hardware {
+    nodes: 3,
+    slots: 2,
+    threads: 11,
+    latency: 13,
+    memory_latency: 7,
+    bandwidth: 5,
+    header_bytes: 4,
+    start: :local,
+  }
+
+  source = ".each file\nload r1, [r0 + parent]\nload r1, [r1 + child]\nreturn r1"
+  workload = Workload(assembly.assemble(source), catalog.generate(60, seed: 9), seed: 9)
+  comparisons = comparison.compare(workload, hardware, [:scattered, :subtrees])
+  with_tool(() => {
+    write_file("up.asm", source)
+    expect run_command("run up.asm {options}")
+      == CommandResult { stdout: report.report(workload, hardware, comparisons) }
+  })
+}
+
 test "a crowded node is reported" with scenarios {
   expected = """
     layout   strategy  node  visits  had to wait  longest queue  mean wait
