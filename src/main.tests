@@ -200,6 +200,13 @@ test "a race between threads is pointed out" with scenarios {
   })
 }
 
+test "a race that only shows in memory is pointed out too" with scenarios {
+  with_tool(() => {
+    write_file("race.asm", ".each file\nload r1, [r0]\nstore [r2 + 10], r0\nreturn 0")
+    expect run_command("run race.asm --entries 200").stdout.contains("The runs disagree")
+  })
+}
+
 test "a fault names its instruction and its thread" with scenarios {
   message = "roam: instruction 1 (load r1, [r1 + next]), in the thread for entry 0: "
     + "the access at address 1 isn't inside one record\n"

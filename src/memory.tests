@@ -30,3 +30,14 @@ test "a store replaces a word, a tally adds to it, and the checksum notices" {
   expect memory.read(12, 2) == [7, 18] and memory.read(18, 1) == [27]
   expect memory.checksum() != small_memory().checksum()
 }
+
+test "the checksum notices a change to any word, and a value that's in another word" {
+  var checksums = Set.of([small_memory().checksum()])
+  for address in 6..30 {
+    for amount in [1, Int.min_value()] {
+      var memory = small_memory()
+      memory.write(:increase, address, amount)
+      expect checksums.add(memory.checksum())
+    }
+  }
+}
