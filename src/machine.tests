@@ -110,6 +110,42 @@ test "threads wait for a slot in turn, and their waits are counted" {
   expect roomy.cycles == 13 and roomy.nodes == [NodeStats { visits: 3 }]
 }
 
+test "a freed slot goes to the thread that has waited longest" {
+  // Each thread appends its entry's address to the root's total, as two more digits.
+  source = """
+    .each entry
+    load r1, [r2 + 10]
+    mul r1, r1, 100
+    add r1, r1, r0
+    store [r2 + 10], r1
+    return 0
+    """
+  workload = flat_workload(source, [0, 0, 0])
+  var expected = Memory(workload.catalog)
+  digits = workload.jobs.map(entry => record.address_of(entry).zero_pad(2)).join("")
+  expected.write(:replace, 10, digits.to_int() else panic("those are digits"))
+  hardware = Hardware { ..three_nodes, nodes: 1, slots: 1 }
+  expect run(workload, hardware, :striped, :migrate).checksum == expected.checksum()
+}
+
+test "ready threads take turns after every instruction that doesn't stall" {
+  step = each("set r1, 1", "add r1, r1, 1", "jump 1", "jeq r0, 0, 0", "store [r0 + total], r0")
+  workload = flat_workload(".each entry\n{step}\nreturn 0")
+  outcome = run(workload, Hardware { ..three_nodes, nodes: 1, slots: 2 }, :striped, :migrate)
+
+  // The second thread gets cycle 1, so the first only returns and frees its slot in cycle 2.
+  expect outcome.nodes == [NodeStats { visits: 3, waits: 1, longest_queue: 1, cycles_waited: 2 }]
+}
+
+test "the longest queue is the most threads that waited at once" {
+  workload = flat_workload(".each entry\nload r1, [r0]\nreturn r1", List.filled(5, 0))
+  hardware = Hardware { ..three_nodes, nodes: 1, slots: 1, threads: 3 }
+
+  // Each takes 11 cycles. The second waits for one other thread, and the last four for two.
+  expect run(workload, hardware, :striped, :migrate).nodes
+    == [NodeStats { visits: 6, waits: 5, longest_queue: 2, cycles_waited: 10 + 4 * 21 }]
+}
+
 test "a client's next thread doesn't start in the cycle that its last one ended, on any node" {
   workload = flat_workload(".each entry\nreturn 1", List.filled(29, 0))
   hardware = Hardware { ..three_nodes, threads: 1, start: :local }
