@@ -14,7 +14,7 @@ import ./program { Program }
 import ./workload { Workload }
 
 // Searches for a path from `start` that reads the register before it overwrites it.
-fn is_live(steps: [Instruction], start: Int, register: Int) -> Bool {
+pub fn is_live(steps: [Instruction], start: Int, register: Int) -> Bool {
   var seen = Set<Int>(), pending: List<Int> = [start]
   while pending.pop() is some(at) {
     if not seen.add(at) { continue }
@@ -68,7 +68,7 @@ fn send(edit flow: Flow, hardware: Hardware, payload: Int) -> Int {
   (hardware.header_bytes + payload).ceil_div(hardware.bandwidth)
 }
 
-fn value(registers: [Int], operand: Operand) -> Int {
+pub fn value(registers: [Int], operand: Operand) -> Int {
   match operand {
     :register(register) => registers[register]
     :number(number) => number

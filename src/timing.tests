@@ -1,0 +1,304 @@
+// A plain version of the machine with many threads at once, and tests that the real one agrees.
+//
+// It goes through every cycle, and keeps all that's going on in one list, oldest first. A queue is
+// just the items of one kind in that list, and slots are counted afresh each time. It shares the
+// memory, the layouts and the arithmetic with the machine.
+import ./instruction { Instruction, Location, Span, Update }
+import ./layout { Layout }
+import ./machine { Hardware, LoadStats, NodeStats, Outcome, Strategy }
+import ./memory { Memory }
+import ./model { Data, Part, SmallHardware, is_live, value }
+import ./network { Traffic }
+import ./program { Program }
+import ./workload { Workload }
+
+type Message = thread | request(Span, Int) | reply | write(Update, Int, Int) | result(Int)
+
+type Activity =
+  | starting
+  | waiting(since: Int)
+  | ready
+  | reading(until: Int)
+  | serving(until: Int, words: Int)
+  | sending(Message, to: Int, bytes_left: Int)
+  | crossing(Message, until: Int)
+
+// `node` is where it's going on, or for a message that's crossing, where it's bound.
+data Item { job: Int, node: Int, activity: Activity }
+
+// Every job has its own thread, which keeps all of its registers.
+data Thread { registers: [Int; 16], at: Int = 0, route: List<Int>, slot: Int? = none }
+
+type Model {
+  steps: List<Instruction>,
+  hardware: Hardware,
+  strategy: Strategy,
+  holders: List<u16>,
+  memory: Memory,
+  threads: List<Thread> = [],
+  items: List<Item> = [],
+  outcome: Outcome,
+  now: Int = 0,
+}
+
+fn Model.add(edit self, job: Int, node: Int, activity: Activity) {
+  @items.push(Item { job, node, activity })
+}
+
+fn Model.take_oldest(edit self, is_wanted: fn(Item) -> Bool) -> Item? {
+  @items.remove(try @items.find_where(is_wanted))
+}
+
+fn Model.admit(edit self, job: Int, node: Int) {
+  @outcome.nodes[node].visits += 1
+  if @threads.count(thread => thread.slot == node) < @hardware.slots {
+    @threads[job].slot = node
+    return @add(job, node, :ready)
+  }
+
+  @add(job, node, :waiting(@now))
+  queue = @items.count(item => item.node == node and item.activity is :waiting(_))
+  edit stats = @outcome.nodes[node]
+  stats.waits += 1
+  if queue > stats.longest_queue { stats.longest_queue = queue }
+}
+
+fn Model.leave(edit self, job: Int, node: Int) {
+  @threads[job].slot = none
+  waiter = @take_oldest(item => item.node == node and item.activity is :waiting(_)) else return
+  if waiter.activity is :waiting(since) { @outcome.nodes[node].cycles_waited += @now - since }
+  @threads[waiter.job].slot = node
+  @add(waiter.job, node, :ready)
+}
+
+fn Model.send(edit self, job: Int, node: Int, to: Int, message: Message, payload: Int) {
+  edit flow = match message {
+    :thread => @outcome.traffic.threads
+    :request(_, _) => @outcome.traffic.requests
+    :reply => @outcome.traffic.replies
+    :write(_, _, _) => @outcome.traffic.writes
+    :result(_) => @outcome.traffic.results
+  }
+
+  flow.packets += 1
+  flow.bytes += @hardware.header_bytes + payload
+  @add(job, node, :sending(message, to, @hardware.header_bytes + payload))
+}
+
+fn Model.load(edit self, job: Int, to: Span, address: Int) {
+  for index in 0..to.count {
+    @threads[job].registers[to.first + index] = @memory.read(address + index, 1)[0]
+  }
+
+  @threads[job].at += 1
+}
+
+fn Model.take_result(edit self, job: Int, result: Int) {
+  @outcome.answer = @outcome.answer +% result
+  next = job + @hardware.threads
+  if next < @threads.size { @add(next, @threads[next].route[0], :starting) }
+}
+
+fn Model.migrate(edit self, job: Int, node: Int, to: Int) {
+  edit thread = @threads[job]
+  thread.route.push(to)
+  at = thread.at
+  @outcome.loads[at].migrations += 1
+  if thread.route.get(thread.route.size - 3) == to { @outcome.loads[at].bounces += 1 }
+  var payload = 2
+  for register in 0..16 {
+    if is_live(@steps, at, register) { payload += 8 }
+  }
+
+  @send(job, node, to, :thread, payload)
+}
+
+fn Model.execute(edit self, job: Int, node: Int) {
+  Thread { registers, at, route, .. } = @threads[job]
+  var next = at + 1
+  match @steps[at] {
+    :set(to, from) => @threads[job].registers[to] = value(registers, from)
+    :compute(operator, to, left, right) =>
+      @threads[job].registers[to] = operator.apply(registers[left], value(registers, right))
+    :jump(target) => next = target
+    :branch(condition, left, right, target) => if condition.holds(
+      registers[left],
+      value(registers, right),
+    ) {
+      next = target
+    }
+    :load(to, from) => {
+      address = registers[from.base] + from.offset
+      holder = Int(@holders[address / 6 - 1])
+      if holder == node {
+        @load(job, to, address)
+        return @add(job, node, :reading(@now + @hardware.memory_latency))
+      }
+
+      if @strategy == :migrate { return @migrate(job, node, holder) }
+      return @send(job, node, holder, :request(to, address), 8)
+    }
+    :write(update, to, from) => {
+      address = registers[to.base] + to.offset
+      holder = Int(@holders[address / 6 - 1])
+      if holder != node {
+        @threads[job].at = next
+        return @send(job, node, holder, :write(update, address, registers[from]), 16)
+      }
+
+      @memory.write(update, address, registers[from])
+    }
+    :finish(result) => {
+      if node != route[0] {
+        return @send(job, node, route[0], :result(value(registers, result)), 8)
+      }
+
+      @leave(job, node)
+      return @take_result(job, value(registers, result))
+    }
+  }
+
+  @threads[job].at = next
+  @add(job, node, :ready)
+}
+
+fn Model.run_link(edit self, node: Int) {
+  at = @items.find_where(item => item.node == node and item.activity is :sending(_, _, _))
+    else return
+  :sending(message, to, bytes_left) = @items[at].activity else panic("it was found to be sending")
+  if bytes_left > @hardware.bandwidth {
+    @items[at].activity = :sending(message, to, bytes_left - @hardware.bandwidth)
+    return
+  }
+
+  job = @items.remove(at).job
+  @add(job, to, :crossing(message, @now + @hardware.latency))
+  if message is :thread | :result(_) { @leave(job, node) }
+  if message is :write(_, _, _) { @add(job, node, :ready) }
+}
+
+fn Model.complete(edit self, item: Item) {
+  Item { job, node, activity } = item
+  match activity {
+    :crossing(:thread, _) | :starting => @admit(job, node)
+    :crossing(:reply, _) | :reading(_) => @add(job, node, :ready)
+    :crossing(:write(update, address, word), _) => @memory.write(update, address, word)
+    :crossing(:result(result), _) => @take_result(job, result)
+    :crossing(:request(to, address), _) => {
+      @load(job, to, address)
+      @add(job, node, :serving(@now + @hardware.memory_latency, to.count))
+    }
+    :serving(_, words) => @send(job, node, @threads[job].route[0], :reply, 8 * words)
+    :waiting(_) | :ready | :sending(_, _, _) => panic("time alone doesn't complete this")
+  }
+}
+
+fn Model.run_cycle(edit self) {
+  now = @now
+  while @take_oldest(item => item.activity is :crossing(_, until) and until == now) is some(item) {
+    @complete(item)
+  }
+
+  while @take_oldest(item => item.activity is :reading(until) | :serving(until, _) and until == now)
+      is some(item) {
+    @complete(item)
+  }
+
+  while @take_oldest(item => item.activity is :starting) is some(item) { @complete(item) }
+  for node in 0..@hardware.nodes {
+    if @take_oldest(item => item.node == node and item.activity is :ready) is some(item) {
+      @execute(item.job, node)
+    }
+
+    @run_link(node)
+  }
+
+  @now += 1
+}
+
+fn plain_run(
+  workload: Workload,
+  hardware: Hardware,
+  layout: Layout,
+  strategy: Strategy,
+) -> Outcome {
+  var plain = Model {
+    steps: workload.program.instructions,
+    hardware,
+    strategy,
+    holders: layout.place(workload.catalog, hardware.nodes),
+    memory: Memory(workload.catalog),
+    outcome: Outcome {
+      answer: 0,
+      checksum: 0,
+      cycles: 0,
+      traffic: Traffic {},
+      loads: workload.program.instructions.map(_ => LoadStats {}),
+      nodes: List.filled(hardware.nodes, NodeStats {}),
+    },
+  }
+
+  for job, entry in workload.jobs {
+    home = match hardware.start {
+      :spread => job % hardware.threads % hardware.nodes
+      :local => Int(plain.holders[entry])
+    }
+
+    var registers = [0; 16]
+    registers[0] = 6 * entry + 6
+    plain.threads.push(Thread { registers, route: [home] })
+    if job < hardware.threads { plain.add(job, home, :starting) }
+  }
+
+  while not plain.items.is_empty() { plain.run_cycle() }
+  Outcome { ..plain.outcome, checksum: plain.memory.checksum(), cycles: plain.now }
+}
+
+// Makes the threads race, by having each use the total of the entry that it has roamed to, in place
+// of its own. What they compute then depends on the order in which they run.
+fn racing(workload: Workload, seed: Int) -> Workload {
+  own = Location { base: 0, offset: 4 }
+  other = Location { base: 1, offset: 4 }
+  steps: List<Instruction> = workload.program.instructions.map(step => match step {
+    :load(to, from) if from == own => :load(to, other)
+    :write(update, to, from) if to == own => :write(update, other, from)
+    else => step
+  })
+
+  Workload(Program(:entry, steps), workload.catalog, seed)
+}
+
+fn check(workload: Workload, hardware: Hardware, layout: Layout) {
+  for strategy in Strategy.all {
+    expect machine.run(workload, hardware, layout, strategy)
+      == plain_run(workload, hardware, layout, strategy)
+  }
+}
+
+test "cycles, crowding and races come out as in the plain version" (
+  parts: List<Part>,
+  kept: List<Data>,
+  small: SmallHardware,
+  layout: Layout,
+  seed: Int,
+) {
+  check(racing(model.workload_of(parts, kept, seed), seed), small.hardware(), layout)
+}
+
+test "so do those of threads that all crowd to the root and race there" (
+  small: SmallHardware,
+  layout: Layout,
+) {
+  parts: List<Part> = [
+    :follow(:parent),
+    :write_own(:replace, 2),
+    :follow(:parent),
+    :read_own(8),
+    :compute(:add, 8, 8, 3),
+    :write_own(:replace, 8),
+    :follow(:child),
+    :tally_other(8),
+    :read_record(9),
+  ]
+  check(racing(model.workload_of(parts, [8, 9], seed: 1), seed: 1), small.hardware(), layout)
+}
