@@ -2,6 +2,8 @@
 //
 // In each cycle, packets arrive, memory reads finish and new threads start. Then every node runs
 // one instruction of its next ready thread, and sends a little more on its link.
+part machine_rules
+
 import bitset { BitSet }
 import ./delay { Cycle, Delay, Latency }
 import ./instruction { Position, Span, Update }
@@ -102,6 +104,8 @@ type Machine {
 pub fn run(workload: Workload, hardware: Hardware, layout: Layout, strategy: Strategy) -> Outcome {
   var machine = Machine(workload, hardware, layout, strategy)
   while machine.next_cycle() is some(cycle) {
+    invariant machine.is_sound()
+
     if hardware.max_cycles is some(limit) and cycle >= limit {
       fail OutOfTime { layout, strategy, unfinished: workload.jobs.size - machine.jobs_done }
     }
@@ -118,6 +122,8 @@ fn Machine.new(
   layout: Layout,
   strategy: Strategy,
 ) -> Machine {
+  claim result.is_sound()
+
   var machine = Machine {
     workload,
     hardware,
@@ -133,6 +139,9 @@ fn Machine.new(
   }
 
   for job, entry in workload.jobs.first_items(hardware.threads) {
+    invariant machine.clients.size == job and machine.is_sound()
+
+    proof strangers_are_in_no_queue(machine, job)
     home = machine.home_for(Client(job), entry)
     machine.clients.push(ClientState { home, job, thread: Thread(entry, home) })
     machine.admit(home, Client(job))
@@ -158,17 +167,36 @@ fn Machine.next_cycle(self) -> Cycle? {
 }
 
 fn Machine.run_cycle(edit self, cycle: Cycle) {
+  proved require @is_sound()
+  claim if succeeds { @is_sound() }
+
   @now = cycle
-  while @network.receive(@now) is some(packet) { @deliver(packet) }
-  while @accesses.pop_due(@now) is some(access) { @after_access(access) }
-  while @starting.pop_front() is some(client) { @start_thread(client) }
+  while @network.receive(@now) is some(packet) {
+    invariant @is_sound()
+
+    @deliver(packet)
+  }
+
+  while @accesses.pop_due(@now) is some(access) {
+    invariant @is_sound()
+
+    @after_access(access)
+  }
+
+  while @starting.pop_front() is some(client) {
+    invariant @is_sound()
+
+    @start_thread(client)
+  }
 
   // Nothing that a node does reaches another in the same cycle.
   var from = 0
   while @busy.first_from(from) is some(index) {
+    invariant @is_sound()
+
     node = Node(index)
     if @nodes[node].ready.pop_front() is some(client) { @issue(node, client) }
-    if @network.transmit(node, @now) is some(packet) { @after_sending(node, packet) }
+    @run_link(node)
     if @nodes[node].ready.is_empty() and @network.outbox(node).is_empty() { @busy.remove(node) }
     from = index + 1
   }
@@ -190,6 +218,9 @@ fn Machine.outcome(self) -> Outcome {
 
 // Runs a thread's next instruction.
 fn Machine.issue(edit self, node: Node, client: Client) {
+  proved require @is_sound_holding(client) and is_at(@clients, client, node)
+  claim if succeeds { @is_sound() }
+
   edit thread = @clients[client].thread
   if not thread.is_at(node) { panic("a thread ran on a node that it isn't at") }
   step = @workload.program.instructions[thread.position]
@@ -212,8 +243,9 @@ fn Machine.holder_of(self, client: Client, address: Int, count: u8) -> Node {
 }
 
 fn Machine.read(edit self, node: Node, client: Client, to: Span, address: Int) {
-  proved require client < @clients.size and @clients[client].thread.is_at(node)
+  proved require @is_sound_holding(client) and is_at(@clients, client, node)
   proved require @address_to_read(client) == address
+  claim if succeeds { @is_sound() }
 
   holder = @holder_of(client, address, to.count)
   if holder == node {
@@ -239,6 +271,9 @@ inline fn Machine.migrate(edit self, node: Node, client: Client, to: Node) {
 }
 
 fn Machine.after_access(edit self, access: Access) {
+  proved require @is_sound_holding(access.client()) and @may_be_served(access)
+  claim @is_sound()
+
   match access {
     :local(node, client) => @make_ready(node, client)
     :fetched(node, client, words) => @send(node, client, @clients[client].home, :reply(words))
@@ -260,6 +295,9 @@ fn Machine.complete_load(edit self, client: Client, to: Span, address: Int) {
 }
 
 fn Machine.write(edit self, node: Node, client: Client, update: Update, address: Int, value: Int) {
+  proved require @is_sound_holding(client) and is_at(@clients, client, node)
+  claim if succeeds { @is_sound() }
+
   holder = @holder_of(client, address, 1)
   @clients[client].thread.position += 1
   if holder == node {
@@ -273,17 +311,24 @@ fn Machine.write(edit self, node: Node, client: Client, update: Update, address:
 }
 
 fn Machine.finish(edit self, node: Node, client: Client, value: Int) {
+  proved require @is_sound_holding(client) and is_at(@clients, client, node)
+  claim @is_sound()
+
   home = @clients[client].home
   if home == node {
+    proof is_in_no_queue_off_wire(self, client)
     @clients[client].thread.end(node)
-    @release_slot(node)
     @take_result(client, value)
+    @release_slot(node)
   } else {
     @send(node, client, home, :result(value))
   }
 }
 
 fn Machine.take_result(edit self, client: Client, value: Int) {
+  proved require @is_sound_holding(client) and has_ended(@clients, client)
+  claim @is_sound()
+
   @answer = @answer +% value
   @jobs_done += 1
   if @clients[client].thread.place is not :ended { panic("a thread's result came before it ended") }
@@ -293,6 +338,9 @@ fn Machine.take_result(edit self, client: Client, value: Int) {
 }
 
 fn Machine.start_thread(edit self, client: Client) {
+  proved require @is_sound_holding(client) and has_ended(@clients, client)
+  claim @is_sound()
+
   entry = @workload.jobs[@clients[client].job]
   home = @home_for(client, entry)
   @clients[client].home = home
@@ -325,7 +373,27 @@ fn Machine.send(edit self, node: Node, client: Client, to: Node, cargo: Cargo) {
 }
 
 // A thread waits until its packet has left the node, but not for it to arrive.
-fn Machine.after_sending(edit self, node: Node, packet: Packet) {
+fn Machine.run_link(edit self, node: Node) {
+  proved require @is_sound()
+  claim @is_sound()
+
+  packet = @network.transmit(node, @now) else return
+  prove @may_leave(packet, node)
+  prove every client in 0..@clients.size {
+    @times_off_wire(client) + Int(client == packet.client) == (old self).times_off_wire(client)
+  }
+
+  prove every client in 0..@clients.size {
+    @times_on_wire(client)
+      == (old self).times_on_wire(client) + Int(client == packet.client and not is_write(packet))
+  }
+
+  prove (old self).times_on_wire(packet.client) == 0
+  prove every item in (old self).network.wire.items.items() {
+    item.1.client != packet.client or is_write(item.1)
+  }
+
+  proof is_in_no_queue_off_wire(self, packet.client)
   edit thread = @clients[packet.client].thread
   match packet.cargo {
     :thread(_) => {
@@ -342,6 +410,10 @@ fn Machine.after_sending(edit self, node: Node, packet: Packet) {
 }
 
 fn Machine.deliver(edit self, packet: Packet) {
+  proved require if is_write(packet) { @is_sound() } else { @is_sound_holding(packet.client) }
+  proved require @may_cross(packet)
+  claim @is_sound()
+
   edit state = @clients[packet.client]
   match packet.cargo {
     :thread(_) => {
@@ -367,6 +439,9 @@ fn Machine.deliver(edit self, packet: Packet) {
 }
 
 fn Machine.admit(edit self, node: Node, client: Client) {
+  proved require @is_sound_holding(client) and is_at(@clients, client, node)
+  claim @is_sound()
+
   edit state = @nodes[node]
   state.stats.visits += 1
   if state.free_slots > 0 {
@@ -381,6 +456,9 @@ fn Machine.admit(edit self, node: Node, client: Client) {
 
 // The slot goes to the thread that has waited longest.
 fn Machine.release_slot(edit self, node: Node) {
+  proved require @is_sound()
+  claim @is_sound()
+
   edit state = @nodes[node]
   match state.waiting.pop_front() {
     some(waiter) => {
@@ -392,6 +470,9 @@ fn Machine.release_slot(edit self, node: Node) {
 }
 
 fn Machine.make_ready(edit self, node: Node, client: Client) {
+  proved require @is_sound_holding(client) and is_at(@clients, client, node)
+  claim @is_sound()
+
   @nodes[node].ready.push_back(client)
   @busy.add(node)
 }

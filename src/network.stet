@@ -60,12 +60,12 @@ fn Cargo.bytes(self) -> Int {
 }
 
 // `bytes_sent` is how much of the first packet has gone.
-type Link { queue: Deque<Packet> = Deque(), bytes_sent: Int = 0 }
+pub data Link { queue: Deque<Packet> = Deque(), bytes_sent: Int = 0 }
 
 pub type Network {
   header_bytes: u8,
   bandwidth: Bandwidth,
-  links: List<Link>,
+  pub readonly links: List<Link>,
   pub readonly wire: Delay<Packet>,
   pub readonly traffic: Traffic = Traffic {},
 }
@@ -90,6 +90,11 @@ pub fn Network.outbox(self, node: Node) -> read Deque<Packet> { @links[node].que
 
 // Runs a node's link for one cycle, and returns the packet that it finished sending, if any.
 pub inline fn Network.transmit(edit self, from: Node, now: Cycle) -> Packet? {
+  claim match result {
+    some(packet) => @wire.items.items() == old @wire.items.items() + [(now + @wire.latency, packet)]
+    none => identical(@wire, old @wire)
+  }
+
   edit link = @links[from]
   bytes = @header_bytes + (try link.queue.first()).cargo.bytes()
   link.bytes_sent += @bandwidth
