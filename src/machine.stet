@@ -6,8 +6,9 @@ part machine_rules
 
 import bitset { BitSet }
 import ./delay { Cycle, Delay, Latency }
-import ./instruction { Position, Span, Update }
+import ./instruction { Position, Register, Span, Update }
 import ./layout { Layout, Node, NodeCount }
+import ./liveness { has }
 import ./memory { Memory }
 import ./network { Bandwidth, Cargo, Client, Network, Packet, Traffic }
 import ./record { Entry, record_words }
@@ -78,7 +79,13 @@ type NodeState {
 type Waiter { client: Client, since: Cycle }
 
 // Client c of n runs jobs c, c + n and so on, each when the last one's result has come home.
-type ClientState { home: Node, job: Size, thread: Thread, writes_in_flight: Size = 0 }
+type ClientState {
+  home: Node,
+  job: Size,
+  thread: Thread,
+  writes_in_flight: Size = 0,
+  migrant: ProofOnly<Thread?> = proof_only(none),  // The thread as it was at its last remote load.
+}
 
 // A read that a node's memory is working on, for a thread of its own or for another node's.
 type Access = local(node: Node, client: Client) | fetched(node: Node, client: Client, words: u8)
@@ -244,7 +251,7 @@ fn Machine.holder_of(self, client: Client, address: Int, count: u8) -> Node {
 
 fn Machine.read(edit self, node: Node, client: Client, to: Span, address: Int) {
   proved require @is_sound_holding(client) and is_at(@clients, client, node)
-  proved require @address_to_read(client) == address
+  proved require address_to_read(@workload, @clients[client].thread) == address
   claim if succeeds { @is_sound() }
 
   holder = @holder_of(client, address, to.count)
@@ -261,12 +268,19 @@ fn Machine.read(edit self, node: Node, client: Client, to: Span, address: Int) {
 }
 
 // The thread stays at its load, and runs it again when it gets there.
-inline fn Machine.migrate(edit self, node: Node, client: Client, to: Node) {
+fn Machine.migrate(edit self, node: Node, client: Client, to: Node) {
+  proved require @is_sound_holding(client) and is_at(@clients, client, node)
+  proved require @strategy == :migrate and to != node
+  proved require has_to_read_at(@workload, @holders, @clients[client].thread, to)
+  claim @is_sound()
+
   thread = @clients[client].thread
   edit stats = @loads[thread.position]
   stats.migrations += 1
   if thread.came_from == to { stats.bounces += 1 }
   live = @workload.live[thread.position]
+  proof is_in_no_queue_off_wire(self, client)
+  @clients[client].migrant = proof_only(some(thread))
   @send(node, client, to, :thread(u8(live.count_ones())))
 }
 
@@ -298,6 +312,7 @@ fn Machine.write(edit self, node: Node, client: Client, update: Update, address:
   proved require @is_sound_holding(client) and is_at(@clients, client, node)
   claim if succeeds { @is_sound() }
 
+  proof is_in_no_queue_off_wire(self, client)
   holder = @holder_of(client, address, 1)
   @clients[client].thread.position += 1
   if holder == node {
@@ -349,13 +364,6 @@ fn Machine.start_thread(edit self, client: Client) {
   @admit(home, client)
 }
 
-// The address that the thread's next instruction reads, if that's a load.
-spec fn Machine.address_to_read(self, client: Client) -> Int? {
-  thread = (try @clients.get(client)).thread
-  :load(_, from) = try @workload.program.instructions.get(thread.position) else return none
-  thread.registers[from.base] +% Int(from.offset)
-}
-
 // Every packet goes through here.
 fn Machine.send(edit self, node: Node, client: Client, to: Node, cargo: Cargo) {
   // A thread migrates only when a read needs memory held elsewhere, and goes to that memory.
@@ -364,9 +372,11 @@ fn Machine.send(edit self, node: Node, client: Client, to: Node, cargo: Cargo) {
       and @strategy == :migrate
       and to != node
       and @clients[client].thread.is_at(node)
-      and @address_to_read(client) is some(address)
-      and @holders.get(address / record_words - 1) == to
+      and has_to_read_at(@workload, @holders, @clients[client].thread, to)
   }
+
+  proved require @is_sound_holding(client) and @may_leave(Packet { client, to, cargo }, node)
+  claim @is_sound()
 
   @network.send(node, Packet { client, to, cargo })
   @busy.add(node)
@@ -413,6 +423,7 @@ fn Machine.deliver(edit self, packet: Packet) {
   proved require if is_write(packet) { @is_sound() } else { @is_sound_holding(packet.client) }
   proved require @may_cross(packet)
   claim @is_sound()
+  claim if packet.cargo is :thread(_) { @has_arrived_intact(packet.client, packet.to) }
 
   edit state = @clients[packet.client]
   match packet.cargo {

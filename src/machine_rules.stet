@@ -66,7 +66,12 @@ spec fn Machine.queues_agree_with_threads(self) -> Bool {
 
 spec fn Machine.may_leave(self, packet: Packet, node: Int) -> Bool {
   match packet.cargo {
-    :thread(_) => is_at(@clients, packet.client, node) and @strategy == :migrate
+    :thread(count) => is_at(@clients, packet.client, node)
+      and @strategy == :migrate
+      and packet.to != node
+      and @clients[packet.client].migrant is some(before)
+      and has_to_read_at(@workload, @holders, before, packet.to)
+      and is_about_to_migrate(@workload, @clients[packet.client].thread, before, count)
     :write(_, _, _) | :result(_) => is_at(@clients, packet.client, node)
     :request(_, _) | :reply(_) => @may_cross(packet)
   }
@@ -75,7 +80,10 @@ spec fn Machine.may_leave(self, packet: Packet, node: Int) -> Bool {
 spec fn Machine.may_cross(self, packet: Packet) -> Bool {
   client = packet.client
   client < @clients.size and match packet.cargo {
-    :thread(_) => @clients[client].thread.place is :in_transit(_)
+    :thread(count) => @clients[client].thread.place is :in_transit(_)
+      and @clients[client].migrant is some(before)
+      and has_to_read_at(@workload, @holders, before, packet.to)
+      and is_migrating(@workload, @clients[client].thread, before, count)
     :result(_) => has_ended(@clients, client)
     :write(_, _, _) => true
     :request(_, _) => is_at_home(@clients, client)
@@ -88,6 +96,56 @@ spec fn Machine.may_be_served(self, access: Access) -> Bool {
     :local(node, client) => is_at(@clients, client, node)
     :fetched(_, client, _) => is_at_home(@clients, client)
   }
+}
+
+// A thread's live registers arrive unchanged. It's at the load that sent it, on the node that has
+// the memory for that load, with every live register as it was then.
+spec fn Machine.has_arrived_intact(self, client: Client, node: Node) -> Bool {
+  is_at(@clients, client, node) and {
+    thread = @clients[client].thread
+    @clients[client].migrant is some(before)
+      and thread.position == before.position
+      and has_to_read_at(@workload, @holders, thread, node)
+      and @workload.live.get(before.position) is some(live)
+      and every register: Register {
+        if has(live, register) { thread.registers[register] == before.registers[register] }
+      }
+  }
+}
+
+// Nothing touches a thread while it waits for the link, and its packet is charged for each live
+// register.
+spec fn is_about_to_migrate(workload: Workload, thread: Thread, before: Thread, count: u8) -> Bool {
+  opaque
+
+  thread.position == before.position
+    and thread.registers == before.registers
+    and workload.live.get(before.position) is some(live)
+    and count == live.count_ones()
+}
+
+// The packet holds exactly the live registers, and is charged for just as many.
+spec fn is_migrating(workload: Workload, thread: Thread, before: Thread, count: u8) -> Bool {
+  opaque
+
+  thread.position == before.position
+    and workload.live.get(before.position) is some(live)
+    and thread.place is :in_transit(packed)
+    and registers.carries(packed, before.registers, live)
+    and count == packed.count
+}
+
+// The thread's next instruction is a load from a record on this node.
+spec fn has_to_read_at(workload: Workload, holders: [Node], thread: Thread, node: Node) -> Bool {
+  opaque
+
+  address_to_read(workload, thread) is some(address)
+    and holders.get(address / record_words - 1) == node
+}
+
+spec fn address_to_read(workload: Workload, thread: Thread) -> Int? {
+  :load(_, from) = try workload.program.instructions.get(thread.position) else return none
+  thread.registers[from.base] +% Int(from.offset)
 }
 
 spec fn is_at(clients: [ClientState], client: Client, node: Int) -> Bool {
