@@ -1,8 +1,8 @@
 // A proof that leaving registers behind can't change what a thread does. None of this runs.
 import ./instruction { Position, Register, register_count }
 import ./liveness { RegisterSet, has }
-import ./program { Program }
 import ./registers { Registers }
+import ./workload { Workload }
 
 fn agree(one: Registers, other: Registers, live: RegisterSet) -> Bool {
   claim result == every register: Register {
@@ -19,19 +19,20 @@ fn agree(one: Registers, other: Registers, live: RegisterSet) -> Bool {
 // Two threads that agree on their live registers ask the same of the machine at any instruction,
 // and still agree afterward. `loaded` is whatever a load finds in memory.
 pub fn dead_registers_never_matter(
-  program: Program,
+  workload: Workload,
   at: Position,
   one_before: Registers,
   other_before: Registers,
   loaded: [Int; register_count],
 ) -> Bool {
-  require at < program.instructions.size
+  require at < workload.program.instructions.size
   claim result
 
-  live = liveness.live_registers(program)
+  live = workload.live
   if not agree(one_before, other_before, live[at]) { return true }
 
-  step = program.instructions[at]
+  step = workload.program.instructions[at]
+  prove live[at] == liveness.needed(step, at, live)
   var one = one_before, other = other_before
   effect = registers.execute(edit one, step, at)
   other_effect = registers.execute(edit other, step, at)

@@ -10,10 +10,10 @@ import ./instruction { Position, Register, Span, Update }
 import ./layout { Layout, Node, NodeCount }
 import ./liveness { has }
 import ./memory { Memory }
-import ./network { Bandwidth, Cargo, Client, Network, Packet, Traffic }
+import ./network { Bandwidth, Cargo, Client, Link, Network, Packet, Traffic }
 import ./record { Entry, record_words }
 import ./registers
-import ./thread { Thread }
+import ./thread { Place, Thread }
 import ./workload { Workload }
 
 pub type Count = Int where it >= 1
@@ -85,6 +85,7 @@ type ClientState {
   thread: Thread,
   writes_in_flight: Size = 0,
   migrant: ProofOnly<Thread?> = proof_only(none),  // The thread as it was at its last remote load.
+  unlanded: ProofOnly<Unlanded> = proof_only(Unlanded {}),
 }
 
 // A read that a node's memory is working on, for a thread of its own or for another node's.
@@ -295,6 +296,12 @@ fn Machine.after_access(edit self, access: Access) {
 }
 
 fn Machine.complete_load(edit self, client: Client, to: Span, address: Int) {
+  // A thread always sees its own earlier writes. Every load reads memory here.
+  proved require @own_writes_have_landed(client, address, to.count)
+  claim every index in 0..Int(to.count) {
+    @clients[client].thread.registers[to.first + index] == @memory.words[address + index]
+  }
+
   edit thread = @clients[client].thread
   words = @memory.read(address, to.count)
   registers.fill(edit thread.registers, to, words)
@@ -312,17 +319,48 @@ fn Machine.write(edit self, node: Node, client: Client, update: Update, address:
   proved require @is_sound_holding(client) and is_at(@clients, client, node)
   claim if succeeds { @is_sound() }
 
+  // A write is either made at once or sent, and never both.
+  claim if succeeds {
+    if @holders.get(address / record_words - 1) is some(to) and to != node {
+      @memory == old @memory
+        and @has_sent(old self, Packet { client, to, cargo: :write(update, address, value) })
+    } else {
+      @memory.is_after(old @memory, update, address, value)
+    }
+  }
+
   proof is_in_no_queue_off_wire(self, client)
   holder = @holder_of(client, address, 1)
   @clients[client].thread.position += 1
   if holder == node {
-    @memory.write(update, address, value)
+    @write_here(client, update, address, value)
     @nodes[node].ready.push_back(client)
   } else {
-    @clients[client].writes_in_flight += 1
     @memory.prefetch(address)
     @send(node, client, holder, :write(update, address, value))
   }
+}
+
+fn Machine.write_here(edit self, client: Client, update: Update, address: Int, value: Int) {
+  // An older write can't land on top of this one.
+  proved require @own_writes_have_landed(client, address, 1)
+  claim @memory.is_after(old @memory, update, address, value)
+
+  @memory.write(update, address, value)
+}
+
+fn Machine.land_write(edit self, packet: Packet, update: Update, address: Int, value: Int) {
+  // A thread's messages land once each, as it made them and in that order.
+  proved require @is_sound_receiving(packet) and packet.cargo == :write(update, address, value)
+  proved require packet.client < @clients.size
+    and @clients[packet.client].unlanded.all().first() == packet
+  claim @memory.is_after(old @memory, update, address, value)
+  claim @is_sound()
+
+  edit state = @clients[packet.client]
+  state.writes_in_flight -= 1
+  state.unlanded = proof_only(state.unlanded.without_oldest())
+  @memory.write(update, address, value)
 }
 
 fn Machine.finish(edit self, node: Node, client: Client, value: Int) {
@@ -360,6 +398,7 @@ fn Machine.start_thread(edit self, client: Client) {
   home = @home_for(client, entry)
   @clients[client].home = home
   @clients[client].thread = Thread(entry, home)
+  @clients[client].unlanded = proof_only(@clients[client].unlanded.for_next_thread())
   @memory.prefetch(record.address_of(entry))
   @admit(home, client)
 }
@@ -377,12 +416,19 @@ fn Machine.send(edit self, node: Node, client: Client, to: Node, cargo: Cargo) {
 
   proved require @is_sound_holding(client) and @may_leave(Packet { client, to, cargo }, node)
   claim @is_sound()
+  claim if cargo is :write(_, _, _) { @has_sent(old self, Packet { client, to, cargo }) }
 
-  @network.send(node, Packet { client, to, cargo })
+  packet = Packet { client, to, cargo }
+  if cargo is :write(_, _, _) {
+    edit state = @clients[client]
+    state.writes_in_flight += 1
+    state.unlanded = proof_only(state.unlanded.with_newest(packet))
+  }
+
+  @network.send(node, packet)
   @busy.add(node)
 }
 
-// A thread waits until its packet has left the node, but not for it to arrive.
 fn Machine.run_link(edit self, node: Node) {
   proved require @is_sound()
   claim @is_sound()
@@ -404,6 +450,29 @@ fn Machine.run_link(edit self, node: Node) {
   }
 
   proof is_in_no_queue_off_wire(self, packet.client)
+  prove threads_follow_their_writes(@network.wire.items.items())
+  prove every client in 0..@clients.size {
+    writes_on(@network.wire.items.items(), client)
+      == writes_on((old self).network.wire.items.items(), client) + writes_in([packet], client)
+  }
+
+  prove every client in 0..@clients.size {
+    writes_in([packet], client)
+        + unsent_writes(@network.links, @clients[client].thread.place, client)
+      == unsent_writes((old self).network.links, @clients[client].thread.place, client)
+  }
+
+  prove unsent_writes(@network.links, @clients[packet.client].thread.place, packet.client).size == 0
+  prove @network_has_unlanded_writes([])
+  @after_sending(node, packet)
+}
+
+// A thread waits until its packet has left the node, but not for it to arrive.
+fn Machine.after_sending(edit self, node: Node, packet: Packet) {
+  proved require @is_sound_sending(node, packet)
+  claim @is_sound()
+
+  proof is_in_no_queue_off_wire(self, packet.client)
   edit thread = @clients[packet.client].thread
   match packet.cargo {
     :thread(_) => {
@@ -420,33 +489,43 @@ fn Machine.run_link(edit self, node: Node) {
 }
 
 fn Machine.deliver(edit self, packet: Packet) {
-  proved require if is_write(packet) { @is_sound() } else { @is_sound_holding(packet.client) }
-  proved require @may_cross(packet)
+  proved require @is_sound_receiving(packet)
   claim @is_sound()
-  claim if packet.cargo is :thread(_) { @has_arrived_intact(packet.client, packet.to) }
 
-  edit state = @clients[packet.client]
   match packet.cargo {
-    :thread(_) => {
-      if state.writes_in_flight > 0 { panic("a thread overtook its own write") }
-      state.thread.arrive(packet.to, @workload.live[state.thread.position])
-      @admit(packet.to, packet.client)
-    }
-    :write(update, address, value) => {
-      state.writes_in_flight -= 1
-      @memory.write(update, address, value)
-    }
+    :thread(_) => @take_in_thread(packet)
+    :write(update, address, value) => @land_write(packet, update, address, value)
     :result(value) => @take_result(packet.client, value)
-    :request(to, address) => {
-      if state.writes_in_flight > 0 { panic("a fetch overtook its thread's write") }
-
-      // The thread is stalled until the reply comes, so the words can go straight into its
-      // registers. The reply only has to take the right time and bytes.
-      @complete_load(packet.client, to, address)
-      @accesses.push(@now, :fetched(packet.to, packet.client, to.count))
-    }
+    :request(to, address) => @serve_request(packet, to, address)
     :reply(_) => @make_ready(packet.to, packet.client)
   }
+}
+
+fn Machine.take_in_thread(edit self, packet: Packet) {
+  proved require @is_sound_receiving(packet) and packet.cargo is :thread(_)
+  claim @is_sound() and @has_arrived_intact(packet.client, packet.to)
+
+  proof is_in_no_queue_off_wire(self, packet.client)
+  proof load_needs_its_base(@workload, @clients[packet.client].thread.position)
+  prove @clients[packet.client].writes_in_flight == 0
+  edit state = @clients[packet.client]
+  if state.writes_in_flight > 0 { panic("a thread overtook its own write") }
+  state.thread.arrive(packet.to, @workload.live[state.thread.position])
+  @admit(packet.to, packet.client)
+}
+
+fn Machine.serve_request(edit self, packet: Packet, to: Span, address: Int) {
+  proved require @is_sound_receiving(packet) and packet.cargo is :request(_, _)
+  claim @is_sound()
+
+  proof is_in_no_queue_off_wire(self, packet.client)
+  prove @clients[packet.client].writes_in_flight == 0
+  if @clients[packet.client].writes_in_flight > 0 { panic("a fetch overtook its thread's write") }
+
+  // The thread is stalled until the reply comes, so the words can go straight into its registers.
+  // The reply only has to take the right time and bytes.
+  @complete_load(packet.client, to, address)
+  @accesses.push(@now, :fetched(packet.to, packet.client, to.count))
 }
 
 fn Machine.admit(edit self, node: Node, client: Client) {

@@ -4,10 +4,50 @@
 // queue, it's "in hand".
 part of machine
 
-spec fn Machine.is_sound(self) -> Bool { @is_sound_holding(none) }
+spec fn Machine.is_sound(self) -> Bool { @keeps_rules(none, []) and @wire_agrees_with_threads() }
 
-spec fn Machine.is_sound_holding(self, in_hand: Client?) -> Bool {
-  @queues_agree_with_threads() and @has_each_thread_once(in_hand) and @fetchers_stay_home()
+spec fn Machine.is_sound_holding(self, client: Client) -> Bool {
+  @keeps_rules(client, []) and @wire_agrees_with_threads()
+}
+
+// The packet has just come off the wire.
+spec fn Machine.is_sound_receiving(self, packet: Packet) -> Bool {
+  @may_cross(packet)
+    and if is_write(packet) {
+      @keeps_rules(none, [packet]) and @wire_agrees_with_threads()
+    } else {
+      @is_sound_holding(packet.client)
+        and writes_on(@network.wire.items.items(), packet.client).size == 0
+    }
+}
+
+// The packet has just gone onto the wire, and its thread has yet to act on that.
+spec fn Machine.is_sound_sending(self, node: Node, packet: Packet) -> Bool {
+  wire = @network.wire.items.items()
+  @keeps_rules(if is_write(packet) { packet.client } else { none }, [])
+    and @may_leave(packet, node)
+    and @times_off_wire(packet.client) == 0
+    and unsent_writes(@network.links, :at(node), packet.client).size == 0
+    and wire.size > 0
+    and wire[wire.size - 1].1 == packet
+    and every at in 0..wire.size - 1 {
+      @may_cross(wire[at].1) and (wire[at].1.client != packet.client or is_write(wire[at].1))
+    }
+}
+
+spec fn Machine.wire_agrees_with_threads(self) -> Bool {
+  every item in @network.wire.items.items() { @may_cross(item.1) }
+}
+
+spec fn Machine.keeps_rules(self, in_hand: Client?, landing: [Packet]) -> Bool {
+  @queues_agree_with_threads()
+    and @has_each_thread_once(in_hand)
+    and @fetchers_stay_home()
+    and @network_has_unlanded_writes(landing)
+    and threads_follow_their_writes(@network.wire.items.items())
+    and every state in @clients {
+      own_writes_are_bound_elsewhere(@holders, state.unlanded.own, state.thread.place)
+    }
 }
 
 // This is why a reply can be sent to the node where its thread started.
@@ -59,7 +99,6 @@ spec fn Machine.queues_agree_with_threads(self) -> Bool {
     and every node, link in @network.links {
       every packet in link.queue.items() { @may_leave(packet, node) }
     }
-    and every item in @network.wire.items.items() { @may_cross(item.1) }
     and every item in @accesses.items.items() { @may_be_served(item.1) }
     and every client in @starting.items() { has_ended(@clients, client) }
 }
@@ -72,7 +111,11 @@ spec fn Machine.may_leave(self, packet: Packet, node: Int) -> Bool {
       and @clients[packet.client].migrant is some(before)
       and has_to_read_at(@workload, @holders, before, packet.to)
       and is_about_to_migrate(@workload, @clients[packet.client].thread, before, count)
-    :write(_, _, _) | :result(_) => is_at(@clients, packet.client, node)
+    :write(_, address, _) => is_at(@clients, packet.client, node)
+      and packet.to != node
+      and @holders.get(address / record_words - 1) == packet.to
+      and address >= 0
+    :result(_) => is_at(@clients, packet.client, node)
     :request(_, _) | :reply(_) => @may_cross(packet)
   }
 }
@@ -168,8 +211,85 @@ spec fn Access.client(self) -> Client {
   }
 }
 
+// The writes that a client has sent as messages and that memory doesn't have yet, oldest first. Its
+// last thread's may still be on their way when the next one starts.
+spec data Unlanded { earlier: List<Packet> = [], own: List<Packet> = [] }
+
+spec fn Unlanded.all(self) -> [Packet] { @earlier + @own }
+spec fn Unlanded.for_next_thread(self) -> Unlanded { Unlanded { earlier: @all() } }
+
+spec fn Unlanded.with_newest(self, write: Packet) -> Unlanded {
+  Unlanded { ..self, own: @own + [write] }
+}
+
+spec fn Unlanded.without_oldest(self) -> Unlanded {
+  if @earlier.size > 0 { return Unlanded { ..self, earlier: @earlier[1..] } }
+  if @own.size > 0 { Unlanded { own: @own[1..] } } else { self }
+}
+
+spec fn Machine.has_sent(self, before: Machine, write: Packet) -> Bool {
+  write.client < min(@clients.size, before.clients.size)
+    and @clients[write.client].unlanded.own == before.clients[write.client].unlanded.own + [write]
+}
+
+// None of the thread's writes to these words is still on its way.
+spec fn Machine.own_writes_have_landed(self, client: Client, first: Int, count: Int) -> Bool {
+  client < @clients.size and every packet in @clients[client].unlanded.own {
+    packet.cargo is :write(_, address, _) and not (first <= address < first + count)
+  }
+}
+
+// No write is lost, copied, changed or reordered on its way.
+spec fn Machine.network_has_unlanded_writes(self, landing: [Packet]) -> Bool {
+  every client, state in @clients {
+    state.writes_in_flight == state.unlanded.all().size
+      and state.unlanded.all()
+        == writes_in(landing, client)
+          + writes_on(@network.wire.items.items(), client)
+          + unsent_writes(@network.links, state.thread.place, client)
+  }
+}
+
+spec fn unsent_writes(links: [Link], place: Place, client: Int) -> [Packet] {
+  if place is :at(node) and node < links.size {
+    writes_in(links[node].queue.items(), client)
+  } else {
+    []
+  }
+}
+
+spec fn writes_in(packets: [Packet], client: Int) -> [Packet] {
+  packets.filter(packet => packet.client == client and is_write(packet))
+}
+
+spec fn writes_on(wire: [(Cycle, Packet)], client: Int) -> [Packet] {
+  writes_in(wire.map(item => item.1), client)
+}
+
+// A thread, its request or its result is behind all of its writes on the wire.
+spec fn threads_follow_their_writes(wire: [(Cycle, Packet)]) -> Bool {
+  opaque
+
+  every later in 0..wire.size {
+    every earlier in 0..later {
+      if wire[earlier].1.client == wire[later].1.client { is_write(wire[earlier].1) }
+    }
+  }
+}
+
+// So a thread can use its own node's memory without waiting for them.
+spec fn own_writes_are_bound_elsewhere(holders: [Node], own: [Packet], place: Place) -> Bool {
+  opaque
+
+  every packet in own {
+    packet.cargo is :write(_, address, _)
+      and holders.get(address / record_words - 1) == packet.to
+      and place != :at(packet.to)
+  }
+}
+
 proof fn strangers_are_in_no_queue(machine: Machine, client: Int) {
-  require machine.queues_agree_with_threads(), client >= machine.clients.size
+  require machine.is_sound(), client >= machine.clients.size
   claim machine.times_queued(client) == 0
 }
 
@@ -186,4 +306,10 @@ proof fn is_in_no_queue_off_wire(machine: Machine, client: Int) {
 
   claim every item in machine.accesses.items.items() { item.1.client() != client }
   claim every each in machine.starting.items() { each != client }
+}
+
+proof fn load_needs_its_base(workload: Workload, at: Position) {
+  claim if workload.program.instructions.get(at) is some(:load(_, from)) {
+    workload.live.get(at) is some(live) and has(live, from.base)
+  }
 }

@@ -5,7 +5,7 @@ import ./catalog { Catalog }
 import ./instruction { Update }
 import ./record { Entry, Field, address_of, record_words }
 
-pub type Memory { words: List<Int> }
+pub type Memory { pub readonly words: List<Int> }
 
 pub fn Memory.new(catalog: Catalog) -> Memory {
   var words = List.filled((catalog.count() + 1) * record_words, 0)
@@ -36,10 +36,27 @@ pub fn Memory.read(self, address: Int, count: u8) -> [Int] { @words[address..add
 pub fn Memory.prefetch(self, address: Int) { @words.prefetch(address) }
 
 pub fn Memory.write(edit self, update: Update, address: Int, value: Int) {
+  claim @is_after(old self, update, address, value)
+
   @words[address] = match update {
     :replace => value
     :increase => @words[address] +% value
   }
+}
+
+// These words are what one write makes of `before`.
+pub spec fn Memory.is_after(
+  self,
+  before: Memory,
+  update: Update,
+  address: Int,
+  value: Int,
+) -> Bool {
+  0 <= address < before.words.size
+    and @words == before.words.with_item_at(
+      address,
+      if update == :increase { before.words[address] +% value } else { value },
+    )
 }
 
 // A hash of every word, to show whether two runs left the same memory behind.

@@ -12,7 +12,8 @@ pub type Workload {
   pub readonly jobs: List<Entry>,  // The entries to run a thread for, in order.
 }
   // The machine carries the very registers that dead_registers.stet proves to be enough.
-  claim @live == liveness.live_registers(@program)
+  claim @live.size == @program.instructions.size
+  claim every at, step in @program.instructions { @live[at] == liveness.needed(step, at, @live) }
 
 // The jobs are shuffled, since in catalog order some layouts would happen to start every thread on
 // its own entry's node.
