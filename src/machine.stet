@@ -112,7 +112,7 @@ type Machine {
 pub fn run(workload: Workload, hardware: Hardware, layout: Layout, strategy: Strategy) -> Outcome {
   var machine = Machine(workload, hardware, layout, strategy)
   while machine.next_cycle() is some(cycle) {
-    invariant machine.is_sound()
+    invariant machine.is_sound() and machine.respects_slots()
 
     if hardware.max_cycles is some(limit) and cycle >= limit {
       fail OutOfTime { layout, strategy, unfinished: workload.jobs.size - machine.jobs_done }
@@ -130,7 +130,7 @@ fn Machine.new(
   layout: Layout,
   strategy: Strategy,
 ) -> Machine {
-  claim result.is_sound()
+  claim result.is_sound() and result.respects_slots()
 
   var machine = Machine {
     workload,
@@ -147,7 +147,7 @@ fn Machine.new(
   }
 
   for job, entry in workload.jobs.first_items(hardware.threads) {
-    invariant machine.clients.size == job and machine.is_sound()
+    invariant machine.clients.size == job and machine.is_sound() and machine.respects_slots()
 
     proof strangers_are_in_no_queue(machine, job)
     home = machine.home_for(Client(job), entry)
@@ -175,24 +175,24 @@ fn Machine.next_cycle(self) -> Cycle? {
 }
 
 fn Machine.run_cycle(edit self, cycle: Cycle) {
-  proved require @is_sound()
-  claim if succeeds { @is_sound() }
+  proved require @is_sound() and @respects_slots()
+  claim if succeeds { @is_sound() and @respects_slots() }
 
   @now = cycle
   while @network.receive(@now) is some(packet) {
-    invariant @is_sound()
+    invariant @is_sound() and @respects_slots()
 
     @deliver(packet)
   }
 
   while @accesses.pop_due(@now) is some(access) {
-    invariant @is_sound()
+    invariant @is_sound() and @respects_slots()
 
     @after_access(access)
   }
 
   while @starting.pop_front() is some(client) {
-    invariant @is_sound()
+    invariant @is_sound() and @respects_slots()
 
     @start_thread(client)
   }
@@ -200,7 +200,7 @@ fn Machine.run_cycle(edit self, cycle: Cycle) {
   // Nothing that a node does reaches another in the same cycle.
   var from = 0
   while @busy.first_from(from) is some(index) {
-    invariant @is_sound()
+    invariant @is_sound() and @respects_slots()
 
     node = Node(index)
     if @nodes[node].ready.pop_front() is some(client) { @issue(node, client) }
@@ -228,6 +228,7 @@ fn Machine.outcome(self) -> Outcome {
 fn Machine.issue(edit self, node: Node, client: Client) {
   proved require @is_sound_holding(client) and is_at(@clients, client, node)
   claim if succeeds { @is_sound() }
+  claim if (old self).respects_slots() { @respects_slots() }
 
   edit thread = @clients[client].thread
   if not thread.is_at(node) { panic("a thread ran on a node that it isn't at") }
@@ -288,6 +289,7 @@ fn Machine.migrate(edit self, node: Node, client: Client, to: Node) {
 fn Machine.after_access(edit self, access: Access) {
   proved require @is_sound_holding(access.client()) and @may_be_served(access)
   claim @is_sound()
+  claim if (old self).respects_slots() { @respects_slots() }
 
   match access {
     :local(node, client) => @make_ready(node, client)
@@ -393,6 +395,7 @@ fn Machine.take_result(edit self, client: Client, value: Int) {
 fn Machine.start_thread(edit self, client: Client) {
   proved require @is_sound_holding(client) and has_ended(@clients, client)
   claim @is_sound()
+  claim if (old self).respects_slots() { @respects_slots() }
 
   entry = @workload.jobs[@clients[client].job]
   home = @home_for(client, entry)
@@ -432,6 +435,7 @@ fn Machine.send(edit self, node: Node, client: Client, to: Node, cargo: Cargo) {
 fn Machine.run_link(edit self, node: Node) {
   proved require @is_sound()
   claim @is_sound()
+  claim if (old self).respects_slots() { @respects_slots() }
 
   packet = @network.transmit(node, @now) else return
   prove @may_leave(packet, node)
@@ -471,6 +475,7 @@ fn Machine.run_link(edit self, node: Node) {
 fn Machine.after_sending(edit self, node: Node, packet: Packet) {
   proved require @is_sound_sending(node, packet)
   claim @is_sound()
+  claim if (old self).respects_slots() { @respects_slots() }
 
   proof is_in_no_queue_off_wire(self, packet.client)
   edit thread = @clients[packet.client].thread
@@ -491,6 +496,7 @@ fn Machine.after_sending(edit self, node: Node, packet: Packet) {
 fn Machine.deliver(edit self, packet: Packet) {
   proved require @is_sound_receiving(packet)
   claim @is_sound()
+  claim if (old self).respects_slots() { @respects_slots() }
 
   match packet.cargo {
     :thread(_) => @take_in_thread(packet)

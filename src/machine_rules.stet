@@ -288,6 +288,23 @@ spec fn own_writes_are_bound_elsewhere(holders: [Node], own: [Packet], place: Pl
   }
 }
 
+// A node never holds more threads than it has slots, and none waits while a slot is free.
+spec fn Machine.respects_slots(self) -> Bool {
+  every node, state in @nodes {
+    @slots_known(node) == min(@hardware.slots, @workload.jobs.size)
+      and (state.free_slots == 0 or state.waiting.size == 0)
+  }
+}
+
+// The node's free slots, and one for each thread that's at the node and isn't waiting.
+spec fn Machine.slots_known(self, node: Int) -> Int {
+  require 0 <= node < @nodes.size
+
+  @nodes[node].free_slots
+    + @clients.count(state => state.thread.place is :at(here) and here == node)
+    - @nodes[node].waiting.size
+}
+
 proof fn strangers_are_in_no_queue(machine: Machine, client: Int) {
   require machine.is_sound(), client >= machine.clients.size
   claim machine.times_queued(client) == 0
