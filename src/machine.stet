@@ -2,7 +2,7 @@
 //
 // In each cycle, packets arrive, memory reads finish and new threads start. Then every node runs
 // one instruction of its next ready thread, and sends a little more on its link.
-part machine_rules
+part machine_rules, machine_lemmas
 
 import bitset { BitSet }
 import ./delay { Cycle, Delay, Latency }
@@ -112,8 +112,6 @@ type Machine {
 pub fn run(workload: Workload, hardware: Hardware, layout: Layout, strategy: Strategy) -> Outcome {
   var machine = Machine(workload, hardware, layout, strategy)
   while machine.next_cycle() is some(cycle) {
-    invariant machine.is_sound() and machine.respects_slots()
-
     if hardware.max_cycles is some(limit) and cycle >= limit {
       fail OutOfTime { layout, strategy, unfinished: workload.jobs.size - machine.jobs_done }
     }
@@ -230,13 +228,14 @@ fn Machine.issue(edit self, node: Node, client: Client) {
   claim if succeeds { @is_sound() }
   claim if (old self).respects_slots() { @respects_slots() }
 
+  proof is_in_no_queue_off_wire(self, client)
   edit thread = @clients[client].thread
   if not thread.is_at(node) { panic("a thread ran on a node that it isn't at") }
   step = @workload.program.instructions[thread.position]
   match registers.execute(edit thread.registers, step, thread.position) {
     :go_to(position) => {
       thread.position = position
-      @nodes[node].ready.push_back(client)
+      @line_up(node, client)
     }
     :read(to, address) => @read(node, client, to, address)
     :write(update, address, value) => @write(node, client, update, address, value)
@@ -300,10 +299,14 @@ fn Machine.after_access(edit self, access: Access) {
 fn Machine.complete_load(edit self, client: Client, to: Span, address: Int) {
   // A thread always sees its own earlier writes. Every load reads memory here.
   proved require @own_writes_have_landed(client, address, to.count)
+  proved require @is_sound_holding(client)
+  claim @is_sound_holding(client)
+    and @clients[client].thread.place == old @clients[client].thread.place
   claim every index in 0..Int(to.count) {
     @clients[client].thread.registers[to.first + index] == @memory.words[address + index]
   }
 
+  proof is_in_no_queue_off_wire(self, client)
   edit thread = @clients[client].thread
   words = @memory.read(address, to.count)
   registers.fill(edit thread.registers, to, words)
@@ -336,7 +339,7 @@ fn Machine.write(edit self, node: Node, client: Client, update: Update, address:
   @clients[client].thread.position += 1
   if holder == node {
     @write_here(client, update, address, value)
-    @nodes[node].ready.push_back(client)
+    @line_up(node, client)
   } else {
     @memory.prefetch(address)
     @send(node, client, holder, :write(update, address, value))
@@ -438,36 +441,7 @@ fn Machine.run_link(edit self, node: Node) {
   claim if (old self).respects_slots() { @respects_slots() }
 
   packet = @network.transmit(node, @now) else return
-  prove @may_leave(packet, node)
-  prove every client in 0..@clients.size {
-    @times_off_wire(client) + Int(client == packet.client) == (old self).times_off_wire(client)
-  }
-
-  prove every client in 0..@clients.size {
-    @times_on_wire(client)
-      == (old self).times_on_wire(client) + Int(client == packet.client and not is_write(packet))
-  }
-
-  prove (old self).times_on_wire(packet.client) == 0
-  prove every item in (old self).network.wire.items.items() {
-    item.1.client != packet.client or is_write(item.1)
-  }
-
-  proof is_in_no_queue_off_wire(self, packet.client)
-  prove threads_follow_their_writes(@network.wire.items.items())
-  prove every client in 0..@clients.size {
-    writes_on(@network.wire.items.items(), client)
-      == writes_on((old self).network.wire.items.items(), client) + writes_in([packet], client)
-  }
-
-  prove every client in 0..@clients.size {
-    writes_in([packet], client)
-        + unsent_writes(@network.links, @clients[client].thread.place, client)
-      == unsent_writes((old self).network.links, @clients[client].thread.place, client)
-  }
-
-  prove unsent_writes(@network.links, @clients[packet.client].thread.place, packet.client).size == 0
-  prove @network_has_unlanded_writes([])
+  proof transmitting_is_sound(old self, self, node, packet)
   @after_sending(node, packet)
 }
 
@@ -513,6 +487,8 @@ fn Machine.take_in_thread(edit self, packet: Packet) {
 
   proof is_in_no_queue_off_wire(self, packet.client)
   proof load_needs_its_base(@workload, @clients[packet.client].thread.position)
+
+  // This shows that the check below can't fail, so no claim depends on it.
   prove @clients[packet.client].writes_in_flight == 0
   edit state = @clients[packet.client]
   if state.writes_in_flight > 0 { panic("a thread overtook its own write") }
@@ -525,6 +501,8 @@ fn Machine.serve_request(edit self, packet: Packet, to: Span, address: Int) {
   claim @is_sound()
 
   proof is_in_no_queue_off_wire(self, packet.client)
+
+  // This shows that the check below can't fail, so no claim depends on it.
   prove @clients[packet.client].writes_in_flight == 0
   if @clients[packet.client].writes_in_flight > 0 { panic("a fetch overtook its thread's write") }
 
@@ -569,6 +547,14 @@ fn Machine.make_ready(edit self, node: Node, client: Client) {
   proved require @is_sound_holding(client) and is_at(@clients, client, node)
   claim @is_sound()
 
-  @nodes[node].ready.push_back(client)
+  @line_up(node, client)
   @busy.add(node)
+}
+
+// Puts a thread behind the node's other ready ones. The node has to be marked as busy too.
+fn Machine.line_up(edit self, node: Node, client: Client) {
+  proved require @is_sound_holding(client) and is_at(@clients, client, node)
+  claim @is_sound()
+
+  @nodes[node].ready.push_back(client)
 }

@@ -1,10 +1,23 @@
 // What's proved to hold between any two steps of the machine. None of this runs.
 //
 // A step takes one item off a queue and deals with it. Until the item's thread is put in another
-// queue, it's "in hand".
+// queue, it's "in hand". A write that has come off the wire and isn't in memory yet is "landing".
 part of machine
 
 spec fn Machine.is_sound(self) -> Bool { @keeps_rules(none, []) and @wire_agrees_with_threads() }
+
+spec fn Machine.keeps_rules(self, in_hand: Client?, landing: [Packet]) -> Bool {
+  @queues_agree_with_threads()
+    and @has_each_thread_once(in_hand)
+    and @fetchers_stay_home()
+    and @network_has_unlanded_writes(landing)
+    and threads_follow_their_writes(@network.wire.items.items())
+    and every state in @clients {
+      own_writes_are_bound_elsewhere(@holders, state.unlanded.own, state.thread.place)
+    }
+}
+
+// Partway through a step
 
 spec fn Machine.is_sound_holding(self, client: Client) -> Bool {
   @keeps_rules(client, []) and @wire_agrees_with_threads()
@@ -35,29 +48,7 @@ spec fn Machine.is_sound_sending(self, node: Node, packet: Packet) -> Bool {
     }
 }
 
-spec fn Machine.wire_agrees_with_threads(self) -> Bool {
-  every item in @network.wire.items.items() { @may_cross(item.1) }
-}
-
-spec fn Machine.keeps_rules(self, in_hand: Client?, landing: [Packet]) -> Bool {
-  @queues_agree_with_threads()
-    and @has_each_thread_once(in_hand)
-    and @fetchers_stay_home()
-    and @network_has_unlanded_writes(landing)
-    and threads_follow_their_writes(@network.wire.items.items())
-    and every state in @clients {
-      own_writes_are_bound_elsewhere(@holders, state.unlanded.own, state.thread.place)
-    }
-}
-
-// This is why a reply can be sent to the node where its thread started.
-spec fn Machine.fetchers_stay_home(self) -> Bool {
-  if @strategy == :fetch {
-    every state in @clients {
-      state.thread.place is :ended or state.thread.is_at(state.home)
-    }
-  }
-}
+// Where the threads are
 
 // A thread is always at exactly one node or in transit. A client with work left is in exactly one
 // queue of the whole machine, so its thread can't be lost or copied.
@@ -103,6 +94,10 @@ spec fn Machine.queues_agree_with_threads(self) -> Bool {
     and every client in @starting.items() { has_ended(@clients, client) }
 }
 
+spec fn Machine.wire_agrees_with_threads(self) -> Bool {
+  every item in @network.wire.items.items() { @may_cross(item.1) }
+}
+
 spec fn Machine.may_leave(self, packet: Packet, node: Int) -> Bool {
   match packet.cargo {
     :thread(count) => is_at(@clients, packet.client, node)
@@ -114,7 +109,6 @@ spec fn Machine.may_leave(self, packet: Packet, node: Int) -> Bool {
     :write(_, address, _) => is_at(@clients, packet.client, node)
       and packet.to != node
       and @holders.get(address / record_words - 1) == packet.to
-      and address >= 0
     :result(_) => is_at(@clients, packet.client, node)
     :request(_, _) | :reply(_) => @may_cross(packet)
   }
@@ -140,6 +134,56 @@ spec fn Machine.may_be_served(self, access: Access) -> Bool {
     :fetched(_, client, _) => is_at_home(@clients, client)
   }
 }
+
+// This is why a reply can be sent to the node where its thread started.
+spec fn Machine.fetchers_stay_home(self) -> Bool {
+  if @strategy == :fetch {
+    every state in @clients {
+      state.thread.place is :ended or state.thread.is_at(state.home)
+    }
+  }
+}
+
+spec fn is_at(clients: [ClientState], client: Client, node: Int) -> Bool {
+  client < clients.size and clients[client].thread.place is :at(here) and here == node
+}
+
+spec fn is_at_home(clients: [ClientState], client: Client) -> Bool {
+  client < clients.size and is_at(clients, client, clients[client].home)
+}
+
+spec fn has_ended(clients: [ClientState], client: Client) -> Bool {
+  client < clients.size and clients[client].thread.place is :ended
+}
+
+spec fn is_write(packet: Packet) -> Bool { packet.cargo is :write(_, _, _) }
+
+spec fn Access.client(self) -> Client {
+  match self {
+    :local(_, client) | :fetched(_, client, _) => client
+  }
+}
+
+// Slots
+
+// A node never holds more threads than it has slots, and none waits while a slot is free.
+spec fn Machine.respects_slots(self) -> Bool {
+  every node, state in @nodes {
+    @slots_known(node) == min(@hardware.slots, @workload.jobs.size)
+      and (state.free_slots == 0 or state.waiting.size == 0)
+  }
+}
+
+// The node's free slots, and one for each thread that's at the node and isn't waiting.
+spec fn Machine.slots_known(self, node: Int) -> Int {
+  require 0 <= node < @nodes.size
+
+  @nodes[node].free_slots
+    + @clients.count(state => state.thread.place is :at(here) and here == node)
+    - @nodes[node].waiting.size
+}
+
+// Migrations
 
 // A thread's live registers arrive unchanged. It's at the load that sent it, on the node that has
 // the memory for that load, with every live register as it was then.
@@ -191,25 +235,7 @@ spec fn address_to_read(workload: Workload, thread: Thread) -> Int? {
   thread.registers[from.base] +% Int(from.offset)
 }
 
-spec fn is_at(clients: [ClientState], client: Client, node: Int) -> Bool {
-  client < clients.size and clients[client].thread.place is :at(here) and here == node
-}
-
-spec fn is_at_home(clients: [ClientState], client: Client) -> Bool {
-  client < clients.size and is_at(clients, client, clients[client].home)
-}
-
-spec fn has_ended(clients: [ClientState], client: Client) -> Bool {
-  client < clients.size and clients[client].thread.place is :ended
-}
-
-spec fn is_write(packet: Packet) -> Bool { packet.cargo is :write(_, _, _) }
-
-spec fn Access.client(self) -> Client {
-  match self {
-    :local(_, client) | :fetched(_, client, _) => client
-  }
-}
+// Writes
 
 // The writes that a client has sent as messages and that memory doesn't have yet, oldest first. Its
 // last thread's may still be on their way when the next one starts.
@@ -285,48 +311,5 @@ spec fn own_writes_are_bound_elsewhere(holders: [Node], own: [Packet], place: Pl
     packet.cargo is :write(_, address, _)
       and holders.get(address / record_words - 1) == packet.to
       and place != :at(packet.to)
-  }
-}
-
-// A node never holds more threads than it has slots, and none waits while a slot is free.
-spec fn Machine.respects_slots(self) -> Bool {
-  every node, state in @nodes {
-    @slots_known(node) == min(@hardware.slots, @workload.jobs.size)
-      and (state.free_slots == 0 or state.waiting.size == 0)
-  }
-}
-
-// The node's free slots, and one for each thread that's at the node and isn't waiting.
-spec fn Machine.slots_known(self, node: Int) -> Int {
-  require 0 <= node < @nodes.size
-
-  @nodes[node].free_slots
-    + @clients.count(state => state.thread.place is :at(here) and here == node)
-    - @nodes[node].waiting.size
-}
-
-proof fn strangers_are_in_no_queue(machine: Machine, client: Int) {
-  require machine.is_sound(), client >= machine.clients.size
-  claim machine.times_queued(client) == 0
-}
-
-proof fn is_in_no_queue_off_wire(machine: Machine, client: Int) {
-  require machine.times_off_wire(client) == 0
-  claim every state in machine.nodes {
-    every each in state.ready.items() { each != client }
-      and every waiter in state.waiting.items() { waiter.client != client }
-  }
-
-  claim every link in machine.network.links {
-    every packet in link.queue.items() { packet.client != client }
-  }
-
-  claim every item in machine.accesses.items.items() { item.1.client() != client }
-  claim every each in machine.starting.items() { each != client }
-}
-
-proof fn load_needs_its_base(workload: Workload, at: Position) {
-  claim if workload.program.instructions.get(at) is some(:load(_, from)) {
-    workload.live.get(at) is some(live) and has(live, from.base)
   }
 }

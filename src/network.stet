@@ -91,7 +91,7 @@ pub fn Network.outbox(self, node: Node) -> read Deque<Packet> { @links[node].que
 // Runs a node's link for one cycle, and returns the packet that it finished sending, if any.
 pub inline fn Network.transmit(edit self, from: Node, now: Cycle) -> Packet? {
   claim match result {
-    some(packet) => @wire.items.items() == old @wire.items.items() + [(now + @wire.latency, packet)]
+    some(packet) => @has_transmitted(old self, from, packet)
     none => identical(@wire, old @wire)
   }
 
@@ -105,6 +105,15 @@ pub inline fn Network.transmit(edit self, from: Node, now: Cycle) -> Packet? {
   @traffic.count(packet.cargo, bytes)
   @wire.push(now, packet)
   packet
+}
+
+// The packet has gone from the front of the node's outbox to the back of the wire.
+pub spec fn Network.has_transmitted(self, before: Network, from: Node, packet: Packet) -> Bool {
+  from < min(@links.size, before.links.size)
+    and identical(@links, before.links.with_item_at(from, @links[from]))
+    and before.links[from].queue.items() == [packet] + @links[from].queue.items()
+    and @wire.items.items().last() is some((due, _))
+    and @wire.items.items() == before.wire.items.items() + [(due, packet)]
 }
 
 pub fn Network.receive(edit self, now: Cycle) -> Packet? { @wire.pop_due(now) }
