@@ -60,3 +60,13 @@ test "each sample gives its answer under every layout, migrating or fetching" {
   expect_answer(depth_source, tree, files.sum(file => depth(tree, file)))
   expect_answer(usage_source, tree, files.sum(file => tree.sizes[file]))
 }
+
+test "each layout and strategy is given its own run's outcome" {
+  workload = Workload(assembly.assemble(list_source), catalog.generate(300, seed: 7), seed: 1)
+  for comparison in compare(workload, hardware, Layout.all) {
+    for strategy in Strategy.all {
+      expect comparison.outcome(strategy)
+        == machine.run(workload, hardware, comparison.layout, strategy)
+    }
+  }
+}

@@ -28,3 +28,8 @@ test "conditions compare signed words" {
   expect Condition.all.map(condition => condition.holds(-1, 0)) == [false, true, true, false]
   expect Condition.all.map(condition => condition.holds(3, 3)) == [true, false, false, true]
 }
+
+test "a shift uses all six low bits of its distance" {
+  expect Operator.shift_left.apply(3, each(40, 64 + 40)) == 3 << 40
+  expect Operator.shift_right.apply(-(3 << 40), each(40, 64 + 40)) == -3
+}

@@ -34,3 +34,15 @@ test "every layout gives each node a fair share of a large catalog" {
     expect 4_000 < placed.count(holder => holder == node) < 6_000
   }
 }
+
+test "the scattered layout follows no stride, so an entry shares a node with any other by chance" {
+  placed = Layout.scattered.place(catalogs.generate(20_000, 1), 4)
+  for stride in 1..=8 {
+    var together = 0
+    for entry in stride..placed.size {
+      if placed[entry] == placed[entry - stride] { together += 1 }
+    }
+
+    expect 4_000 < together < 6_000
+  }
+}

@@ -163,6 +163,26 @@ test "a bad address is a fault" {
   expect run_for_root("load r1-r2, [r0 + spare]\nreturn 0") fails Fault { address: 11, .. }
 }
 
+test "a fault names the entry whose thread made it" {
+  // Each file's size is used as an address, and only the second file's is a bad one.
+  workload = flat_workload(".each file\nload r1, [r0 + size]\nload r1, [r1]\nreturn 0", [6, 99, 6])
+  expect run(workload, three_nodes, :striped, each(Strategy.all)) fails Fault {
+    entry: 2,
+    position: 1,
+    address: 99,
+  }
+}
+
+test "a run that's out of time says which it was, and counts only the unfinished threads" {
+  workload = flat_workload(".each entry\nload r1, [r0]\nreturn r1")
+  hardware = Hardware { ..three_nodes, nodes: 1, slots: 1, max_cycles: 11 }
+  expect run(workload, hardware, :blocked, :fetch) fails OutOfTime {
+    layout: :blocked,
+    strategy: :fetch,
+    unfinished: 2,
+  }
+}
+
 test "a run may use all of its cycles, and no more" {
   workload = flat_workload(".each folder\nload r1, [r0]\nreturn r1")
   expect run(workload, Hardware { ..three_nodes, max_cycles: 11 }, :striped, :fetch).cycles == 11

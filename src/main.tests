@@ -140,8 +140,9 @@ test "every option reaches the run that's reported" with scenarios {
   comparisons = comparison.compare(workload, hardware, [:scattered, :subtrees])
   with_tool(() => {
     write_file("up.asm", source)
-    expect run_command("run up.asm {options}")
-      == CommandResult { stdout: report.report(workload, hardware, comparisons) }
+    result = run_command("run up.asm {options}")
+    expect result == CommandResult { stdout: report.report(workload, hardware, comparisons) }
+    expect result.stdout.contains("\n11 at a time, on 3 nodes with 2 slots each\n")
   })
 }
 
