@@ -22,8 +22,11 @@ SPEC.md is a short brief, so these were decided here. Each can change which side
 - The root is entry 0, and entry n is at address 6 × (n + 1).
 - Entries are shuffled by the seed, and then dealt to `--threads` clients. Each starts its next thread when its last one's result has come home.
 - A thread that's leaving is still at its node, and holds its slot, until its last byte is sent. Only sending is limited by bandwidth, and receiving isn't.
+- A freed slot goes to the thread that has waited longest. After an instruction, a thread goes behind its node's other ready threads.
+- In a cycle, packets arrive first, then memory reads finish, and then new threads start. Last, each node in order runs an instruction and then sends.
 - Messages and fetches need no slot at the node that they go to.
 - A thread isn't evicted, so threads that wait in a loop can hold every slot of a node forever. There's no limit on cycles unless `--max-cycles` gives one.
 - Threads that race can give different answers in different runs. The report then lists each run's answer, and the exit code is still 0.
-- The report lists at most three crowded nodes and three bouncing loads for each run, worst first.
+- "Left the same memory" means that the runs' 64-bit checksums are equal. A difference in one word always shows, but a program that was built to collide could hide a larger one.
+- The report lists at most three crowded nodes and three bouncing loads for each run, worst first. Nodes are ranked by the cycles that threads waited there, and loads by their bounces.
 - `assemble` refuses to overwrite its own input.

@@ -65,18 +65,25 @@ A byte program is `ff 72 6f 61 6d 00 01`, then 0, 1 or 2 for entry, file or fold
 | 4 to 7 | The VALUE or OFFSET |
 
 ## What's proved, and what's tested
-Proved:
-- When a thread departs and arrives with the same set of live registers, those registers and its program counter are unchanged, and in between it's in transit. That the machine passes the same set at both ends is only tested.
-- Registers that the analysis calls dead never affect an instruction, or the live registers after it. That it keeps no more than it needs is only tested.
-- A node only sends a thread when its next instruction is a load from a record on another node, and sends it to that node. The fetching machine never sends one.
+Proved of the machine, for every program, catalog and setting, after every step of a run (src/machine_rules.stet):
+- **A thread is at exactly one node or in transit.** Until its result is home it's in exactly one of the machine's queues, and that queue agrees with where the thread is. The proof doesn't say that it ever gets its turn.
+- **Its live registers arrive unchanged.** It arrives at the load that sent it, on the node that holds that load's record, with every live register as it was at that load.
+- **It only migrates to read.** A node only sends a thread when its next instruction is a load from a record on another node. The fetching machine never sends one.
+- **It sees its own earlier writes.** A write is either made at once or sent. A thread's messages reach memory unchanged, in order and at most once, and none is dropped. When it loads a word, or writes one on its own node, all that it sent to that word has landed, and a load gives it what memory then holds. Other threads may have written there since. That the machine hands on each write's address and value from its instruction, and fetches the words that a load names, is only tested.
+- **A node has no more threads in slots than it has slots,** and no thread waits while one is free.
+
+Proved of programs:
+- Registers that the machine leaves behind never affect an instruction, or the live registers after it. That it carries no more than it needs is only tested.
 - Every instruction reads back from its bytes, no file can panic the byte decoder, and no accepted program can jump or run outside itself.
 
+The proofs of the machine say nothing about a run that panics or runs out of memory, and don't show that a run ends.
+
 Checked during every run, which panics otherwise:
-- A thread only runs on, leaves or ends at the node where it is, and only arrives if it's in transit. Every thread has finished when the run ends.
-- All of a thread's writes have landed before it arrives anywhere, and before its fetch is served.
+- Every thread has finished when the run ends.
+- Indexes are in range, and counts don't overflow.
 
 Only tested:
-- In every cycle, each thread is at exactly one node or in transit, and no node has more threads in slots than it has slots.
-- A thread sees its own writes. Answers, final memory, traffic, visits and bounces match a plain version (src/model.tests) on generated programs and machines.
-- Cycle counts match that version when one thread runs at a time. With several, cycles and waits are only checked on examples worked out by hand.
-- The assembler, the layouts, the catalogs and the report.
+- Answers, final memory, traffic, visits and bounces match a plain version that runs one thread at a time and applies each write at once (src/model.tests), on generated programs and machines.
+- With many threads, even ones that race, every figure of a run matches a second plain version that goes through each cycle (src/timing.tests). That covers the cycles, the order of turns and slots, and the crowding. Both versions share the machine's memory, layouts and arithmetic, which have tests of their own.
+- Each option reaches the machine, the same command gives the same report, and the table of results above matches real runs.
+- The assembler, the layouts, the catalogs and the report, with its rankings and its verdict on whether the runs agree.
