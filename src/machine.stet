@@ -228,7 +228,6 @@ fn Machine.issue(edit self, node: Node, client: Client) {
   claim if succeeds { @is_sound() }
   claim if (old self).respects_slots() { @respects_slots() }
 
-  proof is_in_no_queue_off_wire(self, client)
   edit thread = @clients[client].thread
   if not thread.is_at(node) { panic("a thread ran on a node that it isn't at") }
   step = @workload.program.instructions[thread.position]

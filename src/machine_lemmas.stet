@@ -49,16 +49,6 @@ proof fn transmitting_is_sound(before: Machine, after: Machine, node: Node, pack
 
   is_in_no_queue_off_wire(after, packet.client)
   prove threads_follow_their_writes(after.network.wire.items.items())
-  prove every client in 0..after.clients.size {
-    writes_on(after.network.wire.items.items(), client)
-      == writes_on(before.network.wire.items.items(), client) + writes_in([packet], client)
-  }
-
-  prove every client in 0..after.clients.size {
-    writes_in([packet], client)
-        + unsent_writes(after.network.links, after.clients[client].thread.place, client)
-      == unsent_writes(before.network.links, after.clients[client].thread.place, client)
-  }
 
   prove unsent_writes(
     after.network.links,
