@@ -152,6 +152,12 @@ test "a client's next thread doesn't start in the cycle that its last one ended,
   expect run(workload, hardware, :striped, :migrate).cycles == 30
 }
 
+test "threads that run one at a time don't all start on the root's node" {
+  workload = flat_workload(".each entry\nreturn 1", List.filled(29, 0))
+  outcome = run(workload, Hardware { ..three_nodes, threads: 1 }, :striped, :migrate)
+  expect outcome.nodes.map(node => node.visits) == [10, 10, 10]
+}
+
 test "a bad address is a fault" {
   expect run_for_root("load r1, [r0 + parent]\nload r1, [r1 + next]\nreturn 0") fails Fault {
     entry: 0,
