@@ -292,3 +292,36 @@ test "a thread reads back each write, however slow the links and wherever it has
   workload = workload_of(parts, [8, 10], seed: 1)
   for strategy in Strategy.all { check(workload, small.hardware(), layout, strategy) }
 }
+
+// These two don't use the plain version, which could share a mistake about where threads start.
+
+test "threads start evenly over the nodes, however many run at a time" (
+  small: SmallHardware,
+  layout: Layout,
+  seed: Int,
+) {
+  // A thread that fetches only visits the node where it starts.
+  hardware = Hardware { ..small.hardware(), start: :spread }
+  outcome = machine.run(workload_of([], [], seed), hardware, layout, :fetch)
+  starts = outcome.nodes.map(node => node.visits)
+  expect starts.all(one => starts.all(other => one - other <= 1))
+}
+
+test "a machine's speed and room never change the traffic of threads that don't race" (
+  parts: List<Part>,
+  one: SmallHardware,
+  other: SmallHardware,
+  layout: Layout,
+  strategy: Strategy,
+) {
+  workload = workload_of(parts, [], seed: 1)
+  alike = SmallHardware {
+    ..other,
+    nodes: one.nodes,
+    header_bytes: one.header_bytes,
+    start: one.start,
+  }
+
+  expect machine.run(workload, one.hardware(), layout, strategy).traffic
+    == machine.run(workload, alike.hardware(), layout, strategy).traffic
+}
