@@ -5,8 +5,8 @@ SPEC.md is a short brief, so these were decided here. Each can change which side
 - **Does the fetching machine have a cache?** It has none. A load may name several words of one record, and one fetch brings exactly those. A cache would help fetching most on data that every thread reads, such as the root folder.
 - **What does a packet cost?** A header, plus 8 bytes for each register, address or value in it. A thread also carries a 2-byte program counter.
 - **Does a thread have to come home?** No, but its result does, as a message that counts as traffic.
-- **Where does a thread start?** On a node that has nothing to do with its entry, as a query from outside would. `--start local` starts it at its entry, and that launch costs no traffic.
-- **Are writes acknowledged?** No. The network keeps packets in order, which is enough for a thread to see its own writes.
+- **Where does a thread start?** On each node in turn, whatever its entry is, as a query from outside would. `--start local` starts it at its entry, and that launch costs no traffic.
+- **Are writes acknowledged?** No. The network keeps packets in order, which is enough for a thread to see its own writes. But the next thread can start on another node before they land, so threads can race even with `--threads 1`. Waiting for the writes would prevent that, and would add cycles to a program that ends with one.
 
 ## Rules that must always hold
 1. A thread is always at exactly one node or in transit.

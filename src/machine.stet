@@ -20,7 +20,7 @@ pub type Count = Int where it >= 1
 
 // Where a thread starts, which is also where its result has to go.
 pub type Start =
-  | spread  // on its client's node, wherever its entry is
+  | spread  // on each node in turn, wherever its entry is
   | local   // on the node that holds its entry
 
 pub data Hardware {
@@ -148,7 +148,7 @@ fn Machine.new(
     invariant machine.clients.size == job and machine.is_sound() and machine.respects_slots()
 
     proof strangers_are_in_no_queue(machine, job)
-    home = machine.home_for(Client(job), entry)
+    home = machine.home_for(job)
     machine.clients.push(ClientState { home, job, thread: Thread(entry, home) })
     machine.admit(home, Client(job))
   }
@@ -156,10 +156,10 @@ fn Machine.new(
   machine
 }
 
-fn Machine.home_for(self, client: Client, entry: Entry) -> Node {
+fn Machine.home_for(self, job: Size) -> Node {
   match @hardware.start {
-    :spread => Node(client % @hardware.nodes)
-    :local => @holders[entry]
+    :spread => Node(job % @hardware.nodes)
+    :local => @holders[@workload.jobs[job]]
   }
 }
 
@@ -399,8 +399,9 @@ fn Machine.start_thread(edit self, client: Client) {
   claim @is_sound()
   claim if (old self).respects_slots() { @respects_slots() }
 
-  entry = @workload.jobs[@clients[client].job]
-  home = @home_for(client, entry)
+  job = @clients[client].job
+  entry = @workload.jobs[job]
+  home = @home_for(job)
   @clients[client].home = home
   @clients[client].thread = Thread(entry, home)
   @clients[client].unlanded = proof_only(@clients[client].unlanded.for_next_thread())

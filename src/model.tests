@@ -246,7 +246,7 @@ fn check(workload: Workload, hardware: Hardware, layout: Layout, strategy: Strat
 
   for job, entry in workload.jobs {
     home = match hardware.start {
-      :spread => job % hardware.threads % hardware.nodes
+      :spread => job % hardware.nodes
       :local => Int(holders[entry])
     }
 

@@ -240,7 +240,7 @@ fn plain_run(
 
   for job, entry in workload.jobs {
     home = match hardware.start {
-      :spread => job % hardware.threads % hardware.nodes
+      :spread => job % hardware.nodes
       :local => Int(plain.holders[entry])
     }
 
