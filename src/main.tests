@@ -185,6 +185,15 @@ test "a catalog can come from a file or from standard input" with scenarios {
   })
 }
 
+// A shell script that was saved with CR LF makes such names, and so does a Mac's folder icon.
+test "a name that ends in a carriage return keeps it" with scenarios {
+  lines = each("4096 .\n4096 ./build\r\n3 ./build\r/a\n", "4096 .\n1 ./Icon\n2 ./Icon\r\n")
+  with_tool(() => {
+    report = run_command("run size.asm --catalog -", input: lines).stdout
+    expect report.contains("a catalog of 3 entries\n") and report.contains("the answer 3,")
+  })
+}
+
 test "a catalog that can't be used is refused with the reason" with scenarios {
   with_tool(() => {
     expect run_command("run size.asm --catalog x") == refused("x: no such file or folder")
