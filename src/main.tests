@@ -194,6 +194,53 @@ test "a name that ends in a carriage return keeps it" with scenarios {
   })
 }
 
+// What a name may have in it that a reader of lines or paths could take for something else.
+table Piece | text: Str {
+  letter    | "a"
+  digit     | "7"
+  space     | " "
+  tab       | "\t"
+  cr        | "\r"
+  dots      | ".."
+  backslash | "\\"
+  mark      | "\u{feff}"
+}
+
+table Ending | text: Str {
+  lf         | "\n"
+  cr_lf      | "\r\n"
+}
+
+data Listed { folder: u8, first: Piece, rest: List<Piece>, size: u32 }
+
+test "any tree reads back from find's list, and from a Windows editor's copy of it" (
+  entries: List<Listed>,
+  ending: Ending,
+  has_mark: Bool,
+  ends_last_line: Bool,
+) with scenarios {
+  var tree = Catalog(), paths: List<Text> = ["."]
+  for Listed { folder, first, rest, size } in entries {
+    parent = Int(folder) % paths.size
+    path = "{paths[parent]}/{first.text}" + rest.first_items(2).map(piece => piece.text).join("")
+    if paths.has(path) { continue }
+    paths.push(path)
+    tree.add(u32(parent), size)
+  }
+
+  lines = List.filled_by(paths.size, at => "{tree.sizes[at]} {paths[at]}")
+  list = (if has_mark { "\u{feff}" } else { "" })
+    + lines.join(ending.text)
+    + (if ends_last_line { ending.text } else { "" })
+  workload = Workload(assembly.assemble(size_source), tree, seed: 1)
+  hardware = Experiment { layouts: [], catalog: none, entries: none, max_cycles: none }.hardware()
+  expected = report.report(workload, hardware, comparison.compare(workload, hardware, [:folders]))
+  with_tool(() => {
+    expect run_command("run size.asm --catalog - --layout folders", input: list)
+      == CommandResult { stdout: expected }
+  })
+}
+
 test "a catalog that can't be used is refused with the reason" with scenarios {
   with_tool(() => {
     expect run_command("run size.asm --catalog x") == refused("x: no such file or folder")
