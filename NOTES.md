@@ -19,6 +19,7 @@ SPEC.md is a short brief, so these were decided here. Each can change which side
 ## Other rules
 - A folder is an entry that has entries in it, so an empty directory counts as a file.
 - A catalog's lines may come in any order. A folder with no line of its own has size 0, a path that's listed twice is refused, and `..` is an ordinary name.
+- A catalog's lines may end in LF or in CR LF. If any that isn't empty ends in LF alone, a CR at the end of another is part of a name, so one list can't mix the two.
 - The root is entry 0, and entry n is at address 6 × (n + 1).
 - Entries are shuffled by the seed, and then dealt to `--threads` clients. Each starts its next thread when its last one's result has come home.
 - A thread that's leaving is still at its node, and holds its slot, until its last byte is sent. Only sending is limited by bandwidth, and receiving isn't.

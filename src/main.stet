@@ -6,6 +6,7 @@ import ./assembly
 import ./catalog { Catalog, EntryCount }
 import ./comparison
 import ./delay { Latency }
+import ./find_list
 import ./layout { Layout, NodeCount }
 import ./listing
 import ./machine { Count, Hardware, Start }
@@ -68,7 +69,7 @@ fn read_program(file: cli.File) -> Program {
 
 fn read_catalog(file: cli.FileOrDash) -> Catalog {
   var reader = PathReader(), line_number = 0
-  io.reader_or_stdin(file.path()).each_line(line => {
+  find_list.each_line(io.reader_or_stdin(file.path()), line => {
     line_number += 1
     reader.add_line(line)
   }) catch e {

@@ -15,3 +15,7 @@ widest=$(answer "$programs/list.asm" --entries 1000000 --nodes 65536 --threads 1
 
 awk 'BEGIN { printf "1 "; for (i = 0; i < 500000; i++) printf "d/"; print "file" }' > deep.txt
 answer "$programs/depth.asm" --catalog deep.txt | grep -qF 'answer 500,001,'
+
+# A list with CR LF endings is only known to be one when all of it has been seen.
+awk 'BEGIN { for (i = 0; i < 300000; i++) printf "5 d%d\r\n1 d%d/file\r\n", i, i }' |
+  answer "$programs/usage.asm" --catalog - --layout blocked | grep -qF 'answer 300,000,'
