@@ -86,5 +86,6 @@ Only tested:
 - Answers, final memory, traffic, visits and bounces match a plain version that runs one thread at a time and applies each write at once (src/model.tests), on generated programs and machines.
 - With many threads, even ones that race, every figure of a run matches a second plain version that goes through each cycle (src/timing.tests). That covers the cycles, the order of turns and slots, and the crowding. Both versions share the machine's memory, layouts and arithmetic, which have tests of their own.
 - Threads start evenly, and unless they race, the traffic doesn't depend on the machine's speed, its slots or `--threads`.
+- The programs in programs/ give the answers that they promise, on generated trees.
 - Each option reaches the machine, the same command gives the same report, and the table of results above matches real runs.
 - The assembler, the layouts, the catalogs and the report, with its rankings and its verdict on whether the runs agree.

@@ -2,7 +2,9 @@
 ; more live registers to carry. The answer is the sum of all the statistics.
 .each folder
         load r1, [r0 + child]
-        set r5, 2147483647
+        set r5, 1
+        shl r5, r5, 63
+        sub r5, r5, 1              ; this wraps round to the largest word
 again:  load r0-r1, [r1 + size]    ; the size and the next link
         add r2, r2, 1              ; the count
         add r3, r3, r0             ; the sum
