@@ -69,7 +69,7 @@ Proved of the machine, for every program, catalog and setting, after every step 
 - **A thread is at exactly one node or in transit.** Until its result is home it's in exactly one of the machine's queues, and that queue agrees with where the thread is. The proof doesn't say that it ever gets its turn.
 - **Its live registers arrive unchanged.** It arrives at the load that sent it, on the node that holds that load's record, with every live register as it was at that load.
 - **It only migrates to read.** A node only sends a thread when its next instruction is a load from a record on another node. The fetching machine never sends one.
-- **It sees its own earlier writes.** A write is either made at once or sent. A thread's messages reach memory unchanged, in order and at most once, and none is dropped. When it loads a word, or writes one on its own node, all that it sent to that word has landed, and a load gives it what memory then holds. Other threads may have written there since. That the machine hands on each write's address and value from its instruction, and fetches the words that a load names, is only tested.
+- **It sees its own earlier writes.** A write is either made at once or sent. A thread's messages reach memory unchanged, in order and at most once, and one that hasn't is still in the network. When it loads a word, or writes one on its own node, all that it sent to that word has landed, and a load gives it what memory then holds. Other threads may have written there since. Three things are only tested: that loads and writes use the addresses, values and registers that their instructions name, that nothing else changes memory, and that a run goes on until its last write has landed.
 - **A node has no more threads in slots than it has slots,** and no thread waits while one is free.
 
 Proved of programs:
