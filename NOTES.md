@@ -8,6 +8,12 @@ SPEC.md is a short brief, so these were decided here. Each can change which side
 - **Where does a thread start?** On each node in turn, whatever its entry is, as a query from outside would. `--start local` starts it at its entry, and that launch costs no traffic.
 - **Are writes acknowledged?** No. The network keeps packets in order, which is enough for a thread to see its own writes. But the next thread can start on another node before they land, so threads can race even with `--threads 1`. Waiting for the writes would prevent that, and would add cycles to a program that ends with one.
 
+These can surprise a user, and are the owner's to decide.
+- **Should a run that can't end be stopped?** A thread isn't evicted, so threads that wait in a loop can hold every slot of a node forever. The command then prints nothing, not even a fault in one of its other runs, unless `--max-cycles` gives a limit. A default limit would end that, and would also stop some large runs that are sound.
+- **Should a name be able to hold a line feed?** It can't. Such a list is usually refused, but if the rest of the name looks like `12 notes`, it's read as another file. Accepting lists that `find` ends with `\0` would cure that.
+- **Should an empty list be refused?** It's read as a root of size 0, so a `find` that failed gives a report on one file, and the exit code is 0.
+- **Should "left the same memory" be exact?** It means that the runs' 64-bit checksums are equal. A difference in one word always shows, but a program of a dozen instructions can be built to hide one in two words. Comparing the words would mean keeping a finished run's memory.
+
 ## Rules that must always hold
 1. A thread is always at exactly one node or in transit.
 2. A thread's live registers arrive unchanged, and leaving the others behind never changes what it computes.
@@ -19,15 +25,15 @@ SPEC.md is a short brief, so these were decided here. Each can change which side
 ## Other rules
 - A folder is an entry that has entries in it, so an empty directory counts as a file.
 - A catalog's lines may come in any order. A folder with no line of its own has size 0, a path that's listed twice is refused, and `..` is an ordinary name.
+- A listed entry counts as made where it's first named, so the order of the lines changes the layouts. The root is `.` or `/`, so the folders above find's starting point are entries too.
 - A catalog's lines may end in LF or in CR LF. If any that isn't empty ends in LF alone, a CR at the end of another is part of a name, so one list can't mix the two.
 - The root is entry 0, and entry n is at address 6 × (n + 1).
+- A shift uses the low six bits of its distance, and `shr` keeps the sign.
 - Entries are shuffled by the seed, and then dealt to `--threads` clients. Each starts its next thread when its last one's result has come home.
 - A thread that's leaving is still at its node, and holds its slot, until its last byte is sent. Only sending is limited by bandwidth, and receiving isn't.
 - A freed slot goes to the thread that has waited longest. After an instruction, a thread goes behind its node's other ready threads.
 - In a cycle, packets arrive first, then memory reads finish, and then new threads start. Last, each node in order runs an instruction and then sends.
 - Messages and fetches need no slot at the node that they go to.
-- A thread isn't evicted, so threads that wait in a loop can hold every slot of a node forever. There's no limit on cycles unless `--max-cycles` gives one.
 - Threads that race can give different answers in different runs. The report then lists each run's answer, and the exit code is still 0.
-- "Left the same memory" means that the runs' 64-bit checksums are equal. A difference in one word always shows, but a program that was built to collide could hide a larger one.
 - The report lists at most three crowded nodes and three bouncing loads for each run, worst first. Nodes are ranked by the cycles that threads waited there, and loads by their bounces.
 - `assemble` refuses to overwrite its own input.
