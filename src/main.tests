@@ -11,6 +11,10 @@ fn refused(message: Str) -> CommandResult {
   CommandResult { exit_code: 2, stderr: "roam: {message}\n" }
 }
 
+fn stopped(message: Str) -> CommandResult {
+  CommandResult { exit_code: 1, stderr: "roam: {message}\n" }
+}
+
 test "assembly and its bytes have the same listing" with scenarios {
   expected = """
     .each file
@@ -56,6 +60,7 @@ test "a reader that goes away ends the tool with 141" with scenarios {
 
 // Striped over two nodes, the root and its second file are on node 0, and its first is on node 1.
 const tiny_run = "--entries 3 --nodes 2 --layout striped"
+const listed_run = "--catalog - --nodes 2 --layout striped"
 const hop_source = """
   .each folder
   load r1, [r0 + child]
@@ -268,6 +273,52 @@ test "a race that only shows in memory is pointed out too" with scenarios {
   with_tool(() => {
     write_file("race.asm", ".each file\nload r1, [r0]\nstore [r2 + 10], r0\nreturn 0")
     expect run_command("run race.asm --entries 200").stdout.contains("The runs disagree")
+  })
+}
+
+test "threads that run one at a time don't race" with scenarios {
+  source = """
+    .each file
+    load r1, [r0 + parent]
+    load r2, [r1 + total]
+    add r2, r2, 1
+    store [r1 + total], r2
+    return r2
+    """
+  expected = """
+    5 threads, one for each file in a catalog of 6 entries
+    1 at a time, on 2 nodes with 16 slots each
+
+    Traffic
+    layout   strategy  migrations  bytes carried  fetches  writes  all bytes  cycles
+    striped  migrate            6            108        0       0        140   1,027
+    striped  fetch              0              0        5       2        208   1,425
+
+    Migrating against fetching (below 1, migrating wins)
+    layout   bytes  cycles
+    striped   0.67    0.72
+
+    No thread lost a cycle waiting for a slot.
+
+    Loads that most often send a thread straight back where it came from
+    layout   load                      migrations  bounces  share
+    striped  1: load r2, [r1 + total]           3        2    67%
+
+    Every run gave the answer 15, and left the same memory.
+
+    """
+  with_tool(() => {
+    write_file("count.asm", source)
+    expect run_command("run count.asm {listed_run} --threads 1", input: "1 a\n1 b\n1 c\n1 d\n1 e\n")
+      == CommandResult { stdout: expected }
+  })
+}
+
+test "a thread whose write is still on its way is one of the threads left" with scenarios {
+  with_tool(() => {
+    write_file("send.asm", ".each folder\nset r1, 12\nstore [r1 + total], r1\nreturn 0\n")
+    expect run_command("run send.asm {listed_run} --max-cycles 50", input: "1 a\n")
+      == stopped("the striped layout's migrate run reached --max-cycles with 1 thread left")
   })
 }
 
