@@ -396,6 +396,9 @@ fn Machine.take_result(edit self, client: Client, value: Int) {
 
 fn Machine.start_thread(edit self, client: Client) {
   proved require @is_sound_holding(client) and has_ended(@clients, client)
+
+  // A thread starts only when every write of the one before it is in memory.
+  proved require @clients[client].unlanded.all().size == 0
   claim @is_sound()
   claim if (old self).respects_slots() { @respects_slots() }
 

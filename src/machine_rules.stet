@@ -258,9 +258,9 @@ spec fn Machine.has_sent(self, before: Machine, write: Packet) -> Bool {
     and @clients[write.client].unlanded.own == before.clients[write.client].unlanded.own + [write]
 }
 
-// None of the thread's writes to these words is still on its way.
+// No write to these words is still on its way, from the thread or from its client's earlier ones.
 spec fn Machine.own_writes_have_landed(self, client: Client, first: Int, count: Int) -> Bool {
-  client < @clients.size and every packet in @clients[client].unlanded.own {
+  client < @clients.size and every packet in @clients[client].unlanded.all() {
     packet.cargo is :write(_, address, _) and not (first <= address < first + count)
   }
 }

@@ -205,6 +205,20 @@ pub fn workload_of(parts: [Part], kept: [Data], seed: Int) -> Workload {
   Workload(Program(:entry, steps), catalog.generate(24, seed), seed)
 }
 
+// Makes the threads race, by having each use the total of the entry that it has roamed to, in place
+// of its own. What they compute then depends on the order in which they run.
+pub fn racing(workload: Workload, seed: Int) -> Workload {
+  own = Location { base: 0, offset: 4 }
+  other = Location { base: 1, offset: 4 }
+  steps: List<Instruction> = workload.program.instructions.map(step => match step {
+    :load(to, from) if from == own => :load(to, other)
+    :write(update, to, from) if to == own => :write(update, other, from)
+    else => step
+  })
+
+  Workload(Program(:entry, steps), workload.catalog, seed)
+}
+
 pub type Few = Int where 1 <= it <= 5
 
 pub data SmallHardware {
@@ -293,7 +307,28 @@ test "a thread reads back each write, however slow the links and wherever it has
   for strategy in Strategy.all { check(workload, small.hardware(), layout, strategy) }
 }
 
-// These two don't use the plain version, which could share a mistake about where threads start.
+test "one at a time, even threads that share words run as if one after another" (
+  parts: List<Part>,
+  kept: List<Data>,
+  small: SmallHardware,
+  layout: Layout,
+  seed: Int,
+) {
+  // Each thread ends by changing a word that the others read, and may return before that lands.
+  ending: List<Part> = [
+    :follow(:parent),
+    :read_own(8),
+    :compute(:add, 8, 8, 3),
+    :write_own(:replace, 8),
+  ]
+  workload = racing(workload_of(parts + ending, kept, seed), seed)
+
+  // The wire has to be slow for a write to outlast the instructions that set a thread's registers.
+  hardware = Hardware { ..small.hardware(), threads: 1, latency: 50 * small.latency }
+  for strategy in Strategy.all { check(workload, hardware, layout, strategy) }
+}
+
+// These don't use the plain version, which could share a mistake about how threads start or end.
 
 test "threads start evenly over the nodes, however many run at a time" (
   small: SmallHardware,
@@ -324,4 +359,19 @@ test "a machine's speed and room never change the traffic of threads that don't 
 
   expect machine.run(workload, one.hardware(), layout, strategy).traffic
     == machine.run(workload, alike.hardware(), layout, strategy).traffic
+}
+
+test "a run that's stopped a cycle early has a thread left" (
+  parts: List<Part>,
+  small: SmallHardware,
+  layout: Layout,
+  strategy: Strategy,
+) {
+  workload = workload_of(parts + [:follow(:parent), :tally_other(2)], [], seed: 1)
+  cycles = machine.run(workload, small.hardware(), layout, strategy).cycles
+  hurried = Hardware { ..small.hardware(), max_cycles: cycles - 1 }
+  expect machine.run(workload, hurried, layout, strategy) fails machine.OutOfTime {
+    unfinished: 1..=24,
+    ..,
+  }
 }

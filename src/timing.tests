@@ -3,13 +3,12 @@
 // It goes through every cycle, and keeps all that's going on in one list, oldest first. A queue is
 // just the items of one kind in that list, and slots are counted afresh each time. It shares the
 // memory, the layouts and the arithmetic with the machine.
-import ./instruction { Instruction, Location, Span, Update }
+import ./instruction { Instruction, Span, Update }
 import ./layout { Layout }
 import ./machine { Hardware, LoadStats, NodeStats, Outcome, Strategy }
 import ./memory { Memory }
-import ./model { Data, Part, SmallHardware, is_live, value }
+import ./model { Data, Part, SmallHardware, is_live, racing, value }
 import ./network { Traffic }
-import ./program { Program }
 import ./workload { Workload }
 
 type Message = thread | request(Span, Int) | reply | write(Update, Int, Int) | result(Int)
@@ -252,20 +251,6 @@ fn plain_run(
 
   while not plain.items.is_empty() { plain.run_cycle() }
   Outcome { ..plain.outcome, checksum: plain.memory.checksum(), cycles: plain.now }
-}
-
-// Makes the threads race, by having each use the total of the entry that it has roamed to, in place
-// of its own. What they compute then depends on the order in which they run.
-fn racing(workload: Workload, seed: Int) -> Workload {
-  own = Location { base: 0, offset: 4 }
-  other = Location { base: 1, offset: 4 }
-  steps: List<Instruction> = workload.program.instructions.map(step => match step {
-    :load(to, from) if from == own => :load(to, other)
-    :write(update, to, from) if to == own => :write(update, other, from)
-    else => step
-  })
-
-  Workload(Program(:entry, steps), workload.catalog, seed)
 }
 
 fn check(workload: Workload, hardware: Hardware, layout: Layout) {
