@@ -6,7 +6,7 @@ SPEC.md is a short brief, so these were decided here. Each can change which side
 - **What does a packet cost?** A header, plus 8 bytes for each register, address or value in it. A thread also carries a 2-byte program counter.
 - **Does a thread have to come home?** No, but its result does, as a message that counts as traffic.
 - **Where does a thread start?** On each node in turn, whatever its entry is, as a query from outside would. `--start local` starts it at its entry, and that launch costs no traffic.
-- **Are writes acknowledged?** No. The network keeps packets in order, which is enough for a thread to see its own writes. But the next thread can start on another node before they land, so threads can race even with `--threads 1`. Waiting for the writes would prevent that, and would add cycles to a program that ends with one.
+- **Are writes acknowledged?** No. The network keeps packets in order, which is enough for a thread to see its own writes.
 
 These can surprise a user, and are the owner's to decide.
 - **Should a run that can't end be stopped?** A thread isn't evicted, so threads that wait in a loop can hold every slot of a node forever. The command then prints nothing, not even a fault in one of its other runs, unless `--max-cycles` gives a limit. A default limit would end that, and would also stop some large runs that are sound.
@@ -21,6 +21,7 @@ These can surprise a user, and are the owner's to decide.
 4. A thread always sees its own earlier writes, even ones sent as messages.
 5. A node never holds more threads than it has slots, and a thread that waits for one isn't lost.
 6. The report counts every byte that crosses the network once, and the same command always gives the same report.
+7. With `--threads 1`, every run that ends gives the answer and the memory of running the threads one after another.
 
 ## Other rules
 - A folder is an entry that has entries in it, so an empty directory counts as a file.
@@ -29,7 +30,9 @@ These can surprise a user, and are the owner's to decide.
 - A catalog's lines may end in LF or in CR LF. If any that isn't empty ends in LF alone, a CR at the end of another is part of a name, so one list can't mix the two.
 - The root is entry 0, and entry n is at address 6 × (n + 1).
 - A shift uses the low six bits of its distance, and `shr` keeps the sign.
-- Entries are shuffled by the seed, and then dealt to `--threads` clients. Each starts its next thread when its last one's result has come home.
+- Entries are shuffled by the seed, and then dealt to `--threads` clients. Each starts its next thread in the cycle in which the last one's result or last write arrives, whichever is later. If nothing is on its way when a thread returns, that's the next cycle.
+- Threads that start in one cycle start in the order in which their predecessors finished.
+- "Threads left" counts all that aren't finished, even those that haven't started.
 - A thread that's leaving is still at its node, and holds its slot, until its last byte is sent. Only sending is limited by bandwidth, and receiving isn't.
 - A freed slot goes to the thread that has waited longest. After an instruction, a thread goes behind its node's other ready threads.
 - In a cycle, packets arrive first, then memory reads finish, and then new threads start. Last, each node in order runs an instruction and then sends.

@@ -32,6 +32,7 @@ On four cores, all ten runs of list.asm over 10 million entries take about 8 sec
 - **A remote write** is a message on both machines. The thread waits for it to leave the node, but not to arrive.
 - **A packet** is a header and its contents: 2 bytes and 8 for each live register for a thread, 8 for a request, 8 a word for a reply, 16 for a write and 8 for a result. Each node sends one at a time, and they arrive in the order they left.
 - **A result** goes back to the node where its thread started. Threads start evenly over the nodes, or with `--start local` on their entries' nodes.
+- **A thread is finished** when its result is home and all its writes have landed, and only then does another start in its place. That wait holds no slot and sends no bytes. So `--threads 1` gives the answer and the memory of running the threads one after another.
 - **A bounce** is a migration straight back to the node that the thread last left.
 
 ## Programs
@@ -70,6 +71,7 @@ Proved of the machine, for every program, catalog and setting, after every step 
 - **Its live registers arrive unchanged.** It arrives at the load that sent it, on the node that holds that load's record, with every live register as it was at that load.
 - **It only migrates to read.** A node only sends a thread when its next instruction is a load from a record on another node. The fetching machine never sends one.
 - **It sees its own earlier writes.** A write is either made at once or sent. A thread's messages reach memory unchanged, in order and at most once, and one that hasn't is still in the network. When it loads a word, or writes one on its own node, all that it sent to that word has landed, and a load gives it what memory then holds. Other threads may have written there since. Three things are only tested: that loads and writes use the addresses, values and registers that their instructions name, that nothing else changes memory, and that a run goes on until its last write has landed.
+- **A thread starts only when every write of the one that it replaces has landed.**
 - **A node has no more threads in slots than it has slots,** and no thread waits while one is free.
 
 Proved of programs:
@@ -83,8 +85,8 @@ Checked during every run, which panics otherwise:
 - Indexes are in range, and counts don't overflow.
 
 Only tested:
-- Answers, final memory, traffic, visits and bounces match a plain version that runs one thread at a time and applies each write at once (src/model.tests), on generated programs and machines.
-- With many threads, even ones that race, every figure of a run matches a second plain version that goes through each cycle (src/timing.tests). That covers the cycles, the order of turns and slots, and the crowding. Both versions share the machine's memory, layouts and arithmetic, which have tests of their own.
+- Answers, final memory, traffic, visits and bounces match a plain version that runs one thread at a time and applies each write at once (src/model.tests), on generated programs and machines. With `--threads 1`, that includes programs whose threads share words.
+- With many threads, even ones that race, every figure of a run matches a second plain version that goes through each cycle (src/timing.tests). That covers the cycles, the order of turns and slots, the crowding, and the threads left when a run is stopped. Both versions share the machine's memory, layouts and arithmetic, which have tests of their own.
 - Threads start evenly, and unless they race, the traffic doesn't depend on the machine's speed, its slots or `--threads`.
 - The programs in programs/ give the answers that they promise, on generated trees.
 - Each option reaches the machine, the same command gives the same report, and the table of results above matches real runs.

@@ -78,12 +78,13 @@ type NodeState {
 // A thread that's at a node, but has no slot yet.
 type Waiter { client: Client, since: Cycle }
 
-// Client c of n runs jobs c, c + n and so on, each when the last one's result has come home.
+// Client c of n runs jobs c, c + n and so on, each when the last one's thread has finished.
 type ClientState {
   home: Node,
   job: Size,
   thread: Thread,
   writes_in_flight: Size = 0,
+  awaits_writes: Bool = false,  // The thread's result is home, but not all its writes have landed.
   migrant: ProofOnly<Thread?> = proof_only(none),  // The thread as it was at its last remote load.
   unlanded: ProofOnly<Unlanded> = proof_only(Unlanded {}),
 }
@@ -357,7 +358,7 @@ fn Machine.land_write(edit self, packet: Packet, update: Update, address: Int, v
   // A thread's messages land once each, as it made them and in that order.
   proved require @is_sound_receiving(packet) and packet.cargo == :write(update, address, value)
   proved require packet.client < @clients.size
-    and @clients[packet.client].unlanded.all().first() == packet
+    and @clients[packet.client].unlanded.writes.first() == packet
   claim @memory.is_after(old @memory, update, address, value)
   claim @is_sound()
 
@@ -365,6 +366,10 @@ fn Machine.land_write(edit self, packet: Packet, update: Update, address: Int, v
   state.writes_in_flight -= 1
   state.unlanded = proof_only(state.unlanded.without_oldest())
   @memory.write(update, address, value)
+  if state.awaits_writes and state.writes_in_flight == 0 {
+    state.awaits_writes = false
+    @retire(packet.client)
+  }
 }
 
 fn Machine.finish(edit self, node: Node, client: Client, value: Int) {
@@ -387,18 +392,25 @@ fn Machine.take_result(edit self, client: Client, value: Int) {
   claim @is_sound()
 
   @answer = @answer +% value
+  edit state = @clients[client]
+  if state.thread.place is not :ended { panic("a thread's result came before it ended") }
+  if state.writes_in_flight > 0 { state.awaits_writes = true } else { @retire(client) }
+}
+
+// A thread has finished when its result is home and all of its writes have landed.
+fn Machine.retire(edit self, client: Client) {
+  proved require @is_sound_holding(client) and has_finished(@clients, client)
+  claim @is_sound()
+
   @jobs_done += 1
-  if @clients[client].thread.place is not :ended { panic("a thread's result came before it ended") }
   job = @clients[client].job + @clients.size
   @clients[client].job = job
   if job < @workload.jobs.size { @starting.push_back(client) }
 }
 
 fn Machine.start_thread(edit self, client: Client) {
-  proved require @is_sound_holding(client) and has_ended(@clients, client)
-
   // A thread starts only when every write of the one before it is in memory.
-  proved require @clients[client].unlanded.all().size == 0
+  proved require @is_sound_holding(client) and has_finished(@clients, client)
   claim @is_sound()
   claim if (old self).respects_slots() { @respects_slots() }
 
@@ -407,7 +419,6 @@ fn Machine.start_thread(edit self, client: Client) {
   home = @home_for(job)
   @clients[client].home = home
   @clients[client].thread = Thread(entry, home)
-  @clients[client].unlanded = proof_only(@clients[client].unlanded.for_next_thread())
   @memory.prefetch(record.address_of(entry))
   @admit(home, client)
 }

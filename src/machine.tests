@@ -152,6 +152,23 @@ test "a client's next thread doesn't start in the cycle that its last one ended,
   expect run(workload, hardware, :striped, :migrate).cycles == 30
 }
 
+test "a client's next thread starts in the cycle in which the last one's last write lands" {
+  // Both threads write to the third entry, on node 2. They start on nodes 0 and 1.
+  workload = flat_workload(".each file\ntally [r1 + 22], r0\ntally [r1 + 23], r0\nreturn 0")
+  outcome = run(workload, Hardware { ..three_nodes, threads: 1 }, :striped, each(Strategy.all))
+
+  // Each takes 3 cycles on the link for each write, and then the wire. The wait sends nothing.
+  expect outcome.cycles == 2 * (3 + 3 + 99) + 1
+  expect outcome.traffic == Traffic { writes: Flow { packets: 4, bytes: 96 } }
+}
+
+test "a thread that waits for its writes to land holds no slot" {
+  // The first and the last of four threads start on node 0, and write to node 1.
+  workload = flat_workload(".each entry\ntally [r1 + 16], r0\nreturn 0", [0, 0, 0])
+  outcome = run(workload, Hardware { ..three_nodes, slots: 1 }, :striped, each(Strategy.all))
+  expect outcome.nodes[0] == NodeStats { visits: 2, waits: 1, longest_queue: 1, cycles_waited: 3 }
+}
+
 test "threads that run one at a time don't all start on the root's node" {
   workload = flat_workload(".each entry\nreturn 1", List.filled(29, 0))
   outcome = run(workload, Hardware { ..three_nodes, threads: 1 }, :striped, :migrate)

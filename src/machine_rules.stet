@@ -13,7 +13,7 @@ spec fn Machine.keeps_rules(self, in_hand: Client?, landing: [Packet]) -> Bool {
     and @network_has_unlanded_writes(landing)
     and threads_follow_their_writes(@network.wire.items.items())
     and every state in @clients {
-      own_writes_are_bound_elsewhere(@holders, state.unlanded.own, state.thread.place)
+      own_writes_are_bound_elsewhere(@holders, state.unlanded.writes, state.thread.place)
     }
 }
 
@@ -51,12 +51,15 @@ spec fn Machine.is_sound_sending(self, node: Node, packet: Packet) -> Bool {
 // Where the threads are
 
 // A thread is always at exactly one node or in transit. A client with work left is in exactly one
-// queue of the whole machine, so its thread can't be lost or copied.
+// queue of the whole machine, or else awaits a write that's on its way. So its thread can't be lost
+// or copied.
 spec fn Machine.has_each_thread_once(self, in_hand: Client?) -> Bool {
   every client, state in @clients {
     has_work = state.job < @workload.jobs.size
-    @times_queued(client) + Int(in_hand is some(held) and held == client) == Int(has_work)
+    is_in_hand = in_hand is some(held) and held == client
+    @times_queued(client) + Int(is_in_hand) + Int(state.awaits_writes) == Int(has_work)
       and (has_work or state.thread.place is :ended)
+      and if state.awaits_writes { state.thread.place is :ended and state.writes_in_flight > 0 }
   }
 }
 
@@ -91,7 +94,7 @@ spec fn Machine.queues_agree_with_threads(self) -> Bool {
       every packet in link.queue.items() { @may_leave(packet, node) }
     }
     and every item in @accesses.items.items() { @may_be_served(item.1) }
-    and every client in @starting.items() { has_ended(@clients, client) }
+    and every client in @starting.items() { has_finished(@clients, client) }
 }
 
 spec fn Machine.wire_agrees_with_threads(self) -> Bool {
@@ -154,6 +157,10 @@ spec fn is_at_home(clients: [ClientState], client: Client) -> Bool {
 
 spec fn has_ended(clients: [ClientState], client: Client) -> Bool {
   client < clients.size and clients[client].thread.place is :ended
+}
+
+spec fn has_finished(clients: [ClientState], client: Client) -> Bool {
+  has_ended(clients, client) and clients[client].unlanded.writes.size == 0
 }
 
 spec fn is_write(packet: Packet) -> Bool { packet.cargo is :write(_, _, _) }
@@ -237,30 +244,27 @@ spec fn address_to_read(workload: Workload, thread: Thread) -> Int? {
 
 // Writes
 
-// The writes that a client has sent as messages and that memory doesn't have yet, oldest first. Its
-// last thread's may still be on their way when the next one starts.
-spec data Unlanded { earlier: List<Packet> = [], own: List<Packet> = [] }
-
-spec fn Unlanded.all(self) -> [Packet] { @earlier + @own }
-spec fn Unlanded.for_next_thread(self) -> Unlanded { Unlanded { earlier: @all() } }
+// The writes that a client's threads have sent as messages and that memory doesn't have yet, oldest
+// first.
+spec data Unlanded { writes: List<Packet> = [] }
 
 spec fn Unlanded.with_newest(self, write: Packet) -> Unlanded {
-  Unlanded { ..self, own: @own + [write] }
+  Unlanded { writes: @writes + [write] }
 }
 
 spec fn Unlanded.without_oldest(self) -> Unlanded {
-  if @earlier.size > 0 { return Unlanded { ..self, earlier: @earlier[1..] } }
-  if @own.size > 0 { Unlanded { own: @own[1..] } } else { self }
+  if @writes.size > 0 { Unlanded { writes: @writes[1..] } } else { self }
 }
 
 spec fn Machine.has_sent(self, before: Machine, write: Packet) -> Bool {
   write.client < min(@clients.size, before.clients.size)
-    and @clients[write.client].unlanded.own == before.clients[write.client].unlanded.own + [write]
+    and @clients[write.client].unlanded.writes
+      == before.clients[write.client].unlanded.writes + [write]
 }
 
 // No write to these words is still on its way, from the thread or from its client's earlier ones.
 spec fn Machine.own_writes_have_landed(self, client: Client, first: Int, count: Int) -> Bool {
-  client < @clients.size and every packet in @clients[client].unlanded.all() {
+  client < @clients.size and every packet in @clients[client].unlanded.writes {
     packet.cargo is :write(_, address, _) and not (first <= address < first + count)
   }
 }
@@ -268,8 +272,8 @@ spec fn Machine.own_writes_have_landed(self, client: Client, first: Int, count: 
 // No write is lost, copied, changed or reordered on its way.
 spec fn Machine.network_has_unlanded_writes(self, landing: [Packet]) -> Bool {
   every client, state in @clients {
-    state.writes_in_flight == state.unlanded.all().size
-      and state.unlanded.all()
+    state.writes_in_flight == state.unlanded.writes.size
+      and state.unlanded.writes
         == writes_in(landing, client)
           + writes_on(@network.wire.items.items(), client)
           + unsent_writes(@network.links, state.thread.place, client)

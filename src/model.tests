@@ -76,7 +76,7 @@ pub fn value(registers: [Int], operand: Operand) -> Int {
 }
 
 fn Model.run_thread(edit self, steps: [Instruction], entry: Int, home: Int) {
-  var registers = [0; 16], at = 0, node = home, visited: List<Int> = [home]
+  var registers = [0; 16], at = 0, node = home, visited: List<Int> = [home], last_landing = 0
   registers[0] = 6 * entry + 6
   wire = @hardware.latency - 1
   loop {
@@ -130,13 +130,15 @@ fn Model.run_thread(edit self, steps: [Instruction], entry: Int, home: Int) {
           @now += 1
         } else {
           @now += send(edit @traffic.writes, @hardware, 16)
-          @cycles = @now + wire + 1
+          last_landing = @now + wire
+          @cycles = last_landing + 1
         }
       }
       :finish(result) => {
         @answer = @answer +% value(registers, result)
         @now += if node == home { 1 } else { send(edit @traffic.results, @hardware, 8) + wire }
         @cycles = max(@cycles, if node == home { @now } else { @now + 1 })
+        @now = max(@now, last_landing)
         for place in visited { @visits[place] += 1 }
         return
       }

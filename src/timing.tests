@@ -5,7 +5,7 @@
 // memory, the layouts and the arithmetic with the machine.
 import ./instruction { Instruction, Span, Update }
 import ./layout { Layout }
-import ./machine { Hardware, LoadStats, NodeStats, Outcome, Strategy }
+import ./machine { Hardware, LoadStats, NodeStats, OutOfTime, Outcome, Strategy }
 import ./memory { Memory }
 import ./model { Data, Part, SmallHardware, is_live, racing, value }
 import ./network { Traffic }
@@ -26,7 +26,13 @@ type Activity =
 data Item { job: Int, node: Int, activity: Activity }
 
 // Every job has its own thread, which keeps all of its registers.
-data Thread { registers: [Int; 16], at: Int = 0, route: List<Int>, slot: Int? = none }
+data Thread {
+  registers: [Int; 16],
+  at: Int = 0,
+  route: List<Int>,
+  slot: Int? = none,
+  is_finished: Bool = false,
+}
 
 type Model {
   steps: List<Instruction>,
@@ -94,6 +100,13 @@ fn Model.load(edit self, job: Int, to: Span, address: Int) {
 
 fn Model.take_result(edit self, job: Int, result: Int) {
   @outcome.answer = @outcome.answer +% result
+  @finish_if_idle(job)
+}
+
+// A thread has finished when nothing of it is left in the list, not even a result or a write.
+fn Model.finish_if_idle(edit self, job: Int) {
+  if @items.any(item => item.job == job) { return }
+  @threads[job].is_finished = true
   next = job + @hardware.threads
   if next < @threads.size { @add(next, @threads[next].route[0], :starting) }
 }
@@ -181,7 +194,10 @@ fn Model.complete(edit self, item: Item) {
   match activity {
     :crossing(:thread, _) | :starting => @admit(job, node)
     :crossing(:reply, _) | :reading(_) => @add(job, node, :ready)
-    :crossing(:write(update, address, word), _) => @memory.write(update, address, word)
+    :crossing(:write(update, address, word), _) => {
+      @memory.write(update, address, word)
+      @finish_if_idle(job)
+    }
     :crossing(:result(result), _) => @take_result(job, result)
     :crossing(:request(to, address), _) => {
       @load(job, to, address)
@@ -249,14 +265,32 @@ fn plain_run(
     if job < hardware.threads { plain.add(job, home, :starting) }
   }
 
-  while not plain.items.is_empty() { plain.run_cycle() }
+  while not plain.items.is_empty() {
+    if plain.now == hardware.max_cycles {
+      fail OutOfTime {
+        layout,
+        strategy,
+        unfinished: plain.threads.count(each => not each.is_finished),
+      }
+    }
+
+    plain.run_cycle()
+  }
+
   Outcome { ..plain.outcome, checksum: plain.memory.checksum(), cycles: plain.now }
+}
+
+type Ending = completed(Outcome) | stopped(OutOfTime)
+
+fn ending_of<E>(run: fn() -> Outcome fails OutOfTime | E) -> Ending {
+  outcome = run() catch OutOfTime(late) { return :stopped(late) }
+  :completed(outcome)
 }
 
 fn check(workload: Workload, hardware: Hardware, layout: Layout) {
   for strategy in Strategy.all {
-    expect machine.run(workload, hardware, layout, strategy)
-      == plain_run(workload, hardware, layout, strategy)
+    expect ending_of(() => machine.run(workload, hardware, layout, strategy))
+      == ending_of(() => plain_run(workload, hardware, layout, strategy))
   }
 }
 
@@ -286,4 +320,15 @@ test "so do those of threads that all crowd to the root and race there" (
     :read_record(9),
   ]
   check(racing(model.workload_of(parts, [8, 9], seed: 1), seed: 1), small.hardware(), layout)
+}
+
+test "so do those of threads that return with writes on their way, wherever the run is stopped" (
+  small: SmallHardware,
+  layout: Layout,
+  cycles: u8,
+) {
+  parts: List<Part> = [:follow(:parent), :read_own(8), :write_own(:replace, 2), :tally_other(8)]
+  workload = racing(model.workload_of(parts, [8], seed: 1), seed: 1)
+  check(workload, small.hardware(), layout)
+  check(workload, Hardware { ..small.hardware(), max_cycles: 1 + 4 * Int(cycles) }, layout)
 }
