@@ -340,6 +340,37 @@ test "an endless program stops at --max-cycles" with scenarios {
   })
 }
 
+test "the nodes together may run --max-stall instructions with no return, and no more"
+    with scenarios {
+  expected = """
+    2 threads, one for each file in a catalog of 3 entries
+    2 at a time, on 2 nodes with 16 slots each
+
+    Traffic
+    layout   strategy  migrations  bytes carried  fetches  writes  all bytes  cycles
+    striped  migrate            0              0        0       0          0       4
+    striped  fetch              0              0        0       0          0       4
+
+    Migrating against fetching (below 1, migrating wins)
+    layout   bytes  cycles
+    striped      -    1.00
+
+    No thread lost a cycle waiting for a slot.
+
+    No load bounced.
+
+    Every run gave the answer 24, and left the same memory.
+
+    """
+  with_tool(() => {
+    write_file("add.asm", ".each file\nset r1, 3\nadd r1, r1, 4\nadd r1, r1, 5\nreturn r1\n")
+    expect run_command("run add.asm {listed_run} --max-stall 6", input: "1 a\n2 b\n")
+      == CommandResult { stdout: expected }
+    expect run_command("run add.asm {listed_run} --max-stall 5", input: "1 a\n2 b\n")
+      == stopped("the striped layout's migrate run reached --max-stall with 2 threads left")
+  })
+}
+
 test "a machine that can't exist is refused" with scenarios {
   with_tool(() => {
     for option in [
