@@ -33,6 +33,7 @@ pub data Hardware {
   header_bytes: u8,
   start: Start = :spread,
   max_cycles: Count? = none,
+  max_stall: Count? = none,  // How many instructions in a row may run with no return among them.
 }
 
 // What a thread does when it reads another node's memory. Nothing else differs between the two.
@@ -62,9 +63,14 @@ pub data Outcome {
 // A thread used memory that's outside the catalog, or in more than one record.
 pub data Fault { entry: Entry, position: Position, address: Int }
 
-// A run needed more than `max_cycles`. It may never end, as when threads that wait in a loop hold
-// all of a node's slots.
-pub data OutOfTime { layout: Layout, strategy: Strategy, unfinished: Size }
+pub table Limit | option: Str {
+  cycles        | "--max-cycles"
+  stall         | "--max-stall"
+}
+
+// A run passed one of its limits. It might never have ended, as when threads that wait in a loop
+// hold all of a node's slots.
+pub data OutOfTime { layout: Layout, strategy: Strategy, limit: Limit, unfinished: Size }
 
 // A thread holds a slot from when it's admitted until it has ended or left, even while it waits for
 // memory or for the link.
@@ -114,7 +120,12 @@ pub fn run(workload: Workload, hardware: Hardware, layout: Layout, strategy: Str
   var machine = Machine(workload, hardware, layout, strategy)
   while machine.next_cycle() is some(cycle) {
     if hardware.max_cycles is some(limit) and cycle >= limit {
-      fail OutOfTime { layout, strategy, unfinished: workload.jobs.size - machine.jobs_done }
+      fail OutOfTime {
+        layout,
+        strategy,
+        limit: :cycles,
+        unfinished: workload.jobs.size - machine.jobs_done,
+      }
     }
 
     machine.run_cycle(cycle)

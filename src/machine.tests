@@ -202,6 +202,7 @@ test "a run that's out of time says which it was, and counts only the unfinished
   expect run(workload, hardware, :blocked, :fetch) fails OutOfTime {
     layout: :blocked,
     strategy: :fetch,
+    limit: :cycles,
     unfinished: 2,
   }
 }

@@ -221,6 +221,17 @@ pub fn racing(workload: Workload, seed: Int) -> Workload {
   Workload(Program(:entry, steps), workload.catalog, seed)
 }
 
+// A jump back from just before the return, which any number of threads may take forever. It can go
+// to any instruction, since r1 holds an entry's address when it's taken.
+pub data Loop { condition: Condition, left: Data, right: Data, target: u8 }
+
+pub fn looping(workload: Workload, back: Loop, seed: Int) -> Workload {
+  var steps = copy workload.program.instructions
+  target = u16(Int(back.target) % steps.size)
+  steps.insert(steps.size - 1, :branch(back.condition, back.left, :register(back.right), target))
+  Workload(Program(:entry, steps), workload.catalog, seed)
+}
+
 pub type Few = Int where 1 <= it <= 5
 
 pub data SmallHardware {
@@ -375,5 +386,24 @@ test "a run that's stopped a cycle early has a thread left" (
   expect machine.run(workload, hurried, layout, strategy) fails machine.OutOfTime {
     unfinished: 1..=24,
     ..,
+  }
+}
+
+test "no run goes on forever, whatever its threads loop on" (
+  parts: List<Part>,
+  back: Loop,
+  small: SmallHardware,
+  layout: Layout,
+  strategy: Strategy,
+  patience: u8,
+) {
+  workload = looping(racing(workload_of(parts, [], seed: 1), seed: 1), back, seed: 1)
+  max_stall = 1 + Int(patience)
+
+  // Each thread returns once, and no instruction keeps these small machines busy for 300 cycles.
+  forever = 300 * (workload.jobs.size + 1) * (max_stall + 1)
+  hardware = Hardware { ..small.hardware(), max_stall, max_cycles: forever }
+  _ = machine.run(workload, hardware, layout, strategy) catch machine.OutOfTime(late) {
+    expect late.limit == :stall and late.unfinished > 0
   }
 }

@@ -29,7 +29,8 @@ pub fn fault_text(workload: Workload, fault: Fault) -> Text {
 
 pub fn out_of_time_text(late: OutOfTime) -> Text {
   threads = counted(late.unfinished, "thread", "threads")
-  "the {late.layout.name} layout's {late.strategy.name} run reached --max-cycles with {threads} left"
+  "the {late.layout.name} layout's {late.strategy.name} run "
+    + "reached {late.limit.option} with {threads} left"
 }
 
 fn summary(workload: Workload, hardware: Hardware) -> Text {

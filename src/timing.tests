@@ -5,9 +5,9 @@
 // memory, the layouts and the arithmetic with the machine.
 import ./instruction { Instruction, Span, Update }
 import ./layout { Layout }
-import ./machine { Hardware, LoadStats, NodeStats, OutOfTime, Outcome, Strategy }
+import ./machine { Hardware, Limit, LoadStats, NodeStats, OutOfTime, Outcome, Strategy }
 import ./memory { Memory }
-import ./model { Data, Part, SmallHardware, is_live, racing, value }
+import ./model { Data, Loop, Part, SmallHardware, is_live, looping, racing, value }
 import ./network { Traffic }
 import ./workload { Workload }
 
@@ -37,6 +37,7 @@ data Thread {
 type Model {
   steps: List<Instruction>,
   hardware: Hardware,
+  layout: Layout,
   strategy: Strategy,
   holders: List<u16>,
   memory: Memory,
@@ -44,6 +45,7 @@ type Model {
   items: List<Item> = [],
   outcome: Outcome,
   now: Int = 0,
+  history: List<Instruction> = [],  // Every instruction that any node has run, in order.
 }
 
 fn Model.add(edit self, job: Int, node: Int, activity: Activity) {
@@ -208,7 +210,20 @@ fn Model.complete(edit self, item: Item) {
   }
 }
 
+// No run here is long enough to reach the default limit.
+fn Model.has_stalled(self) -> Bool {
+  @hardware.max_stall is some(limit)
+    and @history.size > limit
+    and not @history.last_items(limit + 1).any(step => step is :finish(_))
+}
+
+fn Model.stopped_at(self, limit: Limit) -> OutOfTime {
+  unfinished = @threads.count(thread => not thread.is_finished)
+  OutOfTime { layout: @layout, strategy: @strategy, limit, unfinished }
+}
+
 fn Model.run_cycle(edit self) {
+  if @now == @hardware.max_cycles { fail @stopped_at(:cycles) }
   now = @now
   while @take_oldest(item => item.activity is :crossing(_, until) and until == now) is some(item) {
     @complete(item)
@@ -222,7 +237,9 @@ fn Model.run_cycle(edit self) {
   while @take_oldest(item => item.activity is :starting) is some(item) { @complete(item) }
   for node in 0..@hardware.nodes {
     if @take_oldest(item => item.node == node and item.activity is :ready) is some(item) {
+      @history.push(@steps[@threads[item.job].at])
       @execute(item.job, node)
+      if @has_stalled() { fail @stopped_at(:stall) }
     }
 
     @run_link(node)
@@ -240,6 +257,7 @@ fn plain_run(
   var plain = Model {
     steps: workload.program.instructions,
     hardware,
+    layout,
     strategy,
     holders: layout.place(workload.catalog, hardware.nodes),
     memory: Memory(workload.catalog),
@@ -265,18 +283,7 @@ fn plain_run(
     if job < hardware.threads { plain.add(job, home, :starting) }
   }
 
-  while not plain.items.is_empty() {
-    if plain.now == hardware.max_cycles {
-      fail OutOfTime {
-        layout,
-        strategy,
-        unfinished: plain.threads.count(each => not each.is_finished),
-      }
-    }
-
-    plain.run_cycle()
-  }
-
+  while not plain.items.is_empty() { plain.run_cycle() }
   Outcome { ..plain.outcome, checksum: plain.memory.checksum(), cycles: plain.now }
 }
 
@@ -331,4 +338,21 @@ test "so do those of threads that return with writes on their way, wherever the 
   workload = racing(model.workload_of(parts, [8], seed: 1), seed: 1)
   check(workload, small.hardware(), layout)
   check(workload, Hardware { ..small.hardware(), max_cycles: 1 + 4 * Int(cycles) }, layout)
+}
+
+test "a run that may never end stops where the plain version's does, at either limit" (
+  parts: List<Part>,
+  back: Loop,
+  small: SmallHardware,
+  layout: Layout,
+  patience: u8,
+  cycles: u8,
+) {
+  workload = looping(racing(model.workload_of(parts, [], seed: 1), seed: 1), back, seed: 1)
+  max_stall = 1 + 2 * Int(patience)
+  check(
+    workload,
+    Hardware { ..small.hardware(), max_stall, max_cycles: 2048 - 8 * Int(cycles) },
+    layout,
+  )
 }
