@@ -9,7 +9,6 @@ SPEC.md is a short brief, so these were decided here. Each can change which side
 - **Are writes acknowledged?** No. The network keeps packets in order, which is enough for a thread to see its own writes.
 
 These can surprise a user, and are the owner's to decide.
-- **Should a run that can't end be stopped?** A thread isn't evicted, so threads that wait in a loop can hold every slot of a node forever. The command then prints nothing, not even a fault in one of its other runs, unless `--max-cycles` gives a limit. A default limit would end that, and would also stop some large runs that are sound.
 - **Should a name be able to hold a line feed?** It can't. Such a list is usually refused, but if the rest of the name looks like `12 notes`, it's read as another file. Accepting lists that `find` ends with `\0` would cure that.
 - **Should an empty list be refused?** It's read as a root of size 0, so a `find` that failed gives a report on one file, and the exit code is 0.
 - **Should "left the same memory" be exact?** It means that the runs' 64-bit checksums are equal. A difference in one word always shows, but a program of a dozen instructions can be built to hide one in two words. Comparing the words would mean keeping a finished run's memory.
@@ -22,6 +21,7 @@ These can surprise a user, and are the owner's to decide.
 5. A node never holds more threads than it has slots, and a thread that waits for one isn't lost.
 6. The report counts every byte that crosses the network once, and the same command always gives the same report.
 7. With `--threads 1`, every run that ends gives the answer and the memory of running the threads one after another.
+8. No run goes on forever.
 
 ## Other rules
 - A folder is an entry that has entries in it, so an empty directory counts as a file.
@@ -36,6 +36,7 @@ These can surprise a user, and are the owner's to decide.
 - A thread that's leaving is still at its node, and holds its slot, until its last byte is sent. Only sending is limited by bandwidth, and receiving isn't.
 - A freed slot goes to the thread that has waited longest. After an instruction, a thread goes behind its node's other ready threads.
 - In a cycle, packets arrive first, then memory reads finish, and then new threads start. Last, each node in order runs an instruction and then sends.
+- `--max-stall` counts instructions in that order, and stops a run at once, partway through the cycle. A `return` ends a stall when it's run, and not when its result is home. If the instruction that passes the limit faults, the fault is reported.
 - Messages and fetches need no slot at the node that they go to.
 - Threads that race can give different answers in different runs. The report then lists each run's answer, and the exit code is still 0.
 - The report lists at most three crowded nodes and three bouncing loads for each run, worst first. Nodes are ranked by the cycles that threads waited there, and loads by their bounces.

@@ -9,7 +9,9 @@ An emulator of a machine on which a thread that reads another node's memory pack
     ./roam assemble programs/list.asm -o list.bin
     ./roam show list.bin
 
-`run` and `show` take assembly or a byte program, and `./roam run --help` lists the machine's settings. The exit code is 1 if a thread faults or a run passes `--max-cycles`, 2 for bad input, and 3 if the output can't be written.
+`run` and `show` take assembly or a byte program, and `./roam run --help` lists the machine's settings. The exit code is 1 if a thread faults or a run passes `--max-stall` or `--max-cycles`, 2 for bad input, and 3 if the output can't be written. If several runs fail, the message is that of the first in the report's order.
+
+A run is stopped once its nodes, taken together, have run more than `--max-stall` instructions in a row with no `return` among them. A load that's run again after a migration counts again. The default is 10,000,000, plus 100 for each entry of the catalog. A sound run can reach that, if its threads are long or very many run at once. Raise it then, as in `--max-stall 1000000000`. `--max-cycles` has no default.
 
 Here is what migrating costs as a share of fetching, with the default settings:
 
@@ -87,6 +89,7 @@ Checked during every run, which panics otherwise:
 Only tested:
 - Answers, final memory, traffic, visits and bounces match a plain version that runs one thread at a time and applies each write at once (src/model.tests), on generated programs and machines. With `--threads 1`, that includes programs whose threads share words.
 - With many threads, even ones that race, every figure of a run matches a second plain version that goes through each cycle (src/timing.tests). That covers the cycles, the order of turns and slots, the crowding, and the threads left when a run is stopped. Both versions share the machine's memory, layouts and arithmetic, which have tests of their own.
+- Every run ends, on generated programs that may loop or wait forever. It stops just where the second plain version does.
 - Threads start evenly, and unless they race, the traffic doesn't depend on the machine's speed, its slots or `--threads`.
 - The programs in programs/ give the answers that they promise, on generated trees.
 - Each option reaches the machine, the same command gives the same report, and the table of results above matches real runs.

@@ -5,6 +5,7 @@
 part machine_rules, machine_lemmas
 
 import bitset { BitSet }
+import ./catalog { EntryCount }
 import ./delay { Cycle, Delay, Latency }
 import ./instruction { Position, Register, Span, Update }
 import ./layout { Layout, Node, NodeCount }
@@ -34,6 +35,11 @@ pub data Hardware {
   start: Start = :spread,
   max_cycles: Count? = none,
   max_stall: Count? = none,  // How many instructions in a row may run with no return among them.
+}
+
+// The default grows with the catalog, since a sound thread may walk all of it before it returns.
+fn Hardware.stall_limit(self, entries: EntryCount) -> Count {
+  @max_stall else (10_000_000 + 100 * entries)
 }
 
 // What a thread does when it reads another node's memory. Nothing else differs between the two.
@@ -101,6 +107,7 @@ type Access = local(node: Node, client: Client) | fetched(node: Node, client: Cl
 type Machine {
   workload: read Workload,
   hardware: Hardware,
+  layout: Layout,
   strategy: Strategy,
   holders: List<Node>,  // For each entry.
   memory: Memory,
@@ -113,21 +120,15 @@ type Machine {
   now: Cycle = 0,
   answer: Int = 0,
   jobs_done: Size = 0,
+  stall: Int = 0,  // The instructions that all nodes have run since the last return.
+  stall_limit: Count,
   loads: List<LoadStats>,
 }
 
 pub fn run(workload: Workload, hardware: Hardware, layout: Layout, strategy: Strategy) -> Outcome {
   var machine = Machine(workload, hardware, layout, strategy)
   while machine.next_cycle() is some(cycle) {
-    if hardware.max_cycles is some(limit) and cycle >= limit {
-      fail OutOfTime {
-        layout,
-        strategy,
-        limit: :cycles,
-        unfinished: workload.jobs.size - machine.jobs_done,
-      }
-    }
-
+    if hardware.max_cycles is some(limit) and cycle >= limit { fail machine.out_of_time(:cycles) }
     machine.run_cycle(cycle)
   }
 
@@ -145,7 +146,9 @@ fn Machine.new(
   var machine = Machine {
     workload,
     hardware,
+    layout,
     strategy,
+    stall_limit: hardware.stall_limit(workload.catalog.count()),
     loads: List.filled(workload.program.instructions.size, LoadStats {}),
     holders: layout.place(workload.catalog, hardware.nodes),
     memory: Memory(workload.catalog),
@@ -214,12 +217,18 @@ fn Machine.run_cycle(edit self, cycle: Cycle) {
 
     node = Node(index)
     if @nodes[node].ready.pop_front() is some(client) { @issue(node, client) }
+    if @stall > @stall_limit { fail @out_of_time(:stall) }
     @run_link(node)
     if @nodes[node].ready.is_empty() and @network.outbox(node).is_empty() { @busy.remove(node) }
     from = index + 1
   }
 
   @now += 1
+}
+
+fn Machine.out_of_time(self, limit: Limit) -> OutOfTime {
+  unfinished = @workload.jobs.size - @jobs_done
+  OutOfTime { layout: @layout, strategy: @strategy, limit, unfinished }
 }
 
 fn Machine.outcome(self) -> Outcome {
@@ -243,6 +252,7 @@ fn Machine.issue(edit self, node: Node, client: Client) {
   edit thread = @clients[client].thread
   if not thread.is_at(node) { panic("a thread ran on a node that it isn't at") }
   step = @workload.program.instructions[thread.position]
+  @stall = if step is :finish(_) { 0 } else { @stall + 1 }
   match registers.execute(edit thread.registers, step, thread.position) {
     :go_to(position) => {
       thread.position = position
@@ -386,6 +396,7 @@ fn Machine.land_write(edit self, packet: Packet, update: Update, address: Int, v
 fn Machine.finish(edit self, node: Node, client: Client, value: Int) {
   proved require @is_sound_holding(client) and is_at(@clients, client, node)
   claim @is_sound()
+  claim if (old self).respects_slots() { @respects_slots() }
 
   home = @clients[client].home
   if home == node {

@@ -218,6 +218,27 @@ test "a run may use all of its cycles, and no more" {
   ) fails OutOfTime { unfinished: 1, .. }
 }
 
+test "a load that's run again after a migration counts again toward a stall" {
+  workload = flat_workload(".each folder\nload r1, [r0 + 6]\nreturn r1")
+  impatient = Hardware { ..three_nodes, max_stall: 1 }
+  expect run(workload, impatient, :striped, :fetch).answer == 5
+  expect run(workload, impatient, :striped, :migrate) fails OutOfTime { limit: :stall, .. }
+  expect run(workload, Hardware { ..three_nodes, max_stall: 2 }, :striped, :migrate).answer == 5
+}
+
+test "each return ends a stall, so a run may be longer than the limit" {
+  workload = flat_workload(".each entry\nset r1, 1\nreturn r1", List.filled(19, 0))
+  hardware = Hardware { ..three_nodes, threads: 1, max_stall: 1 }
+  expect run(workload, hardware, :striped, :migrate).answer == 20
+}
+
+test "an instruction that faults is reported as a fault, even if it's one too many" {
+  workload = flat_workload(".each folder\nset r1, 0\nload r1, [r1]\nreturn r1")
+  expect run(workload, Hardware { ..three_nodes, max_stall: 1 }, :striped, :fetch) fails Fault {
+    ..,
+  }
+}
+
 test "a run with no jobs takes no time" {
   expect run(flat_workload(".each folder\nreturn 1", []), three_nodes, :striped, :migrate).cycles
     == 0

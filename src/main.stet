@@ -38,6 +38,8 @@ data Experiment {
   bandwidth: Bandwidth = 8,      // bytes that a node can send in a cycle
   header_bytes: u8 = 8,          // bytes that every packet has, beside its contents
   max_cycles: Count?,            // give up on a run that needs more cycles than this
+  // give up after more instructions than this with no return (10000000 + 100 per entry by default)
+  max_stall: Count?,
 } where catalog is none or entries is none, "give either --catalog or --entries"
 
 data Output {
@@ -119,6 +121,7 @@ fn Experiment.hardware(self) -> Hardware {
     header_bytes: @header_bytes,
     start: @start,
     max_cycles: @max_cycles,
+    max_stall: @max_stall,
   }
 }
 

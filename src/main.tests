@@ -245,7 +245,14 @@ test "any tree reads back from find's list, and from a Windows editor's copy of 
     + lines.join(ending.text)
     + (if ends_last_line { ending.text } else { "" })
   workload = Workload(assembly.assemble(size_source), tree, seed: 1)
-  hardware = Experiment { layouts: [], catalog: none, entries: none, max_cycles: none }.hardware()
+  hardware = Experiment {
+    layouts: [],
+    catalog: none,
+    entries: none,
+    max_cycles: none,
+    max_stall: none,
+  }.hardware()
+
   expected = report.report(workload, hardware, comparison.compare(workload, hardware, [:folders]))
   with_tool(() => {
     expect run_command("run size.asm --catalog - --layout folders", input: list)
@@ -371,10 +378,26 @@ test "the nodes together may run --max-stall instructions with no return, and no
   })
 }
 
+test "if several runs fail, the message is that of the first in the report's order" with scenarios {
+  with_tool(() => {
+    // A migrating thread runs its first load twice, so it stalls before it gets to the fault.
+    write_file("late.asm", ".each folder\nload r1, [r0 + 6]\nload r1, [r2]\nreturn 0")
+    expect run_command("run late.asm {tiny_run} --layout blocked --max-stall 1")
+      == stopped("the striped layout's migrate run reached --max-stall with 1 thread left")
+
+    // A fetching thread takes longer to get to the fault, so it reaches --max-cycles.
+    expect run_command("run late.asm {tiny_run} --max-cycles 150").stderr.contains("address 0")
+
+    write_file("spin.asm", ".each file\nagain: jump again")
+    expect run_command("run spin.asm --entries 2 --layout subtrees --layout blocked --max-stall 9")
+      == stopped("the blocked layout's migrate run reached --max-stall with 1 thread left")
+  })
+}
+
 test "a machine that can't exist is refused" with scenarios {
   with_tool(() => {
     for option in [
-      "nodes", "slots", "threads", "entries", "latency", "memory-latency", "bandwidth",
+      "nodes", "slots", "threads", "entries", "latency", "memory-latency", "bandwidth", "max-stall",
     ] {
       expect run_command("run size.asm --{option} 0").exit_code == 2
     }
