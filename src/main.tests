@@ -206,6 +206,43 @@ test "an empty line doesn't decide how a list's lines end" with scenarios {
   })
 }
 
+const null_list = "4096 .\u{0}3 ./Chapter\n12 notes\u{0}5 ./Icon\u{0}7 ./Icon\r\u{0}"
+
+test "with --null, a name may hold a line feed or a carriage return" with scenarios {
+  expected = """
+    3 threads, one for each file in a catalog of 4 entries
+    3 at a time, on 2 nodes with 16 slots each
+
+    Traffic
+    layout   strategy  migrations  bytes carried  fetches  writes  all bytes  cycles
+    striped  migrate            3             54        0       0        102     227
+    striped  fetch              0              0        3       0         96     225
+
+    Migrating against fetching (below 1, migrating wins)
+    layout   bytes  cycles
+    striped   1.06    1.01
+
+    No thread lost a cycle waiting for a slot.
+
+    No load bounced.
+
+    Every run gave the answer 15, and left the same memory.
+
+    """
+  with_tool(() => {
+    expect run_command("run size.asm {listed_run} --null", input: null_list)
+      == CommandResult { stdout: expected }
+  })
+}
+
+const has_null = "the catalog holds a NUL byte: give --null if its lines end in one"
+
+test "without --null, find's list of lines that end in NUL is refused" with scenarios {
+  with_tool(() => {
+    expect run_command("run size.asm {listed_run}", input: null_list) == refused(has_null)
+  })
+}
+
 // What a name may have in it that a reader of lines or paths could take for something else.
 table Piece | text: Str {
   letter    | "a"
