@@ -250,6 +250,8 @@ table Piece | text: Str {
   space     | " "
   tab       | "\t"
   cr        | "\r"
+  lf        | "\n"
+  new_line  | "\n12 "
   dots      | ".."
   backslash | "\\"
   mark      | "\u{feff}"
@@ -262,25 +264,25 @@ table Ending | text: Str {
 
 data Listed { folder: u8, first: Piece, rest: List<Piece>, size: u32 }
 
-test "any tree reads back from find's list, and from a Windows editor's copy of it" (
-  entries: List<Listed>,
-  ending: Ending,
-  has_mark: Bool,
-  ends_last_line: Bool,
-) with scenarios {
+// Returns a tree, and its lines without their endings.
+fn list_tree(entries: [Listed], has_line_feeds: Bool) -> (Catalog, List<Text>) {
   var tree = Catalog(), paths: List<Text> = ["."]
   for Listed { folder, first, rest, size } in entries {
     parent = Int(folder) % paths.size
     path = "{paths[parent]}/{first.text}" + rest.first_items(2).map(piece => piece.text).join("")
-    if paths.has(path) { continue }
+    if paths.has(path) or (path.has('\n') and not has_line_feeds) { continue }
     paths.push(path)
     tree.add(u32(parent), size)
   }
 
   lines = List.filled_by(paths.size, at => "{tree.sizes[at]} {paths[at]}")
-  list = (if has_mark { "\u{feff}" } else { "" })
-    + lines.join(ending.text)
-    + (if ends_last_line { ending.text } else { "" })
+  (tree, lines)
+}
+
+const folders_run = "run size.asm --catalog - --layout folders"
+
+// What `folders_run` should print for this tree.
+fn report_on(tree: Catalog) -> CommandResult {
   workload = Workload(assembly.assemble(size_source), tree, seed: 1)
   hardware = Experiment {
     layouts: [],
@@ -290,10 +292,57 @@ test "any tree reads back from find's list, and from a Windows editor's copy of 
     max_stall: none,
   }.hardware()
 
-  expected = report.report(workload, hardware, comparison.compare(workload, hardware, [:folders]))
+  comparisons = comparison.compare(workload, hardware, [:folders])
+  CommandResult { stdout: report.report(workload, hardware, comparisons) }
+}
+
+fn mark_if(has_mark: Bool) -> Str {
+  if has_mark { "\u{feff}" } else { "" }
+}
+
+test "any tree reads back from find's list, and from a Windows editor's copy of it" (
+  entries: List<Listed>,
+  ending: Ending,
+  has_mark: Bool,
+  ends_last_line: Bool,
+) with scenarios {
+  (tree, lines) = list_tree(entries, has_line_feeds: false)
+  list =
+    mark_if(has_mark) + lines.join(ending.text) + (if ends_last_line { ending.text } else { "" })
+  expected = report_on(tree)
+  with_tool(() => { expect run_command(folders_run, input: list) == expected })
+}
+
+test "with --null, any tree reads back whatever its names, and no line is read in part" (
+  entries: List<Listed>,
+  has_mark: Bool,
+  bytes_lost: u8,
+) with scenarios {
+  (tree, lines) = list_tree(entries, has_line_feeds: true)
+  list = mark_if(has_mark) + lines.join("\u{0}") + "\u{0}"
+  cut = list.first_bytes(list.size - 1 - Int(bytes_lost) % 3)
+  expected = report_on(tree)
   with_tool(() => {
-    expect run_command("run size.asm --catalog - --layout folders", input: list)
-      == CommandResult { stdout: expected }
+    expect run_command("{folders_run} --null", input: list) == expected
+    expect run_command("{folders_run} --null", input: "{list}\u{0}") == expected
+    expect run_command("{folders_run} --null", input: cut)
+      == refused("the catalog's last line doesn't end in a NUL byte")
+  })
+}
+
+test "without --null, any list that holds a NUL is refused for that, whatever else is wrong" (
+  entries: List<Listed>,
+  ending: Ending,
+  before: List<Piece>,
+  after: List<Piece>,
+) with scenarios {
+  (_, lines) = list_tree(entries, has_line_feeds: true)
+  list = lines.join(ending.text)
+    + before.map(piece => piece.text).join("")
+    + "\u{0}"
+    + after.map(piece => piece.text).join("")
+  with_tool(() => {
+    expect run_command(folders_run, input: list) == refused(has_null)
   })
 }
 
