@@ -9,7 +9,6 @@ SPEC.md is a short brief, so these were decided here. Each can change which side
 - **Are writes acknowledged?** No. The network keeps packets in order, which is enough for a thread to see its own writes.
 
 These can surprise a user, and are the owner's to decide.
-- **Should a name be able to hold a line feed?** It can't. Such a list is usually refused, but if the rest of the name looks like `12 notes`, it's read as another file. Accepting lists that `find` ends with `\0` would cure that.
 - **Should an empty list be refused?** It's read as a root of size 0, so a `find` that failed gives a report on one file, and the exit code is 0.
 - **Should "left the same memory" be exact?** It means that the runs' 64-bit checksums are equal. A difference in one word always shows, but a program of a dozen instructions can be built to hide one in two words. Comparing the words would mean keeping a finished run's memory.
 
@@ -27,7 +26,9 @@ These can surprise a user, and are the owner's to decide.
 - A folder is an entry that has entries in it, so an empty directory counts as a file.
 - A catalog's lines may come in any order. A folder with no line of its own has size 0, a path that's listed twice is refused, and `..` is an ordinary name.
 - A listed entry counts as made where it's first named, so the order of the lines changes the layouts. The root is `.` or `/`, so the folders above find's starting point are entries too.
-- A catalog's lines may end in LF or in CR LF. If any that isn't empty ends in LF alone, a CR at the end of another is part of a name, so one list can't mix the two.
+- Without `--null`, a catalog's lines may end in LF or in CR LF. If any that isn't empty ends in LF alone, a CR at the end of another is part of a name, so one list can't mix the two.
+- Without `--null`, a list that has a bad line is still read to its end, because a NUL further on is the error to report.
+- `--null` is refused without `--catalog`.
 - The root is entry 0, and entry n is at address 6 × (n + 1).
 - A shift uses the low six bits of its distance, and `shr` keeps the sign.
 - Entries are shuffled by the seed, and then dealt to `--threads` clients. Each starts its next thread in the cycle in which the last one's result or last write arrives, whichever is later. If nothing is on its way when a thread returns, that's the next cycle.

@@ -27,6 +27,7 @@ type Command =
 data Experiment {
   layouts: List<Layout>,         // a layout to try, in place of all of them
   catalog: cli.FileOrDash?,      // lines of SIZE PATH, to use in place of a generated catalog
+  null: Bool,                    // the catalog's lines end in NUL, so names may hold line feeds
   entries: EntryCount?,          // the size of the catalog to generate (100000 by default)
   seed: Int = 1,                 // chooses the catalog and the order of the threads
   start: Start = :spread,        // where each thread starts: anywhere, or local to its entry
@@ -40,7 +41,9 @@ data Experiment {
   max_cycles: Count?,            // give up on a run that needs more cycles than this
   // give up after more instructions than this with no return (10000000 + 100 per entry by default)
   max_stall: Count?,
-} where catalog is none or entries is none, "give either --catalog or --entries"
+}
+  where catalog is none or entries is none, "give either --catalog or --entries",
+    catalog is not none or not null, "--null needs --catalog"
 
 data Output {
   out: cli.File,  // where to save it
@@ -69,14 +72,15 @@ fn read_program(file: cli.File) -> Program {
   }
 }
 
-fn read_catalog(file: cli.FileOrDash) -> Catalog {
+fn read_catalog(file: cli.FileOrDash, ends_in_null: Bool) -> Catalog {
   var reader = PathReader(), line_number = 0
-  find_list.each_line(io.reader_or_stdin(file.path()), line => {
+  find_list.each_line(io.reader_or_stdin(file.path()), ends_in_null, line => {
     line_number += 1
     reader.add_line(line)
   }) catch e {
     fail Failure.bad_input(match e {
       path_reader.LineError(error) => "line {line_number} of the catalog: {error.message}"
+      find_list.ListError(error) => error.message
       io.Error(error) => "{error.unquoted()}"
     })
   }
@@ -86,7 +90,7 @@ fn read_catalog(file: cli.FileOrDash) -> Catalog {
 
 fn Experiment.make_catalog(self) -> Catalog {
   match @catalog {
-    some(file) => read_catalog(file)
+    some(file) => read_catalog(file, ends_in_null: @null)
     none => catalog.generate(@entries else default_entries, @seed)
   }
 }

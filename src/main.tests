@@ -287,6 +287,7 @@ fn report_on(tree: Catalog) -> CommandResult {
   hardware = Experiment {
     layouts: [],
     catalog: none,
+    null: false,
     entries: none,
     max_cycles: none,
     max_stall: none,
@@ -352,6 +353,11 @@ test "a catalog that can't be used is refused with the reason" with scenarios {
     expect run_command("run size.asm --catalog -", input: "1 a\nb\n")
       == refused("line 2 of the catalog: expected a size, a space and a path")
     expect run_command("run size.asm --catalog - --entries 5").exit_code == 2
+    expect run_command("run size.asm --null") == refused("--null needs --catalog (see --help)")
+    expect run_command("run size.asm --catalog - --null", input: "1 a\nb\u{0}c\u{0}")
+      == refused("line 2 of the catalog: expected a size, a space and a path")
+    expect run_command("run size.asm --catalog - --null", input: "1 a\n2 b\n")
+      == refused("the catalog's last line doesn't end in a NUL byte")
   })
 }
 

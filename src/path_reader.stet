@@ -1,4 +1,4 @@
-// Builds a catalog from real files, listed as `find . -printf '%s %p\n'` prints them.
+// Builds a catalog from real files, listed as `find . -printf '%s %p\0'` prints them.
 import ./catalog { Catalog, max_entries }
 import ./record { Entry }
 

@@ -19,3 +19,7 @@ answer "$programs/depth.asm" --catalog deep.txt | grep -qF 'answer 500,001,'
 # A list with CR LF endings is only known to be one when all of it has been seen.
 awk 'BEGIN { for (i = 0; i < 300000; i++) printf "5 d%d\r\n1 d%d/file\r\n", i, i }' |
   answer "$programs/usage.asm" --catalog - --layout blocked | grep -qF 'answer 300,000,'
+
+# A NUL is found however long after a bad line it comes.
+{ printf '1 a\nb\n'; yes c | head -n 1000000; printf '\0'; } > late.txt
+"$PROGRAM" run "$programs/list.asm" --catalog late.txt 2>&1 | grep -qF -- --null

@@ -15,3 +15,9 @@ printf 12345 > tree/a
 printf 678 > 'tree/inner/b c'
 find tree -printf '%s %p\n' | "$PROGRAM" run size.bin --catalog - > report
 grep -qF 'Every run gave the answer 8,' report
+
+# A name that holds a line feed, listed as README.md does it.
+printf 1234 > 'tree/Chapter
+12 notes'
+find tree -printf '%s %p\0' | "$PROGRAM" run size.bin --catalog - --null > report
+grep -qF 'Every run gave the answer 12,' report
