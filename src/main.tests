@@ -347,6 +347,14 @@ test "without --null, any list that holds a NUL is refused for that, whatever el
   })
 }
 
+const is_empty = "the catalog is empty"
+
+test "the list from a find that failed is refused" with scenarios {
+  with_tool(() => {
+    expect run_command("run size.asm --catalog - --layout striped", input: "") == refused(is_empty)
+  })
+}
+
 test "a catalog that can't be used is refused with the reason" with scenarios {
   with_tool(() => {
     expect run_command("run size.asm --catalog x") == refused("x: no such file or folder")
