@@ -355,6 +355,27 @@ test "the list from a find that failed is refused" with scenarios {
   })
 }
 
+test "any list of empty lines is refused, and is fine once it has the root" (
+  endings: List<Ending>,
+  has_mark: Bool,
+  has_nulls: Bool,
+) with scenarios {
+  command = folders_run + (if has_nulls { " --null" } else { "" })
+  list = mark_if(has_mark)
+    + (if has_nulls {
+      "\u{0}".repeat(endings.size)
+    } else {
+      endings.map(ending => ending.text).join("")
+    })
+
+  root = if has_nulls { "0 .\u{0}" } else { "0 .\r\n" }
+  expected = report_on(Catalog())
+  with_tool(() => {
+    expect run_command(command, input: list) == refused(is_empty)
+    expect run_command(command, input: list + root) == expected
+  })
+}
+
 test "a catalog that can't be used is refused with the reason" with scenarios {
   with_tool(() => {
     expect run_command("run size.asm --catalog x") == refused("x: no such file or folder")
