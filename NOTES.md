@@ -9,7 +9,6 @@ SPEC.md is a short brief, so these were decided here. Each can change which side
 - **Are writes acknowledged?** No. The network keeps packets in order, which is enough for a thread to see its own writes.
 
 These can surprise a user, and are the owner's to decide.
-- **Should an empty list be refused?** It's read as a root of size 0, so a `find` that failed gives a report on one file, and the exit code is 0.
 - **Should "left the same memory" be exact?** It means that the runs' 64-bit checksums are equal. A difference in one word always shows, but a program of a dozen instructions can be built to hide one in two words. Comparing the words would mean keeping a finished run's memory.
 
 ## Rules that must always hold

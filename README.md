@@ -11,7 +11,7 @@ An emulator of a machine on which a thread that reads another node's memory pack
 
 `run` and `show` take assembly or a byte program, and `./roam run --help` lists the machine's settings. The exit code is 1 if a thread faults or a run passes `--max-stall` or `--max-cycles`, 2 for bad input, and 3 if the output can't be written. If several runs fail, the message is that of the first in the report's order.
 
-With `--null`, each line of a catalog ends in a NUL byte, and the last one has to. Without it, lines end in LF or CR LF, so a name can't hold a line feed, and a list that holds a NUL is refused.
+With `--null`, each line of a catalog ends in a NUL byte, and the last one has to. Without it, lines end in LF or CR LF, so a name can't hold a line feed, and a list that holds a NUL is refused. So is any list that has no lines, or only empty ones.
 
 A run is stopped once its nodes, taken together, have run more than `--max-stall` instructions in a row with no `return` among them. A load that's run again after a migration counts again. The default is 10,000,000, plus 100 for each entry of the catalog. A sound run can reach that, if its threads are long or very many run at once. Raise it then, as in `--max-stall 1000000000`. `--max-cycles` has no default.
 

@@ -14,11 +14,12 @@ pub fn each_line<E>(
   ends_in_null: Bool,
   handle: fn([u8]) fails E | io.Error,
 ) {
+  _ = input.fill(byte_order_mark.size)
+  if input.buffered().starts_with(byte_order_mark) { input.skip(byte_order_mark.size) }
   if ends_in_null { each_null_line(input, handle) } else { each_text_line(input, handle) }
 }
 
 fn each_null_line<E>(take input: io.Reader, handle: fn([u8]) fails E | io.Error) {
-  skip_mark(edit input)
   loop {
     start = input.position()
     line = input.read_until(0) else return
@@ -30,7 +31,6 @@ fn each_null_line<E>(take input: io.Reader, handle: fn([u8]) fails E | io.Error)
 fn each_text_line<E>(take input: io.Reader, handle: fn([u8]) fails E | io.Error) {
   if not has_bare_line_feed(edit input) { return input.each_line(f: handle) }
 
-  skip_mark(edit input)
   while input.read_until('\n') is some(line) {
     refuse_null(line)
     handle(line) catch e {
@@ -43,11 +43,6 @@ fn each_text_line<E>(take input: io.Reader, handle: fn([u8]) fails E | io.Error)
 
 fn refuse_null(bytes: [u8]) {
   if bytes.has(0) { fail ListError.has_null }
-}
-
-fn skip_mark(edit input: io.Reader) {
-  _ = input.fill(byte_order_mark.size)
-  if input.buffered().starts_with(byte_order_mark) { input.skip(byte_order_mark.size) }
 }
 
 // Looks ahead for a line that isn't empty and ends in LF alone. In find's lists, that's the first.

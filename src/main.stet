@@ -85,7 +85,7 @@ fn read_catalog(file: cli.FileOrDash, ends_in_null: Bool) -> Catalog {
     })
   }
 
-  reader.finish()
+  reader.finish() else fail Failure.bad_input("the catalog is empty")
 }
 
 fn Experiment.make_catalog(self) -> Catalog {

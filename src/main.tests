@@ -200,7 +200,7 @@ test "a name that ends in a carriage return keeps it" with scenarios {
 }
 
 test "an empty line doesn't decide how a list's lines end" with scenarios {
-  lines = each("\n", "\r\n") + "4096 ./a\r\n\n3 ./a/x\r\n\r\n\n"
+  lines = each("", "\u{feff}") + each("\n", "\r\n") + "4096 ./a\r\n\n3 ./a/x\r\n\r\n\n"
   with_tool(() => {
     expect run_command("run size.asm --catalog -", input: lines).stdout.contains("the answer 3,")
   })

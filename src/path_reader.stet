@@ -41,4 +41,7 @@ fn PathReader.find_or_add(edit self, folder: Entry, name: [u8]) -> Entry {
   added
 }
 
-pub fn PathReader.finish(take self) -> Catalog { @catalog }
+// Returns none if no entry was listed, as when find has failed.
+pub fn PathReader.finish(take self) -> Catalog? {
+  if @is_listed.has(true) { @catalog } else { none }
+}

@@ -1,7 +1,7 @@
 fn read_lines(lines: [Str]) -> Catalog {
   var reader = PathReader()
   for line in lines { reader.add_line(line) }
-  reader.finish()
+  reader.finish() else panic("no test gives an empty list")
 }
 
 test "paths become a tree, and a name is only unique in its folder" {
