@@ -252,7 +252,7 @@ fn Machine.issue(edit self, node: Node, client: Client) {
   edit thread = @clients[client].thread
   if not thread.is_at(node) { panic("a thread ran on a node that it isn't at") }
   step = @workload.program.instructions[thread.position]
-  @stall = if step is :finish(_) { 0 } else { @stall + 1 }
+  @stall += 1
   match registers.execute(edit thread.registers, step, thread.position) {
     :go_to(position) => {
       thread.position = position
@@ -398,6 +398,7 @@ fn Machine.finish(edit self, node: Node, client: Client, value: Int) {
   claim @is_sound()
   claim if (old self).respects_slots() { @respects_slots() }
 
+  @stall = 0
   home = @clients[client].home
   if home == node {
     proof is_in_no_queue_off_wire(self, client)
