@@ -1,15 +1,7 @@
 # Notes
 
 ## Open questions
-SPEC.md is a short brief, so these were decided here. Each can change which side wins.
-- **Does the fetching machine have a cache?** It has none. A load may name several words of one record, and one fetch brings exactly those. A cache would help fetching most on data that every thread reads, such as the root folder.
-- **What does a packet cost?** A header, plus 8 bytes for each register, address or value in it. A thread also carries a 2-byte program counter.
-- **Does a thread have to come home?** No, but its result does, as a message that counts as traffic.
-- **Where does a thread start?** On each node in turn, whatever its entry is, as a query from outside would. `--start local` starts it at its entry, and that launch costs no traffic.
-- **Are writes acknowledged?** No. The network keeps packets in order, which is enough for a thread to see its own writes.
-
-These can surprise a user, and are the owner's to decide.
-- **Should "left the same memory" be exact?** It means that the runs' 64-bit checksums are equal. A difference in one word always shows, but a program of a dozen instructions can be built to hide one in two words. Comparing the words would mean keeping a finished run's memory.
+- **Should the default `--max-stall` grow with `--threads`?** It doesn't, so a sample program can reach it on an extreme catalog. depth.asm does with 128 files that are 30,000 folders down, and needs a higher limit to give its report.
 
 ## Rules that must always hold
 1. A thread is always at exactly one node or in transit.
@@ -37,6 +29,7 @@ These can surprise a user, and are the owner's to decide.
 - A freed slot goes to the thread that has waited longest. After an instruction, a thread goes behind its node's other ready threads.
 - In a cycle, packets arrive first, then memory reads finish, and then new threads start. Last, each node in order runs an instruction and then sends.
 - `--max-stall` counts instructions in that order, and stops a run at once, partway through the cycle. A `return` ends a stall when it's run, and not when its result is home. If the instruction that passes the limit faults, the fault is reported.
+- Writes aren't acknowledged, and starting a thread costs no traffic, even with `--start local`.
 - Messages and fetches need no slot at the node that they go to.
 - Threads that race can give different answers in different runs. The report then lists each run's answer, and the exit code is still 0.
 - The report lists at most three crowded nodes and three bouncing loads for each run, worst first. Nodes are ranked by the cycles that threads waited there, and loads by their bounces.

@@ -15,6 +15,8 @@ With `--null`, each line of a catalog ends in a NUL byte, and the last one has t
 
 A run is stopped once its nodes, taken together, have run more than `--max-stall` instructions in a row with no `return` among them. A load that's run again after a migration counts again. The default is 10,000,000, plus 100 for each entry of the catalog. A sound run can reach that, if its threads are long or very many run at once. Raise it then, as in `--max-stall 1000000000`. `--max-cycles` has no default.
 
+When the report says that every run "left the same memory", it has compared 64-bit checksums, and not the words. A difference in one word always shows, but differences in several can cancel out.
+
 Here is what migrating costs as a share of fetching, with the default settings:
 
 | programs/ | What it shows | Layout | Bytes | Cycles |
