@@ -32,6 +32,14 @@ pub fn Memory.entry_at(self, address: Int, count: u8) -> Entry? {
 
 pub fn Memory.read(self, address: Int, count: u8) -> [Int] { @words[address..address + count] }
 
+// Returns all of the record that has this word.
+pub fn Memory.record_at(self, address: Int) -> [Int; record_words] {
+  start = address - address % record_words
+  var words = [0; record_words]
+  words.copy_from(@words[start..start + record_words])
+  words
+}
+
 // A hint to the host's cache, which takes any address.
 pub fn Memory.prefetch(self, address: Int) { @words.prefetch(address) }
 
