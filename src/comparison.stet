@@ -1,26 +1,34 @@
-// Runs one workload under several layouts, both migrating and fetching.
+// Runs one workload under several layouts: migrating, fetching, and with any cache.
 import parallel
 import ./layout { Layout }
 import ./machine { Hardware, Outcome, Strategy }
 import ./workload { Workload }
 
-pub data Comparison { layout: Layout, migrate: Outcome, fetch: Outcome }
+pub data Comparison { layout: Layout, migrate: Outcome, fetch: Outcome, cached: Outcome? = none }
+
+// The runs that it has, in the report's order.
+pub fn Comparison.strategies(self) -> List<Strategy> { strategies(has_cache: @cached is not none) }
+
+fn strategies(has_cache: Bool) -> List<Strategy> {
+  Strategy.all.filter(strategy => has_cache or strategy != :cached)
+}
 
 pub fn Comparison.outcome(self, strategy: Strategy) -> read Outcome {
   match strategy {
     :migrate => @migrate
     :fetch => @fetch
+    :cached => @cached else panic("there was no cached run")
   }
 }
 
 // Each run has its own memory, so they go on all cores.
 pub fn compare(workload: Workload, hardware: Hardware, layouts: [Layout]) -> List<Comparison> {
-  runs = layouts.flat_map(layout => [(layout, Strategy.migrate), (layout, Strategy.fetch)])
+  tried = strategies(has_cache: hardware.cache is not none)
+  runs = layouts.flat_map(layout => tried.map(strategy => (layout, strategy)))
   outcomes =
     parallel.map(runs, ((layout, strategy)) => machine.run(workload, hardware, layout, strategy))
-  List.filled_by(layouts.size, at => Comparison {
-    layout: layouts[at],
-    migrate: outcomes[2 * at],
-    fetch: outcomes[2 * at + 1],
+  List.filled_by(layouts.size, at => {
+    own = outcomes[tried.size * at..tried.size * (at + 1)]
+    Comparison { layout: layouts[at], migrate: own[0], fetch: own[1], cached: own.get(2) }
   })
 }

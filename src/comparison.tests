@@ -1,5 +1,6 @@
 // The sample programs, against answers that are worked out straight from the catalog.
 import ./assembly
+import ./cache { Shape }
 import ./catalog { Catalog }
 
 const list_source: Str = embed "../programs/list.asm"
@@ -16,15 +17,17 @@ const hardware = Hardware {
   memory_latency: 5,
   bandwidth: 8,
   header_bytes: 8,
+  cache: Shape { lines: 8, line_words: 2 },
 }
 
 fn expect_answer(source: Str, tree: Catalog, answer: Int) {
   comparisons = compare(Workload(assembly.assemble(source), tree, seed: 1), hardware, Layout.all)
   expect comparisons.map(comparison => comparison.layout) == Layout.all
-  for Comparison { migrate, fetch, .. } in comparisons {
+  for Comparison { migrate, fetch, cached, .. } in comparisons {
     expect migrate.answer == answer and fetch.answer == answer
     expect migrate.checksum == fetch.checksum
     expect migrate.traffic.requests.packets == 0 and fetch.traffic.threads.packets == 0
+    expect cached?.answer == answer and cached?.checksum == fetch.checksum
   }
 }
 
@@ -51,7 +54,7 @@ fn statistics(sizes: [Int]) -> Int {
     + sizes.count(size => size < 4096)
 }
 
-test "each sample gives its answer under every layout, migrating or fetching" {
+test "each sample gives its answer under every layout, migrating, fetching or cached" {
   tree = catalog.generate(each(1, 2, 300), seed: 7)
   files = tree.entries_of_kind(:file)
   expect_answer(list_source, tree, tree.sizes.sum())

@@ -5,6 +5,7 @@
 part machine_rules, machine_lemmas
 
 import bitset { BitSet }
+import ./cache { Caches, Shape }
 import ./catalog { EntryCount }
 import ./delay { Cycle, Delay, Latency }
 import ./instruction { Position, Register, Span, Update }
@@ -35,6 +36,7 @@ pub data Hardware {
   start: Start = :spread,
   max_cycles: Count? = none,
   max_stall: Count? = none,  // How many instructions in a row may run with no return among them.
+  cache: Shape? = none,      // Only a cached run uses it.
 }
 
 // The default grows with the catalog, since a sound thread may walk all of it before it returns.
@@ -42,8 +44,9 @@ fn Hardware.stall_limit(self, entries: EntryCount) -> Count {
   @max_stall else (10_000_000 + 100 * entries)
 }
 
-// What a thread does when it reads another node's memory. Nothing else differs between the two.
-pub type Strategy = migrate | fetch
+// What a thread does when it reads another node's memory. A cached run fetches only the words
+// that its node has no copy of.
+pub type Strategy = migrate | fetch | cached
 
 // The migrations that one load caused. A bounce is one that took the thread straight back to the
 // node that it had come from.
@@ -62,6 +65,7 @@ pub data Outcome {
   checksum: u64,
   cycles: Cycle,
   traffic: Traffic,
+  hits: Int = 0,           // The remote loads that a cache answered.
   loads: List<LoadStats>,  // For each instruction.
   nodes: List<NodeStats>,
 }
@@ -96,13 +100,21 @@ type ClientState {
   job: Size,
   thread: Thread,
   writes_in_flight: Size = 0,
-  awaits_writes: Bool = false,  // The thread's result is home, but not all its writes have landed.
+  invalidations_in_flight: Size = 0,  // Those that its writes caused.
+  awaits_writes: Bool = false,  // The thread's result is home, but some of those are in flight.
   migrant: ProofOnly<Thread?> = proof_only(none),  // The thread as it was at its last remote load.
   unlanded: ProofOnly<Unlanded> = proof_only(Unlanded {}),
 }
 
-// A read that a node's memory is working on, for a thread of its own or for another node's.
-type Access = local(node: Node, client: Client) | fetched(node: Node, client: Client, words: u8)
+fn ClientState.has_any_in_flight(self) -> Bool {
+  @writes_in_flight > 0 or @invalidations_in_flight > 0
+}
+
+// What a node's memory is working on.
+type Access =
+  | local(node: Node, client: Client)                      // a read for a thread of its own
+  | fetched(node: Node, client: Client, words: u8)         // a read for another node's
+  | invalidated(node: Node, client: Client, reader: Node)  // telling a reader of a write
 
 type Machine {
   workload: read Workload,
@@ -111,6 +123,7 @@ type Machine {
   strategy: Strategy,
   holders: List<Node>,  // For each entry.
   memory: Memory,
+  caches: Caches?,  // Only in a cached run.
   accesses: Delay<Access>,
   network: Network,
   nodes: List<NodeState>,
@@ -119,6 +132,7 @@ type Machine {
   busy: BitSet = BitSet(),            // The nodes that have a ready thread or a packet to send.
   now: Cycle = 0,
   answer: Int = 0,
+  hits: Int = 0,
   jobs_done: Size = 0,
   stall: Int = 0,  // The instructions that all nodes have run since the last return.
   stall_limit: Count,
@@ -143,6 +157,12 @@ fn Machine.new(
 ) -> Machine {
   claim result.is_sound() and result.respects_slots()
 
+  caches: Caches? = if strategy == :cached {
+    Caches(hardware.cache else panic("a cached run needs a cache"), hardware.nodes)
+  } else {
+    none
+  }
+
   var machine = Machine {
     workload,
     hardware,
@@ -152,6 +172,7 @@ fn Machine.new(
     loads: List.filled(workload.program.instructions.size, LoadStats {}),
     holders: layout.place(workload.catalog, hardware.nodes),
     memory: Memory(workload.catalog),
+    caches,
     accesses: delay.new(hardware.memory_latency),
     network: Network(hardware.nodes, hardware.header_bytes, hardware.bandwidth, hardware.latency),
     nodes: List.filled(hardware.nodes, NodeState {
@@ -238,6 +259,7 @@ fn Machine.outcome(self) -> Outcome {
     checksum: @memory.checksum(),
     cycles: @now,
     traffic: @network.traffic,
+    hits: @hits,
     loads: @loads,
     nodes: @nodes.map(state => state.stats),
   }
@@ -286,7 +308,24 @@ fn Machine.read(edit self, node: Node, client: Client, to: Span, address: Int) {
   match @strategy {
     :migrate => @migrate(node, client, holder)
     :fetch => @send(node, client, holder, :request(to, address))
+    :cached => @read_cached(node, client, holder, to, address)
   }
+}
+
+fn Machine.read_cached(
+  edit self,
+  node: Node,
+  client: Client,
+  holder: Node,
+  to: Span,
+  address: Int,
+) {
+  edit caches = @caches else panic("a cached run has caches")
+  words = caches.load(node, address, to.count)
+    else return @send(node, client, holder, :request(to, address))
+  @hits += 1
+  @clients[client].thread.finish_load(to, words[..to.count])
+  @accesses.push(@now, :local(node, client))
 }
 
 // The thread stays at its load, and runs it again when it gets there.
@@ -313,12 +352,13 @@ fn Machine.after_access(edit self, access: Access) {
 
   match access {
     :local(node, client) => @make_ready(node, client)
-    :fetched(node, client, words) => @send(node, client, @clients[client].home, :reply(words))
+    :fetched(node, client, words) => @send(node, client, @clients[client].home, :reply(node, words))
+    :invalidated(node, client, reader) => @send(node, client, reader, :invalidation(node))
   }
 }
 
 fn Machine.complete_load(edit self, client: Client, to: Span, address: Int) {
-  // A thread always sees its own earlier writes. Every load reads memory here.
+  // A thread always sees its own earlier writes. Every load but a hit reads memory here.
   proved require @own_writes_have_landed(client, address, to.count)
   proved require @is_sound_holding(client)
   claim @is_sound_holding(client)
@@ -328,10 +368,8 @@ fn Machine.complete_load(edit self, client: Client, to: Span, address: Int) {
   }
 
   proof is_in_no_queue_off_wire(self, client)
-  edit thread = @clients[client].thread
   words = @memory.read(address, to.count)
-  registers.fill(edit thread.registers, to, words)
-  thread.position += 1
+  @clients[client].thread.finish_load(to, words)
 
   // Any word may be a link that the thread will follow. On a large catalog that would miss the
   // host's cache, so start bringing it in while the other threads run.
@@ -360,9 +398,11 @@ fn Machine.write(edit self, node: Node, client: Client, update: Update, address:
   @clients[client].thread.position += 1
   if holder == node {
     @write_here(client, update, address, value)
+    @invalidate(node, client, address)
     @line_up(node, client)
   } else {
     @memory.prefetch(address)
+    if edit @caches is some(caches) { caches.send_write(node, address) }
     @send(node, client, holder, :write(update, address, value))
   }
 }
@@ -387,9 +427,30 @@ fn Machine.land_write(edit self, packet: Packet, update: Update, address: Int, v
   state.writes_in_flight -= 1
   state.unlanded = proof_only(state.unlanded.without_oldest())
   @memory.write(update, address, value)
-  if state.awaits_writes and state.writes_in_flight == 0 {
+  @invalidate(packet.to, packet.client, address)
+  @retire_if_settled(packet.client)
+}
+
+// A write has reached the holder's memory. The threads of a cached run never leave home.
+inline fn Machine.invalidate(edit self, holder: Node, client: Client, address: Int) {
+  edit caches = @caches else return
+  for reader in caches.invalidate(holder, writer: @clients[client].home, address) {
+    @clients[client].invalidations_in_flight += 1
+    @accesses.push(@now, :invalidated(holder, client, reader))
+  }
+}
+
+fn Machine.take_invalidation(edit self, client: Client, holder: Node) {
+  if edit @caches is some(caches) { caches.receive(holder) }
+  @clients[client].invalidations_in_flight -= 1
+  @retire_if_settled(client)
+}
+
+fn Machine.retire_if_settled(edit self, client: Client) {
+  edit state = @clients[client]
+  if state.awaits_writes and not state.has_any_in_flight() {
     state.awaits_writes = false
-    @retire(packet.client)
+    @retire(client)
   }
 }
 
@@ -417,10 +478,11 @@ fn Machine.take_result(edit self, client: Client, value: Int) {
   @answer = @answer +% value
   edit state = @clients[client]
   if state.thread.place is not :ended { panic("a thread's result came before it ended") }
-  if state.writes_in_flight > 0 { state.awaits_writes = true } else { @retire(client) }
+  if state.has_any_in_flight() { state.awaits_writes = true } else { @retire(client) }
 }
 
-// A thread has finished when its result is home and all of its writes have landed.
+// A thread has finished when its result is home, all of its writes have landed, and the
+// invalidations that they caused have arrived.
 fn Machine.retire(edit self, client: Client) {
   proved require @is_sound_holding(client) and has_finished(@clients, client)
   claim @is_sound()
@@ -500,7 +562,7 @@ fn Machine.after_sending(edit self, node: Node, packet: Packet) {
       @release_slot(node)
     }
     :write(_, _, _) => @make_ready(node, packet.client)
-    :request(_, _) | :reply(_) => {}
+    :request(_, _) | :reply(_, _) | :invalidation(_) => {}
   }
 }
 
@@ -514,7 +576,11 @@ fn Machine.deliver(edit self, packet: Packet) {
     :write(update, address, value) => @land_write(packet, update, address, value)
     :result(value) => @take_result(packet.client, value)
     :request(to, address) => @serve_request(packet, to, address)
-    :reply(_) => @make_ready(packet.to, packet.client)
+    :reply(holder, _) => {
+      if edit @caches is some(caches) { caches.receive(holder) }
+      @make_ready(packet.to, packet.client)
+    }
+    :invalidation(holder) => @take_invalidation(packet.client, holder)
   }
 }
 
@@ -546,7 +612,13 @@ fn Machine.serve_request(edit self, packet: Packet, to: Span, address: Int) {
   // The thread is stalled until the reply comes, so the words can go straight into its registers.
   // The reply only has to take the right time and bytes.
   @complete_load(packet.client, to, address)
-  @accesses.push(@now, :fetched(packet.to, packet.client, to.count))
+  words = if edit @caches is some(caches) {
+    caches.serve(@memory, holder: packet.to, @clients[packet.client].home, address, to.count)
+  } else {
+    to.count
+  }
+
+  @accesses.push(@now, :fetched(packet.to, packet.client, words))
 }
 
 fn Machine.admit(edit self, node: Node, client: Client) {

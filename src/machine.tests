@@ -11,6 +11,7 @@ const three_nodes = Hardware {
   memory_latency: 10,
   bandwidth: 8,
   header_bytes: 8,
+  cache: Shape { lines: 4, line_words: 6 },
 }
 
 // A root whose files have these sizes. Striped, the root is on node 0, at address 6, and the first
@@ -70,6 +71,41 @@ test "a thread sees the writes that it sent, even if it goes by way of another n
     return r2
     """
   expect run_for_root(source, each(Strategy.all)).answer == 80
+}
+
+test "a miss brings a whole line, and a hit sends nothing and lasts as long as a local load" {
+  outcome = run_for_root("load r1, [r0 + 6]\nload r2, [r0 + 7]\nadd r1, r1, r2\nreturn r1", :cached)
+  expect outcome.answer == 5 + 18 and outcome.hits == 1
+  expect outcome.traffic
+    == Traffic { requests: Flow { packets: 1, bytes: 16 }, replies: Flow { packets: 1, bytes: 56 } }
+
+  // 2 cycles on the link, the wire, the memory, 7 on the link, the wire, the hit and the last two.
+  expect outcome.cycles == 2 + 99 + 10 + 7 + 99 + 10 + 2
+}
+
+test "a thread's write drops its node's copy, so it reads back what it wrote" {
+  source = "load r1, [r0 + 6]\ntally [r0 + 6], r1\nload r2, [r0 + 6]\nreturn r2"
+  outcome = run_for_root(source, :cached)
+  expect outcome.answer == 10 and outcome.hits == 0 and outcome.traffic.invalidations == Flow {}
+}
+
+test "a thread is finished only when the invalidations that it caused have arrived" {
+  // The threads run on nodes 0, 1 and 2, and all use a word on node 0. Only the last one's write
+  // has another node to tell.
+  source = """
+    .each entry
+    load r2, [r1 + 10]
+    jne r0, {record.address_of(flat_workload(".each entry\nreturn 0").jobs[2])}, done
+    store [r1 + 11], r1
+    done: return 0
+    """
+  outcome = run(flat_workload(source), Hardware { ..three_nodes, threads: 1 }, :striped, :cached)
+  expect outcome.traffic.invalidations == Flow { packets: 1, bytes: 16 }
+
+  // After the write's 3 cycles on the link and the wire come the memory, 2 on the link, the wire,
+  // and the cycle in which the invalidation arrives.
+  miss = 2 + 99 + 10 + 7 + 99
+  expect outcome.cycles == (10 + 2) + (miss + 2) + (miss + 1) + 3 + 99 + 10 + 2 + 99 + 1
 }
 
 test "going straight back is a bounce, and going round in a circle isn't" {
@@ -251,10 +287,15 @@ fn Machine.sighting_of(self, packet: Packet, leaving: Node?) -> Sighting? {
   client = packet.client
   match packet.cargo {
     :thread(_) => Sighting { client, node: leaving, has_slot: leaving is not none }
-    :request(_, _) | :reply(_) => Sighting { client, node: @clients[client].home, has_slot: true }
+    :request(_, _) | :reply(_, _) => Sighting {
+      client,
+      node: @clients[client].home,
+      has_slot: true,
+    }
 
     // Once one of these has left, it no longer holds its thread up.
     :write(_, _, _) | :result(_) => Sighting { client, node: try leaving, has_slot: true }
+    :invalidation(_) => none
   }
 }
 
@@ -275,6 +316,7 @@ fn Machine.sightings(self) -> List<Sighting> {
     found.push(match access {
       :local(node, client) => Sighting { client, node, has_slot: true }
       :fetched(_, client, _) => Sighting { client, node: @clients[client].home, has_slot: true }
+      :invalidated(_, _, _) => none
     })
   }
 

@@ -113,7 +113,7 @@ spec fn Machine.may_leave(self, packet: Packet, node: Int) -> Bool {
       and packet.to != node
       and @holders.get(address / record_words - 1) == packet.to
     :result(_) => is_at(@clients, packet.client, node)
-    :request(_, _) | :reply(_) => @may_cross(packet)
+    :request(_, _) | :reply(_, _) | :invalidation(_) => @may_cross(packet)
   }
 }
 
@@ -125,9 +125,9 @@ spec fn Machine.may_cross(self, packet: Packet) -> Bool {
       and has_to_read_at(@workload, @holders, before, packet.to)
       and is_migrating(@workload, @clients[client].thread, before, count)
     :result(_) => has_ended(@clients, client)
-    :write(_, _, _) => true
+    :write(_, _, _) | :invalidation(_) => true
     :request(_, _) => is_at_home(@clients, client)
-    :reply(_) => is_at(@clients, client, packet.to)
+    :reply(_, _) => is_at(@clients, client, packet.to)
   }
 }
 
@@ -135,12 +135,13 @@ spec fn Machine.may_be_served(self, access: Access) -> Bool {
   match access {
     :local(node, client) => is_at(@clients, client, node)
     :fetched(_, client, _) => is_at_home(@clients, client)
+    :invalidated(_, client, _) => client < @clients.size
   }
 }
 
 // This is why a reply can be sent to the node where its thread started.
 spec fn Machine.fetchers_stay_home(self) -> Bool {
-  if @strategy == :fetch {
+  if @strategy != :migrate {
     every state in @clients {
       state.thread.place is :ended or state.thread.is_at(state.home)
     }
@@ -167,7 +168,7 @@ spec fn is_write(packet: Packet) -> Bool { packet.cargo is :write(_, _, _) }
 
 spec fn Access.client(self) -> Client {
   match self {
-    :local(_, client) | :fetched(_, client, _) => client
+    :local(_, client) | :fetched(_, client, _) | :invalidated(_, client, _) => client
   }
 }
 

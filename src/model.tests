@@ -4,6 +4,7 @@
 // So agreeing with it shows that threads see their own writes and lose nothing on the way.
 // It shares the memory, the layouts and the arithmetic with the machine. Those have their own
 // tests.
+import ./cache { LineWords, Shape }
 import ./catalog
 import ./instruction { Condition, Instruction, Location, Operand, Operator, Register, Span, Update }
 import ./layout { Layout }
@@ -55,9 +56,12 @@ type Model {
   memory: Memory,
   loads: List<LoadStats>,
   visits: List<Int>,
+  cached: List<(Int, Int)> = [],  // Each node and line that's in a cache, oldest first.
+  asked: List<(Int, Int)> = [],   // Those that have been asked for since the line was written.
+  hits: Int = 0,
   answer: Int = 0,
   traffic: Traffic = Traffic {},
-  now: Int = 0,     // The time, if the threads run one after another.
+  now: Int = 0,     // The time, if the threads run one after another with no cache.
   cycles: Int = 0,  // The last cycle in which anything happened, plus 1.
 }
 
@@ -73,6 +77,35 @@ pub fn value(registers: [Int], operand: Operand) -> Int {
     :register(register) => registers[register]
     :number(number) => number
   }
+}
+
+// A cache here holds no words, since every load reads memory. It only decides what's sent.
+fn Model.load_cached(edit self, shape: Shape, node: Int, address: Int, count: Int) {
+  var lines = List<(Int, Int)>()
+  for word in address..address + count { lines.push_unique((node, word / shape.line_words)) }
+  if lines.all(line => @cached.has(line)) {
+    @hits += 1
+  } else {
+    _ = send(edit @traffic.requests, @hardware, 8)
+    _ = send(edit @traffic.replies, @hardware, 8 * shape.line_words * lines.size)
+    for line in lines { @asked.push_unique(line) }
+  }
+
+  @cached.retain(line => not lines.has(line))
+  @cached.extend(lines)
+  while @cached.count(line => line.0 == node) > shape.lines {
+    _ = @cached.remove(@cached.find_where(line => line.0 == node) else panic("it was counted"))
+  }
+}
+
+fn Model.invalidate(edit self, shape: Shape, writer: Int, address: Int) {
+  written = address / shape.line_words
+  for (node, line) in @asked {
+    if line == written and node != writer { _ = send(edit @traffic.invalidations, @hardware, 8) }
+  }
+
+  @asked.retain(line => line.1 != written)
+  @cached.retain(line => line.1 != written)
 }
 
 fn Model.run_thread(edit self, steps: [Instruction], entry: Int, home: Int) {
@@ -101,7 +134,9 @@ fn Model.run_thread(edit self, steps: [Instruction], entry: Int, home: Int) {
       :load(to, from) => {
         address = registers[from.base] + from.offset
         holder = Int(@holders[address / 6 - 1])
-        if holder != node and @strategy == :fetch {
+        if holder != node and @strategy == :cached and @hardware.cache is some(shape) {
+          @load_cached(shape, node, address, to.count)
+        } else if holder != node and @strategy == :fetch {
           @now += send(edit @traffic.requests, @hardware, 8) + wire
           @now += send(edit @traffic.replies, @hardware, 8 * Int(to.count)) + wire
         } else if holder != node {
@@ -126,6 +161,7 @@ fn Model.run_thread(edit self, steps: [Instruction], entry: Int, home: Int) {
       :write(update, to, from) => {
         address = registers[to.base] + to.offset
         @memory.write(update, address, registers[from])
+        if @hardware.cache is some(shape) { @invalidate(shape, node, address) }
         if @holders[address / 6 - 1] == node {
           @now += 1
         } else {
@@ -243,6 +279,8 @@ pub data SmallHardware {
   bandwidth: Few,
   header_bytes: Few,
   start: Start,
+  lines: Few,
+  line_words: LineWords,
 }
 
 // Squares spread the few choices over a useful range.
@@ -256,6 +294,7 @@ pub fn SmallHardware.hardware(self) -> Hardware {
     bandwidth: u16(@bandwidth * @bandwidth),
     header_bytes: u8(2 * (@header_bytes - 1)),
     start: @start,
+    cache: Shape { lines: @lines.pow(3), line_words: @line_words },
   }
 }
 
@@ -283,10 +322,19 @@ fn check(workload: Workload, hardware: Hardware, layout: Layout, strategy: Strat
   outcome = machine.run(workload, hardware, layout, strategy)
   expect outcome.answer == model.answer
   expect outcome.checksum == model.memory.checksum()
-  expect outcome.traffic == model.traffic
   expect outcome.loads == model.loads
   expect outcome.nodes.map(node => node.visits) == model.visits
-  if hardware.threads == 1 { expect outcome.cycles == model.cycles }
+  if strategy != :cached or hardware.threads == 1 {
+    expect outcome.traffic == model.traffic and outcome.hits == model.hits
+  } else {
+    // Which loads hit depends on how the threads interleave.
+    expect outcome.hits + outcome.traffic.requests.packets
+      == model.hits + model.traffic.requests.packets
+    expect outcome.traffic.writes == model.traffic.writes
+  }
+
+  // An invalidation can hold up other packets, which only timing.tests follows.
+  if hardware.threads == 1 and strategy != :cached { expect outcome.cycles == model.cycles }
 }
 
 test "the machine agrees with the plain version" (
@@ -355,13 +403,14 @@ test "threads start evenly over the nodes, however many run at a time" (
   expect starts.all(one => starts.all(other => one - other <= 1))
 }
 
-test "a machine's speed and room never change the traffic of threads that don't race" (
+test "with no cache, speed and room never change the traffic of threads that don't race" (
   parts: List<Part>,
   one: SmallHardware,
   other: SmallHardware,
   layout: Layout,
-  strategy: Strategy,
+  migrates: Bool,
 ) {
+  strategy: Strategy = if migrates { :migrate } else { :fetch }
   workload = workload_of(parts, [], seed: 1)
   alike = SmallHardware {
     ..other,

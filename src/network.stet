@@ -17,9 +17,10 @@ pub type Client = u32
 pub type Cargo =
   | thread(live_registers: u8)
   | request(to: Span, address: Int)
-  | reply(words: u8)
+  | reply(holder: Node, words: u8)
   | write(update: Update, address: Int, value: Int)
   | result(value: Int)
+  | invalidation(holder: Node)  // Its thread is the one whose write caused it.
 
 pub data Packet { client: Client, to: Node, cargo: Cargo }
 
@@ -31,19 +32,26 @@ pub data Traffic {
   replies: Flow = Flow {},
   writes: Flow = Flow {},
   results: Flow = Flow {},
+  invalidations: Flow = Flow {},
 }
 
 pub fn Traffic.bytes(self) -> Int {
-  @threads.bytes + @requests.bytes + @replies.bytes + @writes.bytes + @results.bytes
+  @threads.bytes
+    + @requests.bytes
+    + @replies.bytes
+    + @writes.bytes
+    + @results.bytes
+    + @invalidations.bytes
 }
 
 fn Traffic.count(edit self, cargo: Cargo, bytes: Int) {
   edit flow = match cargo {
     :thread(_) => @threads
     :request(_, _) => @requests
-    :reply(_) => @replies
+    :reply(_, _) => @replies
     :write(_, _, _) => @writes
     :result(_) => @results
+    :invalidation(_) => @invalidations
   }
 
   flow.packets += 1
@@ -53,9 +61,9 @@ fn Traffic.count(edit self, cargo: Cargo, bytes: Int) {
 fn Cargo.bytes(self) -> Int {
   match self {
     :thread(live_registers) => program_counter_bytes + word_bytes * Int(live_registers)
-    :reply(words) => word_bytes * Int(words)
+    :reply(_, words) => word_bytes * Int(words)
     :write(_, _, _) => 2 * word_bytes
-    :request(_, _) | :result(_) => word_bytes
+    :request(_, _) | :result(_) | :invalidation(_) => word_bytes
   }
 }
 

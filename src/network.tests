@@ -28,9 +28,10 @@ test "each kind of packet is counted at its size" {
     :thread(0),
     :thread(4),
     request,
-    :reply(2),
+    :reply(0, 2),
     :write(:replace, 6, 1),
     :result(1),
+    :invalidation(0),
   ])
   expect network.traffic == Traffic {
     threads: Flow { packets: 2, bytes: 7 + 39 },
@@ -38,7 +39,8 @@ test "each kind of packet is counted at its size" {
     replies: Flow { packets: 1, bytes: 21 },
     writes: Flow { packets: 1, bytes: 21 },
     results: Flow { packets: 1, bytes: 13 },
+    invalidations: Flow { packets: 1, bytes: 13 },
   }
 
-  expect network.traffic.bytes() == 114
+  expect network.traffic.bytes() == 127
 }

@@ -2,7 +2,7 @@
 import unicode { Align }
 import ./assembly
 import ./comparison { Comparison }
-import ./machine { Fault, Hardware, OutOfTime, Strategy }
+import ./machine { Fault, Hardware, OutOfTime }
 import ./workload { Workload }
 
 type Rows = List<List<Text>>
@@ -51,7 +51,7 @@ fn traffic(comparisons: [Comparison]) -> Text {
     ],
   ]
   for comparison in comparisons {
-    for strategy in Strategy.all {
+    for strategy in comparison.strategies() {
       outcome = comparison.outcome(strategy)
       sent = outcome.traffic
       numbers = [
@@ -72,7 +72,7 @@ fn traffic(comparisons: [Comparison]) -> Text {
 
 fn verdicts(comparisons: [Comparison]) -> Text {
   var rows: Rows = [["layout", "bytes", "cycles"]]
-  for Comparison { layout, migrate, fetch } in comparisons {
+  for Comparison { layout, migrate, fetch, .. } in comparisons {
     bytes = ratio(migrate.traffic.bytes(), fetch.traffic.bytes())
     rows.push([layout.name, bytes, ratio(migrate.cycles, fetch.cycles)])
   }
@@ -85,7 +85,7 @@ fn crowded_nodes(comparisons: [Comparison]) -> Text {
     ["layout", "strategy", "node", "visits", "had to wait", "longest queue", "mean wait"],
   ]
   for comparison in comparisons {
-    for strategy in Strategy.all {
+    for strategy in comparison.strategies() {
       nodes = comparison.outcome(strategy).nodes
       for index in worst(nodes.map(node => node.cycles_waited)) {
         node = nodes[index]
@@ -150,7 +150,7 @@ fn answers(comparisons: [Comparison]) -> Text {
   var rows: Rows = [["layout", "strategy", "answer", "memory checksum"]]
   var endings = Set<(Int, u64)>()
   for comparison in comparisons {
-    for strategy in Strategy.all {
+    for strategy in comparison.strategies() {
       outcome = comparison.outcome(strategy)
       endings.add((outcome.answer, outcome.checksum))
       rows.push([

@@ -1,5 +1,5 @@
 // A thread, and where it is. Only this module can move one.
-import ./instruction { Position, Register, register_count }
+import ./instruction { Position, Register, Span, register_count }
 import ./layout { Node }
 import ./liveness { RegisterSet, has }
 import ./record { Entry, address_of }
@@ -23,6 +23,11 @@ pub fn Thread.new(entry: Entry, node: Node) -> Thread {
 }
 
 pub fn Thread.is_at(self, node: Node) -> Bool { @place is :at(here) and here == node }
+
+pub fn Thread.finish_load(edit self, to: Span, words: [Int]) {
+  registers.fill(edit @registers, to, words)
+  @position += 1
+}
 
 pub fn Thread.depart(edit self, from: Node, live: RegisterSet) {
   require @is_at(from)

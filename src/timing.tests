@@ -3,6 +3,7 @@
 // It goes through every cycle, and keeps all that's going on in one list, oldest first. A queue is
 // just the items of one kind in that list, and slots are counted afresh each time. It shares the
 // memory, the layouts and the arithmetic with the machine.
+import ./cache { Shape }
 import ./instruction { Instruction, Span, Update }
 import ./layout { Layout }
 import ./machine { Hardware, Limit, LoadStats, NodeStats, OutOfTime, Outcome, Strategy }
@@ -11,7 +12,13 @@ import ./model { Data, Loop, Part, SmallHardware, is_live, looping, racing, valu
 import ./network { Traffic }
 import ./workload { Workload }
 
-type Message = thread | request(Span, Int) | reply | write(Update, Int, Int) | result(Int)
+type Message =
+  | thread
+  | request(Span, Int)
+  | reply
+  | write(Update, Int, Int)
+  | result(Int)
+  | invalidation(line: Int)
 
 type Activity =
   | starting
@@ -19,11 +26,15 @@ type Activity =
   | ready
   | reading(until: Int)
   | serving(until: Int, words: Int)
+  | invalidating(until: Int, line: Int, to: Int)
   | sending(Message, to: Int, bytes_left: Int)
   | crossing(Message, until: Int)
 
 // `node` is where it's going on, or for a message that's crossing, where it's bound.
 data Item { job: Int, node: Int, activity: Activity }
+
+// A line is known by its first address.
+data Held { line: Int, words: List<Int> }
 
 // Every job has its own thread, which keeps all of its registers.
 data Thread {
@@ -32,6 +43,8 @@ data Thread {
   route: List<Int>,
   slot: Int? = none,
   is_finished: Bool = false,
+  reply: List<Held> = [],         // The lines that were read for its last request.
+  written_since: List<Int> = [],  // The lines that its node has written since it made that.
 }
 
 type Model {
@@ -41,6 +54,9 @@ type Model {
   strategy: Strategy,
   holders: List<u16>,
   memory: Memory,
+  shape: Shape?,
+  caches: List<List<Held>>,      // For each node, oldest first.
+  asked: List<(Int, Int)> = [],  // Each request's node and line, until the line is written.
   threads: List<Thread> = [],
   items: List<Item> = [],
   outcome: Outcome,
@@ -85,6 +101,7 @@ fn Model.send(edit self, job: Int, node: Int, to: Int, message: Message, payload
     :reply => @outcome.traffic.replies
     :write(_, _, _) => @outcome.traffic.writes
     :result(_) => @outcome.traffic.results
+    :invalidation(_) => @outcome.traffic.invalidations
   }
 
   flow.packets += 1
@@ -100,12 +117,78 @@ fn Model.load(edit self, job: Int, to: Span, address: Int) {
   @threads[job].at += 1
 }
 
+// With no cache, there are no lines.
+fn Model.lines_touched(self, address: Int, count: Int) -> List<Int> {
+  shape = @shape else return []
+  var lines = List<Int>()
+  for word in address..address + count { lines.push_unique(word - word % shape.line_words) }
+  lines
+}
+
+fn Model.drop_line(edit self, node: Int, line: Int) {
+  @caches[node].retain(held => held.line != line)
+}
+
+fn Model.make_newest(edit self, node: Int, copies: [Held]) {
+  shape = @shape else return
+  for newest in copies {
+    @drop_line(node, newest.line)
+    @caches[node].push(newest)
+  }
+
+  while @caches[node].size > shape.lines { _ = @caches[node].remove(0) }
+}
+
+// Completes a remote load from the node's cache, if it can.
+fn Model.hits(edit self, job: Int, node: Int, to: Span, address: Int) -> Bool {
+  lines = @lines_touched(address, to.count)
+  var copies = List<Held>()
+  for line in lines {
+    copies.extend(@caches[node].filter(held => held.line == line))
+  }
+
+  if @shape is none or copies.size < lines.size { return false }
+
+  words = copies.flat_map(held => held.words)
+  for index in 0..to.count {
+    @threads[job].registers[to.first + index] = words[address - lines[0] + index]
+  }
+
+  @threads[job].at += 1
+  @make_newest(node, copies)
+  @outcome.hits += 1
+  true
+}
+
+// Returns how many words the reply carries.
+fn Model.read_lines(edit self, job: Int, address: Int, count: Int) -> Int {
+  width = (@shape else return count).line_words
+  lines = @lines_touched(address, count)
+  @threads[job].reply = lines.map(line => Held { line, words: copy @memory.read(line, u8(width)) })
+  for line in lines { @asked.push((@threads[job].route[0], line)) }
+  lines.size * width
+}
+
+fn Model.write_memory(edit self, job: Int, holder: Int, update: Update, address: Int, word: Int) {
+  @memory.write(update, address, word)
+  for line in @lines_touched(address, 1) {
+    for node in 0..@hardware.nodes {
+      if @asked.has((node, line)) and node != @threads[job].route[0] {
+        @add(job, holder, :invalidating(@now + @hardware.memory_latency, line, node))
+      }
+    }
+
+    @asked.retain(request => request.1 != line)
+  }
+}
+
 fn Model.take_result(edit self, job: Int, result: Int) {
   @outcome.answer = @outcome.answer +% result
   @finish_if_idle(job)
 }
 
-// A thread has finished when nothing of it is left in the list, not even a result or a write.
+// A thread has finished when nothing of it is left in the list, not even a result, a write or an
+// invalidation.
 fn Model.finish_if_idle(edit self, job: Int) {
   if @items.any(item => item.job == job) { return }
   @threads[job].is_finished = true
@@ -150,6 +233,11 @@ fn Model.execute(edit self, job: Int, node: Int) {
       }
 
       if @strategy == :migrate { return @migrate(job, node, holder) }
+      if @hits(job, node, to, address) {
+        return @add(job, node, :reading(@now + @hardware.memory_latency))
+      }
+
+      @threads[job].written_since = []
       return @send(job, node, holder, :request(to, address), 8)
     }
     :write(update, to, from) => {
@@ -157,10 +245,17 @@ fn Model.execute(edit self, job: Int, node: Int) {
       holder = Int(@holders[address / 6 - 1])
       if holder != node {
         @threads[job].at = next
+        for line in @lines_touched(address, 1) {
+          @drop_line(node, line)
+          for edit thread in @threads {
+            if thread.route[0] == node { thread.written_since.push(line) }
+          }
+        }
+
         return @send(job, node, holder, :write(update, address, registers[from]), 16)
       }
 
-      @memory.write(update, address, registers[from])
+      @write_memory(job, node, update, address, registers[from])
     }
     :finish(result) => {
       if node != route[0] {
@@ -195,17 +290,28 @@ fn Model.complete(edit self, item: Item) {
   Item { job, node, activity } = item
   match activity {
     :crossing(:thread, _) | :starting => @admit(job, node)
-    :crossing(:reply, _) | :reading(_) => @add(job, node, :ready)
+    :reading(_) => @add(job, node, :ready)
+    :crossing(:reply, _) => {
+      Thread { reply, written_since, .. } = @threads[job]
+      @make_newest(node, reply.filter(held => not written_since.has(held.line)))
+      @add(job, node, :ready)
+    }
+    :crossing(:invalidation(line), _) => {
+      @drop_line(node, line)
+      @finish_if_idle(job)
+    }
     :crossing(:write(update, address, word), _) => {
-      @memory.write(update, address, word)
+      @write_memory(job, node, update, address, word)
       @finish_if_idle(job)
     }
     :crossing(:result(result), _) => @take_result(job, result)
     :crossing(:request(to, address), _) => {
       @load(job, to, address)
-      @add(job, node, :serving(@now + @hardware.memory_latency, to.count))
+      words = @read_lines(job, address, to.count)
+      @add(job, node, :serving(@now + @hardware.memory_latency, words))
     }
     :serving(_, words) => @send(job, node, @threads[job].route[0], :reply, 8 * words)
+    :invalidating(_, line, to) => @send(job, node, to, :invalidation(line), 8)
     :waiting(_) | :ready | :sending(_, _, _) => panic("time alone doesn't complete this")
   }
 }
@@ -229,8 +335,10 @@ fn Model.run_cycle(edit self) {
     @complete(item)
   }
 
-  while @take_oldest(item => item.activity is :reading(until) | :serving(until, _) and until == now)
-      is some(item) {
+  while @take_oldest(
+    item => item.activity is :reading(until) | :serving(until, _) | :invalidating(until, _, _)
+      and until == now
+  ) is some(item) {
     @complete(item)
   }
 
@@ -261,6 +369,8 @@ fn plain_run(
     strategy,
     holders: layout.place(workload.catalog, hardware.nodes),
     memory: Memory(workload.catalog),
+    shape: if strategy == :cached { hardware.cache } else { none },
+    caches: List.filled(hardware.nodes, []),
     outcome: Outcome {
       answer: 0,
       checksum: 0,
