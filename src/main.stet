@@ -3,6 +3,7 @@ import cli
 import io
 import system
 import ./assembly
+import ./cache { LineCount, LineWords, Shape }
 import ./catalog { Catalog, EntryCount }
 import ./comparison
 import ./delay { Latency }
@@ -17,6 +18,7 @@ import ./report
 import ./workload { Workload }
 
 const default_entries = 100_000
+const default_line_words = 6
 
 // Emulates a machine whose threads move to the data that they read.
 type Command =
@@ -38,12 +40,15 @@ data Experiment {
   memory_latency: Latency = 20,  // cycles for a node to read its own memory
   bandwidth: Bandwidth = 8,      // bytes that a node can send in a cycle
   header_bytes: u8 = 8,          // bytes that every packet has, beside its contents
+  cache: LineCount?,             // also fetch with a cache of this many lines on each node
+  line_words: LineWords?,        // the words in a line of that cache: 1, 2, 3 or 6 (the default)
   max_cycles: Count?,            // give up on a run that needs more cycles than this
   // give up after more instructions than this with no return (10000000 + 100 per entry by default)
   max_stall: Count?,
 }
   where catalog is none or entries is none, "give either --catalog or --entries",
-    catalog is not none or not null, "--null needs --catalog"
+    catalog is not none or not null, "--null needs --catalog",
+    cache is not none or line_words is none, "--line-words needs --cache"
 
 data Output {
   out: cli.File,  // where to save it
@@ -126,6 +131,7 @@ fn Experiment.hardware(self) -> Hardware {
     start: @start,
     max_cycles: @max_cycles,
     max_stall: @max_stall,
+    cache: @cache.map(lines => Shape { lines, line_words: @line_words else default_line_words }),
   }
 }
 

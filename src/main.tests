@@ -128,7 +128,8 @@ test "each timing option changes the run by what it should" with scenarios {
 
 test "every option reaches the run that's reported" with scenarios {
   options = "--entries 60 --seed 9 --start local --nodes 3 --slots 2 --threads 11 --latency 13 "
-    + "--memory-latency 7 --bandwidth 5 --header-bytes 4 --layout subtrees --layout scattered"
+    + "--memory-latency 7 --bandwidth 5 --header-bytes 4 --layout subtrees --layout scattered "
+    + "--cache 12 --line-words 2"
   hardware = Hardware {
     nodes: 3,
     slots: 2,
@@ -138,6 +139,7 @@ test "every option reaches the run that's reported" with scenarios {
     bandwidth: 5,
     header_bytes: 4,
     start: :local,
+    cache: Shape { lines: 12, line_words: 2 },
   }
 
   source = ".each file\nload r1, [r0 + parent]\nload r1, [r1 + child]\nreturn r1"
@@ -289,6 +291,8 @@ fn report_on(tree: Catalog) -> CommandResult {
     catalog: none,
     null: false,
     entries: none,
+    cache: none,
+    line_words: none,
     max_cycles: none,
     max_stall: none,
   }.hardware()
@@ -519,8 +523,21 @@ test "a machine that can't exist is refused" with scenarios {
   with_tool(() => {
     for option in [
       "nodes", "slots", "threads", "entries", "latency", "memory-latency", "bandwidth", "max-stall",
+      "cache",
     ] {
       expect run_command("run size.asm --{option} 0").exit_code == 2
     }
+  })
+}
+
+test "a line has to divide a record, and needs a cache" with scenarios {
+  with_tool(() => {
+    for words in [-1, 0, 4, 5, 7, 12] {
+      expect run_command("run size.asm --cache 4 --line-words {words}")
+        == refused("--line-words: must be 1, 2, 3 or 6 (see --help)")
+    }
+
+    expect run_command("run size.asm --line-words 6")
+      == refused("--line-words needs --cache (see --help)")
   })
 }

@@ -1,6 +1,7 @@
 // A comparison's results, as tables for a person to read.
 import unicode { Align }
 import ./assembly
+import ./cache { Shape }
 import ./comparison { Comparison }
 import ./machine { Fault, Hardware, OutOfTime }
 import ./workload { Workload }
@@ -10,10 +11,13 @@ type Rows = List<List<Text>>
 const worst_shown = 3  // For each run.
 
 pub fn report(workload: Workload, hardware: Hardware, comparisons: [Comparison]) -> Text {
-  sections = [
+  var sections: List<Text> = [
     summary(workload, hardware),
     traffic(comparisons),
     verdicts(comparisons),
+  ]
+  if hardware.cache is some(shape) { sections.push(cache_verdicts(shape, comparisons)) }
+  sections += [
     crowded_nodes(comparisons),
     bouncing_loads(workload, comparisons),
     answers(comparisons),
@@ -78,6 +82,25 @@ fn verdicts(comparisons: [Comparison]) -> Text {
   }
 
   section("Migrating against fetching (below 1, migrating wins)", rows, text_columns: 1)
+}
+
+fn cache_verdicts(shape: Shape, comparisons: [Comparison]) -> Text {
+  var rows: Rows = [["layout", "bytes", "cycles", "hits", "hit rate", "invalidations"]]
+  for comparison in comparisons {
+    cached = comparison.outcome(:cached)
+    rows.push([
+      comparison.layout.name,
+      ratio(comparison.migrate.traffic.bytes(), cached.traffic.bytes()),
+      ratio(comparison.migrate.cycles, cached.cycles),
+      cached.hits.with_commas(),
+      percent(cached.hits, cached.hits + cached.traffic.requests.packets),
+      cached.traffic.invalidations.packets.with_commas(),
+    ])
+  }
+
+  lines = counted(shape.lines, "line", "lines")
+  words = counted(shape.line_words, "word", "words")
+  section("Migrating against a cache of {lines} of {words}", rows, text_columns: 1)
 }
 
 fn crowded_nodes(comparisons: [Comparison]) -> Text {
@@ -180,7 +203,9 @@ fn ratio(part: Int, whole: Int) -> Text {
   if whole == 0 { "-" } else { (F64(part) / F64(whole)).to_fixed(2) }
 }
 
-fn percent(part: Int, whole: Int) -> Text { "{(100.0 * F64(part) / F64(whole)).to_fixed(0)}%" }
+fn percent(part: Int, whole: Int) -> Text {
+  if whole == 0 { "-" } else { "{(100.0 * F64(part) / F64(whole)).to_fixed(0)}%" }
+}
 
 fn counted(count: Int, one: Str, many: Str) -> Text {
   "{count.with_commas()} {if count == 1 { one } else { many }}"

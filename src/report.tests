@@ -104,3 +104,37 @@ test "each column of traffic has its own figure, and all bytes has every kind of
   // There's no ratio to a run that sent nothing.
   expect verdicts(comparisons).lines()[2].words().list() == ["striped", "-", "2.50"]
 }
+
+test "a cached run that disagrees is listed after its layout's others" {
+  cached = Outcome { ..quiet_run(), answer: 9 }
+  comparison = Comparison { layout: :blocked, migrate: quiet_run(), fetch: quiet_run(), cached }
+  expect answers([comparison]) == """
+    The runs disagree, so this program's threads race
+    layout   strategy  answer   memory checksum
+    blocked  migrate    1,234  00000000000000ab
+    blocked  fetch      1,234  00000000000000ab
+    blocked  cached         9  00000000000000ab
+
+    """
+}
+
+test "the verdict on a cache has its own figures, and no hit rate if no load was remote" {
+  sent = Traffic {
+    requests: Flow { packets: 7000, bytes: 100 },
+    invalidations: Flow { packets: 2000, bytes: 300 },
+  }
+
+  migrate = Outcome { ..quiet_run(), traffic: Traffic { threads: Flow { packets: 1, bytes: 100 } } }
+  busy = Outcome { ..quiet_run(), traffic: sent, hits: 1000, cycles: 4 }
+  comparisons = [
+    Comparison { layout: :striped, migrate, fetch: quiet_run(), cached: busy },
+    Comparison { layout: :blocked, migrate, fetch: busy, cached: quiet_run() },
+  ]
+  expect cache_verdicts(Shape { lines: 1, line_words: 1 }, comparisons) == """
+    Migrating against a cache of 1 line of 1 word
+    layout   bytes  cycles   hits  hit rate  invalidations
+    striped   0.25    2.50  1,000       13%          2,000
+    blocked      -    1.00      0         -              0
+
+    """
+}
