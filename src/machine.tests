@@ -89,6 +89,31 @@ test "a thread's write drops its node's copy, so it reads back what it wrote" {
   expect outcome.answer == 10 and outcome.hits == 0 and outcome.traffic.invalidations == Flow {}
 }
 
+test "no thread misses its own tally, whoever else on its node is reading the same line" (
+  small: SmallHardware,
+  strategy: Strategy,
+  pause: u8,
+) {
+  // The word only grows. Each thread returns how often it failed to, across its own tally.
+  source = """
+    .each entry
+            set r5, 1
+            and r6, r0, {pause % 32}
+    pause:  sub r6, r6, 1
+            jge r6, 0, pause
+    again:  load r2-r3, [r1 + 9]
+            tally [r1 + 10], r5
+            load r4, [r1 + 10]
+            jlt r3, r4, grew
+            add r7, r7, 1
+    grew:   add r8, r8, 1
+            jlt r8, 3, again
+            return r7
+    """
+  expect run(flat_workload(source, List.filled(29, 0)), small.hardware(), :striped, strategy).answer
+    == 0
+}
+
 test "a thread is finished only when the invalidations that it caused have arrived" {
   // The threads run on nodes 0, 1 and 2, and all use a word on node 0. Only the last one's write
   // has another node to tell.

@@ -3,7 +3,9 @@
 // It goes through every cycle, and keeps all that's going on in one list, oldest first. A queue is
 // just the items of one kind in that list, and slots are counted afresh each time. It shares the
 // memory, the layouts and the arithmetic with the machine.
+import ./assembly
 import ./cache { Shape }
+import ./catalog
 import ./instruction { Instruction, Span, Update }
 import ./layout { Layout }
 import ./machine { Hardware, Limit, LoadStats, NodeStats, OutOfTime, Outcome, Strategy }
@@ -356,6 +358,20 @@ fn Model.run_cycle(edit self) {
   @now += 1
 }
 
+// A cached word differs from memory only while an invalidation of its line is on its way there.
+fn Model.check_caches(self) {
+  for node, cache in @caches {
+    for Held { line, words } in cache {
+      expect words == @memory.read(line, u8(words.size)) or @items.any(item => match item.activity {
+        :invalidating(_, stale, to) | :sending(:invalidation(stale), to, _) =>
+          (stale, to) == (line, node)
+        :crossing(:invalidation(stale), _) => (stale, item.node) == (line, node)
+        else => false
+      })
+    }
+  }
+}
+
 fn plain_run(
   workload: Workload,
   hardware: Hardware,
@@ -393,7 +409,11 @@ fn plain_run(
     if job < hardware.threads { plain.add(job, home, :starting) }
   }
 
-  while not plain.items.is_empty() { plain.run_cycle() }
+  while not plain.items.is_empty() {
+    plain.run_cycle()
+    plain.check_caches()
+  }
+
   Outcome { ..plain.outcome, checksum: plain.memory.checksum(), cycles: plain.now }
 }
 
@@ -465,4 +485,31 @@ test "a run that may never end stops where the plain version's does, at either l
     Hardware { ..small.hardware(), max_stall, max_cycles: 2048 - 8 * Int(cycles) },
     layout,
   )
+}
+
+// A step on any word of the first two records, which only some threads take.
+data Grab { kind: Grabbing, word: u8, count: u8, threads: u8 }
+type Grabbing = load | store | tally
+
+fn Grab.source(self, label: Int) -> Text {
+  address = 6 + Int(@word) % 12
+  last = 2 + Int(@count) % (6 - address % 6)
+  step = match @kind {
+    :load =>
+      "load r2-r{last}, [r15 + {address}]\nmul r1, r1, 31\nadd r1, r1, r2\nadd r1, r1, r{last}"
+    :store | :tally => "add r1, r1, r0\n{@kind.name} [r15 + {address}], r1"
+  }
+
+  "and r14, r0, {@threads & 0b11110}\njeq r14, 2, skip{label}\n{step}\nskip{label}: "
+}
+
+test "threads that fight over a few lines read just what they do in the plain version" (
+  grabs: List<Grab>,
+  small: SmallHardware,
+) {
+  var source = ".each entry\n"
+  for label, grab in grabs.first_items(12) { source.add(grab.source(label)) }
+  workload =
+    Workload(assembly.assemble("{source}return r1"), catalog.generate(12, seed: 1), seed: 1)
+  check(workload, small.hardware(), :striped)
 }
