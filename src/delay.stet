@@ -3,7 +3,7 @@
 pub type Cycle = Int
 pub type Latency = Int where 1 <= it <= 1_000_000
 
-pub type Delay<T> { latency: Latency, pub readonly items: Deque<(Cycle, T)> }
+pub type Delay<T> { pub readonly latency: Latency, pub readonly items: Deque<(Cycle, T)> }
 
 pub fn new<T>(latency: Latency) -> Delay<T> { Delay { latency, items: Deque() } }
 

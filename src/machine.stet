@@ -213,15 +213,21 @@ fn Machine.run_cycle(edit self, cycle: Cycle) {
   claim if succeeds { @is_sound() and @respects_slots() }
 
   @now = cycle
-  while @network.receive(@now) is some(packet) {
+  loop {
     invariant @is_sound() and @respects_slots()
 
+    spec before = self
+    packet = @network.receive(@now) else break
+    proof receiving_is_sound(before, self, packet)
     @deliver(packet)
   }
 
-  while @accesses.pop_due(@now) is some(access) {
+  loop {
     invariant @is_sound() and @respects_slots()
 
+    spec before = self
+    access = @accesses.pop_due(@now) else break
+    proof serving_is_sound(before, self, access)
     @after_access(access)
   }
 
@@ -320,6 +326,12 @@ fn Machine.read_cached(
   to: Span,
   address: Int,
 ) {
+  proved require @is_sound_holding(client)
+    and is_at(@clients, client, node)
+    and @strategy == :cached
+  claim @is_sound()
+
+  proof is_in_no_queue_off_wire(self, client)
   edit caches = @caches else panic("a cached run has caches")
   words = caches.load(node, address, to.count)
     else return @send(node, client, holder, :request(to, address))
@@ -346,7 +358,7 @@ fn Machine.migrate(edit self, node: Node, client: Client, to: Node) {
 }
 
 fn Machine.after_access(edit self, access: Access) {
-  proved require @is_sound_holding(access.client()) and @may_be_served(access)
+  proved require @is_sound_serving(access)
   claim @is_sound()
   claim if (old self).respects_slots() { @respects_slots() }
 
@@ -434,19 +446,29 @@ fn Machine.land_write(edit self, packet: Packet, update: Update, address: Int, v
 // A write has reached the holder's memory. The threads of a cached run never leave home.
 inline fn Machine.invalidate(edit self, holder: Node, client: Client, address: Int) {
   edit caches = @caches else return
-  for reader in caches.invalidate(holder, writer: @clients[client].home, address) {
-    @clients[client].invalidations_in_flight += 1
+  readers = caches.invalidate(holder, writer: @clients[client].home, address)
+  @clients[client].invalidations_in_flight += readers.size
+  spec before = @accesses.items.items()
+  for at, reader in readers {
+    invariant @accesses.items.items()
+      == before + readers[..at].map(
+        each => (@now + @accesses.latency, Access.invalidated(holder, client, each))
+      )
+
     @accesses.push(@now, :invalidated(holder, client, reader))
   }
 }
 
-fn Machine.take_invalidation(edit self, client: Client, holder: Node) {
+fn Machine.take_invalidation(edit self, packet: Packet, holder: Node) {
+  proved require @is_sound_receiving(packet) and packet.cargo == :invalidation(holder)
+  claim @is_sound()
+
   if edit @caches is some(caches) { caches.receive(holder) }
-  @clients[client].invalidations_in_flight -= 1
-  @retire_if_settled(client)
+  @clients[packet.client].invalidations_in_flight -= 1
+  @retire_if_settled(packet.client)
 }
 
-fn Machine.retire_if_settled(edit self, client: Client) {
+inline fn Machine.retire_if_settled(edit self, client: Client) {
   edit state = @clients[client]
   if state.awaits_writes and not state.has_any_in_flight() {
     state.awaits_writes = false
@@ -494,7 +516,8 @@ fn Machine.retire(edit self, client: Client) {
 }
 
 fn Machine.start_thread(edit self, client: Client) {
-  // A thread starts only when every write of the one before it is in memory.
+  // A thread starts only when every write of the one before it is in memory, and every invalidation
+  // that they caused has arrived.
   proved require @is_sound_holding(client) and has_finished(@clients, client)
   claim @is_sound()
   claim if (old self).respects_slots() { @respects_slots() }
@@ -519,7 +542,13 @@ fn Machine.send(edit self, node: Node, client: Client, to: Node, cargo: Cargo) {
       and has_to_read_at(@workload, @holders, @clients[client].thread, to)
   }
 
-  proved require @is_sound_holding(client) and @may_leave(Packet { client, to, cargo }, node)
+  proved require @may_leave(Packet { client, to, cargo }, node)
+  proved require if cargo is :invalidation(_) {
+    @is_sound_landing(Packet { client, to, cargo })
+  } else {
+    @is_sound_holding(client)
+  }
+
   claim @is_sound()
   claim if cargo is :write(_, _, _) { @has_sent(old self, Packet { client, to, cargo }) }
 
@@ -550,6 +579,7 @@ fn Machine.after_sending(edit self, node: Node, packet: Packet) {
   claim @is_sound()
   claim if (old self).respects_slots() { @respects_slots() }
 
+  if packet.cargo is :invalidation(_) { return }
   proof is_in_no_queue_off_wire(self, packet.client)
   edit thread = @clients[packet.client].thread
   match packet.cargo {
@@ -580,7 +610,7 @@ fn Machine.deliver(edit self, packet: Packet) {
       if edit @caches is some(caches) { caches.receive(holder) }
       @make_ready(packet.to, packet.client)
     }
-    :invalidation(holder) => @take_invalidation(packet.client, holder)
+    :invalidation(holder) => @take_invalidation(packet, holder)
   }
 }
 

@@ -1,7 +1,8 @@
 // What's proved to hold between any two steps of the machine. None of this runs.
 //
 // A step takes one item off a queue and deals with it. Until the item's thread is put in another
-// queue, it's "in hand". A write that has come off the wire and isn't in memory yet is "landing".
+// queue, it's "in hand". A write that has come off the wire and isn't in memory yet is "landing",
+// and so is an invalidation that's been taken off a queue.
 part of machine
 
 spec fn Machine.is_sound(self) -> Bool { @keeps_rules(none, []) and @wire_agrees_with_threads() }
@@ -11,6 +12,7 @@ spec fn Machine.keeps_rules(self, in_hand: Client?, landing: [Packet]) -> Bool {
     and @has_each_thread_once(in_hand)
     and @fetchers_stay_home()
     and @network_has_unlanded_writes(landing)
+    and @network_has_invalidations(landing)
     and threads_follow_their_writes(@network.wire.items.items())
     and every state in @clients {
       own_writes_are_bound_elsewhere(@holders, state.unlanded.writes, state.thread.place)
@@ -23,11 +25,24 @@ spec fn Machine.is_sound_holding(self, client: Client) -> Bool {
   @keeps_rules(client, []) and @wire_agrees_with_threads()
 }
 
+spec fn Machine.is_sound_landing(self, packet: Packet) -> Bool {
+  @keeps_rules(none, [packet]) and @wire_agrees_with_threads()
+}
+
+// The node's memory has just finished this access.
+spec fn Machine.is_sound_serving(self, access: Access) -> Bool {
+  @may_be_served(access) and match access {
+    :local(_, client) | :fetched(_, client, _) => @is_sound_holding(client)
+    :invalidated(node, client, to) =>
+      @is_sound_landing(Packet { client, to, cargo: :invalidation(node) })
+  }
+}
+
 // The packet has just come off the wire.
 spec fn Machine.is_sound_receiving(self, packet: Packet) -> Bool {
   @may_cross(packet)
-    and if is_write(packet) {
-      @keeps_rules(none, [packet]) and @wire_agrees_with_threads()
+    and if is_write(packet) or is_invalidation(packet) {
+      @is_sound_landing(packet)
     } else {
       @is_sound_holding(packet.client)
         and writes_on(@network.wire.items.items(), packet.client).size == 0
@@ -36,6 +51,7 @@ spec fn Machine.is_sound_receiving(self, packet: Packet) -> Bool {
 
 // The packet has just gone onto the wire, and its thread has yet to act on that.
 spec fn Machine.is_sound_sending(self, node: Node, packet: Packet) -> Bool {
+  if is_invalidation(packet) { return @is_sound() }
   wire = @network.wire.items.items()
   @keeps_rules(if is_write(packet) { packet.client } else { none }, [])
     and @may_leave(packet, node)
@@ -44,22 +60,22 @@ spec fn Machine.is_sound_sending(self, node: Node, packet: Packet) -> Bool {
     and wire.size > 0
     and wire[wire.size - 1].1 == packet
     and every at in 0..wire.size - 1 {
-      @may_cross(wire[at].1) and (wire[at].1.client != packet.client or is_write(wire[at].1))
+      @may_cross(wire[at].1) and not holds_up(wire[at].1, packet.client)
     }
 }
 
 // Where the threads are
 
 // A thread is always at exactly one node or in transit. A client with work left is in exactly one
-// queue of the whole machine, or else awaits a write that's on its way. So its thread can't be lost
-// or copied.
+// queue of the whole machine, or else awaits a write or an invalidation that's on its way. So its
+// thread can't be lost or copied.
 spec fn Machine.has_each_thread_once(self, in_hand: Client?) -> Bool {
   every client, state in @clients {
     has_work = state.job < @workload.jobs.size
     is_in_hand = in_hand is some(held) and held == client
     @times_queued(client) + Int(is_in_hand) + Int(state.awaits_writes) == Int(has_work)
       and (has_work or state.thread.place is :ended)
-      and if state.awaits_writes { state.thread.place is :ended and state.writes_in_flight > 0 }
+      and if state.awaits_writes { state.thread.place is :ended and state.has_any_in_flight() }
   }
 }
 
@@ -67,11 +83,16 @@ spec fn Machine.times_queued(self, client: Int) -> Int {
   @times_off_wire(client) + @times_on_wire(client)
 }
 
-// A write that's on the wire doesn't count, since its thread has gone on without it.
 spec fn Machine.times_on_wire(self, client: Int) -> Int {
   claim result >= 0
 
-  @network.wire.items.items().count(item => item.1.client == client and not is_write(item.1))
+  @network.wire.items.items().count(item => holds_up(item.1, client))
+}
+
+// A write that's on the wire doesn't count, since its thread has gone on without it. An
+// invalidation doesn't count anywhere.
+spec fn holds_up(packet: Packet, client: Int) -> Bool {
+  packet.client == client and not is_write(packet) and not is_invalidation(packet)
 }
 
 spec fn Machine.times_off_wire(self, client: Int) -> Int {
@@ -79,8 +100,12 @@ spec fn Machine.times_off_wire(self, client: Int) -> Int {
 
   @nodes.sum(state => state.ready.items().count(each => each == client))
     + @nodes.sum(state => state.waiting.items().count(waiter => waiter.client == client))
-    + @network.links.sum(link => link.queue.items().count(packet => packet.client == client))
-    + @accesses.items.items().count(item => item.1.client() == client)
+    + @network.links.sum(
+      link => link.queue.items()
+        .count(packet => packet.client == client and not is_invalidation(packet))
+    )
+    + @accesses.items.items()
+      .count(item => item.1.client() == client and item.1 is not :invalidated(_, _, _))
     + @starting.items().count(each => each == client)
 }
 
@@ -161,10 +186,14 @@ spec fn has_ended(clients: [ClientState], client: Client) -> Bool {
 }
 
 spec fn has_finished(clients: [ClientState], client: Client) -> Bool {
-  has_ended(clients, client) and clients[client].unlanded.writes.size == 0
+  has_ended(clients, client)
+    and clients[client].unlanded.writes.size == 0
+    and clients[client].invalidations_in_flight == 0
 }
 
 spec fn is_write(packet: Packet) -> Bool { packet.cargo is :write(_, _, _) }
+
+spec fn is_invalidation(packet: Packet) -> Bool { packet.cargo is :invalidation(_) }
 
 spec fn Access.client(self) -> Client {
   match self {
@@ -303,7 +332,7 @@ spec fn threads_follow_their_writes(wire: [(Cycle, Packet)]) -> Bool {
 
   every later in 0..wire.size {
     every earlier in 0..later {
-      if wire[earlier].1.client == wire[later].1.client { is_write(wire[earlier].1) }
+      if not is_invalidation(wire[later].1) { not holds_up(wire[earlier].1, wire[later].1.client) }
     }
   }
 }
@@ -317,4 +346,26 @@ spec fn own_writes_are_bound_elsewhere(holders: [Node], own: [Packet], place: Pl
       and holders.get(address / record_words - 1) == packet.to
       and place != :at(packet.to)
   }
+}
+
+// Invalidations
+
+// No invalidation is lost or copied, so a client knows how many of its own have yet to arrive.
+spec fn Machine.network_has_invalidations(self, landing: [Packet]) -> Bool {
+  every client, state in @clients {
+    state.invalidations_in_flight
+      == landing.count(packet => packet.client == client and is_invalidation(packet))
+        + @invalidations_queued(client)
+  }
+}
+
+spec fn Machine.invalidations_queued(self, client: Int) -> Int {
+  claim result >= 0
+
+  @accesses.items.items().count(item => item.1 is :invalidated(_, writer, _) and writer == client)
+    + @network.links.sum(
+      link => link.queue.items()
+        .count(packet => packet.client == client and is_invalidation(packet))
+    )
+    + @network.wire.items.items().count(item => item.1.client == client and is_invalidation(item.1))
 }

@@ -125,3 +125,10 @@ pub spec fn Network.has_transmitted(self, before: Network, from: Node, packet: P
 }
 
 pub fn Network.receive(edit self, now: Cycle) -> Packet? { @wire.pop_due(now) }
+
+// The packet has come off the front of the wire.
+pub spec fn Network.has_received(self, before: Network, packet: Packet) -> Bool {
+  identical(@links, before.links)
+    and before.wire.items.items().first() is some((due, _))
+    and before.wire.items.items() == [(due, packet)] + @wire.items.items()
+}
