@@ -1,5 +1,7 @@
 // The fetching machine's caches, and all that keeps them up to date. The machine carries the
 // packets, and says here when each is sent and when it arrives.
+part cache_rules, cache_lemmas
+
 import lru { Lru }
 import ./layout { Node, NodeCount }
 import ./memory { Memory }
@@ -7,7 +9,7 @@ import ./record { record_words }
 
 pub type LineCount = Int where it >= 1
 
-// These divide a record.
+// Each width cuts a record evenly, so no line is on two nodes.
 pub type LineWords = Int where it is 1 | 2 | 3 | 6, "must be 1, 2, 3 or 6"
 
 // The size of each node's cache.
@@ -32,38 +34,67 @@ type Notice =
 type OwnWrites { in_flight: Size = 0, last_landed: Version = 0 }
 
 pub type Caches {
-  line_words: LineWords,
-  copies: List<Lru<Line, Snapshot>>,  // For each node.
-  notices: List<Deque<Notice>>,  // For each holder, those that have yet to arrive, oldest first.
-  // Who has asked for a line since its last write, in order.
-  readers: Map<Line, List<Node>> = Map(),
+  pub readonly line_words: LineWords,
+  copies: List<Lru<Line, Snapshot>>,       // For each node.
+  notices: List<Deque<Notice>>,            // For each holder, those on their way, oldest first.
+  readers: Map<Line, List<Node>> = Map(),  // Who has asked since its last write, sorted.
   own_writes: Map<(Node, Line), OwnWrites> = Map(),
   version: Version = 0,
+  history: ProofOnly<History>,
+  pub readonly holders: ProofOnly<List<Node>>,  // For each entry.
 }
 
-pub fn Caches.new(shape: Shape, nodes: NodeCount) -> Caches {
+pub fn Caches.new(shape: Shape, nodes: NodeCount, memory: Memory, holders: [Node]) -> Caches {
+  claim result.is_sound_for(memory, holders)
+  claim every holder: Node { result.headers(holder) == [] }
+
   Caches {
     line_words: shape.line_words,
     copies: List.filled_by(nodes, _ => Lru.new(max_entries: shape.lines, max_weight: 0)),
     notices: List.filled(nodes, Deque()),
+    history: proof_only(History { versions: [memory.words] }),
+    holders: proof_only(holders),
   }
 }
 
 fn Caches.line_of(self, address: Int) -> Line { address / @line_words }
 
-// Returns the words of a remote load if it hits, at the start of the array.
+// Returns the words of a remote load if it hits, at the start of the array. A miss changes nothing.
 pub fn Caches.load(edit self, node: Node, address: Int, count: u8) -> [Int; record_words]? {
+  proved require @is_sound()
+  proved require address >= 0 and address + count <= @memory().size
+  claim @is_sound()
+  claim if result is some(words) {
+    every index in 0..Int(count) { @may_read(node, address + index, words[index]) }
+  }
+
   for line in @line_of(address)..=@line_of(address + count - 1) {
     if @copies[node].peek_index(line) is none { return none }
   }
 
   var words = [0; record_words]
   for index in 0..Int(count) {
-    snapshot = @copies[node].get(@line_of(address + index)) else panic("the line was just there")
-    words[index] = snapshot.words[(address + index) % record_words]
+    invariant @is_sound()
+    invariant index <= record_words
+      and every done in 0..index { @may_read(node, address + done, words[done]) }
+
+    words[index] = @use_word(node, address + index)
   }
 
   words
+}
+
+// Returns a cached word, and makes its line the newest.
+fn Caches.use_word(edit self, node: Node, address: Int) -> Int {
+  proved require @is_sound()
+  proved require 0 <= address < @memory().size
+  claim @is_sound()
+  claim @may_read(node, address, result)
+
+  line = @line_of(address)
+  prove @copy_is_sound(node, line)
+  snapshot = @copies[node].get(line) else panic("the line was just there")
+  snapshot.words[address % record_words]
 }
 
 // A node's request has reached the holder. Returns how many words the reply carries.
@@ -75,49 +106,146 @@ pub fn Caches.serve(
   address: Int,
   count: u8,
 ) -> u8 {
+  require node != holder
+  require address >= 0 and count >= 1 and address % record_words + count <= record_words
+  proved require @is_sound()
+  proved require @memory() == memory.words and @holder_of(address) == holder
+  claim @is_sound()
+  claim @has_added_headers(old self, holder, [Header { to: node, is_reply: true }])
+
   (first, last) = (@line_of(address), @line_of(address + count - 1))
-  for line in first..=last { add_in_order(edit @readers.get_or_insert(line, []), node) }
+  for line in first..last + 1 {
+    invariant @is_sound() and every done in first..line { @is_reader(node, done) }
+
+    @add_reader(node, line)
+  }
+
   snapshot = Snapshot { words: memory.record_at(address), version: @version }
-  @notices[holder].push_back(:reply(node, first, last, snapshot))
+  prove every line in first..last + 1 {
+    line_holder(@holders, @line_words, line) == holder and @is_safe(node, line, snapshot, [])
+  } by {
+    record_has_its_lines(snapshot.words, memory.words, @line_words, address, count, line)
+  }
+
+  @post(holder, :reply(node, first, last, snapshot))
   u8((last - first + 1) * @line_words)
 }
 
-fn add_in_order(edit nodes: List<Node>, node: Node) {
+fn Caches.add_reader(edit self, node: Node, line: Line) {
+  proved require @is_sound()
+  claim @is_sound()
+  claim @is_reader(node, line)
+  claim every other: Line {
+    every reader: Node {
+      if (old self).is_reader(reader, other) { @is_reader(reader, other) }
+    }
+  }
+
+  edit nodes = @readers.get_or_insert(line, [])
   at = nodes.partition_point(other => other < node)
   if nodes.get(at) != node { nodes.insert(at, node) }
 }
 
+fn Caches.post(edit self, holder: Node, notice: Notice) {
+  proved require @is_sound()
+  proved require if notice is :reply(node, first, last, snapshot) {
+    every line in first..last + 1 {
+      line_holder(@holders, @line_words, line) == holder and @is_safe(node, line, snapshot, [])
+    }
+  }
+
+  claim @is_sound()
+
+  @notices[holder].push_back(notice)
+}
+
 // A node has run a write to another node's memory.
 pub fn Caches.send_write(edit self, node: Node, address: Int) {
+  proved require @is_sound()
+  claim @is_sound()
+  claim @has_more_in_flight(old self, node, address, 1)
+
   line = @line_of(address)
-  @copies[node].remove(line)
+  @drop(node, line)
   @own_writes.get_or_insert((node, line), OwnWrites {}).in_flight += 1
 }
 
+fn Caches.drop(edit self, node: Node, line: Line) {
+  proved require @is_sound()
+  claim @is_sound()
+  claim node < @copies.size and lru.value_of(@copies[node], line) is none
+
+  @copies[node].remove(line)
+}
+
 // A write has reached memory, locally or by landing. Returns the nodes to send invalidations to.
-pub fn Caches.invalidate(edit self, holder: Node, writer: Node, address: Int) -> List<Node> {
+pub fn Caches.invalidate(
+  edit self,
+  memory: Memory,
+  holder: Node,
+  writer: Node,
+  address: Int,
+) -> List<Node> {
+  proved require @is_sound()
+  proved require differ_only_at(@memory(), memory.words, address) and @holder_of(address) == holder
+  claim @is_sound()
+  claim @has_added_headers(old self, holder, result.map(to => Header { to, is_reply: false }))
+  claim @has_more_in_flight(old self, writer, address, if writer == holder { 0 } else { -1 })
+  claim @memory() == memory.words
+  claim if writer != holder { @own(writer, address / @line_words).last_landed == @version }
+
   line = @line_of(address)
+  var nodes = @readers.swap_remove(line) else []
+  nodes.retain(node => node != writer)
+  for at, node in nodes {
+    invariant has_posted(
+      @notices,
+      old @notices,
+      holder,
+      nodes[..at].map(each => Notice.invalidation(each, line)),
+    )
+
+    @notices[holder].push_back(:invalidation(node, line))
+  }
+
   @version += 1
+  @history = proof_only(History { versions: @history.versions + [memory.words] })
   if writer != holder {
     edit own = @own_writes[(writer, line)]
     own.in_flight -= 1
     own.last_landed = @version
   }
 
-  var nodes = @readers.swap_remove(line) else []
-  nodes.retain(node => node != writer)
-  for node in nodes { @notices[holder].push_back(:invalidation(node, line)) }
+  proof writing_is_sound(old self, self, holder, writer, address, nodes)
   nodes
 }
 
 // The holder's oldest reply or invalidation has arrived.
 pub fn Caches.receive(edit self, holder: Node) {
+  proved require @is_sound()
+  claim @is_sound()
+  claim every other: Node {
+    (old self).headers(other)
+      == (old self).headers(other).first_items(Int(other == holder)) + @headers(other)
+  }
+
   match @notices[holder].pop_front() else panic("a notice arrived without having been sent") {
-    :reply(node, first, last, snapshot) => for line in first..=last {
-      if @has_own_writes(node, line, snapshot) { _ = @copies[node].put(line, snapshot, weight: 0) }
+    :reply(node, first, last, snapshot) => for line in first..last + 1 {
+      invariant @is_sound()
+
+      if @has_own_writes(node, line, snapshot) { @keep(node, line, snapshot) }
     }
     :invalidation(node, line) => @copies[node].remove(line)
   }
+}
+
+fn Caches.keep(edit self, node: Node, line: Line, snapshot: Snapshot) {
+  proved require @is_sound()
+  proved require @includes_own_writes(node, line, snapshot)
+    and @is_safe(node, line, snapshot, @notices_about(line))
+  claim @is_sound()
+
+  _ = @copies[node].put(line, snapshot, weight: 0)
 }
 
 // A node's requests and writes reach a holder in order. So a reply lacks just those of its writes

@@ -6,7 +6,10 @@ type Bench { caches: Caches, memory: Memory }
 fn Bench.new(lines: LineCount, line_words: LineWords) -> Bench {
   var memory = Memory(catalog.generate(3, seed: 1))
   for address in 6..24 { memory.write(:replace, address, address) }
-  Bench { caches: Caches(Shape { lines, line_words }, nodes: 4), memory }
+  Bench {
+    caches: Caches(Shape { lines, line_words }, nodes: 4, memory, holders: [0, 0, 0]),
+    memory,
+  }
 }
 
 fn Bench.serve(edit self, node: Node, address: Int, count: u8 = 1) -> ignorable u8 {
@@ -24,7 +27,7 @@ fn Bench.load(edit self, node: Node, address: Int, count: u8 = 1) -> List<Int>? 
 
 fn Bench.land(edit self, writer: Node, address: Int, value: Int) -> ignorable List<Node> {
   @memory.write(:replace, address, value)
-  @caches.invalidate(holder: 0, writer, address)
+  @caches.invalidate(@memory, holder: 0, writer, address)
 }
 
 // Returns the first address of each line that node 1 has, without making any newer.

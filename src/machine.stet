@@ -1,11 +1,11 @@
 // The machine, a cycle at a time.
 //
-// In each cycle, packets arrive, memory reads finish and new threads start. Then every node runs
+// In each cycle, packets arrive, memory accesses finish and new threads start. Then every node runs
 // one instruction of its next ready thread, and sends a little more on its link.
 part machine_rules, machine_lemmas
 
 import bitset { BitSet }
-import ./cache { Caches, Shape }
+import ./cache { Caches, Header, LineWords, Shape }
 import ./catalog { EntryCount }
 import ./delay { Cycle, Delay, Latency }
 import ./instruction { Position, Register, Span, Update }
@@ -112,9 +112,9 @@ fn ClientState.has_any_in_flight(self) -> Bool {
 
 // What a node's memory is working on.
 type Access =
-  | local(node: Node, client: Client)                      // a read for a thread of its own
-  | fetched(node: Node, client: Client, words: u8)         // a read for another node's
-  | invalidated(node: Node, client: Client, reader: Node)  // telling a reader of a write
+  | local(node: Node, client: Client)                         // a read for a thread of its own
+  | fetched(node: Node, client: Client, to: Node, words: u8)  // a read for another node's
+  | invalidated(node: Node, client: Client, reader: Node)     // telling a reader of a write
 
 type Machine {
   workload: read Workload,
@@ -157,8 +157,10 @@ fn Machine.new(
 ) -> Machine {
   claim result.is_sound() and result.respects_slots()
 
+  holders = layout.place(workload.catalog, hardware.nodes)
+  memory = Memory(workload.catalog)
   caches: Caches? = if strategy == :cached {
-    Caches(hardware.cache else panic("a cached run needs a cache"), hardware.nodes)
+    Caches(hardware.cache else panic("a cached run needs a cache"), hardware.nodes, memory, holders)
   } else {
     none
   }
@@ -170,8 +172,8 @@ fn Machine.new(
     strategy,
     stall_limit: hardware.stall_limit(workload.catalog.count()),
     loads: List.filled(workload.program.instructions.size, LoadStats {}),
-    holders: layout.place(workload.catalog, hardware.nodes),
-    memory: Memory(workload.catalog),
+    holders,
+    memory,
     caches,
     accesses: delay.new(hardware.memory_latency),
     network: Network(hardware.nodes, hardware.header_bytes, hardware.bandwidth, hardware.latency),
@@ -329,15 +331,36 @@ fn Machine.read_cached(
   proved require @is_sound_holding(client)
     and is_at(@clients, client, node)
     and @strategy == :cached
+  proved require 0 <= address <= @memory.words.size - to.count
+  proved require @holders.get(address / record_words - 1) == holder
   claim @is_sound()
 
   proof is_in_no_queue_off_wire(self, client)
   edit caches = @caches else panic("a cached run has caches")
   words = caches.load(node, address, to.count)
     else return @send(node, client, holder, :request(to, address))
-  @hits += 1
-  @clients[client].thread.finish_load(to, words[..to.count])
+  proof hits_follow_own_writes(self, node, client, address, to.count)
+  @complete_hit(node, client, to, address, words[..to.count])
   @accesses.push(@now, :local(node, client))
+}
+
+fn Machine.complete_hit(
+  edit self,
+  node: Node,
+  client: Client,
+  to: Span,
+  address: Int,
+  words: [Int],
+) {
+  // A thread always sees its own earlier writes, and a cached word differs from memory only while
+  // an invalidation of its line has yet to reach the node.
+  proved require @own_writes_have_landed(client, address, to.count)
+  proved require @caches is some(caches)
+    and every index, word in words { caches.may_read(node, address + index, word) }
+  claim every index, word in words { @clients[client].thread.registers[to.first + index] == word }
+
+  @hits += 1
+  @clients[client].thread.finish_load(to, words)
 }
 
 // The thread stays at its load, and runs it again when it gets there.
@@ -364,7 +387,7 @@ fn Machine.after_access(edit self, access: Access) {
 
   match access {
     :local(node, client) => @make_ready(node, client)
-    :fetched(node, client, words) => @send(node, client, @clients[client].home, :reply(node, words))
+    :fetched(node, client, to, words) => @send(node, client, to, :reply(node, words))
     :invalidated(node, client, reader) => @send(node, client, reader, :invalidation(node))
   }
 }
@@ -414,7 +437,6 @@ fn Machine.write(edit self, node: Node, client: Client, update: Update, address:
     @line_up(node, client)
   } else {
     @memory.prefetch(address)
-    if edit @caches is some(caches) { caches.send_write(node, address) }
     @send(node, client, holder, :write(update, address, value))
   }
 }
@@ -445,8 +467,14 @@ fn Machine.land_write(edit self, packet: Packet, update: Update, address: Int, v
 
 // A write has reached the holder's memory. The threads of a cached run never leave home.
 inline fn Machine.invalidate(edit self, holder: Node, client: Client, address: Int) {
+  proved require if @caches is some(caches) {
+    caches.is_sound()
+      and caches.holder_of(address) == holder
+      and cache.differ_only_at(caches.memory(), @memory.words, address)
+  }
+
   edit caches = @caches else return
-  readers = caches.invalidate(holder, writer: @clients[client].home, address)
+  readers = caches.invalidate(@memory, holder, writer: @clients[client].home, address)
   @clients[client].invalidations_in_flight += readers.size
   spec before = @accesses.items.items()
   for at, reader in readers {
@@ -457,15 +485,31 @@ inline fn Machine.invalidate(edit self, holder: Node, client: Client, address: I
 
     @accesses.push(@now, :invalidated(holder, client, reader))
   }
+
+  proof adding_invalidations(before, @accesses.items.items(), holder, client, readers)
 }
 
 fn Machine.take_invalidation(edit self, packet: Packet, holder: Node) {
   proved require @is_sound_receiving(packet) and packet.cargo == :invalidation(holder)
   claim @is_sound()
 
-  if edit @caches is some(caches) { caches.receive(holder) }
+  @take_notice(packet, holder)
   @clients[packet.client].invalidations_in_flight -= 1
   @retire_if_settled(packet.client)
+}
+
+fn Machine.take_notice(edit self, packet: Packet, holder: Node) {
+  // The notice that the caches act on is the one that this packet brings.
+  proved require @caches_keep_up([packet], [])
+  proved require if @caches is some(caches) {
+    caches.headers(holder).first()
+      == Header { to: packet.to, is_reply: packet.cargo is :reply(_, _) }
+  }
+
+  proved require packet.cargo is :reply(from, _) | :invalidation(from) and from == holder
+  claim @caches_keep_up([], [])
+
+  if edit @caches is some(caches) { caches.receive(holder) }
 }
 
 inline fn Machine.retire_if_settled(edit self, client: Client) {
@@ -543,8 +587,8 @@ fn Machine.send(edit self, node: Node, client: Client, to: Node, cargo: Cargo) {
   }
 
   proved require @may_leave(Packet { client, to, cargo }, node)
-  proved require if cargo is :invalidation(_) {
-    @is_sound_landing(Packet { client, to, cargo })
+  proved require if cargo is :reply(_, _) | :invalidation(_) {
+    @is_sound_leaving(Packet { client, to, cargo })
   } else {
     @is_sound_holding(client)
   }
@@ -553,13 +597,18 @@ fn Machine.send(edit self, node: Node, client: Client, to: Node, cargo: Cargo) {
   claim if cargo is :write(_, _, _) { @has_sent(old self, Packet { client, to, cargo }) }
 
   packet = Packet { client, to, cargo }
-  if cargo is :write(_, _, _) {
+  if cargo is :write(_, address, _) {
+    if edit @caches is some(caches) { caches.send_write(node, address) }
     edit state = @clients[client]
     state.writes_in_flight += 1
     state.unlanded = proof_only(state.unlanded.with_newest(packet))
   }
 
+  spec before = @network
   @network.send(node, packet)
+  proof sending_adds_its_header(before, @network, node, packet)
+  prove if @caches is some(caches) { knows_of_unlanded_writes(caches, @clients) }
+  prove if @caches is some(caches) { @network_has_notices(caches, [], []) }
   @busy.add(node)
 }
 
@@ -579,8 +628,7 @@ fn Machine.after_sending(edit self, node: Node, packet: Packet) {
   claim @is_sound()
   claim if (old self).respects_slots() { @respects_slots() }
 
-  if packet.cargo is :invalidation(_) { return }
-  proof is_in_no_queue_off_wire(self, packet.client)
+  proof if not is_invalidation(packet) { is_in_no_queue_off_wire(self, packet.client) }
   edit thread = @clients[packet.client].thread
   match packet.cargo {
     :thread(_) => {
@@ -607,7 +655,7 @@ fn Machine.deliver(edit self, packet: Packet) {
     :result(value) => @take_result(packet.client, value)
     :request(to, address) => @serve_request(packet, to, address)
     :reply(holder, _) => {
-      if edit @caches is some(caches) { caches.receive(holder) }
+      @take_notice(packet, holder)
       @make_ready(packet.to, packet.client)
     }
     :invalidation(holder) => @take_invalidation(packet, holder)
@@ -630,7 +678,7 @@ fn Machine.take_in_thread(edit self, packet: Packet) {
 }
 
 fn Machine.serve_request(edit self, packet: Packet, to: Span, address: Int) {
-  proved require @is_sound_receiving(packet) and packet.cargo is :request(_, _)
+  proved require @is_sound_receiving(packet) and packet.cargo == :request(to, address)
   claim @is_sound()
 
   proof is_in_no_queue_off_wire(self, packet.client)
@@ -640,15 +688,24 @@ fn Machine.serve_request(edit self, packet: Packet, to: Span, address: Int) {
   if @clients[packet.client].writes_in_flight > 0 { panic("a fetch overtook its thread's write") }
 
   // The thread is stalled until the reply comes, so the words can go straight into its registers.
-  // The reply only has to take the right time and bytes.
+  // The reply only has to take the right time and bytes, and bring any cache its lines.
   @complete_load(packet.client, to, address)
+  home = @clients[packet.client].home
   words = if edit @caches is some(caches) {
-    caches.serve(@memory, holder: packet.to, @clients[packet.client].home, address, to.count)
+    caches.serve(@memory, holder: packet.to, home, address, to.count)
   } else {
     to.count
   }
 
-  @accesses.push(@now, :fetched(packet.to, packet.client, words))
+  @accesses.push(@now, :fetched(packet.to, packet.client, home, words))
+  prove every holder: Node {
+    headers_to_come(@accesses.items.items(), holder)
+      == headers_to_come((old @accesses).items.items(), holder)
+        + if holder == packet.to { [Header { to: home, is_reply: true }] } else { [] }
+  }
+
+  prove if @caches is some(caches) { knows_of_unlanded_writes(caches, @clients) }
+  prove if @caches is some(caches) { @network_has_notices(caches, [], []) }
 }
 
 fn Machine.admit(edit self, node: Node, client: Client) {

@@ -340,7 +340,7 @@ fn Machine.sightings(self) -> List<Sighting> {
   for (_, access) in @accesses.items {
     found.push(match access {
       :local(node, client) => Sighting { client, node, has_slot: true }
-      :fetched(_, client, _) => Sighting { client, node: @clients[client].home, has_slot: true }
+      :fetched(_, client, node, _) => Sighting { client, node, has_slot: true }
       :invalidated(_, _, _) => none
     })
   }

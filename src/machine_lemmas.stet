@@ -49,6 +49,8 @@ proof fn transmitting_is_sound(before: Machine, after: Machine, node: Node, pack
     after.times_on_wire(client) == before.times_on_wire(client) + Int(holds_up(packet, client))
   }
 
+  prove after.caches_keep_up([], [])
+
   if is_invalidation(packet) {
     prove threads_follow_their_writes(after.network.wire.items.items())
     prove after.network_has_unlanded_writes([])
@@ -85,7 +87,9 @@ proof fn receiving_is_sound(before: Machine, after: Machine, packet: Packet) {
 
   prove after.network_has_invalidations([packet])
   prove after.network_has_unlanded_writes([packet])
-  if not is_write(packet) and not is_invalidation(packet) {
+  prove after.caches_keep_up([packet], [])
+  if not is_write(packet) and not is_notice(packet) {
+    prove after.caches_keep_up([], [])
     prove every item in wire { item.1.client != packet.client or is_invalidation(item.1) }
     prove writes_on(wire, packet.client).size == 0
     prove after.network_has_invalidations([])
@@ -107,14 +111,96 @@ proof fn serving_is_sound(before: Machine, after: Machine, access: Access) {
   prove after.queues_agree_with_threads()
 
   match access {
-    :local(_, client) | :fetched(_, client, _) => {
+    :local(_, client) => {
       prove after.has_each_thread_once(client)
       prove after.network_has_invalidations([])
+      prove after.caches_keep_up([], [])
+    }
+    :fetched(node, client, to, words) => {
+      prove after.has_each_thread_once(client)
+      prove after.network_has_invalidations([Packet { client, to, cargo: :reply(node, words) }])
+      prove after.caches_keep_up([], [Packet { client, to, cargo: :reply(node, words) }])
     }
     :invalidated(node, client, to) => {
       prove after.has_each_thread_once(none)
       prove after.network_has_invalidations([Packet { client, to, cargo: :invalidation(node) }])
-      prove after.network_has_unlanded_writes([Packet { client, to, cargo: :invalidation(node) }])
+      prove after.caches_keep_up([], [Packet { client, to, cargo: :invalidation(node) }])
     }
+  }
+}
+
+proof fn hits_follow_own_writes(
+  machine: Machine,
+  node: Node,
+  client: Client,
+  address: Int,
+  count: Int,
+) {
+  require client < machine.clients.size and machine.clients[client].home == node
+  require machine.caches is some(caches)
+    and knows_of_unlanded_writes(caches, machine.clients)
+    and every word in address..address + count {
+      caches.writes_in_flight(node, word / caches.line_words) == 0
+    }
+
+  require own_writes_are_bound_elsewhere(
+    machine.holders,
+    machine.clients[client].unlanded.writes,
+    machine.clients[client].thread.place,
+  )
+  claim machine.own_writes_have_landed(client, address, count)
+
+  if machine.caches is some(caches) {
+    prove every word in address..address + count {
+      machine.clients[client].unlanded_to(node, caches.line_words, word / caches.line_words) == 0
+    }
+  }
+}
+
+proof fn sending_adds_its_header(before: Network, after: Network, node: Node, packet: Packet) {
+  require node < before.links.size
+    and identical(after.wire, before.wire)
+    and identical(after.links, before.links.with_item_at(node, after.links.get(node) else Link {}))
+  require after.links[node].queue.items() == before.links[node].queue.items() + [packet]
+  require if packet.cargo is :reply(holder, _) | :invalidation(holder) { holder == node }
+  claim every holder: Node {
+    headers_sent(after, holder) == headers_sent(before, holder) + headers_in([packet], holder)
+  }
+}
+
+proof fn adding_invalidations(
+  before: [(Cycle, Access)],
+  after: [(Cycle, Access)],
+  holder: Node,
+  client: Client,
+  readers: [Node],
+) {
+  require after.size == before.size + readers.size and after[..before.size] == before
+  require every at, reader in readers {
+    after[before.size + at].1 == :invalidated(holder, client, reader)
+  }
+
+  claim every other: Client { threads_in(after, other) == threads_in(before, other) }
+  claim every other: Client {
+    invalidations_in(after, other)
+      == invalidations_in(before, other) + if other == client { readers.size } else { 0 }
+  }
+
+  claim every other: Node {
+    headers_to_come(after, other)
+      == headers_to_come(before, other)
+        + if other == holder { readers.map(to => Header { to, is_reply: false }) } else { [] }
+  }
+
+  if readers.size > 0 {
+    adding_invalidations(
+      before,
+      after[..after.size - 1],
+      holder,
+      client,
+      readers[..readers.size - 1],
+    )
+    prove after == after[..after.size - 1] + [after[after.size - 1]]
+    prove readers == readers[..readers.size - 1] + [readers[readers.size - 1]]
   }
 }

@@ -1,18 +1,22 @@
 // What's proved to hold between any two steps of the machine. None of this runs.
 //
 // A step takes one item off a queue and deals with it. Until the item's thread is put in another
-// queue, it's "in hand". A write that has come off the wire and isn't in memory yet is "landing",
-// and so is an invalidation that's been taken off a queue.
+// queue, it's "in hand". A write, a reply or an invalidation that has come off the wire and hasn't
+// had its effect yet is "landing". One that memory has finished with, and that isn't on its link
+// yet, is "leaving".
 part of machine
 
-spec fn Machine.is_sound(self) -> Bool { @keeps_rules(none, []) and @wire_agrees_with_threads() }
+spec fn Machine.is_sound(self) -> Bool {
+  @keeps_rules(none, [], []) and @wire_agrees_with_threads()
+}
 
-spec fn Machine.keeps_rules(self, in_hand: Client?, landing: [Packet]) -> Bool {
+spec fn Machine.keeps_rules(self, in_hand: Client?, landing: [Packet], leaving: [Packet]) -> Bool {
   @queues_agree_with_threads()
     and @has_each_thread_once(in_hand)
     and @fetchers_stay_home()
     and @network_has_unlanded_writes(landing)
-    and @network_has_invalidations(landing)
+    and @network_has_invalidations(landing + leaving)
+    and @caches_keep_up(landing, leaving)
     and threads_follow_their_writes(@network.wire.items.items())
     and every state in @clients {
       own_writes_are_bound_elsewhere(@holders, state.unlanded.writes, state.thread.place)
@@ -22,26 +26,34 @@ spec fn Machine.keeps_rules(self, in_hand: Client?, landing: [Packet]) -> Bool {
 // Partway through a step
 
 spec fn Machine.is_sound_holding(self, client: Client) -> Bool {
-  @keeps_rules(client, []) and @wire_agrees_with_threads()
+  @keeps_rules(client, [], []) and @wire_agrees_with_threads()
 }
 
 spec fn Machine.is_sound_landing(self, packet: Packet) -> Bool {
-  @keeps_rules(none, [packet]) and @wire_agrees_with_threads()
+  @keeps_rules(if holds_up(packet, packet.client) { packet.client } else { none }, [packet], [])
+    and @wire_agrees_with_threads()
+}
+
+spec fn Machine.is_sound_leaving(self, packet: Packet) -> Bool {
+  @keeps_rules(if is_invalidation(packet) { none } else { packet.client }, [], [packet])
+    and @wire_agrees_with_threads()
 }
 
 // The node's memory has just finished this access.
 spec fn Machine.is_sound_serving(self, access: Access) -> Bool {
   @may_be_served(access) and match access {
-    :local(_, client) | :fetched(_, client, _) => @is_sound_holding(client)
+    :local(_, client) => @is_sound_holding(client)
+    :fetched(node, client, to, words) =>
+      @is_sound_leaving(Packet { client, to, cargo: :reply(node, words) })
     :invalidated(node, client, to) =>
-      @is_sound_landing(Packet { client, to, cargo: :invalidation(node) })
+      @is_sound_leaving(Packet { client, to, cargo: :invalidation(node) })
   }
 }
 
 // The packet has just come off the wire.
 spec fn Machine.is_sound_receiving(self, packet: Packet) -> Bool {
   @may_cross(packet)
-    and if is_write(packet) or is_invalidation(packet) {
+    and if is_write(packet) or is_notice(packet) {
       @is_sound_landing(packet)
     } else {
       @is_sound_holding(packet.client)
@@ -53,7 +65,7 @@ spec fn Machine.is_sound_receiving(self, packet: Packet) -> Bool {
 spec fn Machine.is_sound_sending(self, node: Node, packet: Packet) -> Bool {
   if is_invalidation(packet) { return @is_sound() }
   wire = @network.wire.items.items()
-  @keeps_rules(if is_write(packet) { packet.client } else { none }, [])
+  @keeps_rules(if is_write(packet) { packet.client } else { none }, [], [])
     and @may_leave(packet, node)
     and @times_off_wire(packet.client) == 0
     and unsent_writes(@network.links, :at(node), packet.client).size == 0
@@ -104,9 +116,12 @@ spec fn Machine.times_off_wire(self, client: Int) -> Int {
       link => link.queue.items()
         .count(packet => packet.client == client and not is_invalidation(packet))
     )
-    + @accesses.items.items()
-      .count(item => item.1.client() == client and item.1 is not :invalidated(_, _, _))
+    + threads_in(@accesses.items.items(), client)
     + @starting.items().count(each => each == client)
+}
+
+spec fn threads_in(accesses: [(Cycle, Access)], client: Int) -> Int {
+  accesses.count(item => item.1.client() == client and item.1 is not :invalidated(_, _, _))
 }
 
 // The queue that a thread is in matches where the thread itself says that it is.
@@ -138,7 +153,8 @@ spec fn Machine.may_leave(self, packet: Packet, node: Int) -> Bool {
       and packet.to != node
       and @holders.get(address / record_words - 1) == packet.to
     :result(_) => is_at(@clients, packet.client, node)
-    :request(_, _) | :reply(_, _) | :invalidation(_) => @may_cross(packet)
+    :request(_, _) => @may_cross(packet)
+    :reply(holder, _) | :invalidation(holder) => holder == node and @may_cross(packet)
   }
 }
 
@@ -151,7 +167,8 @@ spec fn Machine.may_cross(self, packet: Packet) -> Bool {
       and is_migrating(@workload, @clients[client].thread, before, count)
     :result(_) => has_ended(@clients, client)
     :write(_, _, _) | :invalidation(_) => true
-    :request(_, _) => is_at_home(@clients, client)
+    :request(_, address) =>
+      is_at_home(@clients, client) and @holders.get(address / record_words - 1) == packet.to
     :reply(_, _) => is_at(@clients, client, packet.to)
   }
 }
@@ -159,12 +176,12 @@ spec fn Machine.may_cross(self, packet: Packet) -> Bool {
 spec fn Machine.may_be_served(self, access: Access) -> Bool {
   match access {
     :local(node, client) => is_at(@clients, client, node)
-    :fetched(_, client, _) => is_at_home(@clients, client)
+    :fetched(_, client, to, _) => is_at(@clients, client, to)
     :invalidated(_, client, _) => client < @clients.size
   }
 }
 
-// This is why a reply can be sent to the node where its thread started.
+// This is why the node where a thread started is the one that its requests and writes come from.
 spec fn Machine.fetchers_stay_home(self) -> Bool {
   if @strategy != :migrate {
     every state in @clients {
@@ -195,9 +212,11 @@ spec fn is_write(packet: Packet) -> Bool { packet.cargo is :write(_, _, _) }
 
 spec fn is_invalidation(packet: Packet) -> Bool { packet.cargo is :invalidation(_) }
 
+spec fn is_notice(packet: Packet) -> Bool { packet.cargo is :reply(_, _) | :invalidation(_) }
+
 spec fn Access.client(self) -> Client {
   match self {
-    :local(_, client) | :fetched(_, client, _) | :invalidated(_, client, _) => client
+    :local(_, client) | :fetched(_, client, _, _) | :invalidated(_, client, _) => client
   }
 }
 
@@ -362,10 +381,96 @@ spec fn Machine.network_has_invalidations(self, landing: [Packet]) -> Bool {
 spec fn Machine.invalidations_queued(self, client: Int) -> Int {
   claim result >= 0
 
-  @accesses.items.items().count(item => item.1 is :invalidated(_, writer, _) and writer == client)
+  invalidations_in(@accesses.items.items(), client)
     + @network.links.sum(
       link => link.queue.items()
         .count(packet => packet.client == client and is_invalidation(packet))
     )
     + @network.wire.items.items().count(item => item.1.client == client and is_invalidation(item.1))
+}
+
+spec fn invalidations_in(accesses: [(Cycle, Access)], client: Int) -> Int {
+  accesses.count(item => item.1 is :invalidated(_, writer, _) and writer == client)
+}
+
+// Caches
+
+// The caches keep the rules of cache_rules.stet, and what they go by is true of this machine.
+spec fn Machine.caches_keep_up(self, landing: [Packet], leaving: [Packet]) -> Bool {
+  if @caches is some(caches) {
+    @strategy == :cached
+      and caches.is_sound_for(@memory, @holders)
+      and knows_of_unlanded_writes(caches, @clients)
+      and @network_has_notices(caches, landing, leaving)
+  }
+}
+
+// So a line that the caches take to have no write in flight has none.
+spec fn knows_of_unlanded_writes(caches: Caches, clients: [ClientState]) -> Bool {
+  opaque
+
+  every node: Node {
+    every line: Int {
+      caches.writes_in_flight(node, line)
+        >= clients.sum(state => state.unlanded_to(node, caches.line_words, line))
+    }
+  }
+}
+
+spec fn ClientState.unlanded_to(self, node: Node, line_words: LineWords, line: Int) -> Int {
+  claim result >= 0
+
+  if @home != node { return 0 }
+  @unlanded.writes.count(
+    packet => packet.cargo is :write(_, address, _) and address / line_words == line
+  )
+}
+
+// Each reply and invalidation that the caches await is on its way to its node, and a holder's come
+// in the order that the caches have them in.
+spec fn Machine.network_has_notices(
+  self,
+  caches: Caches,
+  landing: [Packet],
+  leaving: [Packet],
+) -> Bool {
+  every holder: Node {
+    caches.headers(holder)
+      == headers_in(landing, holder)
+        + headers_sent(@network, holder)
+        + headers_in(leaving, holder)
+        + headers_to_come(@accesses.items.items(), holder)
+  }
+}
+
+spec fn headers_sent(network: Network, holder: Node) -> [Header] {
+  opaque
+
+  headers_in(network.wire.items.items().map(item => item.1), holder)
+    + (if holder < network.links.size {
+      headers_in(network.links[holder].queue.items(), holder)
+    } else {
+      []
+    })
+}
+
+spec fn headers_in(packets: [Packet], holder: Node) -> [Header] {
+  packets
+    .filter(packet => packet.cargo is :reply(from, _) | :invalidation(from) and from == holder)
+    .map(packet => Header { to: packet.to, is_reply: not is_invalidation(packet) })
+}
+
+spec fn headers_to_come(accesses: [(Cycle, Access)], holder: Node) -> [Header] {
+  opaque
+
+  accesses
+    .filter(item => item.1 is :fetched(from, _, _, _) | :invalidated(from, _, _) and from == holder)
+    .map(item => item.1.header())
+}
+
+spec fn Access.header(self) -> Header {
+  match self {
+    :local(to, _) | :fetched(_, _, to, _) => Header { to, is_reply: true }
+    :invalidated(_, _, to) => Header { to, is_reply: false }
+  }
 }

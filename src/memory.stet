@@ -6,6 +6,7 @@ import ./instruction { Update }
 import ./record { Entry, Field, address_of, record_words }
 
 pub type Memory { pub readonly words: List<Int> }
+  claim @words.size % record_words == 0
 
 pub fn Memory.new(catalog: Catalog) -> Memory {
   var words = List.filled((catalog.count() + 1) * record_words, 0)
@@ -25,6 +26,8 @@ pub fn Memory.new(catalog: Catalog) -> Memory {
 
 // Returns the entry whose record has all `count` words from `address` on, if there is one.
 pub fn Memory.entry_at(self, address: Int, count: u8) -> Entry? {
+  claim if result is not none { address + count <= @words.size }
+
   if address < record_words or address >= @words.size { return none }
   if address % record_words + count > record_words { return none }
   Entry(address / record_words - 1)
@@ -34,6 +37,10 @@ pub fn Memory.read(self, address: Int, count: u8) -> [Int] { @words[address..add
 
 // Returns all of the record that has this word.
 pub fn Memory.record_at(self, address: Int) -> [Int; record_words] {
+  claim every at in 0..record_words {
+    @words.get(address - address % record_words + at) == result[at]
+  }
+
   start = address - address % record_words
   var words = [0; record_words]
   words.copy_from(@words[start..start + record_words])
