@@ -74,7 +74,6 @@ pub fn Caches.load(edit self, node: Node, address: Int, count: u8) -> [Int; reco
 
   var words = [0; record_words]
   for index in 0..Int(count) {
-    invariant @is_sound()
     invariant index <= record_words
       and every done in 0..index { @may_read(node, address + done, words[done]) }
 

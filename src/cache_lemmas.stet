@@ -1,13 +1,6 @@
 // Lemmas for the proof of cache_rules.stet. You don't need them to see what's proved.
 part of cache
 
-proof fn lines_stay_in_their_record(line_words: LineWords, address: Int) {
-  require address >= 0
-  claim address / line_words * line_words / record_words == address / record_words by {
-    cases line_words
-  }
-}
-
 proof fn other_lines_are_unchanged(
   before: [Int],
   after: [Int],
@@ -38,14 +31,8 @@ proof fn record_has_its_lines(
     record.get(at) == memory.get(address - address % record_words + at)
   }
 
-  claim line * line_words / record_words == address / record_words by { cases line_words }
-  claim agrees(record, memory, line_words, line) by {
-    prove every other in 0..memory.size {
-      if other / line_words == line { other / record_words == address / record_words }
-    } by {
-      lines_stay_in_their_record(line_words, other)
-    }
-  }
+  claim line * line_words / record_words == address / record_words
+  claim agrees(record, memory, line_words, line)
 }
 
 spec fn has_posted(
@@ -105,7 +92,6 @@ proof fn writing_is_sound(
 
   claim after.is_sound()
 
-  lines_stay_in_their_record(before.line_words, address)
   other_lines_are_unchanged(before.memory(), after.memory(), before.line_words, address)
   prove line_holder(before.holders, before.line_words, line) == holder
   prove every at, node in nodes { added[at] == :invalidation(node, line) }

@@ -8,8 +8,6 @@ pub proof fn cached_words_may_be_read(caches: Caches, node: Node, address: Int) 
   claim if lru.value_of(caches.copies[node], address / caches.line_words) is some(snapshot) {
     caches.may_read(node, address, snapshot.words[address % record_words])
   }
-
-  prove caches.copy_is_sound(node, address / caches.line_words)
 }
 
 // A load on this node may be given this word for this address.

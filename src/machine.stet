@@ -456,6 +456,7 @@ fn Machine.land_write(edit self, packet: Packet, update: Update, address: Int, v
     and @clients[packet.client].unlanded.writes.first() == packet
   claim @memory.is_after(old @memory, update, address, value)
   claim @is_sound()
+  claim if (old self).respects_slots() { @respects_slots() }
 
   edit state = @clients[packet.client]
   state.writes_in_flight -= 1
@@ -492,6 +493,7 @@ inline fn Machine.invalidate(edit self, holder: Node, client: Client, address: I
 fn Machine.take_invalidation(edit self, packet: Packet, holder: Node) {
   proved require @is_sound_receiving(packet) and packet.cargo == :invalidation(holder)
   claim @is_sound()
+  claim if (old self).respects_slots() { @respects_slots() }
 
   @take_notice(packet, holder)
   @clients[packet.client].invalidations_in_flight -= 1
@@ -540,6 +542,7 @@ fn Machine.finish(edit self, node: Node, client: Client, value: Int) {
 fn Machine.take_result(edit self, client: Client, value: Int) {
   proved require @is_sound_holding(client) and has_ended(@clients, client)
   claim @is_sound()
+  claim if (old self).respects_slots() { @respects_slots() }
 
   @answer = @answer +% value
   edit state = @clients[client]
@@ -594,6 +597,7 @@ fn Machine.send(edit self, node: Node, client: Client, to: Node, cargo: Cargo) {
   }
 
   claim @is_sound()
+  claim if (old self).respects_slots() { @respects_slots() }
   claim if cargo is :write(_, _, _) { @has_sent(old self, Packet { client, to, cargo }) }
 
   packet = Packet { client, to, cargo }
@@ -680,6 +684,7 @@ fn Machine.take_in_thread(edit self, packet: Packet) {
 fn Machine.serve_request(edit self, packet: Packet, to: Span, address: Int) {
   proved require @is_sound_receiving(packet) and packet.cargo == :request(to, address)
   claim @is_sound()
+  claim if (old self).respects_slots() { @respects_slots() }
 
   proof is_in_no_queue_off_wire(self, packet.client)
 

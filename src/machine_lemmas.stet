@@ -200,7 +200,5 @@ proof fn adding_invalidations(
       client,
       readers[..readers.size - 1],
     )
-    prove after == after[..after.size - 1] + [after[after.size - 1]]
-    prove readers == readers[..readers.size - 1] + [readers[readers.size - 1]]
   }
 }
