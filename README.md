@@ -1,10 +1,11 @@
 # roam: the thread goes to the data
 
-An emulator of a machine on which a thread that reads another node's memory packs its live registers and continues there, while its writes travel as messages. It runs a program over a file catalog under five data layouts, once migrating and once fetching the data instead. It reports migrations, bytes carried, crowded nodes and loads that bounce.
+An emulator of a machine on which a thread that reads another node's memory packs its live registers and continues there, while its writes travel as messages. It runs a program over a file catalog under five data layouts, once migrating and once fetching the data instead, and with `--cache` a third time, fetching with a cache on each node. It reports migrations, bytes carried, crowded nodes and loads that bounce.
 
     stet build -o roam
     ./roam run programs/list.asm
     ./roam run programs/usage.asm --layout blocked --nodes 8 --slots 4 --entries 500000
+    ./roam run programs/depth.asm --cache 256 --line-words 3
     find . -printf '%s %p\0' | ./roam run programs/largest.asm --catalog - --null
     ./roam assemble programs/list.asm -o list.bin
     ./roam show list.bin
@@ -28,18 +29,46 @@ Here is what migrating costs as a share of fetching, with the default settings:
 | depth.asm | Every thread climbs to the root, whose node gets crowded | blocked | 0.36 | 1.60 |
 | usage.asm | The same, with a write at each step | subtrees | 0.25 | 0.55 |
 
-On four cores, all ten runs of list.asm over 10 million entries take about 8 seconds and 2 GB. One layout over 100 million takes 35 seconds and 11 GB.
+On four cores, all ten runs of list.asm over 10 million entries take about 8 seconds and 2 GB. One layout over 100 million takes 35 seconds and 11 GB. With `--cache 256`, all fifteen runs over 10 million take about 18 seconds and 4 GB, and one layout over 50 million takes 48 seconds and 9 GB.
 
 ## The machine
 - **Memory** is 64-bit words. Each catalog entry is a record of six: `size`, `next` (in its folder), `child` (the first), `parent`, and `total` and `spare`, which start at 0. A link is a record's address, or 0. An access that isn't inside one record is a fault.
 - **A layout** puts each record on a node. `striped` deals the entries out in turn, and `scattered` hashes them. `folders` keeps each folder's entries together. `blocked` cuts them into equal runs in the order they were made, and `subtrees` does so in depth-first order.
 - **A node** runs one instruction a cycle, taking its ready threads in turn. A thread holds a slot until it ends or has left, and one that finds no free slot queues at the node. A load stalls only its own thread.
-- **A remote load** moves the thread, or on the fetching machine sends a request and waits for those words. There's no cache.
+- **A remote load** moves the thread, or on the fetching machine sends a request and waits for those words. Only a `cached` run has a cache.
 - **A remote write** is a message on both machines. The thread waits for it to leave the node, but not to arrive.
 - **A packet** is a header and its contents: 2 bytes and 8 for each live register for a thread, 8 for a request, 8 a word for a reply, 16 for a write and 8 for a result. Each node sends one at a time, and they arrive in the order they left.
 - **A result** goes back to the node where its thread started. Threads start evenly over the nodes, or with `--start local` on their entries' nodes.
-- **A thread is finished** when its result is home and all its writes have landed, and only then does another start in its place. That wait holds no slot and sends no bytes. So `--threads 1` gives the answer and the memory of running the threads one after another.
+- **A thread is finished** when its result is home, all its writes have landed and any invalidations that they caused have arrived. Only then does another start in its place. That wait holds no slot and sends no bytes. So `--threads 1` gives the answer and the memory of running the threads one after another.
 - **A bounce** is a migration straight back to the node that the thread last left.
+
+## The cache
+`--cache N` gives each layout a third run, `cached`. It's the fetching machine, with each node keeping copies of at most N lines of other nodes' memory. `--line-words` cuts each record into lines of 1, 2, 3 or 6 words, and 6 is the default. Caches start empty, and a node's threads share its cache. Room that isn't used costs nothing, so a huge N gives an unlimited cache.
+
+- **A remote load hits** if its node has every line that it touches. It takes its words from those copies, sends nothing, and lasts as long as a local load.
+- **Otherwise it misses,** and sends a request, even if another thread awaits the same line. The reply carries all the lines that the load touches, whole, as they were when the request arrived. They enter the cache when the reply arrives.
+- **A full cache** drops its oldest line, and tells nobody. A hit or a reply makes its lines the newest, in address order.
+- **A remote write** still goes to the node that holds the word. Running it drops its line from the writer's node's cache, and keeps that line out when the replies to that node's earlier requests come.
+- **An invalidation** is a header and 8 bytes, and drops a line when it arrives. When any write reaches memory, the holder sends one to each node whose request for that line has arrived since the line's last write, except the writer's, in node order. They join its link `--memory-latency` cycles after the write. The writer doesn't wait for them, so until one arrives, its node may still read the old words.
+
+In the report, a cached run's "fetches" are its misses, and its "all bytes" includes invalidations. The hit rate is the hits' share of remote loads.
+
+Here is what migrating costs as a share of fetching under `scattered`, with no cache and with one. Above 1, migrating loses.
+
+| programs/ | Lines | Words in each | Bytes | Cycles | Hit rate | What it shows |
+|-|-:|-:|-:|-:|-:|-|
+| depth.asm | none | - | 0.84 | 0.60 | - | Migrating wins |
+| depth.asm | 256 | 1 | 1.98 | 1.23 | 57% | A small cache of the top folders' links reverses that |
+| depth.asm | 256 | 6 | 0.88 | 1.20 | 57% | Wide lines hit no more, and each miss brings five unread words |
+| depth.asm | 1000000000 | 1 | 5.08 | 2.35 | 83% | An unlimited cache |
+| usage.asm | none | - | 0.83 | 0.57 | - | The same climb, with a write at each step |
+| usage.asm | 256 | 1 | 1.20 | 0.97 | 50% | The writes don't touch the word that's read |
+| usage.asm | 256 | 3 | 0.54 | 0.56 | 0% | `parent` now shares a line with `total`, so each write drops it |
+| list.asm | none | - | 0.67 | 0.58 | - | Each word is read once |
+| list.asm | 256 | 1 | 0.67 | 0.58 | 0% | So a cache doesn't help |
+| list.asm | 256 | 6 | 0.37 | 0.56 | 0% | And wide lines only add bytes |
+| spread.asm | none | - | 1.67 | 0.65 | - | Migrating carries too many registers |
+| spread.asm | 256 | 6 | 0.92 | 0.64 | 0% | But wide lines waste even more |
 
 ## Programs
     ; Counts the folders above each file.
@@ -75,9 +104,10 @@ A byte program is `ff 72 6f 61 6d 00 01`, then 0, 1 or 2 for entry, file or fold
 Proved of the machine, for every program, catalog and setting, after every step of a run (src/machine_rules.stet):
 - **A thread is at exactly one node or in transit.** Until its result is home it's in exactly one of the machine's queues, and that queue agrees with where the thread is. The proof doesn't say that it ever gets its turn.
 - **Its live registers arrive unchanged.** It arrives at the load that sent it, on the node that holds that load's record, with every live register as it was at that load.
-- **It only migrates to read.** A node only sends a thread when its next instruction is a load from a record on another node. The fetching machine never sends one.
-- **It sees its own earlier writes.** A write is either made at once or sent. A thread's messages reach memory unchanged, in order and at most once, and one that hasn't is still in the network. When it loads a word, or writes one on its own node, all that it sent to that word has landed, and a load gives it what memory then holds. Other threads may have written there since. Three things are only tested: that loads and writes use the addresses, values and registers that their instructions name, that nothing else changes memory, and that a run goes on until its last write has landed.
-- **A thread starts only when every write of the one that it replaces has landed.**
+- **It only migrates to read.** A node only sends a thread when its next instruction is a load from a record on another node. The fetching machine never sends one, with or without a cache.
+- **It sees its own earlier writes.** A write is either made at once or sent. A thread's messages reach memory unchanged, in order and at most once, and one that hasn't is still in the network. When it loads a word, or writes one on its own node, all that it sent to that word has landed, and a load that isn't a hit gives it what memory then holds. A hit gives it a word that memory held at some time since its node's last write to that line landed. Other threads may have written there since. Three things are only tested: that loads and writes use the addresses, values and registers that their instructions name, that nothing else changes memory, and that a run goes on until its last write has landed.
+- **A cached word differs from memory only while an invalidation of its line is on its way to that node** (src/cache_rules.stet). That would be true of a cache that kept nothing, so which loads hit, which line is dropped and that no needless invalidation is sent are only tested.
+- **A thread starts only when every write of the one that it replaces has landed,** and every invalidation that they caused has arrived.
 - **A node has no more threads in slots than it has slots,** and no thread waits while one is free.
 
 Proved of programs:
@@ -88,13 +118,14 @@ The proofs of the machine say nothing about a run that panics or runs out of mem
 
 Checked during every run, which panics otherwise:
 - Every thread has finished when the run ends.
+- A request that a cache makes is for words of one record, on another node.
 - Indexes are in range, and counts don't overflow.
 
 Only tested:
-- Answers, final memory, traffic, visits and bounces match a plain version that runs one thread at a time and applies each write at once (src/model.tests), on generated programs and machines. With `--threads 1`, that includes programs whose threads share words.
-- With many threads, even ones that race, every figure of a run matches a second plain version that goes through each cycle (src/timing.tests). That covers the cycles, the order of turns and slots, the crowding, and the threads left when a run is stopped. Both versions share the machine's memory, layouts and arithmetic, which have tests of their own.
+- Answers, final memory, traffic, visits and bounces match a plain version that runs one thread at a time and applies each write at once (src/model.tests), on generated programs and machines. With `--threads 1`, that includes programs whose threads share words. A cached run's hits, replies and invalidations depend on timing, so that version gives them only for `--threads 1`.
+- With many threads, even ones that race, every figure of a run matches a second plain version that goes through each cycle (src/timing.tests). That covers the cycles, the order of turns and slots, the crowding, every byte and hit of a cached run, and the threads left when a run is stopped. Both versions share the machine's memory, layouts and arithmetic, which have tests of their own.
 - Every run ends, on generated programs that may loop or wait forever. It stops just where the second plain version does.
-- Threads start evenly, and unless they race, the traffic doesn't depend on the machine's speed, its slots or `--threads`.
+- Threads start evenly, and unless they race or have a cache, the traffic doesn't depend on the machine's speed, its slots or `--threads`.
 - The programs in programs/ give the answers that they promise, on generated trees.
-- Each option reaches the machine, the same command gives the same report, and the table of results above matches real runs.
+- Each option reaches the machine, the same command gives the same report, and the tables of results above match real runs.
 - The assembler, the layouts, the catalogs and the report, with its rankings and its verdict on whether the runs agree.

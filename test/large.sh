@@ -13,6 +13,12 @@ widest=$(answer "$programs/list.asm" --entries 1000000 --nodes 65536 --threads 1
   --layout folders)
 [ "$million" = "$widest" ]
 
+# Every node of the largest machine has the largest cache, and many of them ask for each line.
+plain=$(answer "$programs/usage.asm" --layout scattered)
+cached=$(answer "$programs/usage.asm" --layout scattered --nodes 65536 --threads 1000000 \
+  --cache 9223372036854775807)
+[ "$plain" = "$cached" ]
+
 awk 'BEGIN { printf "1 "; for (i = 0; i < 500000; i++) printf "d/"; print "file" }' > deep.txt
 answer "$programs/depth.asm" --catalog deep.txt | grep -qF 'answer 500,001,'
 

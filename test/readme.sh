@@ -1,9 +1,9 @@
 #!/bin/sh
-# Checks README.md's table of results against real runs, which also pins the default settings.
+# Checks README.md's tables of results against real runs, which also pins the default settings.
 set -eu
 top=$(dirname "$0")/..
 
-awk -F ' *[|] *' '$2 ~ /\.asm$/ { print $2, $4, $5, $6 }' "$top/README.md" > rows
+awk -F ' *[|] *' '$2 ~ /\.asm$/ && NF == 7 { print $2, $4, $5, $6 }' "$top/README.md" > rows
 [ "$(wc -l < rows)" -eq 6 ]
 
 while read -r program layout bytes cycles; do
@@ -12,6 +12,26 @@ while read -r program layout bytes cycles; do
   grep -qF '128 at a time, on 16 nodes with 16 slots each' report
   grep -qE "^$layout +$bytes +$cycles\$" report || {
     echo "README.md says $bytes and $cycles for $program under $layout, but the report is:"
+    cat report
+    exit 1
+  }
+done < rows
+
+awk -F ' *[|] *' '$2 ~ /\.asm$/ && NF == 9 { print $2, $3, $4, $5, $6, $7 }' "$top/README.md" > rows
+[ "$(wc -l < rows)" -eq 12 ]
+
+while read -r program lines words bytes cycles rate; do
+  if [ "$lines" = none ]; then
+    set --
+    figures="$bytes +$cycles"
+  else
+    set -- --cache "$lines" --line-words "$words"
+    figures="$bytes +$cycles +[0-9,]+ +$rate +[0-9,]+"
+  fi
+
+  "$PROGRAM" run "$top/programs/$program" --layout scattered "$@" > report
+  grep -qE "^scattered +$figures\$" report || {
+    echo "README.md says $bytes, $cycles and $rate for $program $*, but the report is:"
     cat report
     exit 1
   }
