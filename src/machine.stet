@@ -669,6 +669,7 @@ fn Machine.deliver(edit self, packet: Packet) {
 fn Machine.take_in_thread(edit self, packet: Packet) {
   proved require @is_sound_receiving(packet) and packet.cargo is :thread(_)
   claim @is_sound() and @has_arrived_intact(packet.client, packet.to)
+  claim if (old self).respects_slots() { @respects_slots() }
 
   proof is_in_no_queue_off_wire(self, packet.client)
   proof load_needs_its_base(@workload, @clients[packet.client].thread.position)
