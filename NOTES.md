@@ -1,13 +1,13 @@
 # Notes
 
 ## Open questions
-None.
+- **Is a wait the right price for a thread that outruns its own write?** With a slow pair, a migrating thread can write to a far node, and get there first by way of a third node. Taken to the letter, the ticket would then have it read the old word, or have the old write land on top of a newer one. That breaks rules 4 and 7, so the load or the newer write waits at that node, as below. Crossings and bytes are as the ticket says, and so is every run in which this doesn't happen. Holding every thread until its writes had landed would be simpler to build, but would slow runs that don't need it.
 
 ## Rules that must always hold
 1. A thread is always at exactly one node or in transit.
 2. A thread's live registers arrive unchanged, and leaving the others behind never changes what it computes.
 3. A thread migrates only when a read needs memory held elsewhere.
-4. A thread always sees its own earlier writes, even ones sent as messages, and even with a cache.
+4. A thread always sees its own earlier writes, even ones sent as messages, even with a cache, and even if it gets to a node before they do.
 5. A node never holds more threads than it has slots, and a thread that waits for one isn't lost.
 6. The report counts every byte that crosses the network once, and the same command always gives the same report.
 7. With `--threads 1`, every run that ends gives the answer and the memory of running the threads one after another, with or without a cache.
@@ -21,6 +21,7 @@ None.
 - Without `--null`, a catalog's lines may end in LF or in CR LF. If any that isn't empty ends in LF alone, a CR at the end of another is part of a name, so one list can't mix the two.
 - Without `--null`, a list that has a bad line is still read to its end, because a NUL further on is the error to report.
 - `--null` is refused without `--catalog`.
+- A slow pair is just digits, a comma and digits, with no sign or space.
 - The root is entry 0, and entry n is at address 6 × (n + 1).
 - A shift uses the low six bits of its distance, and `shr` keeps the sign.
 - Entries are shuffled by the seed, and then dealt to `--threads` clients. Each starts its next thread in the cycle in which the last one's result, last write or last invalidation arrives, whichever is latest. If nothing is on its way when a thread returns, that's the next cycle.
@@ -28,7 +29,10 @@ None.
 - "Threads left" counts all that aren't finished, even those that haven't started.
 - A thread that's leaving is still at its node, and holds its slot, until its last byte is sent. Only sending is limited by bandwidth, and receiving isn't.
 - A freed slot goes to the thread that has waited longest. After an instruction, a thread goes behind its node's other ready threads.
-- In a cycle, packets arrive first. Then memory reads finish, and replies and invalidations join their links in the order of their causes. Then new threads start. Last, each node in order runs an instruction and then sends.
+- A load waits at the node that holds its words while any of its thread's writes to them has yet to land. It keeps its slot, and is run again once they all have, which counts again toward `--max-stall`.
+- A write that reaches its word ahead of one of its thread's earlier writes to that word is held there, unless it and all of those are tallies. It lands straight after the last of them. Its thread goes on, and holding it takes no slot and no bytes.
+- Writes to different words, or by different threads, may land in another order than they were made in.
+- In a cycle, packets arrive first, in the order that they left, and those that left in one cycle in the order of their nodes. Then memory reads finish, and replies and invalidations join their links in the order of their causes. Then new threads start. Last, each node in order runs an instruction and then sends.
 - `--max-stall` counts instructions in that order, and stops a run at once, partway through the cycle. A `return` ends a stall when it's run, and not when its result is home. If the instruction that passes the limit faults, the fault is reported.
 - The default `--max-stall` doesn't grow with `--threads`, so a sample can need a higher one on an extreme catalog, as depth.asm does with 128 files that are 30,000 folders down.
 - Writes and invalidations aren't acknowledged, and starting a thread costs no traffic, even with `--start local`.
