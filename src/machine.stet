@@ -387,8 +387,8 @@ fn Machine.after_access(edit self, access: Access) {
 
   match access {
     :local(node, client) => @make_ready(node, client)
-    :fetched(node, client, to, words) => @send(node, client, to, :reply(node, words))
-    :invalidated(node, client, reader) => @send(node, client, reader, :invalidation(node))
+    :fetched(node, client, to, words) => @send(node, client, to, :reply(words))
+    :invalidated(node, client, reader) => @send(node, client, reader, :invalidation)
   }
 }
 
@@ -421,8 +421,12 @@ fn Machine.write(edit self, node: Node, client: Client, update: Update, address:
   // A write is either made at once or sent, and never both.
   claim if succeeds {
     if @holders.get(address / record_words - 1) is some(to) and to != node {
-      @memory == old @memory
-        and @has_sent(old self, Packet { client, to, cargo: :write(update, address, value) })
+      @memory == old @memory and @has_sent(old self, Packet {
+        client,
+        from: node,
+        to,
+        cargo: :write(update, address, value),
+      })
     } else {
       @memory.is_after(old @memory, update, address, value)
     }
@@ -490,28 +494,28 @@ inline fn Machine.invalidate(edit self, holder: Node, client: Client, address: I
   proof adding_invalidations(before, @accesses.items.items(), holder, client, readers)
 }
 
-fn Machine.take_invalidation(edit self, packet: Packet, holder: Node) {
-  proved require @is_sound_receiving(packet) and packet.cargo == :invalidation(holder)
+fn Machine.take_invalidation(edit self, packet: Packet) {
+  proved require @is_sound_receiving(packet) and is_invalidation(packet)
   claim @is_sound()
   claim if (old self).respects_slots() { @respects_slots() }
 
-  @take_notice(packet, holder)
+  @take_notice(packet)
   @clients[packet.client].invalidations_in_flight -= 1
   @retire_if_settled(packet.client)
 }
 
-fn Machine.take_notice(edit self, packet: Packet, holder: Node) {
+fn Machine.take_notice(edit self, packet: Packet) {
   // The notice that the caches act on is the one that this packet brings.
   proved require @caches_keep_up([packet], [])
   proved require if @caches is some(caches) {
-    caches.headers(holder).first()
-      == Header { to: packet.to, is_reply: packet.cargo is :reply(_, _) }
+    caches.headers(packet.from).first()
+      == Header { to: packet.to, is_reply: packet.cargo is :reply(_) }
   }
 
-  proved require packet.cargo is :reply(from, _) | :invalidation(from) and from == holder
+  proved require is_notice(packet)
   claim @caches_keep_up([], [])
 
-  if edit @caches is some(caches) { caches.receive(holder) }
+  if edit @caches is some(caches) { caches.receive(packet.from) }
 }
 
 inline fn Machine.retire_if_settled(edit self, client: Client) {
@@ -589,18 +593,20 @@ fn Machine.send(edit self, node: Node, client: Client, to: Node, cargo: Cargo) {
       and has_to_read_at(@workload, @holders, @clients[client].thread, to)
   }
 
-  proved require @may_leave(Packet { client, to, cargo }, node)
-  proved require if cargo is :reply(_, _) | :invalidation(_) {
-    @is_sound_leaving(Packet { client, to, cargo })
+  proved require @may_leave(Packet { client, from: node, to, cargo }, node)
+  proved require if cargo is :reply(_) | :invalidation {
+    @is_sound_leaving(Packet { client, from: node, to, cargo })
   } else {
     @is_sound_holding(client)
   }
 
   claim @is_sound()
   claim if (old self).respects_slots() { @respects_slots() }
-  claim if cargo is :write(_, _, _) { @has_sent(old self, Packet { client, to, cargo }) }
+  claim if cargo is :write(_, _, _) {
+    @has_sent(old self, Packet { client, from: node, to, cargo })
+  }
 
-  packet = Packet { client, to, cargo }
+  packet = Packet { client, from: node, to, cargo }
   if cargo is :write(_, address, _) {
     if edit @caches is some(caches) { caches.send_write(node, address) }
     edit state = @clients[client]
@@ -609,8 +615,8 @@ fn Machine.send(edit self, node: Node, client: Client, to: Node, cargo: Cargo) {
   }
 
   spec before = @network
-  @network.send(node, packet)
-  proof sending_adds_its_header(before, @network, node, packet)
+  @network.send(packet)
+  proof sending_adds_its_header(before, @network, packet)
   prove if @caches is some(caches) { knows_of_unlanded_writes(caches, @clients) }
   prove if @caches is some(caches) { @network_has_notices(caches, [], []) }
   @busy.add(node)
@@ -644,7 +650,7 @@ fn Machine.after_sending(edit self, node: Node, packet: Packet) {
       @release_slot(node)
     }
     :write(_, _, _) => @make_ready(node, packet.client)
-    :request(_, _) | :reply(_, _) | :invalidation(_) => {}
+    :request(_, _) | :reply(_) | :invalidation => {}
   }
 }
 
@@ -658,11 +664,11 @@ fn Machine.deliver(edit self, packet: Packet) {
     :write(update, address, value) => @land_write(packet, update, address, value)
     :result(value) => @take_result(packet.client, value)
     :request(to, address) => @serve_request(packet, to, address)
-    :reply(holder, _) => {
-      @take_notice(packet, holder)
+    :reply(_) => {
+      @take_notice(packet)
       @make_ready(packet.to, packet.client)
     }
-    :invalidation(holder) => @take_invalidation(packet, holder)
+    :invalidation => @take_invalidation(packet)
   }
 }
 

@@ -312,15 +312,11 @@ fn Machine.sighting_of(self, packet: Packet, leaving: Node?) -> Sighting? {
   client = packet.client
   match packet.cargo {
     :thread(_) => Sighting { client, node: leaving, has_slot: leaving is not none }
-    :request(_, _) | :reply(_, _) => Sighting {
-      client,
-      node: @clients[client].home,
-      has_slot: true,
-    }
+    :request(_, _) | :reply(_) => Sighting { client, node: @clients[client].home, has_slot: true }
 
     // Once one of these has left, it no longer holds its thread up.
     :write(_, _, _) | :result(_) => Sighting { client, node: try leaving, has_slot: true }
-    :invalidation(_) => none
+    :invalidation => none
   }
 }
 

@@ -118,13 +118,17 @@ proof fn serving_is_sound(before: Machine, after: Machine, access: Access) {
     }
     :fetched(node, client, to, words) => {
       prove after.has_each_thread_once(client)
-      prove after.network_has_invalidations([Packet { client, to, cargo: :reply(node, words) }])
-      prove after.caches_keep_up([], [Packet { client, to, cargo: :reply(node, words) }])
+      prove after.network_has_invalidations([
+        Packet { client, from: node, to, cargo: :reply(words) },
+      ])
+      prove after.caches_keep_up([], [Packet { client, from: node, to, cargo: :reply(words) }])
     }
     :invalidated(node, client, to) => {
       prove after.has_each_thread_once(none)
-      prove after.network_has_invalidations([Packet { client, to, cargo: :invalidation(node) }])
-      prove after.caches_keep_up([], [Packet { client, to, cargo: :invalidation(node) }])
+      prove after.network_has_invalidations([
+        Packet { client, from: node, to, cargo: :invalidation },
+      ])
+      prove after.caches_keep_up([], [Packet { client, from: node, to, cargo: :invalidation }])
     }
   }
 }
@@ -157,12 +161,14 @@ proof fn hits_follow_own_writes(
   }
 }
 
-proof fn sending_adds_its_header(before: Network, after: Network, node: Node, packet: Packet) {
+proof fn sending_adds_its_header(before: Network, after: Network, packet: Packet) {
+  node = packet.from
+
   require node < before.links.size
     and identical(after.wire, before.wire)
     and identical(after.links, before.links.with_item_at(node, after.links.get(node) else Link {}))
   require after.links[node].queue.items() == before.links[node].queue.items() + [packet]
-  require if packet.cargo is :reply(holder, _) | :invalidation(holder) { holder == node }
+
   claim every holder: Node {
     headers_sent(after, holder) == headers_sent(before, holder) + headers_in([packet], holder)
   }

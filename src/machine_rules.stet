@@ -44,9 +44,9 @@ spec fn Machine.is_sound_serving(self, access: Access) -> Bool {
   @may_be_served(access) and match access {
     :local(_, client) => @is_sound_holding(client)
     :fetched(node, client, to, words) =>
-      @is_sound_leaving(Packet { client, to, cargo: :reply(node, words) })
+      @is_sound_leaving(Packet { client, from: node, to, cargo: :reply(words) })
     :invalidated(node, client, to) =>
-      @is_sound_leaving(Packet { client, to, cargo: :invalidation(node) })
+      @is_sound_leaving(Packet { client, from: node, to, cargo: :invalidation })
   }
 }
 
@@ -142,7 +142,7 @@ spec fn Machine.wire_agrees_with_threads(self) -> Bool {
 }
 
 spec fn Machine.may_leave(self, packet: Packet, node: Int) -> Bool {
-  match packet.cargo {
+  packet.from == node and match packet.cargo {
     :thread(count) => is_at(@clients, packet.client, node)
       and @strategy == :migrate
       and packet.to != node
@@ -153,8 +153,7 @@ spec fn Machine.may_leave(self, packet: Packet, node: Int) -> Bool {
       and packet.to != node
       and @holders.get(address / record_words - 1) == packet.to
     :result(_) => is_at(@clients, packet.client, node)
-    :request(_, _) => @may_cross(packet)
-    :reply(holder, _) | :invalidation(holder) => holder == node and @may_cross(packet)
+    :request(_, _) | :reply(_) | :invalidation => @may_cross(packet)
   }
 }
 
@@ -166,10 +165,10 @@ spec fn Machine.may_cross(self, packet: Packet) -> Bool {
       and has_to_read_at(@workload, @holders, before, packet.to)
       and is_migrating(@workload, @clients[client].thread, before, count)
     :result(_) => has_ended(@clients, client)
-    :write(_, _, _) | :invalidation(_) => true
+    :write(_, _, _) | :invalidation => true
     :request(_, address) =>
       is_at_home(@clients, client) and @holders.get(address / record_words - 1) == packet.to
-    :reply(_, _) => is_at(@clients, client, packet.to)
+    :reply(_) => is_at(@clients, client, packet.to)
   }
 }
 
@@ -210,9 +209,9 @@ spec fn has_finished(clients: [ClientState], client: Client) -> Bool {
 
 spec fn is_write(packet: Packet) -> Bool { packet.cargo is :write(_, _, _) }
 
-spec fn is_invalidation(packet: Packet) -> Bool { packet.cargo is :invalidation(_) }
+spec fn is_invalidation(packet: Packet) -> Bool { packet.cargo is :invalidation }
 
-spec fn is_notice(packet: Packet) -> Bool { packet.cargo is :reply(_, _) | :invalidation(_) }
+spec fn is_notice(packet: Packet) -> Bool { packet.cargo is :reply(_) | :invalidation }
 
 spec fn Access.client(self) -> Client {
   match self {
@@ -456,7 +455,7 @@ spec fn headers_sent(network: Network, holder: Node) -> [Header] {
 
 spec fn headers_in(packets: [Packet], holder: Node) -> [Header] {
   packets
-    .filter(packet => packet.cargo is :reply(from, _) | :invalidation(from) and from == holder)
+    .filter(packet => is_notice(packet) and packet.from == holder)
     .map(packet => Header { to: packet.to, is_reply: not is_invalidation(packet) })
 }
 

@@ -17,12 +17,12 @@ pub type Client = u32
 pub type Cargo =
   | thread(live_registers: u8)
   | request(to: Span, address: Int)
-  | reply(holder: Node, words: u8)
+  | reply(words: u8)
   | write(update: Update, address: Int, value: Int)
   | result(value: Int)
-  | invalidation(holder: Node)  // Its thread is the one whose write caused it.
+  | invalidation  // Its thread is the one whose write caused it.
 
-pub data Packet { client: Client, to: Node, cargo: Cargo }
+pub data Packet { client: Client, from: Node, to: Node, cargo: Cargo }
 
 pub data Flow { packets: Int = 0, bytes: Int = 0 }
 
@@ -48,10 +48,10 @@ fn Traffic.count(edit self, cargo: Cargo, bytes: Int) {
   edit flow = match cargo {
     :thread(_) => @threads
     :request(_, _) => @requests
-    :reply(_, _) => @replies
+    :reply(_) => @replies
     :write(_, _, _) => @writes
     :result(_) => @results
-    :invalidation(_) => @invalidations
+    :invalidation => @invalidations
   }
 
   flow.packets += 1
@@ -61,9 +61,9 @@ fn Traffic.count(edit self, cargo: Cargo, bytes: Int) {
 fn Cargo.bytes(self) -> Int {
   match self {
     :thread(live_registers) => program_counter_bytes + word_bytes * Int(live_registers)
-    :reply(_, words) => word_bytes * Int(words)
+    :reply(words) => word_bytes * Int(words)
     :write(_, _, _) => 2 * word_bytes
-    :request(_, _) | :result(_) | :invalidation(_) => word_bytes
+    :request(_, _) | :result(_) | :invalidation => word_bytes
   }
 }
 
@@ -87,10 +87,10 @@ pub fn Network.new(
   Network { header_bytes, bandwidth, links: List.filled(nodes, Link {}), wire: delay.new(latency) }
 }
 
-pub fn Network.send(edit self, from: Node, packet: Packet) {
-  require packet.to != from
+pub fn Network.send(edit self, packet: Packet) {
+  require packet.to != packet.from
 
-  @links[from].queue.push_back(packet)
+  @links[packet.from].queue.push_back(packet)
 }
 
 // Returns the packets that haven't left the node yet.

@@ -1,6 +1,6 @@
 // Sends the cargoes from node 0 at once, and returns the cycle in which each arrives.
 fn arrivals(edit network: Network, cargoes: [Cargo]) -> List<(Cycle, Cargo)> {
-  for cargo in cargoes { network.send(0, Packet { client: 0, to: 1, cargo }) }
+  for cargo in cargoes { network.send(Packet { client: 0, from: 0, to: 1, cargo }) }
   var arrived = List<(Cycle, Cargo)>(), now = 0
   while arrived.size < cargoes.size {
     while network.receive(now) is some(packet) { arrived.push((now, packet.cargo)) }
@@ -28,10 +28,10 @@ test "each kind of packet is counted at its size" {
     :thread(0),
     :thread(4),
     request,
-    :reply(0, 2),
+    :reply(2),
     :write(:replace, 6, 1),
     :result(1),
-    :invalidation(0),
+    :invalidation,
   ])
   expect network.traffic == Traffic {
     threads: Flow { packets: 2, bytes: 7 + 39 },
