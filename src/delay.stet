@@ -17,6 +17,13 @@ pub fn Delay.pop_due(edit self, now: Cycle) -> T? {
   (try @items.pop_front()).1
 }
 
+pub fn earlier(one: Cycle?, other: Cycle?) -> Cycle? {
+  match (one, other) {
+    (some(first), some(second)) => min(first, second)
+    else => one else other
+  }
+}
+
 test "items come out in order, each after the latency" {
   var delay = new<Char>(3)
   delay.push(0, 'a')

@@ -15,6 +15,7 @@ import ./memory { Memory }
 import ./network { Bandwidth, Cargo, Client, Link, Network, Packet, Traffic }
 import ./record { Entry, record_words }
 import ./registers
+import ./routes { Routes }
 import ./thread { Place, Thread }
 import ./workload { Workload }
 
@@ -176,7 +177,13 @@ fn Machine.new(
     memory,
     caches,
     accesses: delay.new(hardware.memory_latency),
-    network: Network(hardware.nodes, hardware.header_bytes, hardware.bandwidth, hardware.latency),
+    network: Network(
+      hardware.nodes,
+      hardware.header_bytes,
+      hardware.bandwidth,
+      hardware.latency,
+      Routes(hardware.latency, none),
+    ),
     nodes: List.filled(hardware.nodes, NodeState {
       free_slots: min(hardware.slots, workload.jobs.size),
     }),
@@ -204,10 +211,7 @@ fn Machine.home_for(self, job: Size) -> Node {
 // Returns the next cycle in which anything happens, or none if the run is over.
 fn Machine.next_cycle(self) -> Cycle? {
   if not @busy.is_empty() or not @starting.is_empty() { return @now }
-  match (@network.wire.next_due(), @accesses.next_due()) {
-    (some(arrival), some(access)) => min(arrival, access)
-    (arrival, access) => arrival else access
-  }
+  delay.earlier(@network.next_due(), @accesses.next_due())
 }
 
 fn Machine.run_cycle(edit self, cycle: Cycle) {
@@ -219,9 +223,13 @@ fn Machine.run_cycle(edit self, cycle: Cycle) {
     invariant @is_sound() and @respects_slots()
 
     spec before = self
-    packet = @network.receive(@now) else break
-    proof receiving_is_sound(before, self, packet)
-    @deliver(packet)
+    match @network.receive(@now) else break {
+      :arrived(packet) => {
+        proof receiving_is_sound(before, self, packet)
+        @deliver(packet)
+      }
+      :fell_behind(_) => {}
+    }
   }
 
   loop {

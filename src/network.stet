@@ -1,10 +1,12 @@
 // The network. Each node has one outgoing link, which sends a packet at a time onto a shared wire.
 //
-// Packets come off the wire in the order that they went on. The machine relies on that: once a
-// write is on the wire, nothing that its thread does later can get anywhere ahead of it.
+// Every packet spends the usual latency on the wire. One that's on a slow route then spends the
+// rest of its time on the cable, where others can overtake it. Packets come off each of the two in
+// the order that they went on, so those on one route stay in order.
 import ./delay { Cycle, Delay, Latency }
 import ./instruction { Span, Update }
 import ./layout { Node, NodeCount }
+import ./routes { Routes }
 
 const word_bytes = 8
 const program_counter_bytes = 2
@@ -70,11 +72,16 @@ fn Cargo.bytes(self) -> Int {
 // `bytes_sent` is how much of the first packet has gone.
 pub data Link { queue: Deque<Packet> = Deque(), bytes_sent: Int = 0 }
 
+// A packet falls behind when it comes off the wire and goes onto the cable.
+pub type Progress = arrived(Packet) | fell_behind(Packet)
+
 pub type Network {
   header_bytes: u8,
   bandwidth: Bandwidth,
+  pub readonly routes: Routes,
   pub readonly links: List<Link>,
   pub readonly wire: Delay<Packet>,
+  pub readonly cable: Delay<Packet>,
   pub readonly traffic: Traffic = Traffic {},
 }
 
@@ -83,8 +90,16 @@ pub fn Network.new(
   header_bytes: u8,
   bandwidth: Bandwidth,
   latency: Latency,
+  routes: Routes,
 ) -> Network {
-  Network { header_bytes, bandwidth, links: List.filled(nodes, Link {}), wire: delay.new(latency) }
+  Network {
+    header_bytes,
+    bandwidth,
+    routes,
+    links: List.filled(nodes, Link {}),
+    wire: delay.new(latency),
+    cable: delay.new(routes.extra),
+  }
 }
 
 pub fn Network.send(edit self, packet: Packet) {
@@ -124,7 +139,17 @@ pub spec fn Network.has_transmitted(self, before: Network, from: Node, packet: P
     and @wire.items.items() == before.wire.items.items() + [(due, packet)]
 }
 
-pub fn Network.receive(edit self, now: Cycle) -> Packet? { @wire.pop_due(now) }
+// Returns the next cycle in which a packet arrives or falls behind.
+pub fn Network.next_due(self) -> Cycle? { delay.earlier(@wire.next_due(), @cable.next_due()) }
+
+// The cable comes first, since its packets left before any that are on the wire.
+pub inline fn Network.receive(edit self, now: Cycle) -> Progress? {
+  if @cable.pop_due(now) is some(packet) { return :arrived(packet) }
+  packet = try @wire.pop_due(now)
+  if not @routes.is_slow(packet.from, packet.to) { return :arrived(packet) }
+  @cable.push(now, packet)
+  :fell_behind(packet)
+}
 
 // The packet has come off the front of the wire.
 pub spec fn Network.has_received(self, before: Network, packet: Packet) -> Bool {

@@ -1,0 +1,45 @@
+// Which pairs of nodes are far apart.
+import ./delay { Latency }
+import ./layout { Node }
+
+pub data Pair { one: Node, other: Node }
+
+// Packets between the two nodes of any of these pairs take this long, in either direction.
+pub data SlowPairs { pairs: List<Pair>, latency: Latency }
+
+pub type Routes {
+  slow: Set<(Node, Node)> = Set(),
+  pub readonly extra: Latency = 1,  // How much longer a slow route takes, if there is one.
+}
+
+// A pair that's no slower than the usual latency is like any other.
+pub fn Routes.new(latency: Latency, far: SlowPairs?) -> Routes {
+  require if far is some(given) { given.latency >= latency }
+
+  given = far else return Routes {}
+  if given.latency == latency { return Routes {} }
+  both_ways = given.pairs.flat_map(pair => [(pair.one, pair.other), (pair.other, pair.one)])
+  Routes { slow: Set.of(both_ways), extra: given.latency - latency }
+}
+
+pub fn Routes.is_slow(self, from: Node, to: Node) -> Bool {
+  not @slow.is_empty() and @slow.has((from, to))
+}
+
+test "a route is slow just if its ends were paired, in either order and however often" (
+  pairs: List<Pair>,
+  from: Node,
+  to: Node,
+) {
+  routes = Routes(10, SlowPairs { pairs: pairs + pairs, latency: 25 })
+  expect routes.extra == 15
+  expect pairs.all(pair => routes.is_slow(pair.one, pair.other))
+  expect pairs.all(pair => routes.is_slow(pair.other, pair.one))
+  expect routes.is_slow(from, to)
+    == (pairs.has(Pair { one: from, other: to }) or pairs.has(Pair { one: to, other: from }))
+}
+
+test "a pair at the usual latency isn't slow" {
+  routes = Routes(10, SlowPairs { pairs: [Pair { one: 0, other: 1 }], latency: 10 })
+  expect not routes.is_slow(0, 1)
+}
