@@ -6,6 +6,7 @@ import lru { Lru }
 import ./layout { Node, NodeCount }
 import ./memory { Memory }
 import ./record { record_words }
+import ./routes { Lane, Routes, lanes_per_node }
 
 pub type LineCount = Int where it >= 1
 
@@ -30,13 +31,20 @@ type Notice =
   | reply(to: Node, first: Line, last: Line, snapshot: Snapshot)
   | invalidation(to: Node, line: Line)
 
+fn Notice.to(self) -> Node {
+  match self {
+    :reply(to, _, _, _) | :invalidation(to, _) => to
+  }
+}
+
 // One node's remote writes to one line.
 type OwnWrites { in_flight: Size = 0, last_landed: Version = 0 }
 
 pub type Caches {
   pub readonly line_words: LineWords,
+  pub readonly routes: Routes,
   copies: List<Lru<Line, Snapshot>>,       // For each node.
-  notices: List<Deque<Notice>>,            // For each holder, those on their way, oldest first.
+  notices: List<Deque<Notice>>,            // For each lane, those on their way, oldest first.
   readers: Map<Line, List<Node>> = Map(),  // Who has asked since its last write, sorted.
   own_writes: Map<(Node, Line), OwnWrites> = Map(),
   version: Version = 0,
@@ -44,14 +52,21 @@ pub type Caches {
   pub readonly holders: ProofOnly<List<Node>>,  // For each entry.
 }
 
-pub fn Caches.new(shape: Shape, nodes: NodeCount, memory: Memory, holders: [Node]) -> Caches {
+pub fn Caches.new(
+  shape: Shape,
+  nodes: NodeCount,
+  routes: Routes,
+  memory: Memory,
+  holders: [Node],
+) -> Caches {
   claim result.is_sound_for(memory, holders)
-  claim every holder: Node { result.headers(holder) == [] }
+  claim every lane: Lane { result.headers(lane) == [] }
 
   Caches {
     line_words: shape.line_words,
+    routes,
     copies: List.filled_by(nodes, _ => Lru.new(max_entries: shape.lines, max_weight: 0)),
-    notices: List.filled(nodes, Deque()),
+    notices: List.filled(lanes_per_node * nodes, Deque()),
     history: proof_only(History { versions: [memory.words] }),
     holders: proof_only(holders),
   }
@@ -155,7 +170,7 @@ fn Caches.post(edit self, holder: Node, notice: Notice) {
 
   claim @is_sound()
 
-  @notices[holder].push_back(notice)
+  @notices[@routes.lane(holder, notice.to())].push_back(notice)
 }
 
 // A node has run a write to another node's memory.
@@ -204,7 +219,7 @@ pub fn Caches.invalidate(
       nodes[..at].map(each => Notice.invalidation(each, line)),
     )
 
-    @notices[holder].push_back(:invalidation(node, line))
+    @notices[@routes.lane(holder, node)].push_back(:invalidation(node, line))
   }
 
   @version += 1
@@ -219,16 +234,16 @@ pub fn Caches.invalidate(
   nodes
 }
 
-// The holder's oldest reply or invalidation has arrived.
-pub fn Caches.receive(edit self, holder: Node) {
+// The oldest reply or invalidation in this lane has arrived.
+pub fn Caches.receive(edit self, lane: Lane) {
   proved require @is_sound()
   claim @is_sound()
-  claim every other: Node {
+  claim every other: Lane {
     (old self).headers(other)
-      == (old self).headers(other).first_items(Int(other == holder)) + @headers(other)
+      == (old self).headers(other).first_items(Int(other == lane)) + @headers(other)
   }
 
-  match @notices[holder].pop_front() else panic("a notice arrived without having been sent") {
+  match @notices[lane].pop_front() else panic("a notice arrived without having been sent") {
     :reply(node, first, last, snapshot) => for line in first..last + 1 {
       invariant @is_sound()
 

@@ -1,13 +1,16 @@
 import ./catalog { Catalog }
+import ./routes { Pair, SlowPairs }
 
 // Node 0 holds all of memory. Its words are at addresses 6 to 23, and each starts as its address.
 type Bench { caches: Caches, memory: Memory }
 
-fn Bench.new(lines: LineCount, line_words: LineWords) -> Bench {
+fn Bench.new(lines: LineCount, line_words: LineWords, far: SlowPairs? = none) -> Bench {
   var memory = Memory(catalog.generate(3, seed: 1))
   for address in 6..24 { memory.write(:replace, address, address) }
   Bench {
-    caches: Caches(Shape { lines, line_words }, nodes: 4, memory, holders: [0, 0, 0]),
+    caches: Caches(Shape { lines, line_words }, nodes: 4, Routes(1, far), memory, holders: [
+      0, 0, 0,
+    ]),
     memory,
   }
 }
@@ -16,9 +19,11 @@ fn Bench.serve(edit self, node: Node, address: Int, count: u8 = 1) -> ignorable 
   @caches.serve(@memory, holder: 0, node, address, count)
 }
 
+fn Bench.receive(edit self, node: Node) { @caches.receive(@caches.routes.lane(0, node)) }
+
 fn Bench.fetch(edit self, node: Node, address: Int, count: u8 = 1) {
   @serve(node, address, count)
-  @caches.receive(0)
+  @receive(node)
 }
 
 fn Bench.load(edit self, node: Node, address: Int, count: u8 = 1) -> List<Int>? {
@@ -40,7 +45,7 @@ test "a reply carries every line that the load touches, whole" {
     var bench = Bench(lines: 9, LineWords(line_words))
     expect bench.serve(1, address: 8, count: 2) == words
     expect bench.load(1, 8) is none
-    bench.caches.receive(0)
+    bench.receive(1)
     expect bench.load(1, held, u8(words)) == List.filled_by(words, at => held + at)
     expect bench.load(2, 8) is none
   }
@@ -95,9 +100,9 @@ test "a line keeps the words that were read for it until its invalidation arrive
   var bench = Bench(lines: 9, line_words: 6)
   bench.serve(1, 6)
   bench.land(writer: 0, 7, 99)
-  bench.caches.receive(0)
+  bench.receive(1)
   expect bench.load(1, 7) == [7]
-  bench.caches.receive(0)
+  bench.receive(1)
   expect bench.load(1, 7) is none
 }
 
@@ -110,11 +115,25 @@ test "a node's write drops its line, and keeps it out of the replies to earlier 
 
   lands_first = each(true, false)
   if lands_first { bench.land(writer: 1, 7, 99) }
-  bench.caches.receive(0)
+  bench.receive(1)
   if not lands_first { bench.land(writer: 1, 7, 99) }
   expect bench.held() == [9]
   bench.fetch(1, 6)
   expect bench.load(1, 6, 2) == [6, 99]
+}
+
+test "a near node's reply and invalidation may overtake a far node's" {
+  far = SlowPairs { pairs: [Pair { one: 0, other: 1 }], latency: 9 }
+  var bench = Bench(lines: 9, line_words: 6, far)
+  bench.serve(1, 6)
+  bench.fetch(2, 6)
+  expect bench.load(1, 7) is none and bench.load(2, 7) == [7]
+  expect bench.land(writer: 0, 7, 99) == [1, 2]
+  bench.receive(2)
+  bench.receive(1)
+  expect bench.load(1, 7) == [7] and bench.load(2, 7) is none
+  bench.receive(1)
+  expect bench.load(1, 7) is none
 }
 
 test "a cache may be as large as any number" {

@@ -147,9 +147,9 @@ pub spec fn differ_only_at(before: [Int], after: [Int], address: Int) -> Bool {
 // What a notice's packet shows of it.
 pub data Header { to: Node, is_reply: Bool }
 
-pub spec fn Caches.headers(self, holder: Node) -> [Header] {
-  if holder >= @notices.size { return [] }
-  @notices[holder].items().map(notice => notice.header())
+pub spec fn Caches.headers(self, lane: Lane) -> [Header] {
+  if lane >= @notices.size { return [] }
+  @notices[lane].items().map(notice => notice.header())
 }
 
 spec fn Notice.header(self) -> Header {

@@ -160,8 +160,10 @@ fn Machine.new(
 
   holders = layout.place(workload.catalog, hardware.nodes)
   memory = Memory(workload.catalog)
+  routes = Routes(hardware.latency, none)
   caches: Caches? = if strategy == :cached {
-    Caches(hardware.cache else panic("a cached run needs a cache"), hardware.nodes, memory, holders)
+    shape = hardware.cache else panic("a cached run needs a cache")
+    Caches(shape, hardware.nodes, routes, memory, holders)
   } else {
     none
   }
@@ -178,11 +180,7 @@ fn Machine.new(
     caches,
     accesses: delay.new(hardware.memory_latency),
     network: Network(
-      hardware.nodes,
-      hardware.header_bytes,
-      hardware.bandwidth,
-      hardware.latency,
-      Routes(hardware.latency, none),
+      hardware.nodes, hardware.header_bytes, hardware.bandwidth, hardware.latency, routes,
     ),
     nodes: List.filled(hardware.nodes, NodeState {
       free_slots: min(hardware.slots, workload.jobs.size),
@@ -516,14 +514,14 @@ fn Machine.take_notice(edit self, packet: Packet) {
   // The notice that the caches act on is the one that this packet brings.
   proved require @caches_keep_up([packet], [])
   proved require if @caches is some(caches) {
-    caches.headers(packet.from).first()
+    caches.headers(@network.routes.lane(packet.from, packet.to)).first()
       == Header { to: packet.to, is_reply: packet.cargo is :reply(_) }
   }
 
   proved require is_notice(packet)
   claim @caches_keep_up([], [])
 
-  if edit @caches is some(caches) { caches.receive(packet.from) }
+  if edit @caches is some(caches) { caches.receive(@network.routes.lane(packet.from, packet.to)) }
 }
 
 inline fn Machine.retire_if_settled(edit self, client: Client) {

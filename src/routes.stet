@@ -7,6 +7,10 @@ pub data Pair { one: Node, other: Node }
 // Packets between the two nodes of any of these pairs take this long, in either direction.
 pub data SlowPairs { pairs: List<Pair>, latency: Latency }
 
+// A node has one lane for its slow routes, and one for the rest. Packets in a lane stay in order.
+pub type Lane = Size
+pub const lanes_per_node = 2
+
 pub type Routes {
   slow: Set<(Node, Node)> = Set(),
   pub readonly extra: Latency = 1,  // How much longer a slow route takes, if there is one.
@@ -24,6 +28,10 @@ pub fn Routes.new(latency: Latency, far: SlowPairs?) -> Routes {
 
 pub fn Routes.is_slow(self, from: Node, to: Node) -> Bool {
   not @slow.is_empty() and @slow.has((from, to))
+}
+
+pub fn Routes.lane(self, from: Node, to: Node) -> Lane {
+  lanes_per_node * Int(from) + Int(@is_slow(from, to))
 }
 
 test "a route is slow just if its ends were paired, in either order and however often" (
