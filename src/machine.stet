@@ -9,13 +9,14 @@ import ./cache { Caches, Header, LineWords, Shape }
 import ./catalog { EntryCount }
 import ./delay { Cycle, Delay, Latency }
 import ./instruction { Position, Register, Span, Update }
+import ./late_writes { LateWrites }
 import ./layout { Layout, Node, NodeCount }
 import ./liveness { has }
 import ./memory { Memory }
 import ./network { Bandwidth, Cargo, Client, Link, Network, Packet, Traffic }
 import ./record { Entry, record_words }
 import ./registers
-import ./routes { Routes }
+import ./routes { Routes, SlowPairs }
 import ./thread { Place, Thread }
 import ./workload { Workload }
 
@@ -34,6 +35,7 @@ pub data Hardware {
   memory_latency: Latency,
   bandwidth: Bandwidth,
   header_bytes: u8,
+  slow: SlowPairs? = none,
   start: Start = :spread,
   max_cycles: Count? = none,
   max_stall: Count? = none,  // How many instructions in a row may run with no return among them.
@@ -100,7 +102,9 @@ type ClientState {
   home: Node,
   job: Size,
   thread: Thread,
-  writes_in_flight: Size = 0,
+  writes_in_flight: Size = 0,  // Those that aren't late.
+  late: LateWrites = LateWrites(),
+  held_load: HeldLoad? = none,
   invalidations_in_flight: Size = 0,  // Those that its writes caused.
   awaits_writes: Bool = false,  // The thread's result is home, but some of those are in flight.
   migrant: ProofOnly<Thread?> = proof_only(none),  // The thread as it was at its last remote load.
@@ -108,8 +112,11 @@ type ClientState {
 }
 
 fn ClientState.has_any_in_flight(self) -> Bool {
-  @writes_in_flight > 0 or @invalidations_in_flight > 0
+  @writes_in_flight > 0 or @invalidations_in_flight > 0 or not @late.is_empty()
 }
+
+// A load that waits for its thread's late writes to these words.
+type HeldLoad { node: Node, count: u8, address: Int }
 
 // What a node's memory is working on.
 type Access =
@@ -160,7 +167,7 @@ fn Machine.new(
 
   holders = layout.place(workload.catalog, hardware.nodes)
   memory = Memory(workload.catalog)
-  routes = Routes(hardware.latency, none)
+  routes = Routes(hardware.latency, hardware.slow)
   caches: Caches? = if strategy == :cached {
     shape = hardware.cache else panic("a cached run needs a cache")
     Caches(shape, hardware.nodes, routes, memory, holders)
@@ -226,7 +233,7 @@ fn Machine.run_cycle(edit self, cycle: Cycle) {
         proof receiving_is_sound(before, self, packet)
         @deliver(packet)
       }
-      :fell_behind(_) => {}
+      :fell_behind(packet) => @fall_behind(packet)
     }
   }
 
@@ -314,6 +321,12 @@ fn Machine.read(edit self, node: Node, client: Client, to: Span, address: Int) {
 
   holder = @holder_of(client, address, to.count)
   if holder == node {
+    // A migrating thread can get here first, by way of a third node.
+    if @clients[client].late.touch(address, to.count) {
+      @clients[client].held_load = HeldLoad { node, count: to.count, address }
+      return
+    }
+
     @complete_load(client, to, address)
     @accesses.push(@now, :local(node, client))
     return
@@ -456,7 +469,7 @@ fn Machine.write_here(edit self, client: Client, update: Update, address: Int, v
   proved require @own_writes_have_landed(client, address, 1)
   claim @memory.is_after(old @memory, update, address, value)
 
-  @memory.write(update, address, value)
+  @clients[client].late.write(edit @memory, update, address, value)
 }
 
 fn Machine.land_write(edit self, packet: Packet, update: Update, address: Int, value: Int) {
@@ -471,9 +484,30 @@ fn Machine.land_write(edit self, packet: Packet, update: Update, address: Int, v
   edit state = @clients[packet.client]
   state.writes_in_flight -= 1
   state.unlanded = proof_only(state.unlanded.without_oldest())
-  @memory.write(update, address, value)
+  state.late.write(edit @memory, update, address, value)
   @invalidate(packet.to, packet.client, address)
   @retire_if_settled(packet.client)
+}
+
+// The packet has gone from the wire to the cable, so a write is late from now on.
+fn Machine.fall_behind(edit self, packet: Packet) {
+  :write(update, address, value) = packet.cargo else return
+  edit state = @clients[packet.client]
+  state.writes_in_flight -= 1
+  state.unlanded = proof_only(state.unlanded.without_oldest())
+  state.late.fall_behind(update, address, value)
+}
+
+fn Machine.land_late_write(edit self, packet: Packet, address: Int) {
+  @clients[packet.client].late.land(edit @memory, address)
+  @invalidate(packet.to, packet.client, address)
+  edit state = @clients[packet.client]
+  if state.held_load is some(load) and not state.late.touch(load.address, load.count) {
+    state.held_load = none
+    @make_ready(load.node, packet.client)
+  } else {
+    @retire_if_settled(packet.client)
+  }
 }
 
 // A write has reached the holder's memory. The threads of a cached run never leave home.
@@ -667,6 +701,8 @@ fn Machine.deliver(edit self, packet: Packet) {
 
   match packet.cargo {
     :thread(_) => @take_in_thread(packet)
+    :write(_, address, _) if @network.routes.is_slow(packet.from, packet.to) =>
+      @land_late_write(packet, address)
     :write(update, address, value) => @land_write(packet, update, address, value)
     :result(value) => @take_result(packet.client, value)
     :request(to, address) => @serve_request(packet, to, address)
@@ -689,7 +725,7 @@ fn Machine.take_in_thread(edit self, packet: Packet) {
   // This shows that the check below can't fail, so no claim depends on it.
   prove @clients[packet.client].writes_in_flight == 0
   edit state = @clients[packet.client]
-  if state.writes_in_flight > 0 { panic("a thread overtook its own write") }
+  if state.writes_in_flight > 0 { panic("a thread overtook a write that isn't late") }
   state.thread.arrive(packet.to, @workload.live[state.thread.position])
   @admit(packet.to, packet.client)
 }
@@ -703,7 +739,9 @@ fn Machine.serve_request(edit self, packet: Packet, to: Span, address: Int) {
 
   // This shows that the check below can't fail, so no claim depends on it.
   prove @clients[packet.client].writes_in_flight == 0
-  if @clients[packet.client].writes_in_flight > 0 { panic("a fetch overtook its thread's write") }
+  if @clients[packet.client].writes_in_flight > 0 {
+    panic("a fetch overtook a write that isn't late")
+  }
 
   // The thread is stalled until the reply comes, so the words can go straight into its registers.
   // The reply only has to take the right time and bytes, and bring any cache its lines.

@@ -333,6 +333,13 @@ fn Machine.sightings(self) -> List<Sighting> {
   }
 
   for (_, packet) in @network.wire.items { found.push(@sighting_of(packet, none)) }
+  for (_, packet) in @network.cable.items { found.push(@sighting_of(packet, none)) }
+  for client, state in @clients {
+    if state.held_load is some(load) {
+      found.push(Sighting { client: Client(client), node: load.node, has_slot: true })
+    }
+  }
+
   for (_, access) in @accesses.items {
     found.push(match access {
       :local(node, client) => Sighting { client, node, has_slot: true }

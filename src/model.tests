@@ -12,6 +12,7 @@ import ./machine { Hardware, LoadStats, Start, Strategy }
 import ./memory { Memory }
 import ./network { Flow, Traffic }
 import ./program { Program }
+import ./routes { Pair, SlowPairs }
 import ./workload { Workload }
 
 // Searches for a path from `start` that reads the register before it overwrites it.
@@ -72,6 +73,18 @@ fn send(edit flow: Flow, hardware: Hardware, payload: Int) -> Int {
   (hardware.header_bytes + payload).ceil_div(hardware.bandwidth)
 }
 
+// How many cycles a packet takes to cross from one node to another.
+pub fn crossing_time(hardware: Hardware, from: Int, to: Int) -> Int {
+  slow = hardware.slow else return hardware.latency
+  is_named = slow.pairs.any(
+    pair => (pair.one == from and pair.other == to) or (pair.one == to and pair.other == from)
+  )
+  if is_named { slow.latency } else { hardware.latency }
+}
+
+// A packet's last cycle on the link is also its first of the crossing.
+fn Model.wire(self, from: Int, to: Int) -> Int { crossing_time(@hardware, from, to) - 1 }
+
 pub fn value(registers: [Int], operand: Operand) -> Int {
   match operand {
     :register(register) => registers[register]
@@ -110,8 +123,8 @@ fn Model.invalidate(edit self, shape: Shape, writer: Int, address: Int) {
 
 fn Model.run_thread(edit self, steps: [Instruction], entry: Int, home: Int) {
   var registers = [0; 16], at = 0, node = home, visited: List<Int> = [home], last_landing = 0
+  var landings = List<(Int, Int)>()  // Each remote write's address, and when it gets there.
   registers[0] = 6 * entry + 6
-  wire = @hardware.latency - 1
   loop {
     var next = at + 1
     match steps[at] {
@@ -137,19 +150,25 @@ fn Model.run_thread(edit self, steps: [Instruction], entry: Int, home: Int) {
         if holder != node and @strategy == :cached and @hardware.cache is some(shape) {
           @load_cached(shape, node, address, to.count)
         } else if holder != node and @strategy == :fetch {
-          @now += send(edit @traffic.requests, @hardware, 8) + wire
-          @now += send(edit @traffic.replies, @hardware, 8 * Int(to.count)) + wire
+          @now += send(edit @traffic.requests, @hardware, 8) + @wire(node, holder)
+          @now += send(edit @traffic.replies, @hardware, 8 * Int(to.count)) + @wire(holder, node)
         } else if holder != node {
           var payload = 2
           for register in 0..16 {
             if is_live(steps, at, register) { payload += 8 }
           }
 
-          @now += send(edit @traffic.threads, @hardware, payload) + wire
+          @now += send(edit @traffic.threads, @hardware, payload) + @wire(node, holder)
           node = holder
           visited.push(node)
           @loads[at].migrations += 1
           if visited.get(visited.size - 3) == node { @loads[at].bounces += 1 }
+        }
+
+        for (written, landing) in landings {
+          if holder == node and address <= written < address + to.count {
+            @now = max(@now, landing)
+          }
         }
 
         for index in 0..to.count {
@@ -162,17 +181,25 @@ fn Model.run_thread(edit self, steps: [Instruction], entry: Int, home: Int) {
         address = registers[to.base] + to.offset
         @memory.write(update, address, registers[from])
         if @hardware.cache is some(shape) { @invalidate(shape, node, address) }
-        if @holders[address / 6 - 1] == node {
+        holder = Int(@holders[address / 6 - 1])
+        if holder == node {
           @now += 1
         } else {
           @now += send(edit @traffic.writes, @hardware, 16)
-          last_landing = @now + wire
+          landing = @now + @wire(node, holder)
+          landings.push((address, landing))
+          last_landing = max(last_landing, landing)
           @cycles = last_landing + 1
         }
       }
       :finish(result) => {
         @answer = @answer +% value(registers, result)
-        @now += if node == home { 1 } else { send(edit @traffic.results, @hardware, 8) + wire }
+        @now += if node == home {
+          1
+        } else {
+          send(edit @traffic.results, @hardware, 8) + @wire(node, home)
+        }
+
         @cycles = max(@cycles, if node == home { @now } else { @now + 1 })
         @now = max(@now, last_landing)
         for place in visited { @visits[place] += 1 }
@@ -281,6 +308,22 @@ pub data SmallHardware {
   start: Start,
   lines: Few,
   line_words: LineWords,
+  slow_pairs: u16,  // A bit for each pair of nodes.
+  slowness: Few,
+}
+
+// A slow pair takes from the usual latency to over 200 cycles more, which is many times a detour.
+pub fn SmallHardware.slow(self, latency: Int) -> SlowPairs? {
+  var pairs = List<Pair>(), bits = @slow_pairs
+  for one in 0..@nodes {
+    for other in 0..one {
+      if bits % 2 == 1 { pairs.push(Pair { one: u16(one), other: u16(other) }) }
+      bits /= 2
+    }
+  }
+
+  if pairs.is_empty() { return none }
+  SlowPairs { pairs, latency: latency + (@slowness - 1).pow(4) }
 }
 
 // Squares spread the few choices over a useful range.
@@ -293,6 +336,7 @@ pub fn SmallHardware.hardware(self) -> Hardware {
     memory_latency: @memory_latency * @memory_latency,
     bandwidth: u16(@bandwidth * @bandwidth),
     header_bytes: u8(2 * (@header_bytes - 1)),
+    slow: @slow(@latency * @latency),
     start: @start,
     cache: Shape { lines: @lines.pow(3), line_words: @line_words },
   }
@@ -385,7 +429,8 @@ test "one at a time, even threads that share words run as if one after another" 
   workload = racing(workload_of(parts + ending, kept, seed), seed)
 
   // The wire has to be slow for a write to outlast the instructions that set a thread's registers.
-  hardware = Hardware { ..small.hardware(), threads: 1, latency: 50 * small.latency }
+  latency = 50 * small.latency
+  hardware = Hardware { ..small.hardware(), threads: 1, latency, slow: small.slow(latency) }
   for strategy in Strategy.all { check(workload, hardware, layout, strategy) }
 }
 
@@ -449,8 +494,10 @@ test "no run goes on forever, whatever its threads loop on" (
   workload = looping(racing(workload_of(parts, [], seed: 1), seed: 1), back, seed: 1)
   max_stall = 1 + Int(patience)
 
-  // Each thread returns once, and no instruction keeps these small machines busy for 300 cycles.
-  forever = 300 * (workload.jobs.size + 1) * (max_stall + 1)
+  // Each thread returns once, and no instruction keeps these small machines busy for 300 cycles,
+  // beside what a slow pair adds to its two crossings.
+  extra = small.hardware().slow.map(slow => slow.latency - small.hardware().latency) else 0
+  forever = (300 + 2 * extra) * (workload.jobs.size + 1) * (max_stall + 1)
   hardware = Hardware { ..small.hardware(), max_stall, max_cycles: forever }
   _ = machine.run(workload, hardware, layout, strategy) catch machine.OutOfTime(late) {
     expect late.limit == :stall and late.unfinished > 0

@@ -10,15 +10,18 @@ import ./instruction { Instruction, Span, Update }
 import ./layout { Layout }
 import ./machine { Hardware, Limit, LoadStats, NodeStats, OutOfTime, Outcome, Strategy }
 import ./memory { Memory }
-import ./model { Data, Loop, Part, SmallHardware, is_live, looping, racing, value }
+import ./model { Data, Loop, Part, SmallHardware, crossing_time, is_live, looping, racing, value }
 import ./network { Traffic }
 import ./workload { Workload }
+
+// `made` orders the writes by when they were run.
+data Write { made: Int, update: Update, address: Int, word: Int }
 
 type Message =
   | thread
   | request(Span, Int)
   | reply
-  | write(Update, Int, Int)
+  | write(Write)
   | result(Int)
   | invalidation(line: Int)
 
@@ -31,6 +34,8 @@ type Activity =
   | invalidating(until: Int, line: Int, to: Int)
   | sending(Message, to: Int, bytes_left: Int)
   | crossing(Message, until: Int)
+  | held(Write)
+  | held_load(address: Int, count: Int)
 
 // `node` is where it's going on, or for a message that's crossing, where it's bound.
 data Item { job: Int, node: Int, activity: Activity }
@@ -101,7 +106,7 @@ fn Model.send(edit self, job: Int, node: Int, to: Int, message: Message, payload
     :thread => @outcome.traffic.threads
     :request(_, _) => @outcome.traffic.requests
     :reply => @outcome.traffic.replies
-    :write(_, _, _) => @outcome.traffic.writes
+    :write(_) => @outcome.traffic.writes
     :result(_) => @outcome.traffic.results
     :invalidation(_) => @outcome.traffic.invalidations
   }
@@ -184,6 +189,41 @@ fn Model.write_memory(edit self, job: Int, holder: Int, update: Update, address:
   }
 }
 
+// The thread's writes to these words that memory doesn't have yet.
+fn Model.unlanded(self, job: Int, address: Int, count: Int) -> List<Write> {
+  @items.filter_map(item => match item.activity {
+    :sending(:write(write), _, _) | :crossing(:write(write), _) | :held(write)
+      if item.job == job and address <= write.address < address + count => some(write)
+    else => none
+  })
+}
+
+fn Model.ahead_of(self, job: Int, write: Write) -> List<Write> {
+  @unlanded(job, write.address, 1).filter(other => other.made < write.made)
+}
+
+fn Model.reach_memory(edit self, job: Int, node: Int, write: Write) {
+  if @ahead_of(job, write).any(other => other.update == :replace or write.update == :replace) {
+    return @add(job, node, :held(write))
+  }
+
+  @write_memory(job, node, write.update, write.address, write.word)
+  while @items.find_where(item => item.job == job and @is_free_to_go(item)) is some(at) {
+    match @items.remove(at).activity {
+      :held(next) => @write_memory(job, node, next.update, next.address, next.word)
+      else => @add(job, node, :ready)
+    }
+  }
+}
+
+fn Model.is_free_to_go(self, item: Item) -> Bool {
+  match item.activity {
+    :held(write) => @ahead_of(item.job, write).is_empty()
+    :held_load(address, count) => @unlanded(item.job, address, count).is_empty()
+    else => false
+  }
+}
+
 fn Model.take_result(edit self, job: Int, result: Int) {
   @outcome.answer = @outcome.answer +% result
   @finish_if_idle(job)
@@ -230,6 +270,10 @@ fn Model.execute(edit self, job: Int, node: Int) {
       address = registers[from.base] + from.offset
       holder = Int(@holders[address / 6 - 1])
       if holder == node {
+        if not @unlanded(job, address, to.count).is_empty() {
+          return @add(job, node, :held_load(address, to.count))
+        }
+
         @load(job, to, address)
         return @add(job, node, :reading(@now + @hardware.memory_latency))
       }
@@ -245,6 +289,7 @@ fn Model.execute(edit self, job: Int, node: Int) {
     :write(update, to, from) => {
       address = registers[to.base] + to.offset
       holder = Int(@holders[address / 6 - 1])
+      write = Write { made: @history.size, update, address, word: registers[from] }
       if holder != node {
         @threads[job].at = next
         for line in @lines_touched(address, 1) {
@@ -254,10 +299,10 @@ fn Model.execute(edit self, job: Int, node: Int) {
           }
         }
 
-        return @send(job, node, holder, :write(update, address, registers[from]), 16)
+        return @send(job, node, holder, :write(write), 16)
       }
 
-      @write_memory(job, node, update, address, registers[from])
+      @reach_memory(job, node, write)
     }
     :finish(result) => {
       if node != route[0] {
@@ -283,9 +328,9 @@ fn Model.run_link(edit self, node: Int) {
   }
 
   job = @items.remove(at).job
-  @add(job, to, :crossing(message, @now + @hardware.latency))
+  @add(job, to, :crossing(message, @now + crossing_time(@hardware, node, to)))
   if message is :thread | :result(_) { @leave(job, node) }
-  if message is :write(_, _, _) { @add(job, node, :ready) }
+  if message is :write(_) { @add(job, node, :ready) }
 }
 
 fn Model.complete(edit self, item: Item) {
@@ -302,8 +347,8 @@ fn Model.complete(edit self, item: Item) {
       @drop_line(node, line)
       @finish_if_idle(job)
     }
-    :crossing(:write(update, address, word), _) => {
-      @write_memory(job, node, update, address, word)
+    :crossing(:write(write), _) => {
+      @reach_memory(job, node, write)
       @finish_if_idle(job)
     }
     :crossing(:result(result), _) => @take_result(job, result)
@@ -314,7 +359,8 @@ fn Model.complete(edit self, item: Item) {
     }
     :serving(_, words) => @send(job, node, @threads[job].route[0], :reply, 8 * words)
     :invalidating(_, line, to) => @send(job, node, to, :invalidation(line), 8)
-    :waiting(_) | :ready | :sending(_, _, _) => panic("time alone doesn't complete this")
+    :waiting(_) | :ready | :sending(_, _, _) | :held(_) | :held_load(_, _) =>
+      panic("time alone doesn't complete this")
   }
 }
 
