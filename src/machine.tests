@@ -1,7 +1,8 @@
 import ./assembly
 import ./catalog { Catalog }
-import ./model { Part, SmallHardware }
+import ./model { Hop, Part, SmallHardware }
 import ./network { Flow }
+import ./routes { Pair }
 
 const three_nodes = Hardware {
   nodes: 3,
@@ -71,6 +72,60 @@ test "a thread sees the writes that it sent, even if it goes by way of another n
     return r2
     """
   expect run_for_root(source, each(Strategy.all)).answer == 80
+}
+
+const far_apart = Hardware {
+  ..three_nodes,
+  slow: SlowPairs { pairs: [Pair { one: 0, other: 1 }], latency: 1000 },
+}
+
+// The root's thread sends 40 to a word on node 1, which lands in cycle 1003. It then goes to node
+// 2, which is near both.
+fn outrun(first: Str, rest: Str, hardware: Hardware = far_apart) -> Outcome {
+  source = ".each folder\nset r1, 40\n{first} [r0 + 10], r1\nload r2, [r0 + 12]\n{rest}"
+  run(flat_workload(source), hardware, :striped, :migrate)
+}
+
+test "a load that gets to a word before its thread's write waits for just that long" {
+  outcome = outrun(
+    each("store", "tally"),
+    each("load r3, [r0 + 10]", "load r2-r4, [r0 + 9]") + "\nreturn r3",
+  )
+  expect outcome.answer == 40
+  expect outcome.cycles == 1003 + 10 + 2 + 999 + 1
+  expect outcome.traffic.threads.packets == 2 and outcome.traffic.writes.packets == 1
+}
+
+test "a load of the words beside that one doesn't wait" {
+  outcome = outrun("store", "load r1-r4, [r0 + 6]\nreturn r1")
+
+  // The set, the write's 3 cycles on the link, and two migrations with their loads.
+  expect outcome.cycles == 1 + 3 + 2 * (3 + 99 + 10) + 2 + 999 + 1
+}
+
+test "a load that has waited counts again toward a stall" {
+  rest = "load r3, [r0 + 10]\nreturn r3"
+  expect outrun("store", rest, Hardware { ..far_apart, max_stall: 7 }).answer == 40
+  expect outrun("store", rest, Hardware { ..far_apart, max_stall: 6 }) fails OutOfTime { .. }
+}
+
+test "a newer write isn't undone by the one that it overtook, and doesn't hold up its thread" {
+  // The second write is a message from node 2, or else is made on node 1 itself.
+  way = each("", "load r3, [r0 + 6]\n")
+  for (first, second, word) in [
+    ("store", "store", 7),
+    ("store", "tally", 47),
+    ("tally", "store", 7),
+    ("tally", "tally", 47),
+  ] {
+    outcome = outrun(first, "{way}{second} [r0 + 10], r2\nreturn 0")
+    var expected = Memory(flat_workload(".each folder\nreturn 0").catalog)
+    expected.write(:replace, 16, word)
+    expect outcome.checksum == expected.checksum()
+    expect outcome.cycles == outrun(first, "{way}{second} [r0 + 11], r2\nreturn 0").cycles
+    expect outrun(first, "{way}{second} [r0 + 10], r2\nload r3, [r0 + 10]\nreturn r3").answer
+      == word
+  }
 }
 
 test "a miss brings a whole line, and a hit sends nothing and lasts as long as a local load" {
@@ -369,6 +424,16 @@ fn Machine.take_census(self, slots: Int) {
   }
 }
 
+fn run_with_census(workload: Workload, hardware: Hardware, layout: Layout, strategy: Strategy) {
+  var machine = Machine(workload, hardware, layout, strategy)
+  while machine.next_cycle() is some(cycle) {
+    machine.take_census(hardware.slots)
+    machine.run_cycle(cycle)
+  }
+
+  expect machine.jobs_done == workload.jobs.size
+}
+
 test "in every cycle, each thread is in exactly one place, and no node has too many" (
   parts: List<Part>,
   small: SmallHardware,
@@ -376,11 +441,12 @@ test "in every cycle, each thread is in exactly one place, and no node has too m
   strategy: Strategy,
 ) {
   workload = model.workload_of(parts.first_items(6), [], seed: 1)
-  var machine = Machine(workload, small.hardware(), layout, strategy)
-  while machine.next_cycle() is some(cycle) {
-    machine.take_census(small.slots)
-    machine.run_cycle(cycle)
-  }
+  run_with_census(workload, small.hardware(), layout, strategy)
+}
 
-  expect machine.jobs_done == workload.jobs.size
+test "so is a thread that waits for a write that it outran" (
+  hops: List<Hop>,
+  small: SmallHardware,
+) {
+  run_with_census(model.hopping(hops), small.lopsided(), :striped, :migrate)
 }

@@ -4,6 +4,7 @@
 // So agreeing with it shows that threads see their own writes and lose nothing on the way.
 // It shares the memory, the layouts and the arithmetic with the machine. Those have their own
 // tests.
+import ./assembly
 import ./cache { LineWords, Shape }
 import ./catalog
 import ./instruction { Condition, Instruction, Location, Operand, Operator, Register, Span, Update }
@@ -434,6 +435,42 @@ test "one at a time, even threads that share words run as if one after another" 
   for strategy in Strategy.all { check(workload, hardware, layout, strategy) }
 }
 
+// A step on the last two words of one of the first four records, which are striped over the nodes.
+pub data Hop { kind: Hopping, record: u8, is_spare: Bool }
+pub type Hopping = load | load_both | store | tally
+
+fn Hop.source(self) -> Text {
+  total = 6 * (1 + Int(@record) % 4) + 4
+  address = total + Int(@is_spare)
+  match @kind {
+    :load => "load r2, [r15 + {address}]\nmul r1, r1, 31\nadd r1, r1, r2\n"
+    :load_both => "load r2-r3, [r15 + {total}]\nmul r2, r2, 31\nadd r1, r1, r2\nadd r1, r1, r3\n"
+    :store | :tally => "add r1, r1, r0\n{@kind.name} [r15 + {address}], r1\n"
+  }
+}
+
+// Threads that keep coming back to the words that they've written, from one node after another.
+pub fn hopping(hops: [Hop]) -> Workload {
+  steps = hops.first_items(16).map(hop => hop.source()).join("")
+  program = assembly.assemble(".each entry\n{steps}{steps}return r1")
+  Workload(program, catalog.generate(4, seed: 1), seed: 1)
+}
+
+// Node 0 is far from node 1, beside any other pairs, so a thread can outrun its writes.
+pub fn SmallHardware.lopsided(self) -> Hardware {
+  hardware = SmallHardware { ..self, nodes: 4, slow_pairs: @slow_pairs | 1 }.hardware()
+  slow = hardware.slow else panic("it has a slow pair")
+  Hardware { ..hardware, slow: SlowPairs { ..slow, latency: slow.latency + 3 * hardware.latency } }
+}
+
+test "one at a time, threads that outrun their writes run as if each had landed at once" (
+  hops: List<Hop>,
+  small: SmallHardware,
+) {
+  hardware = Hardware { ..small.lopsided(), threads: 1 }
+  for strategy in Strategy.all { check(hopping(hops), hardware, :striped, strategy) }
+}
+
 // These don't use the plain version, which could share a mistake about how threads start or end.
 
 test "threads start evenly over the nodes, however many run at a time" (
@@ -466,6 +503,16 @@ test "with no cache, speed and room never change the traffic of threads that don
 
   expect machine.run(workload, one.hardware(), layout, strategy).traffic
     == machine.run(workload, alike.hardware(), layout, strategy).traffic
+}
+
+test "slow pairs at the usual latency change nothing" (
+  hops: List<Hop>,
+  small: SmallHardware,
+  strategy: Strategy,
+) {
+  hardware = SmallHardware { ..small, slowness: 1 }.hardware()
+  expect machine.run(hopping(hops), hardware, :striped, strategy)
+    == machine.run(hopping(hops), Hardware { ..hardware, slow: none }, :striped, strategy)
 }
 
 test "a run that's stopped a cycle early has a thread left" (

@@ -10,7 +10,9 @@ import ./instruction { Instruction, Span, Update }
 import ./layout { Layout }
 import ./machine { Hardware, Limit, LoadStats, NodeStats, OutOfTime, Outcome, Strategy }
 import ./memory { Memory }
-import ./model { Data, Loop, Part, SmallHardware, crossing_time, is_live, looping, racing, value }
+import ./model {
+  Data, Hop, Loop, Part, SmallHardware, crossing_time, is_live, looping, racing, value,
+}
 import ./network { Traffic }
 import ./workload { Workload }
 
@@ -558,4 +560,11 @@ test "threads that fight over a few lines read just what they do in the plain ve
   workload =
     Workload(assembly.assemble("{source}return r1"), catalog.generate(12, seed: 1), seed: 1)
   check(workload, small.hardware(), :striped)
+}
+
+test "threads that outrun their writes wait just where they do in the plain version" (
+  hops: List<Hop>,
+  small: SmallHardware,
+) {
+  check(model.hopping(hops), small.lopsided(), :striped)
 }
