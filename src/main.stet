@@ -15,6 +15,7 @@ import ./network { Bandwidth }
 import ./path_reader { PathReader }
 import ./program { Program }
 import ./report
+import ./routes { Pair, SlowPairs }
 import ./workload { Workload }
 
 const default_entries = 100_000
@@ -27,35 +28,47 @@ type Command =
   | assemble(program: cli.File, Output)  // save a program as bytes
 
 data Experiment {
-  layouts: List<Layout>,         // a layout to try, in place of all of them
-  catalog: cli.FileOrDash?,      // lines of SIZE PATH, to use in place of a generated catalog
-  null: Bool,                    // the catalog's lines end in NUL, so names may hold line feeds
-  entries: EntryCount?,          // the size of the catalog to generate (100000 by default)
-  seed: Int = 1,                 // chooses the catalog and the order of the threads
-  start: Start = :spread,        // where each thread starts: anywhere, or local to its entry
-  nodes: NodeCount = 16,         // how many nodes the machine has
-  slots: Count = 16,             // how many threads a node can hold
-  threads: Count = 128,          // how many threads run at a time
-  latency: Latency = 100,        // cycles for a packet to cross the network
+  layouts: List<Layout>,  // a layout to try, in place of all of them
+  catalog: cli.FileOrDash?,  // lines of SIZE PATH, to use in place of a generated catalog
+  null: Bool,  // the catalog's lines end in NUL, so names may hold line feeds
+  entries: EntryCount?,  // the size of the catalog to generate (100000 by default)
+  seed: Int = 1,  // chooses the catalog and the order of the threads
+  start: Start = :spread,  // where each thread starts: anywhere, or local to its entry
+  nodes: NodeCount = 16,  // how many nodes the machine has
+  slots: Count = 16,  // how many threads a node can hold
+  threads: Count = 128,  // how many threads run at a time
+  latency: Latency = 100,  // cycles for a packet to cross the network
+  slow_pairs: List<Pair>,  // two nodes that are far apart, numbered from 0
+  slow_latency: Latency?,  // cycles for a packet to cross between those, in place of --latency
   memory_latency: Latency = 20,  // cycles for a node to read its own memory
-  bandwidth: Bandwidth = 8,      // bytes that a node can send in a cycle
-  header_bytes: u8 = 8,          // bytes that every packet has, beside its contents
-  cache: LineCount?,             // also fetch with a cache of this many lines on each node
-  line_words: LineWords?,        // the words in a line of that cache: 1, 2, 3 or 6 (the default)
-  max_cycles: Count?,            // give up on a run that needs more cycles than this
+  bandwidth: Bandwidth = 8,  // bytes that a node can send in a cycle
+  header_bytes: u8 = 8,  // bytes that every packet has, beside its contents
+  cache: LineCount?,  // also fetch with a cache of this many lines on each node
+  line_words: LineWords?,  // the words in a line of that cache: 1, 2, 3 or 6 (the default)
+  max_cycles: Count?,  // give up on a run that needs more cycles than this
   // give up after more instructions than this with no return (10000000 + 100 per entry by default)
   max_stall: Count?,
 }
   where catalog is none or entries is none, "give either --catalog or --entries",
     catalog is not none or not null, "--null needs --catalog",
-    cache is not none or line_words is none, "--line-words needs --cache"
+    cache is not none or line_words is none, "--line-words needs --cache",
+    slow_latency is not none or slow_pairs.is_empty(), "--slow-pair needs --slow-latency",
+    slow_latency is none or not slow_pairs.is_empty(), "--slow-latency needs --slow-pair",
+    (slow_latency else latency) >= latency, "--slow-latency is below --latency",
+    slow_pairs.all(pair => pair.one < nodes and pair.other < nodes),
+    "--slow-pair names a node that the machine doesn't have",
+    slow_pairs.all(pair => pair.one != pair.other), "--slow-pair pairs a node with itself"
 
 data Output {
   out: cli.File,  // where to save it
 }
 
 Command is cli.Cli
-Experiment is cli.Cli { layouts as "--layout", start as "--start" }
+
+Experiment is cli.Cli {
+  layouts as "--layout", slow_pairs as "--slow-pair A,B", start as "--start"
+}
+
 Output is cli.Cli { out as "-o --out" }
 
 // The ways that a command can fail. Each one holds the message for the user.
@@ -128,6 +141,7 @@ fn Experiment.hardware(self) -> Hardware {
     memory_latency: @memory_latency,
     bandwidth: @bandwidth,
     header_bytes: @header_bytes,
+    slow: @slow_latency.map(latency => SlowPairs { pairs: @slow_pairs, latency }),
     start: @start,
     max_cycles: @max_cycles,
     max_stall: @max_stall,

@@ -291,6 +291,8 @@ fn report_on(tree: Catalog) -> CommandResult {
     catalog: none,
     null: false,
     entries: none,
+    slow_pairs: [],
+    slow_latency: none,
     cache: none,
     line_words: none,
     max_cycles: none,
@@ -827,4 +829,48 @@ test "a cached run that's stopped is named" with scenarios {
   options = "--nodes 3 --latency 10 --cache 1000000000 --max-cycles 120"
   message = "the striped layout's cached run reached --max-cycles with 1 thread left"
   expect_run(barrier_source, "1 a\n2 b\n3 c\n4 d\n", options, stopped(message))
+}
+
+test "a slow pair is two of the machine's nodes" with scenarios {
+  misfit = "--slow-pair must be two nodes' numbers with a comma between them, as in 0,2"
+  missing = "--slow-pair names a node that the machine doesn't have"
+  for (pair, message) in [
+    ("0", misfit),
+    ("0,", misfit),
+    (",1", misfit),
+    ("0,1,2", misfit),
+    ("0-1", misfit),
+    ("a,b", misfit),
+    ("-1,0", misfit),
+    ("0,+1", misfit),
+    ("1,65536", misfit),
+    ("0,3", missing),
+    ("3,0", missing),
+    ("2,2", "--slow-pair pairs a node with itself"),
+  ] {
+    options = "--nodes 3 --slow-pair 0,2 --slow-pair {pair} --slow-latency 1000"
+    expect_run(depth_source, five_files, options, refused("{message} (see --help)"))
+  }
+}
+
+test "the slow latency is from --latency to a million, and each option needs the other"
+    with scenarios {
+  for (options, message) in [
+    ("--slow-pair 0,1 --slow-latency 99", "--slow-latency is below --latency"),
+    ("--slow-pair 0,1 --slow-latency 200 --latency 201", "--slow-latency is below --latency"),
+    ("--slow-pair 0,1 --slow-latency 1000001", "--slow-latency must be 1 to 1000000"),
+    ("--slow-pair 0,1", "--slow-pair needs --slow-latency"),
+    ("--slow-latency 200", "--slow-latency needs --slow-pair"),
+  ] {
+    expect_run(depth_source, five_files, "--nodes 3 {options}", refused("{message} (see --help)"))
+  }
+}
+
+test "the slowest pair's two crossings take a million cycles each" with scenarios {
+  with_tool(() => {
+    write_file("hop.asm", hop_source)
+    result = run_command("run hop.asm {tiny_run} --slow-pair 1,0 --slow-latency 1000000")
+    expect traffic_rows(result.stdout)
+      == ["migrate 2 44 0 1 68 2,000,069", "fetch 0 0 1 0 32 2,000,064"]
+  })
 }

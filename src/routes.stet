@@ -4,6 +4,21 @@ import ./layout { Node }
 
 pub data Pair { one: Node, other: Node }
 
+pub Pair is Shown {
+  fn text(self) -> Text { "{@one},{@other}" }
+}
+
+pub Pair is FromText {
+  misfit = "must be two nodes' numbers with a comma between them, as in 0,2"
+
+  fn read(text: Str) -> Pair? {
+    (one, other) = text.cut(',')
+    Pair { one: try parse_node(one), other: try parse_node(try other) }
+  }
+}
+
+fn parse_node(text: Str) -> Node? { Node.of(try text.parse_digits(10)) }
+
 // Packets between the two nodes of any of these pairs take this long, in either direction.
 pub data SlowPairs { pairs: List<Pair>, latency: Latency }
 
