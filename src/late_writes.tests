@@ -11,27 +11,37 @@ test "a write is held behind an older one to its word, unless both are tallies" 
     (:increase, :increase, 3, 43),
   ] {
     var memory = small_memory(), late = LateWrites()
-    late.fall_behind(older, 10, 40)
-    late.write(edit memory, newer, 10, 3)
-    late.write(edit memory, newer, 11, 5)
+    late.fall_behind(0, older, 10, 40)
+    late.write(edit memory, 0, newer, 10, 3)
+    late.write(edit memory, 0, newer, 11, 5)
     expect memory.read(10, 2) == [at_once, 5]
-    expect late.touch(10, 1) and late.touch(8, 3) and not late.touch(8, 2) and not late.touch(11, 1)
-    late.land(edit memory, 10)
-    expect memory.read(10, 2) == [in_the_end, 5] and late.is_empty()
+    expect late.touch(0, 10, 1)
+      and late.touch(0, 8, 3)
+      and not late.touch(0, 8, 2)
+      and not late.touch(0, 11, 1)
+    late.land(edit memory, 0, 10)
+    expect memory.read(10, 2) == [in_the_end, 5] and late.backlogs.is_empty()
   }
 }
 
 test "a tally can't pass a held store, but can pass what's left once that has landed" {
   var memory = small_memory(), late = LateWrites()
-  late.fall_behind(:increase, 10, 1)
-  late.write(edit memory, :replace, 10, 20)
-  late.write(edit memory, :increase, 10, 300)
-  late.fall_behind(:increase, 10, 4000)
+  late.fall_behind(0, :increase, 10, 1)
+  late.write(edit memory, 0, :replace, 10, 20)
+  late.write(edit memory, 0, :increase, 10, 300)
+  late.fall_behind(0, :increase, 10, 4000)
   expect memory.words[10] == 0
-  late.land(edit memory, 10)
+  late.land(edit memory, 0, 10)
   expect memory.words[10] == 320
-  late.write(edit memory, :increase, 10, 50000)
+  late.write(edit memory, 0, :increase, 10, 50000)
   expect memory.words[10] == 50320
+}
+
+test "a late write holds up no other thread" {
+  var memory = small_memory(), late = LateWrites()
+  late.fall_behind(0, :replace, 10, 40)
+  late.write(edit memory, 1, :replace, 10, 3)
+  expect memory.words[10] == 3 and not late.touch(1, 10, 1)
 }
 
 data Step { update: Update, second_word: Bool, value: Int, is_slow: Bool, lands_one: Bool }
@@ -43,19 +53,19 @@ test "a word with no late write is as if each write had been made at once" (step
     address = 10 + Int(second_word)
     expected.write(update, address, value)
     if is_slow {
-      late.fall_behind(update, address, value)
+      late.fall_behind(0, update, address, value)
       crossing.push_back(address)
     } else {
-      late.write(edit memory, update, address, value)
+      late.write(edit memory, 0, update, address, value)
     }
 
-    if lands_one and crossing.pop_front() is some(oldest) { late.land(edit memory, oldest) }
+    if lands_one and crossing.pop_front() is some(oldest) { late.land(edit memory, 0, oldest) }
     for word in 10..12 {
-      expect late.touch(word, 1) == crossing.has(word)
+      expect late.touch(0, word, 1) == crossing.has(word)
       expect crossing.has(word) or memory.words[word] == expected.words[word]
     }
   }
 
-  for address in crossing { late.land(edit memory, address) }
-  expect late.is_empty() and memory.words == expected.words
+  for address in crossing { late.land(edit memory, 0, address) }
+  expect late.backlogs.is_empty() and memory.words == expected.words
 }

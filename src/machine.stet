@@ -102,8 +102,7 @@ type ClientState {
   home: Node,
   job: Size,
   thread: Thread,
-  writes_in_flight: Size = 0,  // Those that aren't late.
-  late: LateWrites = LateWrites(),
+  writes_in_flight: Size = 0,
   held_load: HeldLoad? = none,
   invalidations_in_flight: Size = 0,  // Those that its writes caused.
   awaits_writes: Bool = false,  // The thread's result is home, but some of those are in flight.
@@ -112,7 +111,7 @@ type ClientState {
 }
 
 fn ClientState.has_any_in_flight(self) -> Bool {
-  @writes_in_flight > 0 or @invalidations_in_flight > 0 or not @late.is_empty()
+  @writes_in_flight > 0 or @invalidations_in_flight > 0
 }
 
 // A load that waits for its thread's late writes to these words.
@@ -131,6 +130,7 @@ type Machine {
   strategy: Strategy,
   holders: List<Node>,  // For each entry.
   memory: Memory,
+  late: LateWrites = LateWrites(),
   caches: Caches?,  // Only in a cached run.
   accesses: Delay<Access>,
   network: Network,
@@ -138,6 +138,7 @@ type Machine {
   clients: List<ClientState> = [],
   starting: Deque<Client> = Deque(),  // These clients are about to start their next threads.
   busy: BitSet = BitSet(),            // The nodes that have a ready thread or a packet to send.
+  busy_count: Size = 0,
   now: Cycle = 0,
   answer: Int = 0,
   hits: Int = 0,
@@ -215,7 +216,7 @@ fn Machine.home_for(self, job: Size) -> Node {
 
 // Returns the next cycle in which anything happens, or none if the run is over.
 fn Machine.next_cycle(self) -> Cycle? {
-  if not @busy.is_empty() or not @starting.is_empty() { return @now }
+  if @busy_count > 0 or not @starting.is_empty() { return @now }
   delay.earlier(@network.next_due(), @accesses.next_due())
 }
 
@@ -252,16 +253,24 @@ fn Machine.run_cycle(edit self, cycle: Cycle) {
     @start_thread(client)
   }
 
-  // Nothing that a node does reaches another in the same cycle.
+  // Nothing that a node does reaches another in the same cycle, so no other becomes busy.
   var from = 0
-  while @busy.first_from(from) is some(index) {
+  for _ in 0..@busy_count {
     invariant @is_sound() and @respects_slots()
 
+    index = @busy.first_from(from) else panic("the busy nodes were counted")
     node = Node(index)
-    if @nodes[node].ready.pop_front() is some(client) { @issue(node, client) }
-    if @stall > @stall_limit { fail @out_of_time(:stall) }
+    if @nodes[node].ready.pop_front() is some(client) {
+      @issue(node, client)
+      if @stall > @stall_limit { fail @out_of_time(:stall) }
+    }
+
     @run_link(node)
-    if @nodes[node].ready.is_empty() and @network.outbox(node).is_empty() { @busy.remove(node) }
+    if @nodes[node].ready.is_empty() and @network.outbox(node).is_empty() {
+      @busy.remove(node)
+      @busy_count -= 1
+    }
+
     from = index + 1
   }
 
@@ -322,7 +331,7 @@ fn Machine.read(edit self, node: Node, client: Client, to: Span, address: Int) {
   holder = @holder_of(client, address, to.count)
   if holder == node {
     // A migrating thread can get here first, by way of a third node.
-    if @clients[client].late.touch(address, to.count) {
+    if @late.touch(client, address, to.count) {
       @clients[client].held_load = HeldLoad { node, count: to.count, address }
       return
     }
@@ -469,7 +478,7 @@ fn Machine.write_here(edit self, client: Client, update: Update, address: Int, v
   proved require @own_writes_have_landed(client, address, 1)
   claim @memory.is_after(old @memory, update, address, value)
 
-  @clients[client].late.write(edit @memory, update, address, value)
+  @late.write(edit @memory, client, update, address, value)
 }
 
 fn Machine.land_write(edit self, packet: Packet, update: Update, address: Int, value: Int) {
@@ -484,7 +493,7 @@ fn Machine.land_write(edit self, packet: Packet, update: Update, address: Int, v
   edit state = @clients[packet.client]
   state.writes_in_flight -= 1
   state.unlanded = proof_only(state.unlanded.without_oldest())
-  state.late.write(edit @memory, update, address, value)
+  @late.write(edit @memory, packet.client, update, address, value)
   @invalidate(packet.to, packet.client, address)
   @retire_if_settled(packet.client)
 }
@@ -493,16 +502,16 @@ fn Machine.land_write(edit self, packet: Packet, update: Update, address: Int, v
 fn Machine.fall_behind(edit self, packet: Packet) {
   :write(update, address, value) = packet.cargo else return
   edit state = @clients[packet.client]
-  state.writes_in_flight -= 1
   state.unlanded = proof_only(state.unlanded.without_oldest())
-  state.late.fall_behind(update, address, value)
+  @late.fall_behind(packet.client, update, address, value)
 }
 
 fn Machine.land_late_write(edit self, packet: Packet, address: Int) {
-  @clients[packet.client].late.land(edit @memory, address)
+  @late.land(edit @memory, packet.client, address)
   @invalidate(packet.to, packet.client, address)
   edit state = @clients[packet.client]
-  if state.held_load is some(load) and not state.late.touch(load.address, load.count) {
+  state.writes_in_flight -= 1
+  if state.held_load is some(load) and not @late.touch(packet.client, load.address, load.count) {
     state.held_load = none
     @make_ready(load.node, packet.client)
   } else {
@@ -659,7 +668,7 @@ fn Machine.send(edit self, node: Node, client: Client, to: Node, cargo: Cargo) {
   proof sending_adds_its_header(before, @network, packet)
   prove if @caches is some(caches) { knows_of_unlanded_writes(caches, @clients) }
   prove if @caches is some(caches) { @network_has_notices(caches, [], []) }
-  @busy.add(node)
+  @mark_busy(node)
 }
 
 fn Machine.run_link(edit self, node: Node) {
@@ -721,11 +730,7 @@ fn Machine.take_in_thread(edit self, packet: Packet) {
 
   proof is_in_no_queue_off_wire(self, packet.client)
   proof load_needs_its_base(@workload, @clients[packet.client].thread.position)
-
-  // This shows that the check below can't fail, so no claim depends on it.
-  prove @clients[packet.client].writes_in_flight == 0
   edit state = @clients[packet.client]
-  if state.writes_in_flight > 0 { panic("a thread overtook a write that isn't late") }
   state.thread.arrive(packet.to, @workload.live[state.thread.position])
   @admit(packet.to, packet.client)
 }
@@ -736,12 +741,6 @@ fn Machine.serve_request(edit self, packet: Packet, to: Span, address: Int) {
   claim if (old self).respects_slots() { @respects_slots() }
 
   proof is_in_no_queue_off_wire(self, packet.client)
-
-  // This shows that the check below can't fail, so no claim depends on it.
-  prove @clients[packet.client].writes_in_flight == 0
-  if @clients[packet.client].writes_in_flight > 0 {
-    panic("a fetch overtook a write that isn't late")
-  }
 
   // The thread is stalled until the reply comes, so the words can go straight into its registers.
   // The reply only has to take the right time and bytes, and bring any cache its lines.
@@ -800,7 +799,11 @@ fn Machine.make_ready(edit self, node: Node, client: Client) {
   claim @is_sound()
 
   @line_up(node, client)
-  @busy.add(node)
+  @mark_busy(node)
+}
+
+inline fn Machine.mark_busy(edit self, node: Node) {
+  if @busy.add(node) { @busy_count += 1 }
 }
 
 // Puts a thread behind the node's other ready ones. The node has to be marked as busy too.

@@ -69,8 +69,8 @@ fn Cargo.bytes(self) -> Int {
   }
 }
 
-// `bytes_sent` is how much of the first packet has gone.
-pub data Link { queue: Deque<Packet> = Deque(), bytes_sent: Int = 0 }
+// `bytes_left` is how much of the first packet has yet to go, or 0 if it hasn't started.
+pub data Link { queue: Deque<Packet> = Deque(), bytes_left: Int = 0 }
 
 // A packet falls behind when it comes off the wire and goes onto the cable.
 pub type Progress = arrived(Packet) | fell_behind(Packet)
@@ -119,13 +119,17 @@ pub inline fn Network.transmit(edit self, from: Node, now: Cycle) -> Packet? {
   }
 
   edit link = @links[from]
-  bytes = @header_bytes + (try link.queue.first()).cargo.bytes()
-  link.bytes_sent += @bandwidth
-  if link.bytes_sent < bytes { return none }
+  if link.bytes_left == 0 {
+    cargo = (try link.queue.first()).cargo
+    link.bytes_left = @header_bytes + cargo.bytes()
+    @traffic.count(cargo, link.bytes_left)
+  }
 
-  link.bytes_sent = 0
+  link.bytes_left -= @bandwidth
+  if link.bytes_left > 0 { return none }
+
+  link.bytes_left = 0
   packet = try link.queue.pop_front()
-  @traffic.count(packet.cargo, bytes)
   @wire.push(now, packet)
   packet
 }
@@ -140,11 +144,14 @@ pub spec fn Network.has_transmitted(self, before: Network, from: Node, packet: P
 }
 
 // Returns the next cycle in which a packet arrives or falls behind.
-pub fn Network.next_due(self) -> Cycle? { delay.earlier(@wire.next_due(), @cable.next_due()) }
+pub fn Network.next_due(self) -> Cycle? {
+  if @cable.items.is_empty() { return @wire.next_due() }
+  delay.earlier(@wire.next_due(), @cable.next_due())
+}
 
 // The cable comes first, since its packets left before any that are on the wire.
 pub inline fn Network.receive(edit self, now: Cycle) -> Progress? {
-  if @cable.pop_due(now) is some(packet) { return :arrived(packet) }
+  if not @cable.items.is_empty() and @cable.pop_due(now) is some(packet) { return :arrived(packet) }
   packet = try @wire.pop_due(now)
   if not @routes.is_slow(packet.from, packet.to) { return :arrived(packet) }
   @cable.push(now, packet)
