@@ -215,9 +215,11 @@ pub fn Caches.invalidate(
     invariant has_posted(
       @notices,
       old @notices,
+      @routes,
       holder,
       nodes[..at].map(each => Notice.invalidation(each, line)),
     )
+    invariant every done in nodes[..at] { @routes.lane(holder, done) < @notices.size }
 
     @notices[@routes.lane(holder, node)].push_back(:invalidation(node, line))
   }
@@ -230,6 +232,7 @@ pub fn Caches.invalidate(
     own.last_landed = @version
   }
 
+  proof posting_adds_headers(old self, self, holder, line, nodes)
   proof writing_is_sound(old self, self, holder, writer, address, nodes)
   nodes
 }
@@ -256,7 +259,7 @@ pub fn Caches.receive(edit self, lane: Lane) {
 fn Caches.keep(edit self, node: Node, line: Line, snapshot: Snapshot) {
   proved require @is_sound()
   proved require @includes_own_writes(node, line, snapshot)
-    and @is_safe(node, line, snapshot, @notices_about(line))
+    and @is_safe(node, line, snapshot, @notices_about(node, line))
   claim @is_sound()
 
   _ = @copies[node].put(line, snapshot, weight: 0)

@@ -38,12 +38,59 @@ proof fn record_has_its_lines(
 spec fn has_posted(
   after: [Deque<Notice>],
   before: [Deque<Notice>],
+  routes: Routes,
   holder: Node,
   posted: [Notice],
 ) -> Bool {
-  after.size == before.size and every other in 0..before.size {
-    after[other].items()
-      == if other == holder { before[other].items() + posted } else { before[other].items() }
+  after.size == before.size and every lane in 0..before.size {
+    after[lane].items() == before[lane].items() + posted_in(posted, routes, holder, lane)
+  }
+}
+
+spec fn posted_in(posted: [Notice], routes: Routes, holder: Node, lane: Int) -> [Notice] {
+  posted.filter(notice => routes.lane(holder, notice.to()) == lane)
+}
+
+proof fn posting_adds_headers(
+  before: Caches,
+  after: Caches,
+  holder: Node,
+  line: Line,
+  nodes: [Node],
+) {
+  added = nodes.map(each => Notice.invalidation(each, line))
+
+  require identical(after.routes, before.routes)
+  require has_posted(after.notices, before.notices, before.routes, holder, added)
+  require every node in nodes { before.routes.lane(holder, node) < before.notices.size }
+
+  claim after.has_added_headers(before, holder, nodes.map(to => Header { to, is_reply: false }))
+
+  prove every lane: Lane {
+    posted_in(added, before.routes, holder, lane).map(notice => notice.header())
+      == in_lane(nodes.map(to => Header { to, is_reply: false }), before.routes, holder, lane)
+  } by {
+    headers_follow_notices(before.routes, holder, line, nodes, lane)
+  }
+
+  prove every lane: Lane {
+    if lane >= before.notices.size { posted_in(added, before.routes, holder, lane) == [] }
+  }
+}
+
+proof fn headers_follow_notices(
+  routes: Routes,
+  holder: Node,
+  line: Line,
+  nodes: [Node],
+  lane: Lane,
+) {
+  claim posted_in(nodes.map(each => Notice.invalidation(each, line)), routes, holder, lane)
+      .map(notice => notice.header())
+    == in_lane(nodes.map(to => Header { to, is_reply: false }), routes, holder, lane)
+
+  if nodes.size > 0 {
+    headers_follow_notices(routes, holder, line, nodes[..nodes.size - 1], lane)
   }
 }
 
@@ -61,13 +108,15 @@ proof fn writing_is_sound(
   added = nodes.map(each => Notice.invalidation(each, line))
 
   require before.is_sound() and differ_only_at(before.memory(), after.memory(), address)
-  require before.holder_of(address) == holder and (nodes.size == 0 or holder < before.notices.size)
+  require before.holder_of(address) == holder
+  require every node in nodes { before.routes.lane(holder, node) < before.notices.size }
   require after.line_words == before.line_words
     and after.holders == before.holders
+    and identical(after.routes, before.routes)
     and identical(after.copies, before.copies)
   require after.version == before.version + 1
     and after.history.versions == before.history.versions + [after.memory()]
-  require has_posted(after.notices, before.notices, holder, added)
+  require has_posted(after.notices, before.notices, before.routes, holder, added)
   require every node: Node {
     if before.is_reader(node, line) and node != writer { nodes.has(node) }
   }
@@ -95,7 +144,14 @@ proof fn writing_is_sound(
   other_lines_are_unchanged(before.memory(), after.memory(), before.line_words, address)
   prove line_holder(before.holders, before.line_words, line) == holder
   prove every at, node in nodes { added[at] == :invalidation(node, line) }
-  prove every node in nodes { has_invalidation(added, node, line) }
+  prove every node in nodes {
+    has_invalidation(
+      posted_in(added, before.routes, holder, before.routes.lane(holder, node)),
+      node,
+      line,
+    )
+  }
+
   prove every version in 0..after.version { after.memory_at(version) == before.memory_at(version) }
   prove every node: Node {
     every other: Line { after.copy_is_sound(node, other) }
@@ -109,8 +165,9 @@ proof fn writing_is_sound(
     }
   } by {
     prove before.reply_is_sound(from, at, other)
-    prove if from == holder and at < before.notices[from].size {
-      after.notices[from].items()[at + 1..] == before.notices[from].items()[at + 1..] + added
+    prove if at < before.notices[from].size {
+      after.notices[from].items()[at + 1..]
+        == before.notices[from].items()[at + 1..] + posted_in(added, before.routes, holder, from)
     }
   }
 }

@@ -20,7 +20,7 @@ pub spec fn Caches.may_read(self, node: Node, address: Int, word: Int) -> Bool {
     own.in_flight == 0
       and any version in own.last_landed..=@version { @memory_at(version).get(address) == word }
       // And still does, unless an invalidation has yet to reach the node.
-      and (word == @memory()[address] or has_invalidation(@notices_about(line), node, line))
+      and (word == @memory()[address] or has_invalidation(@notices_about(node, line), node, line))
   }
 }
 
@@ -56,12 +56,17 @@ spec fn Caches.own(self, node: Node, line: Line) -> OwnWrites {
   @own_writes.get((node, line)) else OwnWrites {}
 }
 
-spec fn Caches.notices_about(self, line: Line) -> [Notice] {
-  if line_holder(@holders, @line_words, line) is some(holder) and holder < @notices.size {
-    @notices[holder].items()
+// Those in the lane from the line's holder to this node.
+spec fn Caches.notices_about(self, node: Node, line: Line) -> [Notice] {
+  if @lane_about(node, line) is some(lane) and lane < @notices.size {
+    @notices[lane].items()
   } else {
     []
   }
+}
+
+spec fn Caches.lane_about(self, node: Node, line: Line) -> Lane? {
+  @routes.lane(try line_holder(@holders, @line_words, line), node)
 }
 
 spec fn line_holder(holders: [Node], line_words: Int, line: Int) -> Node? {
@@ -79,25 +84,25 @@ spec fn Caches.copies_are_sound(self) -> Bool {
 spec fn Caches.copy_is_sound(self, node: Node, line: Line) -> Bool {
   if node < @copies.size and lru.value_of(@copies[node], line) is some(snapshot) {
     @includes_own_writes(node, line, snapshot)
-      and @is_safe(node, line, snapshot, @notices_about(line))
+      and @is_safe(node, line, snapshot, @notices_about(node, line))
   }
 }
 
 // The invalidation that a reply's line needs has to be behind that reply.
 spec fn Caches.replies_are_sound(self) -> Bool {
-  every holder in 0..@notices.size {
-    every at in 0..@notices[holder].size {
-      every line: Line { @reply_is_sound(holder, at, line) }
+  every lane in 0..@notices.size {
+    every at in 0..@notices[lane].size {
+      every line: Line { @reply_is_sound(lane, at, line) }
     }
   }
 }
 
-spec fn Caches.reply_is_sound(self, holder: Int, at: Int, line: Line) -> Bool {
-  if 0 <= holder < @notices.size
-      and @notices[holder].items().get(at) is some(:reply(node, first, last, snapshot))
+spec fn Caches.reply_is_sound(self, lane: Int, at: Int, line: Line) -> Bool {
+  if 0 <= lane < @notices.size
+      and @notices[lane].items().get(at) is some(:reply(node, first, last, snapshot))
       and first <= line <= last {
-    line_holder(@holders, @line_words, line) == holder
-      and @is_safe(node, line, snapshot, @notices[holder].items()[at + 1..])
+    @lane_about(node, line) == lane
+      and @is_safe(node, line, snapshot, @notices[lane].items()[at + 1..])
   }
 }
 
@@ -160,10 +165,13 @@ spec fn Notice.header(self) -> Header {
 }
 
 pub spec fn Caches.has_added_headers(self, before: Caches, holder: Node, added: [Header]) -> Bool {
-  every other: Node {
-    @headers(other)
-      == if other == holder { before.headers(other) + added } else { before.headers(other) }
+  every lane: Lane {
+    @headers(lane) == before.headers(lane) + in_lane(added, @routes, holder, lane)
   }
+}
+
+pub spec fn in_lane(headers: [Header], routes: Routes, holder: Node, lane: Int) -> [Header] {
+  headers.filter(header => routes.lane(holder, header.to) == lane)
 }
 
 pub spec fn Caches.writes_in_flight(self, node: Node, line: Int) -> Int {

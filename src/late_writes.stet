@@ -1,5 +1,7 @@
 // The late writes, which their threads may have overtaken. They're those that have fallen behind on
 // a slow route, and those that have reached their word and are held there until the former land.
+part late_write_rules
+
 import ./instruction { Update }
 import ./memory { Memory }
 import ./network { Client }
@@ -14,12 +16,22 @@ pub type LateWrites { backlogs: Map<(Client, Int), Backlog> = Map() }
   // Each held write has one to wait for that's still crossing.
   claim every _, backlog in @backlogs { backlog.writes.size > 0 and not backlog.writes[0].is_held }
 
-pub fn LateWrites.new() -> LateWrites { LateWrites {} }
+pub fn LateWrites.new() -> LateWrites {
+  claim every client: Client {
+    every address: Int { result.writes(client, address) == [] }
+  }
+
+  LateWrites {}
+}
 
 // Whether any of this thread's is to one of the `count` words from `first` on.
 pub inline fn LateWrites.touch(self, client: Client, first: Int, count: u8) -> Bool {
+  claim result == any address in first..first + count { @writes(client, address).size > 0 }
+
   if @backlogs.is_empty() { return false }
   for address in first..first + count {
+    invariant every done in first..address { @writes(client, done).size == 0 }
+
     if @backlogs.has((client, address)) { return true }
   }
 
@@ -27,6 +39,8 @@ pub inline fn LateWrites.touch(self, client: Client, first: Int, count: u8) -> B
 }
 
 pub fn LateWrites.fall_behind(edit self, client: Client, update: Update, address: Int, value: Int) {
+  claim @has_added(old self, client, address, Write { update, value, is_held: false })
+
   @backlogs.get_or_insert((client, address), Backlog {})
     .push(Write { update, value, is_held: false })
 }
@@ -41,6 +55,17 @@ pub inline fn LateWrites.write(
   address: Int,
   value: Int,
 ) {
+  require 0 <= address < memory.words.size
+  claim @has_made(old self, memory, old memory, client, update, address, value)
+
+  // Either way, the word ends up as if the thread's writes had landed in the order it made them.
+  claim @settled(memory, client, address)
+      == after(update, value, (old self).settled(old memory, client, address)) by {
+    if update == :increase and not (old self).holds_back(client, update, address) {
+      a_tally_can_pass_tallies((old memory).words[address], value, @writes(client, address))
+    }
+  }
+
   if not @backlogs.is_empty()
       and edit @backlogs.get((client, address)) is some(backlog)
       and (update == :replace or backlog.stores > 0) {
@@ -53,10 +78,22 @@ pub inline fn LateWrites.write(
 // The thread's oldest write to this word has arrived. It lands, and so do those that were held just
 // for it.
 pub fn LateWrites.land(edit self, edit memory: Memory, client: Client, address: Int) {
+  claim @has_landed(old self, memory, old memory, client, address)
+
   var backlog =
     @backlogs.swap_remove((client, address)) else panic("a write was late without falling behind")
+  spec all = backlog.writes.items()
   backlog.land_oldest(edit memory, address)
   while backlog.writes.first() is some(next) and next.is_held {
+    invariant backlog.writes.size < all.size
+      and backlog.writes.items() == all[all.size - backlog.writes.size..]
+      and crossing_in(backlog.writes.items()) == crossing_in(all) - 1
+    invariant 0 <= address < (old memory).words.size
+      and memory.words == (old memory).words.with_item_at(
+        address,
+        after_all((old memory).words[address], all[..all.size - backlog.writes.size]),
+      )
+
     backlog.land_oldest(edit memory, address)
   }
 

@@ -9,14 +9,14 @@ import ./cache { Caches, Header, LineWords, Shape }
 import ./catalog { EntryCount }
 import ./delay { Cycle, Delay, Latency }
 import ./instruction { Position, Register, Span, Update }
-import ./late_writes { LateWrites }
+import ./late_writes { LateWrites, Write }
 import ./layout { Layout, Node, NodeCount }
 import ./liveness { has }
 import ./memory { Memory }
 import ./network { Bandwidth, Cargo, Client, Link, Network, Packet, Traffic }
 import ./record { Entry, record_words }
 import ./registers
-import ./routes { Routes, SlowPairs }
+import ./routes { Lane, Routes, SlowPairs, lanes_per_node }
 import ./thread { Place, Thread }
 import ./workload { Workload }
 
@@ -234,7 +234,10 @@ fn Machine.run_cycle(edit self, cycle: Cycle) {
         proof receiving_is_sound(before, self, packet)
         @deliver(packet)
       }
-      :fell_behind(packet) => @fall_behind(packet)
+      :fell_behind(packet) => {
+        @fall_behind(packet)
+        proof falling_behind_is_sound(before, self, packet)
+      }
     }
   }
 
@@ -250,6 +253,7 @@ fn Machine.run_cycle(edit self, cycle: Cycle) {
   while @starting.pop_front() is some(client) {
     invariant @is_sound() and @respects_slots()
 
+    proof late_writes_are_in_flight(self, client)
     @start_thread(client)
   }
 
@@ -332,6 +336,7 @@ fn Machine.read(edit self, node: Node, client: Client, to: Span, address: Int) {
   if holder == node {
     // A migrating thread can get here first, by way of a third node.
     if @late.touch(client, address, to.count) {
+      proof late_writes_are_in_flight(self, client)
       @clients[client].held_load = HeldLoad { node, count: to.count, address }
       return
     }
@@ -359,7 +364,7 @@ fn Machine.read_cached(
   proved require @is_sound_holding(client)
     and is_at(@clients, client, node)
     and @strategy == :cached
-  proved require 0 <= address <= @memory.words.size - to.count
+  proved require is_in_one_record(address, to.count) and address + to.count <= @memory.words.size
   proved require @holders.get(address / record_words - 1) == holder
   claim @is_sound()
 
@@ -446,17 +451,17 @@ fn Machine.write(edit self, node: Node, client: Client, update: Update, address:
   proved require @is_sound_holding(client) and is_at(@clients, client, node)
   claim if succeeds { @is_sound() }
 
-  // A write is either made at once or sent, and never both.
+  // A write is either sent, or else made or held here, and never both.
   claim if succeeds {
     if @holders.get(address / record_words - 1) is some(to) and to != node {
-      @memory == old @memory and @has_sent(old self, Packet {
+      @memory == old @memory and identical(@late, old @late) and @has_sent(old self, Packet {
         client,
         from: node,
         to,
         cargo: :write(update, address, value),
       })
     } else {
-      @memory.is_after(old @memory, update, address, value)
+      @late.has_made(old @late, @memory, old @memory, client, update, address, value)
     }
   }
 
@@ -466,6 +471,16 @@ fn Machine.write(edit self, node: Node, client: Client, update: Update, address:
   if holder == node {
     @write_here(client, update, address, value)
     @invalidate(node, client, address)
+    prove @queues_agree_with_threads()
+    prove @has_each_thread_once(client)
+    prove @cable_agrees_with_threads()
+    prove @network_has_unlanded_writes([])
+    prove cable_has_late_writes(@late, @behind([]))
+    prove @network_has_invalidations([])
+    prove if @caches is some(caches) { knows_of_unlanded_writes(caches, @clients, @behind([])) }
+    prove if @caches is some(caches) { @network_has_notices(caches, [], []) }
+    prove @caches_keep_up([], [])
+    prove @wire_agrees_with_threads()
     @line_up(node, client)
   } else {
     @memory.prefetch(address)
@@ -474,32 +489,56 @@ fn Machine.write(edit self, node: Node, client: Client, update: Update, address:
 }
 
 fn Machine.write_here(edit self, client: Client, update: Update, address: Int, value: Int) {
-  // An older write can't land on top of this one.
-  proved require @own_writes_have_landed(client, address, 1)
-  claim @memory.is_after(old @memory, update, address, value)
+  // An older write can't land on top of this one, since any that's on its way is known to be late.
+  proved require @own_writes_are_late_or_landed(client, address, 1)
+  claim @late.has_made(old @late, @memory, old @memory, client, update, address, value)
 
   @late.write(edit @memory, client, update, address, value)
 }
 
 fn Machine.land_write(edit self, packet: Packet, update: Update, address: Int, value: Int) {
-  // A thread's messages land once each, as it made them and in that order.
+  // A thread's messages arrive or fall behind once each, as it made them and in that order.
   proved require @is_sound_receiving(packet) and packet.cargo == :write(update, address, value)
+  proved require not @network.is_slow(packet)
   proved require packet.client < @clients.size
     and @clients[packet.client].unlanded.writes.first() == packet
-  claim @memory.is_after(old @memory, update, address, value)
+  claim @late.has_made(old @late, @memory, old @memory, packet.client, update, address, value)
   claim @is_sound()
   claim if (old self).respects_slots() { @respects_slots() }
 
   edit state = @clients[packet.client]
   state.writes_in_flight -= 1
   state.unlanded = proof_only(state.unlanded.without_oldest())
+  prove every each in @clients {
+    own_writes_are_bound_elsewhere(@holders, each.unlanded.writes, each.thread.place)
+  }
+
+  prove if @strategy != :migrate {
+    every each in @clients { are_all_from(each.unlanded.writes, each.home) }
+  }
+
   @late.write(edit @memory, packet.client, update, address, value)
   @invalidate(packet.to, packet.client, address)
+  prove @queues_agree_with_threads()
+  prove @cable_agrees_with_threads()
+  prove @network_has_unlanded_writes([])
+  prove cable_has_late_writes(@late, @behind([]))
+  prove @network_has_invalidations([])
+  prove if @caches is some(caches) { knows_of_unlanded_writes(caches, @clients, @behind([])) }
+  prove if @caches is some(caches) { @network_has_notices(caches, [], []) }
+  prove @caches_keep_up([], [])
+  prove @wire_agrees_with_threads()
   @retire_if_settled(packet.client)
 }
 
 // The packet has gone from the wire to the cable, so a write is late from now on.
 fn Machine.fall_behind(edit self, packet: Packet) {
+  proved require if is_write(packet) {
+    packet.client < @clients.size and @clients[packet.client].unlanded.writes.first() == packet
+  }
+
+  claim @has_noted_late(old self, packet)
+
   :write(update, address, value) = packet.cargo else return
   edit state = @clients[packet.client]
   state.unlanded = proof_only(state.unlanded.without_oldest())
@@ -507,14 +546,48 @@ fn Machine.fall_behind(edit self, packet: Packet) {
 }
 
 fn Machine.land_late_write(edit self, packet: Packet, address: Int) {
+  proved require @is_sound_receiving(packet) and @network.is_slow(packet)
+  proved require packet.cargo is :write(_, to, _) and to == address
+  claim @late.has_landed(old @late, @memory, old @memory, packet.client, address)
+  claim @is_sound()
+  claim if (old self).respects_slots() { @respects_slots() }
+
+  prove @network_has_invalidations([])
+  prove @has_each_thread_once(none)
+  prove @behind([packet]) == [packet] + @behind([])
+  prove every client, state in @clients {
+    state.writes_in_flight
+      == state.unlanded.writes.size
+        + count_writes(@behind([]), client)
+        + Int(client == packet.client)
+  }
+
   @late.land(edit @memory, packet.client, address)
+  proof landing_late_uses_its_packet(old @late, @late, @memory, old @memory, packet, @behind([]))
   @invalidate(packet.to, packet.client, address)
+  proof if (old @caches) is some(before) and @caches is some(after) {
+    landing_late_tells_the_caches(before, after, old @clients, packet, @behind([]))
+  }
+
+  prove @network_has_invalidations([])
+  prove @has_each_thread_once(none)
   edit state = @clients[packet.client]
   state.writes_in_flight -= 1
+  prove @queues_agree_with_threads()
+  prove @cable_agrees_with_threads()
+  prove @network_has_unlanded_writes([])
+  prove cable_has_late_writes(@late, @behind([]))
+  prove @network_has_invalidations([])
+  prove if @caches is some(caches) { knows_of_unlanded_writes(caches, @clients, @behind([])) }
+  prove if @caches is some(caches) { @network_has_notices(caches, [], []) }
+  prove @caches_keep_up([], [])
+  prove @wire_agrees_with_threads()
+  proof late_writes_are_in_flight(self, packet.client)
   if state.held_load is some(load) and not @late.touch(packet.client, load.address, load.count) {
     state.held_load = none
     @make_ready(load.node, packet.client)
   } else {
+    prove if state.held_load is not none { count_writes(@behind([]), packet.client) > 0 }
     @retire_if_settled(packet.client)
   }
 }
@@ -540,7 +613,14 @@ inline fn Machine.invalidate(edit self, holder: Node, client: Client, address: I
     @accesses.push(@now, :invalidated(holder, client, reader))
   }
 
-  proof adding_invalidations(before, @accesses.items.items(), holder, client, readers)
+  proof adding_invalidations(
+    before,
+    @accesses.items.items(),
+    @network.routes,
+    holder,
+    client,
+    readers,
+  )
 }
 
 fn Machine.take_invalidation(edit self, packet: Packet) {
@@ -550,6 +630,15 @@ fn Machine.take_invalidation(edit self, packet: Packet) {
 
   @take_notice(packet)
   @clients[packet.client].invalidations_in_flight -= 1
+  prove @queues_agree_with_threads()
+  prove @cable_agrees_with_threads()
+  prove @network_has_unlanded_writes([])
+  prove cable_has_late_writes(@late, @behind([]))
+  prove @network_has_invalidations([])
+  prove if @caches is some(caches) { knows_of_unlanded_writes(caches, @clients, @behind([])) }
+  prove if @caches is some(caches) { @network_has_notices(caches, [], []) }
+  prove @caches_keep_up([], [])
+  prove @wire_agrees_with_threads()
   @retire_if_settled(packet.client)
 }
 
@@ -619,6 +708,7 @@ fn Machine.start_thread(edit self, client: Client) {
   // A thread starts only when every write of the one before it is in memory, and every invalidation
   // that they caused has arrived.
   proved require @is_sound_holding(client) and has_finished(@clients, client)
+  proved require every address: Int { @late.writes(client, address).size == 0 }
   claim @is_sound()
   claim if (old self).respects_slots() { @respects_slots() }
 
@@ -666,7 +756,7 @@ fn Machine.send(edit self, node: Node, client: Client, to: Node, cargo: Cargo) {
   spec before = @network
   @network.send(packet)
   proof sending_adds_its_header(before, @network, packet)
-  prove if @caches is some(caches) { knows_of_unlanded_writes(caches, @clients) }
+  prove if @caches is some(caches) { knows_of_unlanded_writes(caches, @clients, @behind([])) }
   prove if @caches is some(caches) { @network_has_notices(caches, [], []) }
   @mark_busy(node)
 }
@@ -741,6 +831,8 @@ fn Machine.serve_request(edit self, packet: Packet, to: Span, address: Int) {
   claim if (old self).respects_slots() { @respects_slots() }
 
   proof is_in_no_queue_off_wire(self, packet.client)
+  proof requests_follow_own_writes(self, packet)
+  prove every word in address..address + to.count { word / record_words == address / record_words }
 
   // The thread is stalled until the reply comes, so the words can go straight into its registers.
   // The reply only has to take the right time and bytes, and bring any cache its lines.
@@ -753,13 +845,17 @@ fn Machine.serve_request(edit self, packet: Packet, to: Span, address: Int) {
   }
 
   @accesses.push(@now, :fetched(packet.to, packet.client, home, words))
-  prove every holder: Node {
-    headers_to_come(@accesses.items.items(), holder)
-      == headers_to_come((old @accesses).items.items(), holder)
-        + if holder == packet.to { [Header { to: home, is_reply: true }] } else { [] }
+  prove every lane: Lane {
+    headers_to_come(@accesses.items.items(), @network.routes, lane)
+      == headers_to_come((old @accesses).items.items(), @network.routes, lane)
+        + if lane == @network.routes.lane(packet.to, home) {
+          [Header { to: home, is_reply: true }]
+        } else {
+          []
+        }
   }
 
-  prove if @caches is some(caches) { knows_of_unlanded_writes(caches, @clients) }
+  prove if @caches is some(caches) { knows_of_unlanded_writes(caches, @clients, @behind([])) }
   prove if @caches is some(caches) { @network_has_notices(caches, [], []) }
 }
 

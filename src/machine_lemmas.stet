@@ -4,6 +4,7 @@ part of machine
 proof fn strangers_are_in_no_queue(machine: Machine, client: Int) {
   require machine.is_sound(), client >= machine.clients.size
   claim machine.times_queued(client) == 0 and machine.invalidations_queued(client) == 0
+  claim count_writes(machine.behind([]), client) == 0
 }
 
 proof fn is_in_no_queue_off_wire(machine: Machine, client: Int) {
@@ -52,7 +53,10 @@ proof fn transmitting_is_sound(before: Machine, after: Machine, node: Node, pack
   prove after.caches_keep_up([], [])
 
   if is_invalidation(packet) {
-    prove threads_follow_their_writes(after.network.wire.items.items())
+    prove threads_follow_their_writes(
+      after.network.cable.items.items(),
+      after.network.wire.items.items(),
+    )
     prove after.network_has_unlanded_writes([])
     return
   }
@@ -61,7 +65,10 @@ proof fn transmitting_is_sound(before: Machine, after: Machine, node: Node, pack
   prove every item in before.network.wire.items.items() { not holds_up(item.1, packet.client) }
 
   is_in_no_queue_off_wire(after, packet.client)
-  prove threads_follow_their_writes(after.network.wire.items.items())
+  prove threads_follow_their_writes(
+    after.network.cable.items.items(),
+    after.network.wire.items.items(),
+  )
 
   prove unsent_writes(
     after.network.links,
@@ -77,23 +84,218 @@ proof fn receiving_is_sound(before: Machine, after: Machine, packet: Packet) {
   claim after.is_sound_receiving(packet)
 
   wire = after.network.wire.items.items()
-  prove every at, item in wire { before.network.wire.items.items()[at + 1] == item }
+  cable = after.network.cable.items.items()
+  if identical(after.network.wire, before.network.wire) {
+    prove every at, item in cable { before.network.cable.items.items()[at + 1] == item }
+    prove after.network.is_slow(packet)
+  } else {
+    prove every at, item in wire { before.network.wire.items.items()[at + 1] == item }
+    prove not after.network.is_slow(packet)
+  }
+
+  prove after.behind([packet]) == before.behind([])
+  prove after.cable_agrees_with_threads()
   prove after.may_cross(packet)
   prove after.wire_agrees_with_threads()
-  prove threads_follow_their_writes(wire)
+  prove threads_follow_their_writes(cable, wire)
   prove every client in 0..after.clients.size {
     after.times_on_wire(client) + Int(holds_up(packet, client)) == before.times_on_wire(client)
   }
 
   prove after.network_has_invalidations([packet])
   prove after.network_has_unlanded_writes([packet])
+  prove every lane: Lane {
+    headers_sent(before.network, lane)
+      == headers_in([packet], after.network.routes, lane) + headers_sent(after.network, lane)
+  } by {
+    receiving_takes_its_header(before.network, after.network, packet, lane)
+  }
+
   prove after.caches_keep_up([packet], [])
   if not is_write(packet) and not is_notice(packet) {
+    counting_writes_in_parts(
+      if after.network.is_slow(packet) { [packet] } else { [] },
+      after.behind([]),
+    )
+    prove cable_has_late_writes(after.late, after.behind([]))
+    prove if after.caches is some(caches) {
+      knows_of_unlanded_writes(caches, after.clients, after.behind([]))
+    }
+
     prove after.caches_keep_up([], [])
     prove every item in wire { item.1.client != packet.client or is_invalidation(item.1) }
     prove writes_on(wire, packet.client).size == 0
+    if after.network.is_slow(packet) {
+      prove every item in cable { item.1.client != packet.client or is_invalidation(item.1) }
+      prove count_writes(packets_on(cable), packet.client) == 0
+    }
+
     prove after.network_has_invalidations([])
     prove after.network_has_unlanded_writes([])
+  }
+}
+
+proof fn falling_behind_is_sound(before: Machine, after: Machine, packet: Packet) {
+  require before.is_sound() and after.network.has_delayed(before.network, packet)
+  require after.has_noted_late(Machine { ..before, network: after.network }, packet)
+  claim after.is_sound()
+  claim if before.respects_slots() { after.respects_slots() }
+
+  wire = after.network.wire.items.items()
+  prove every at, item in wire { before.network.wire.items.items()[at + 1] == item }
+  prove after.behind([]) == before.behind([]) + [packet]
+  prove if is_write(packet) {
+    before.clients[packet.client].unlanded.writes.first() == packet
+  }
+
+  prove after.may_cross(packet) and after.may_be_late(packet)
+  prove after.wire_agrees_with_threads()
+  prove after.cable_agrees_with_threads()
+  prove after.queues_agree_with_threads()
+  prove threads_follow_their_writes(after.network.cable.items.items(), wire)
+  prove every client in 0..after.clients.size {
+    after.times_on_wire(client) == before.times_on_wire(client)
+  }
+
+  prove after.has_each_thread_once(none)
+  prove after.network_has_invalidations([])
+  prove every client in 0..after.clients.size {
+    writes_on(before.network.wire.items.items(), client)
+        == writes_in([packet], client) + writes_on(wire, client)
+      and before.clients[client].unlanded.writes
+        == writes_in([packet], client) + after.clients[client].unlanded.writes
+  }
+
+  prove every client in 0..after.clients.size {
+    after.clients[client].unlanded.writes
+      == writes_on(wire, client)
+        + unsent_writes(after.network.links, after.clients[client].thread.place, client)
+  }
+
+  prove after.network_has_unlanded_writes([])
+  counting_writes_in_parts(before.behind([]), [packet])
+  prove every client: Client {
+    every address: Int {
+      after.late.crossing(client, address) == count_writes_to(after.behind([]), client, address)
+    }
+  } by {
+    prove after.late.crossing(client, address)
+      == before.late.crossing(client, address) + count_writes_to([packet], client, address)
+    prove before.late.crossing(client, address)
+      == count_writes_to(before.behind([]), client, address)
+  }
+
+  prove cable_has_late_writes(after.late, after.behind([]))
+  prove every lane: Lane {
+    headers_sent(after.network, lane) == headers_sent(before.network, lane)
+  } by {
+    delaying_keeps_headers(before.network, after.network, packet, lane)
+  }
+
+  if after.caches is some(caches) {
+    prove every node: Node {
+      every line: Int {
+        after.clients.sum(state => state.unlanded_to(node, caches.line_words, line))
+            + count_writes_from([packet], node, caches.line_words, line)
+          == before.clients.sum(state => state.unlanded_to(node, caches.line_words, line))
+      }
+    } by {
+      prove after.clients[packet.client].unlanded_to(node, caches.line_words, line)
+          + count_writes_from([packet], node, caches.line_words, line)
+        == before.clients[packet.client].unlanded_to(node, caches.line_words, line)
+    }
+
+    prove every node: Node {
+      every line: Int {
+        caches.writes_in_flight(node, line)
+          >= after.clients.sum(state => state.unlanded_to(node, caches.line_words, line))
+            + count_writes_from(after.behind([]), node, caches.line_words, line)
+      }
+    } by {
+      prove count_writes_from(after.behind([]), node, caches.line_words, line)
+        == count_writes_from(before.behind([]), node, caches.line_words, line)
+          + count_writes_from([packet], node, caches.line_words, line)
+      prove caches.writes_in_flight(node, line)
+        >= before.clients.sum(state => state.unlanded_to(node, caches.line_words, line))
+          + count_writes_from(before.behind([]), node, caches.line_words, line)
+    }
+
+    prove knows_of_unlanded_writes(caches, after.clients, after.behind([]))
+  }
+
+  prove after.caches_keep_up([], [])
+}
+
+proof fn landing_late_uses_its_packet(
+  before: LateWrites,
+  after: LateWrites,
+  memory: Memory,
+  earlier: Memory,
+  packet: Packet,
+  cable: [Packet],
+) {
+  require cable_has_late_writes(before, [packet] + cable)
+  require packet.cargo is :write(_, address, _)
+    and after.has_landed(before, memory, earlier, packet.client, address)
+  claim cable_has_late_writes(after, cable)
+
+  prove every client: Client {
+    every address: Int {
+      after.crossing(client, address) == count_writes_to(cable, client, address)
+    }
+  } by {
+    prove before.crossing(client, address) == count_writes_to([packet] + cable, client, address)
+  }
+}
+
+proof fn landing_late_tells_the_caches(
+  before: Caches,
+  after: Caches,
+  clients: [ClientState],
+  packet: Packet,
+  cable: [Packet],
+) {
+  require knows_of_unlanded_writes(before, clients, [packet] + cable)
+  require after.line_words == before.line_words
+  require packet.cargo is :write(_, address, _)
+    and after.has_more_in_flight(before, packet.from, address, -1)
+  claim knows_of_unlanded_writes(after, clients, cable)
+
+  prove every node: Node {
+    every line: Int {
+      after.writes_in_flight(node, line)
+        >= clients.sum(state => state.unlanded_to(node, after.line_words, line))
+          + count_writes_from(cable, node, after.line_words, line)
+    }
+  } by {
+    prove before.writes_in_flight(node, line)
+      >= clients.sum(state => state.unlanded_to(node, after.line_words, line))
+        + count_writes_from([packet] + cable, node, after.line_words, line)
+  }
+}
+
+proof fn late_writes_are_in_flight(machine: Machine, client: Client) {
+  require cable_has_late_writes(machine.late, machine.behind([]))
+  claim every address: Int {
+    if machine.late.writes(client, address).size > 0 {
+      count_writes(machine.behind([]), client) > 0
+    }
+  } by {
+    prove machine.late.crossing(client, address)
+      == count_writes_to(machine.behind([]), client, address)
+  }
+}
+
+// A fetching thread's requests and writes to one node all take the same route.
+proof fn requests_follow_own_writes(machine: Machine, packet: Packet) {
+  require machine.is_sound_receiving(packet) and packet.cargo is :request(_, _)
+  claim every address: Int {
+    if machine.holders.get(address / record_words - 1) == packet.to {
+      machine.late.writes(packet.client, address).size == 0
+    }
+  } by {
+    prove machine.late.crossing(packet.client, address)
+      == count_writes_to(machine.behind([]), packet.client, address)
   }
 }
 
@@ -142,11 +344,13 @@ proof fn hits_follow_own_writes(
 ) {
   require client < machine.clients.size and machine.clients[client].home == node
   require machine.caches is some(caches)
-    and knows_of_unlanded_writes(caches, machine.clients)
+    and knows_of_unlanded_writes(caches, machine.clients, machine.behind([]))
     and every word in address..address + count {
       caches.writes_in_flight(node, word / caches.line_words) == 0
     }
 
+  require machine.strategy == :cached and machine.cable_agrees_with_threads()
+  require cable_has_late_writes(machine.late, machine.behind([]))
   require own_writes_are_bound_elsewhere(
     machine.holders,
     machine.clients[client].unlanded.writes,
@@ -158,6 +362,12 @@ proof fn hits_follow_own_writes(
     prove every word in address..address + count {
       machine.clients[client].unlanded_to(node, caches.line_words, word / caches.line_words) == 0
     }
+
+    prove every word in address..address + count { machine.late.crossing(client, word) == 0 } by {
+      prove count_writes_from(machine.behind([]), node, caches.line_words, word / caches.line_words)
+        == 0
+      prove count_writes_to(machine.behind([]), client, word) == 0
+    }
   }
 }
 
@@ -166,17 +376,60 @@ proof fn sending_adds_its_header(before: Network, after: Network, packet: Packet
 
   require node < before.links.size
     and identical(after.wire, before.wire)
+    and identical(after.cable, before.cable)
+    and identical(after.routes, before.routes)
     and identical(after.links, before.links.with_item_at(node, after.links.get(node) else Link {}))
   require after.links[node].queue.items() == before.links[node].queue.items() + [packet]
 
-  claim every holder: Node {
-    headers_sent(after, holder) == headers_sent(before, holder) + headers_in([packet], holder)
+  claim every lane: Lane {
+    headers_sent(after, lane)
+      == headers_sent(before, lane) + headers_in([packet], after.routes, lane)
+  }
+}
+
+// A packet that isn't slow has none of its own lane ahead of it on the cable.
+proof fn receiving_takes_its_header(before: Network, after: Network, packet: Packet, lane: Lane) {
+  require after.has_received(before, packet)
+  require every item in before.cable.items.items() { before.is_slow(item.1) }
+  claim headers_sent(before, lane)
+    == headers_in([packet], after.routes, lane) + headers_sent(after, lane)
+
+  cable = packets_on(after.cable.items.items())
+  wire = packets_on(after.wire.items.items())
+  if identical(after.wire, before.wire) {
+    prove packets_on(before.cable.items.items()) == [packet] + cable
+  } else {
+    prove packets_on(before.wire.items.items()) == [packet] + wire
+    if lane == after.routes.lane(packet.from, packet.to) {
+      prove every each in cable { after.routes.lane(each.from, each.to) != lane }
+      prove headers_in(cable, after.routes, lane) == []
+    } else {
+      prove headers_in([packet], after.routes, lane) == []
+    }
+  }
+}
+
+proof fn delaying_keeps_headers(before: Network, after: Network, packet: Packet, lane: Lane) {
+  require after.has_delayed(before, packet)
+  claim headers_sent(after, lane) == headers_sent(before, lane)
+
+  prove packets_on(before.wire.items.items()) == [packet] + packets_on(after.wire.items.items())
+  prove packets_on(after.cable.items.items()) == packets_on(before.cable.items.items()) + [packet]
+}
+
+proof fn counting_writes_in_parts(front: [Packet], back: [Packet]) {
+  claim every client: Client {
+    every address: Int {
+      count_writes_to(front + back, client, address)
+        == count_writes_to(front, client, address) + count_writes_to(back, client, address)
+    }
   }
 }
 
 proof fn adding_invalidations(
   before: [(Cycle, Access)],
   after: [(Cycle, Access)],
+  routes: Routes,
   holder: Node,
   client: Client,
   readers: [Node],
@@ -192,16 +445,17 @@ proof fn adding_invalidations(
       == invalidations_in(before, other) + if other == client { readers.size } else { 0 }
   }
 
-  claim every other: Node {
-    headers_to_come(after, other)
-      == headers_to_come(before, other)
-        + if other == holder { readers.map(to => Header { to, is_reply: false }) } else { [] }
+  claim every lane: Lane {
+    headers_to_come(after, routes, lane)
+      == headers_to_come(before, routes, lane)
+        + cache.in_lane(readers.map(to => Header { to, is_reply: false }), routes, holder, lane)
   }
 
   if readers.size > 0 {
     adding_invalidations(
       before,
       after[..after.size - 1],
+      routes,
       holder,
       client,
       readers[..readers.size - 1],

@@ -3,7 +3,8 @@
 // A step takes one item off a queue and deals with it. Until the item's thread is put in another
 // queue, it's "in hand". A write, a reply or an invalidation that has come off the wire and hasn't
 // had its effect yet is "landing". One that memory has finished with, and that isn't on its link
-// yet, is "leaving".
+// yet, is "leaving". A write is "late" from when it goes onto the cable, and then late_writes.stet
+// keeps it in order.
 part of machine
 
 spec fn Machine.is_sound(self) -> Bool {
@@ -14,14 +15,24 @@ spec fn Machine.keeps_rules(self, in_hand: Client?, landing: [Packet], leaving: 
   @queues_agree_with_threads()
     and @has_each_thread_once(in_hand)
     and @fetchers_stay_home()
+    and @cable_agrees_with_threads()
     and @network_has_unlanded_writes(landing)
+    and cable_has_late_writes(@late, @behind(landing))
     and @network_has_invalidations(landing + leaving)
     and @caches_keep_up(landing, leaving)
-    and threads_follow_their_writes(@network.wire.items.items())
+    and threads_follow_their_writes(@network.cable.items.items(), @network.wire.items.items())
     and every state in @clients {
       own_writes_are_bound_elsewhere(@holders, state.unlanded.writes, state.thread.place)
+        and if @strategy != :migrate { are_all_from(state.unlanded.writes, state.home) }
     }
 }
+
+// The packets that have fallen behind, and have yet to have their effect.
+spec fn Machine.behind(self, landing: [Packet]) -> [Packet] {
+  landing.filter(packet => @network.is_slow(packet)) + packets_on(@network.cable.items.items())
+}
+
+spec fn packets_on(items: [(Cycle, Packet)]) -> [Packet] { items.map(item => item.1) }
 
 // Partway through a step
 
@@ -50,14 +61,18 @@ spec fn Machine.is_sound_serving(self, access: Access) -> Bool {
   }
 }
 
-// The packet has just come off the wire.
+// The packet has just arrived.
 spec fn Machine.is_sound_receiving(self, packet: Packet) -> Bool {
   @may_cross(packet)
+    and (if @network.is_slow(packet) { @may_be_late(packet) })
     and if is_write(packet) or is_notice(packet) {
       @is_sound_landing(packet)
     } else {
       @is_sound_holding(packet.client)
         and writes_on(@network.wire.items.items(), packet.client).size == 0
+        and if @network.is_slow(packet) {
+          count_writes(packets_on(@network.cable.items.items()), packet.client) == 0
+        }
     }
 }
 
@@ -69,6 +84,7 @@ spec fn Machine.is_sound_sending(self, node: Node, packet: Packet) -> Bool {
     and @may_leave(packet, node)
     and @times_off_wire(packet.client) == 0
     and unsent_writes(@network.links, :at(node), packet.client).size == 0
+    and every item in @network.cable.items.items() { not holds_up(item.1, packet.client) }
     and wire.size > 0
     and wire[wire.size - 1].1 == packet
     and every at in 0..wire.size - 1 {
@@ -85,9 +101,16 @@ spec fn Machine.has_each_thread_once(self, in_hand: Client?) -> Bool {
   every client, state in @clients {
     has_work = state.job < @workload.jobs.size
     is_in_hand = in_hand is some(held) and held == client
-    @times_queued(client) + Int(is_in_hand) + Int(state.awaits_writes) == Int(has_work)
+    @times_queued(client)
+          + Int(is_in_hand)
+          + Int(state.awaits_writes)
+          + Int(state.held_load is not none)
+        == Int(has_work)
       and (has_work or state.thread.place is :ended)
-      and if state.awaits_writes { state.thread.place is :ended and state.has_any_in_flight() }
+      and (if state.awaits_writes { state.thread.place is :ended and state.has_any_in_flight() })
+      and if state.held_load is some(load) {
+        state.thread.is_at(load.node) and state.writes_in_flight > state.unlanded.writes.size
+      }
   }
 }
 
@@ -99,6 +122,7 @@ spec fn Machine.times_on_wire(self, client: Int) -> Int {
   claim result >= 0
 
   @network.wire.items.items().count(item => holds_up(item.1, client))
+    + @network.cable.items.items().count(item => holds_up(item.1, client))
 }
 
 // A write that's on the wire doesn't count, since its thread has gone on without it. An
@@ -141,6 +165,20 @@ spec fn Machine.wire_agrees_with_threads(self) -> Bool {
   every item in @network.wire.items.items() { @may_cross(item.1) }
 }
 
+spec fn Machine.cable_agrees_with_threads(self) -> Bool {
+  every item in @network.cable.items.items() { @may_cross(item.1) and @may_be_late(item.1) }
+}
+
+spec fn Machine.may_be_late(self, packet: Packet) -> Bool {
+  @network.is_slow(packet)
+    and if packet.cargo is :write(_, address, _) {
+      packet.client < @clients.size
+        and @holders.get(address / record_words - 1) == packet.to
+        and packet.from != packet.to
+        and (@strategy == :migrate or packet.from == @clients[packet.client].home)
+    }
+}
+
 spec fn Machine.may_leave(self, packet: Packet, node: Int) -> Bool {
   packet.from == node and match packet.cargo {
     :thread(count) => is_at(@clients, packet.client, node)
@@ -166,8 +204,11 @@ spec fn Machine.may_cross(self, packet: Packet) -> Bool {
       and is_migrating(@workload, @clients[client].thread, before, count)
     :result(_) => has_ended(@clients, client)
     :write(_, _, _) | :invalidation => true
-    :request(_, address) =>
-      is_at_home(@clients, client) and @holders.get(address / record_words - 1) == packet.to
+    :request(to, address) => @strategy != :migrate
+      and is_in_one_record(address, to.count)
+      and is_at_home(@clients, client)
+      and packet.from == @clients[client].home
+      and @holders.get(address / record_words - 1) == packet.to
     :reply(_) => is_at(@clients, client, packet.to)
   }
 }
@@ -189,6 +230,10 @@ spec fn Machine.fetchers_stay_home(self) -> Bool {
   }
 }
 
+spec fn is_in_one_record(address: Int, count: Int) -> Bool {
+  address >= 0 and address % record_words + count <= record_words
+}
+
 spec fn is_at(clients: [ClientState], client: Client, node: Int) -> Bool {
   client < clients.size and clients[client].thread.place is :at(here) and here == node
 }
@@ -204,6 +249,7 @@ spec fn has_ended(clients: [ClientState], client: Client) -> Bool {
 spec fn has_finished(clients: [ClientState], client: Client) -> Bool {
   has_ended(clients, client)
     and clients[client].unlanded.writes.size == 0
+    and clients[client].writes_in_flight == 0
     and clients[client].invalidations_in_flight == 0
 }
 
@@ -292,8 +338,8 @@ spec fn address_to_read(workload: Workload, thread: Thread) -> Int? {
 
 // Writes
 
-// The writes that a client's threads have sent as messages and that memory doesn't have yet, oldest
-// first.
+// The writes that a client's threads have sent as messages, and that have yet to arrive or to fall
+// behind, oldest first.
 spec data Unlanded { writes: List<Packet> = [] }
 
 spec fn Unlanded.with_newest(self, write: Packet) -> Unlanded {
@@ -310,8 +356,36 @@ spec fn Machine.has_sent(self, before: Machine, write: Packet) -> Bool {
       == before.clients[write.client].unlanded.writes + [write]
 }
 
+// A write has gone, unchanged, from the front of its client's unlanded ones to the late ones.
+spec fn Machine.has_noted_late(self, before: Machine, packet: Packet) -> Bool {
+  :write(update, address, value) = packet.cargo else return identical(self, before)
+  packet.client < before.clients.size and {
+    state = before.clients[packet.client]
+    identical(self, Machine { ..before, clients: @clients, late: @late })
+      and identical(@clients, before.clients.with_item_at(packet.client, ClientState {
+        ..state,
+        unlanded: proof_only(state.unlanded.without_oldest()),
+      }))
+      and @late.has_added(before.late, packet.client, address, Write {
+        update,
+        value,
+        is_held: false,
+      })
+  }
+}
+
 // No write to these words is still on its way, from the thread or from its client's earlier ones.
 spec fn Machine.own_writes_have_landed(self, client: Client, first: Int, count: Int) -> Bool {
+  @own_writes_are_late_or_landed(client, first, count)
+    and every address in first..first + count { @late.writes(client, address).size == 0 }
+}
+
+spec fn Machine.own_writes_are_late_or_landed(
+  self,
+  client: Client,
+  first: Int,
+  count: Int,
+) -> Bool {
   client < @clients.size and every packet in @clients[client].unlanded.writes {
     packet.cargo is :write(_, address, _) and not (first <= address < first + count)
   }
@@ -320,12 +394,33 @@ spec fn Machine.own_writes_have_landed(self, client: Client, first: Int, count: 
 // No write is lost, copied, changed or reordered on its way.
 spec fn Machine.network_has_unlanded_writes(self, landing: [Packet]) -> Bool {
   every client, state in @clients {
-    state.writes_in_flight == state.unlanded.writes.size
+    state.writes_in_flight == state.unlanded.writes.size + count_writes(@behind(landing), client)
       and state.unlanded.writes
-        == writes_in(landing, client)
+        == writes_in(landing.filter(packet => not @network.is_slow(packet)), client)
           + writes_on(@network.wire.items.items(), client)
           + unsent_writes(@network.links, state.thread.place, client)
   }
+}
+
+// Each late write that isn't held has its packet, so it lands once.
+spec fn cable_has_late_writes(late: LateWrites, behind: [Packet]) -> Bool {
+  opaque
+
+  every client: Client {
+    every address: Int {
+      late.crossing(client, address) == count_writes_to(behind, client, address)
+    }
+  }
+}
+
+spec fn count_writes(packets: [Packet], client: Int) -> Int {
+  packets.count(packet => packet.client == client and is_write(packet))
+}
+
+spec fn count_writes_to(packets: [Packet], client: Int, address: Int) -> Int {
+  packets.count(
+    packet => packet.client == client and packet.cargo is :write(_, to, _) and to == address
+  )
 }
 
 spec fn unsent_writes(links: [Link], place: Place, client: Int) -> [Packet] {
@@ -341,27 +436,42 @@ spec fn writes_in(packets: [Packet], client: Int) -> [Packet] {
 }
 
 spec fn writes_on(wire: [(Cycle, Packet)], client: Int) -> [Packet] {
-  writes_in(wire.map(item => item.1), client)
+  writes_in(packets_on(wire), client)
 }
 
-// A thread, its request or its result is behind all of its writes on the wire.
-spec fn threads_follow_their_writes(wire: [(Cycle, Packet)]) -> Bool {
+// A thread, its request or its result left after all of its writes that are crossing.
+spec fn threads_follow_their_writes(cable: [(Cycle, Packet)], wire: [(Cycle, Packet)]) -> Bool {
   opaque
 
-  every later in 0..wire.size {
-    every earlier in 0..later {
-      if not is_invalidation(wire[later].1) { not holds_up(wire[earlier].1, wire[later].1.client) }
-    }
+  is_in_order(cable) and is_in_order(wire) and every earlier in cable {
+    every later in wire { may_precede(earlier.1, later.1) }
   }
 }
 
-// So a thread can use its own node's memory without waiting for them.
+spec fn is_in_order(items: [(Cycle, Packet)]) -> Bool {
+  every later in 0..items.size {
+    every earlier in 0..later { may_precede(items[earlier].1, items[later].1) }
+  }
+}
+
+spec fn may_precede(earlier: Packet, later: Packet) -> Bool {
+  is_invalidation(later) or not holds_up(earlier, later.client)
+}
+
+spec fn are_all_from(packets: [Packet], node: Node) -> Bool {
+  opaque
+
+  every packet in packets { packet.from == node }
+}
+
+// So a thread can use its own node's memory without waiting for any but its late writes.
 spec fn own_writes_are_bound_elsewhere(holders: [Node], own: [Packet], place: Place) -> Bool {
   opaque
 
   every packet in own {
     packet.cargo is :write(_, address, _)
       and holders.get(address / record_words - 1) == packet.to
+      and packet.from != packet.to
       and place != :at(packet.to)
   }
 }
@@ -386,6 +496,8 @@ spec fn Machine.invalidations_queued(self, client: Int) -> Int {
         .count(packet => packet.client == client and is_invalidation(packet))
     )
     + @network.wire.items.items().count(item => item.1.client == client and is_invalidation(item.1))
+    + @network.cable.items.items()
+      .count(item => item.1.client == client and is_invalidation(item.1))
 }
 
 spec fn invalidations_in(accesses: [(Cycle, Access)], client: Int) -> Int {
@@ -399,21 +511,31 @@ spec fn Machine.caches_keep_up(self, landing: [Packet], leaving: [Packet]) -> Bo
   if @caches is some(caches) {
     @strategy == :cached
       and caches.is_sound_for(@memory, @holders)
-      and knows_of_unlanded_writes(caches, @clients)
+      and identical(caches.routes, @network.routes)
+      and knows_of_unlanded_writes(caches, @clients, @behind(landing))
       and @network_has_notices(caches, landing, leaving)
   }
 }
 
 // So a line that the caches take to have no write in flight has none.
-spec fn knows_of_unlanded_writes(caches: Caches, clients: [ClientState]) -> Bool {
+spec fn knows_of_unlanded_writes(caches: Caches, clients: [ClientState], behind: [Packet]) -> Bool {
   opaque
 
   every node: Node {
     every line: Int {
       caches.writes_in_flight(node, line)
         >= clients.sum(state => state.unlanded_to(node, caches.line_words, line))
+          + count_writes_from(behind, node, caches.line_words, line)
     }
   }
+}
+
+spec fn count_writes_from(packets: [Packet], node: Node, line_words: LineWords, line: Int) -> Int {
+  packets.count(
+    packet => packet.from == node
+      and packet.cargo is :write(_, address, _)
+      and address / line_words == line
+  )
 }
 
 spec fn ClientState.unlanded_to(self, node: Node, line_words: LineWords, line: Int) -> Int {
@@ -425,7 +547,7 @@ spec fn ClientState.unlanded_to(self, node: Node, line_words: LineWords, line: I
   )
 }
 
-// Each reply and invalidation that the caches await is on its way to its node, and a holder's come
+// Each reply and invalidation that the caches await is on its way to its node, and a lane's come
 // in the order that the caches have them in.
 spec fn Machine.network_has_notices(
   self,
@@ -433,37 +555,42 @@ spec fn Machine.network_has_notices(
   landing: [Packet],
   leaving: [Packet],
 ) -> Bool {
-  every holder: Node {
-    caches.headers(holder)
-      == headers_in(landing, holder)
-        + headers_sent(@network, holder)
-        + headers_in(leaving, holder)
-        + headers_to_come(@accesses.items.items(), holder)
+  every lane: Lane {
+    caches.headers(lane)
+      == headers_in(landing, @network.routes, lane)
+        + headers_sent(@network, lane)
+        + headers_in(leaving, @network.routes, lane)
+        + headers_to_come(@accesses.items.items(), @network.routes, lane)
   }
 }
 
-spec fn headers_sent(network: Network, holder: Node) -> [Header] {
+spec fn headers_sent(network: Network, lane: Lane) -> [Header] {
   opaque
 
-  headers_in(network.wire.items.items().map(item => item.1), holder)
+  holder = lane / lanes_per_node
+  headers_in(packets_on(network.cable.items.items()), network.routes, lane)
+    + headers_in(packets_on(network.wire.items.items()), network.routes, lane)
     + (if holder < network.links.size {
-      headers_in(network.links[holder].queue.items(), holder)
+      headers_in(network.links[holder].queue.items(), network.routes, lane)
     } else {
       []
     })
 }
 
-spec fn headers_in(packets: [Packet], holder: Node) -> [Header] {
+spec fn headers_in(packets: [Packet], routes: Routes, lane: Lane) -> [Header] {
   packets
-    .filter(packet => is_notice(packet) and packet.from == holder)
+    .filter(packet => is_notice(packet) and routes.lane(packet.from, packet.to) == lane)
     .map(packet => Header { to: packet.to, is_reply: not is_invalidation(packet) })
 }
 
-spec fn headers_to_come(accesses: [(Cycle, Access)], holder: Node) -> [Header] {
+spec fn headers_to_come(accesses: [(Cycle, Access)], routes: Routes, lane: Lane) -> [Header] {
   opaque
 
   accesses
-    .filter(item => item.1 is :fetched(from, _, _, _) | :invalidated(from, _, _) and from == holder)
+    .filter(
+      item => item.1 is :fetched(from, _, to, _) | :invalidated(from, _, to)
+        and routes.lane(from, to) == lane
+    )
     .map(item => item.1.header())
 }
 

@@ -137,6 +137,8 @@ pub inline fn Network.transmit(edit self, from: Node, now: Cycle) -> Packet? {
 // The packet has gone from the front of the node's outbox to the back of the wire.
 pub spec fn Network.has_transmitted(self, before: Network, from: Node, packet: Packet) -> Bool {
   from < min(@links.size, before.links.size)
+    and identical(@routes, before.routes)
+    and identical(@cable, before.cable)
     and identical(@links, before.links.with_item_at(from, @links[from]))
     and before.links[from].queue.items() == [packet] + @links[from].queue.items()
     and @wire.items.items().last() is some((due, _))
@@ -158,9 +160,31 @@ pub inline fn Network.receive(edit self, now: Cycle) -> Progress? {
   :fell_behind(packet)
 }
 
-// The packet has come off the front of the wire.
+pub spec fn Network.is_slow(self, packet: Packet) -> Bool {
+  @routes.is_slow(packet.from, packet.to)
+}
+
+// The packet has come off the front of the cable if it's slow, and otherwise of the wire.
 pub spec fn Network.has_received(self, before: Network, packet: Packet) -> Bool {
   identical(@links, before.links)
-    and before.wire.items.items().first() is some((due, _))
-    and before.wire.items.items() == [(due, packet)] + @wire.items.items()
+    and identical(@routes, before.routes)
+    and ((is_next(before.cable, @cable, packet) and identical(@wire, before.wire))
+      or (is_next(before.wire, @wire, packet)
+        and identical(@cable, before.cable)
+        and not @is_slow(packet)))
+}
+
+// The packet has gone from the front of the wire to the back of the cable.
+pub spec fn Network.has_delayed(self, before: Network, packet: Packet) -> Bool {
+  identical(@links, before.links)
+    and identical(@routes, before.routes)
+    and @is_slow(packet)
+    and is_next(before.wire, @wire, packet)
+    and @cable.items.items().last() is some((due, _))
+    and @cable.items.items() == before.cable.items.items() + [(due, packet)]
+}
+
+spec fn is_next(before: Delay<Packet>, after: Delay<Packet>, packet: Packet) -> Bool {
+  before.items.items().first() is some((due, _))
+    and before.items.items() == [(due, packet)] + after.items.items()
 }
