@@ -72,10 +72,6 @@ proof fn posting_adds_headers(
   } by {
     headers_follow_notices(before.routes, holder, line, nodes, lane)
   }
-
-  prove every lane: Lane {
-    if lane >= before.notices.size { posted_in(added, before.routes, holder, lane) == [] }
-  }
 }
 
 proof fn headers_follow_notices(

@@ -30,8 +30,6 @@ pub inline fn LateWrites.touch(self, client: Client, first: Int, count: u8) -> B
 
   if @backlogs.is_empty() { return false }
   for address in first..first + count {
-    invariant every done in first..address { @writes(client, done).size == 0 }
-
     if @backlogs.has((client, address)) { return true }
   }
 

@@ -374,7 +374,11 @@ fn Machine.read_cached(
     else return @send(node, client, holder, :request(to, address))
   proof hits_follow_own_writes(self, node, client, address, to.count)
   @complete_hit(node, client, to, address, words[..to.count])
+  prove @is_sound_holding(client)
   @accesses.push(@now, :local(node, client))
+  prove @has_each_thread_once(none)
+  prove @network_has_invalidations([])
+  prove @caches_keep_up([], [])
 }
 
 fn Machine.complete_hit(
@@ -471,16 +475,9 @@ fn Machine.write(edit self, node: Node, client: Client, update: Update, address:
   if holder == node {
     @write_here(client, update, address, value)
     @invalidate(node, client, address)
-    prove @queues_agree_with_threads()
     prove @has_each_thread_once(client)
-    prove @cable_agrees_with_threads()
-    prove @network_has_unlanded_writes([])
-    prove cable_has_late_writes(@late, @behind([]))
     prove @network_has_invalidations([])
-    prove if @caches is some(caches) { knows_of_unlanded_writes(caches, @clients, @behind([])) }
-    prove if @caches is some(caches) { @network_has_notices(caches, [], []) }
     prove @caches_keep_up([], [])
-    prove @wire_agrees_with_threads()
     @line_up(node, client)
   } else {
     @memory.prefetch(address)
@@ -573,15 +570,13 @@ fn Machine.land_late_write(edit self, packet: Packet, address: Int) {
   prove @has_each_thread_once(none)
   edit state = @clients[packet.client]
   state.writes_in_flight -= 1
-  prove @queues_agree_with_threads()
-  prove @cable_agrees_with_threads()
   prove @network_has_unlanded_writes([])
-  prove cable_has_late_writes(@late, @behind([]))
   prove @network_has_invalidations([])
-  prove if @caches is some(caches) { knows_of_unlanded_writes(caches, @clients, @behind([])) }
-  prove if @caches is some(caches) { @network_has_notices(caches, [], []) }
   prove @caches_keep_up([], [])
-  prove @wire_agrees_with_threads()
+  prove @queues_agree_with_threads()
+    and @wire_agrees_with_threads()
+    and @cable_agrees_with_threads()
+  prove cable_has_late_writes(@late, @behind([]))
   proof late_writes_are_in_flight(self, packet.client)
   if state.held_load is some(load) and not @late.touch(packet.client, load.address, load.count) {
     state.held_load = none
@@ -630,15 +625,9 @@ fn Machine.take_invalidation(edit self, packet: Packet) {
 
   @take_notice(packet)
   @clients[packet.client].invalidations_in_flight -= 1
-  prove @queues_agree_with_threads()
-  prove @cable_agrees_with_threads()
   prove @network_has_unlanded_writes([])
-  prove cable_has_late_writes(@late, @behind([]))
   prove @network_has_invalidations([])
-  prove if @caches is some(caches) { knows_of_unlanded_writes(caches, @clients, @behind([])) }
-  prove if @caches is some(caches) { @network_has_notices(caches, [], []) }
   prove @caches_keep_up([], [])
-  prove @wire_agrees_with_threads()
   @retire_if_settled(packet.client)
 }
 

@@ -260,18 +260,6 @@ proof fn landing_late_tells_the_caches(
   require packet.cargo is :write(_, address, _)
     and after.has_more_in_flight(before, packet.from, address, -1)
   claim knows_of_unlanded_writes(after, clients, cable)
-
-  prove every node: Node {
-    every line: Int {
-      after.writes_in_flight(node, line)
-        >= clients.sum(state => state.unlanded_to(node, after.line_words, line))
-          + count_writes_from(cable, node, after.line_words, line)
-    }
-  } by {
-    prove before.writes_in_flight(node, line)
-      >= clients.sum(state => state.unlanded_to(node, after.line_words, line))
-        + count_writes_from([packet] + cable, node, after.line_words, line)
-  }
 }
 
 proof fn late_writes_are_in_flight(machine: Machine, client: Client) {
@@ -280,9 +268,6 @@ proof fn late_writes_are_in_flight(machine: Machine, client: Client) {
     if machine.late.writes(client, address).size > 0 {
       count_writes(machine.behind([]), client) > 0
     }
-  } by {
-    prove machine.late.crossing(client, address)
-      == count_writes_to(machine.behind([]), client, address)
   }
 }
 
