@@ -6,6 +6,7 @@ An emulator of a machine on which a thread that reads another node's memory pack
     ./roam run programs/list.asm
     ./roam run programs/usage.asm --layout blocked --nodes 8 --slots 4 --entries 500000
     ./roam run programs/depth.asm --cache 256 --line-words 3
+    ./roam run programs/list.asm --slow-pair 0,8 --slow-pair 1,9 --slow-latency 5000
     find . -printf '%s %p\0' | ./roam run programs/largest.asm --catalog - --null
     ./roam assemble programs/list.asm -o list.bin
     ./roam show list.bin
@@ -37,7 +38,7 @@ On four cores, all ten runs of list.asm over 10 million entries take about 8 sec
 - **A node** runs one instruction a cycle, taking its ready threads in turn. A thread holds a slot until it ends or has left, and one that finds no free slot queues at the node. A load stalls only its own thread.
 - **A remote load** moves the thread, or on the fetching machine sends a request and waits for those words. Only a `cached` run has a cache.
 - **A remote write** is a message on both machines. The thread waits for it to leave the node, but not to arrive.
-- **A packet** is a header and its contents: 2 bytes and 8 for each live register for a thread, 8 for a request, 8 a word for a reply, 16 for a write and 8 for a result. Each node sends one at a time, and they arrive in the order they left.
+- **A packet** is a header and its contents: 2 bytes and 8 for each live register for a thread, 8 for a request, 8 a word for a reply, 16 for a write and 8 for a result. Each node sends one at a time, and those from one node to another arrive in the order they left.
 - **A result** goes back to the node where its thread started. Threads start evenly over the nodes, or with `--start local` on their entries' nodes.
 - **A thread is finished** when its result is home, all its writes have landed and any invalidations that they caused have arrived. Only then does another start in its place. That wait holds no slot and sends no bytes. So `--threads 1` gives the answer and the memory of running the threads one after another.
 - **A bounce** is a migration straight back to the node that the thread last left.
@@ -69,6 +70,17 @@ Here is what migrating costs as a share of fetching under `scattered`, with no c
 | list.asm | 256 | 6 | 0.37 | 0.56 | 0% | And wide lines only add bytes |
 | spread.asm | none | - | 1.67 | 0.65 | - | Migrating carries too many registers |
 | spread.asm | 256 | 6 | 0.92 | 0.64 | 0% | But wide lines waste even more |
+
+## Slow pairs
+`--slow-pair A,B` puts two nodes far apart, numbered from 0 as in the report. Every packet from either to the other takes `--slow-latency N` cycles to cross in place of `--latency`, in every run. Repeat `--slow-pair` for more pairs, which all share the one N. That's from `--latency` to 1,000,000, and each option needs the other.
+
+    ./roam run programs/depth.asm --layout blocked --slow-pair 0,1 --slow-latency 2000
+
+With no slow pair, migrating takes 1.60 times the cycles of fetching here. With this one it takes 0.17 times, and the bytes don't change.
+
+- **Only the crossing is slower.** A packet has the same size, takes as long to leave, is never rerouted, and holds up none that go elsewhere. Packets that arrive in one cycle are taken in the order they left.
+- **A migrating thread can outrun its own write,** by way of a third node. It still sees that write: a load of that word waits in its slot until the write has landed. A newer write to that word is held at its node until then, unless all of them are tallies, and its thread goes on. Those waits show only in the cycles, and in any crowding that they cause. No other load or write waits.
+- **Other threads may see a thread's writes in another order** than it made them in, so a flag on a near node doesn't show that data has reached a far one.
 
 ## Programs
     ; Counts the folders above each file.
@@ -102,10 +114,10 @@ A byte program is `ff 72 6f 61 6d 00 01`, then 0, 1 or 2 for entry, file or fold
 
 ## What's proved, and what's tested
 Proved of the machine, for every program, catalog and setting, after every step of a run (src/machine_rules.stet):
-- **A thread is at exactly one node or in transit.** Until its result is home it's in exactly one of the machine's queues, and that queue agrees with where the thread is. The proof doesn't say that it ever gets its turn.
+- **A thread is at exactly one node or in transit.** Until its result is home it's in exactly one of the machine's queues, and that queue agrees with where the thread is, or else it waits at a node while one of its slow writes is crossing. The proof doesn't say that it ever gets its turn.
 - **Its live registers arrive unchanged.** It arrives at the load that sent it, on the node that holds that load's record, with every live register as it was at that load.
 - **It only migrates to read.** A node only sends a thread when its next instruction is a load from a record on another node. The fetching machine never sends one, with or without a cache.
-- **It sees its own earlier writes.** A write is either made at once or sent. A thread's messages reach memory unchanged, in order and at most once, and one that hasn't is still in the network. When it loads a word, or writes one on its own node, all that it sent to that word has landed, and a load that isn't a hit gives it what memory then holds. A hit gives it a word that memory held at some time since its node's last write to that line landed. Other threads may have written there since. Three things are only tested: that loads and writes use the addresses, values and registers that their instructions name, that nothing else changes memory, and that a run goes on until its last write has landed.
+- **It sees its own earlier writes.** A write is made at once, sent, or held behind one that was sent. A thread's writes to each word reach memory unchanged, at most once and in order, and one that hasn't is still in the network, or held behind one that is. Only a tally may pass, and only tallies, which leaves the same sum (src/late_write_rules.stet). When it loads a word, all that it wrote to that word has landed, and a load that isn't a hit gives it what memory then holds. A hit gives it a word that memory held at some time since its node's last write to that line landed. Other threads may have written there since. Four things are only tested: that loads and writes use the addresses, values and registers that their instructions name, that nothing else changes memory, that a load waits no longer than it has to, and that a run goes on until its last write has landed.
 - **A cached word differs from memory only while an invalidation of its line is on its way to that node** (src/cache_rules.stet). That would be true of a cache that kept nothing, so which loads hit, which line is dropped and that no needless invalidation is sent are only tested.
 - **A thread starts only when every write of the one that it replaces has landed,** and every invalidation that they caused has arrived.
 - **A node has no more threads in slots than it has slots,** and no thread waits while one is free.
@@ -123,9 +135,9 @@ Checked during every run, which panics otherwise:
 
 Only tested:
 - Answers, final memory, traffic, visits and bounces match a plain version that runs one thread at a time and applies each write at once (src/model.tests), on generated programs and machines. With `--threads 1`, that includes programs whose threads share words. A cached run's hits, replies and invalidations depend on timing, so that version gives them only for `--threads 1`.
-- With many threads, even ones that race, every figure of a run matches a second plain version that goes through each cycle (src/timing.tests). That covers the cycles, the order of turns and slots, the crowding, every byte and hit of a cached run, and the threads left when a run is stopped. Both versions share the machine's memory, layouts and arithmetic, which have tests of their own.
+- With many threads, even ones that race, every figure of a run matches a second plain version that goes through each cycle (src/timing.tests). That covers the cycles, with and without slow pairs, the order of turns and slots, the crowding, every byte and hit of a cached run, and the threads left when a run is stopped. Both versions share the machine's memory, layouts and arithmetic, which have tests of their own.
 - Every run ends, on generated programs that may loop or wait forever. It stops just where the second plain version does.
-- Threads start evenly, and unless they race or have a cache, the traffic doesn't depend on the machine's speed, its slots or `--threads`.
+- Threads start evenly, and unless they race or have a cache, the traffic doesn't depend on the machine's speed, its slow pairs, its slots or `--threads`.
 - The programs in programs/ give the answers that they promise, on generated trees.
-- Each option reaches the machine, the same command gives the same report, and the tables of results above match real runs.
+- Each option reaches the machine, the same command gives the same report, and the tables and the example above match real runs.
 - The assembler, the layouts, the catalogs and the report, with its rankings and its verdict on whether the runs agree.

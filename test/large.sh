@@ -29,3 +29,25 @@ awk 'BEGIN { for (i = 0; i < 300000; i++) printf "5 d%d\r\n1 d%d/file\r\n", i, i
 # A NUL is found however long after a bad line it comes.
 { printf '1 a\nb\n'; yes c | head -n 1000000; printf '\0'; } > late.txt
 "$PROGRAM" run "$programs/list.asm" --catalog late.txt 2>&1 | grep -qF -- --null
+
+# The largest machine, with the root's node as far as can be from a thousand others.
+pairs=$(awk 'BEGIN { for (i = 64536; i < 65536; i++) print "--slow-pair", "0," i }')
+far=$(answer "$programs/usage.asm" --layout scattered --nodes 65536 --threads 1000000 \
+  --cache 256 $pairs --slow-latency 1000000)
+[ "$plain" = "$far" ]
+
+# A thread has 100,000 writes to one word on their way, outruns them, and makes as many more.
+cat > outrun.asm <<'END'
+.each folder
+far:    store [r0 + 10], r1
+        add r1, r1, 1
+        jlt r1, 100000, far
+        load r2, [r0 + 12]
+near:   tally [r0 + 10], r2
+        sub r1, r1, 1
+        jne r1, 0, near
+        load r1, [r0 + 10]
+        return r1
+END
+printf '1 a\n2 b\n' | answer outrun.asm --catalog - --layout striped --nodes 3 --bandwidth 24 \
+  --slow-pair 0,1 --slow-latency 1000000 | grep -qF 'answer 299,999,'

@@ -36,3 +36,9 @@ while read -r program lines words bytes cycles rate; do
     exit 1
   }
 done < rows
+
+# The example of a slow pair.
+example=$(sed -n 's|^    ./roam run \(programs/depth.asm .*--slow-pair.*\)|\1|p' "$top/README.md")
+(cd "$top" && "$PROGRAM" run $example) > report
+grep -qE '^blocked +0.36 +0.17$' report
+grep -qF 'it takes 0.17 times' "$top/README.md"
