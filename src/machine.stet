@@ -625,6 +625,11 @@ fn Machine.take_invalidation(edit self, packet: Packet) {
 
   @take_notice(packet)
   @clients[packet.client].invalidations_in_flight -= 1
+  prove @behind([packet]) == (if @network.is_slow(packet) { [packet] } else { [] }) + @behind([])
+  prove @queues_agree_with_threads()
+    and @wire_agrees_with_threads()
+    and @cable_agrees_with_threads()
+  prove cable_has_late_writes(@late, @behind([]))
   prove @network_has_unlanded_writes([])
   prove @network_has_invalidations([])
   prove @caches_keep_up([], [])

@@ -28,24 +28,24 @@ type Command =
   | assemble(program: cli.File, Output)  // save a program as bytes
 
 data Experiment {
-  layouts: List<Layout>,  // a layout to try, in place of all of them
-  catalog: cli.FileOrDash?,  // lines of SIZE PATH, to use in place of a generated catalog
-  null: Bool,  // the catalog's lines end in NUL, so names may hold line feeds
-  entries: EntryCount?,  // the size of the catalog to generate (100000 by default)
-  seed: Int = 1,  // chooses the catalog and the order of the threads
-  start: Start = :spread,  // where each thread starts: anywhere, or local to its entry
-  nodes: NodeCount = 16,  // how many nodes the machine has
-  slots: Count = 16,  // how many threads a node can hold
-  threads: Count = 128,  // how many threads run at a time
-  latency: Latency = 100,  // cycles for a packet to cross the network
-  slow_pairs: List<Pair>,  // two nodes that are far apart, numbered from 0
-  slow_latency: Latency?,  // cycles for a packet to cross between those, in place of --latency
+  layouts: List<Layout>,         // a layout to try, in place of all of them
+  catalog: cli.FileOrDash?,      // lines of SIZE PATH, to use in place of a generated catalog
+  null: Bool,                    // the catalog's lines end in NUL, so names may hold line feeds
+  entries: EntryCount?,          // the size of the catalog to generate (100000 by default)
+  seed: Int = 1,                 // chooses the catalog and the order of the threads
+  start: Start = :spread,        // where each thread starts: anywhere, or local to its entry
+  nodes: NodeCount = 16,         // how many nodes the machine has
+  slots: Count = 16,             // how many threads a node can hold
+  threads: Count = 128,          // how many threads run at a time
+  latency: Latency = 100,        // cycles for a packet to cross the network
+  slow_pairs: List<Pair>,        // two nodes that are far apart, numbered from 0
+  slow_latency: Latency?,        // cycles for a packet to cross between such a pair
   memory_latency: Latency = 20,  // cycles for a node to read its own memory
-  bandwidth: Bandwidth = 8,  // bytes that a node can send in a cycle
-  header_bytes: u8 = 8,  // bytes that every packet has, beside its contents
-  cache: LineCount?,  // also fetch with a cache of this many lines on each node
-  line_words: LineWords?,  // the words in a line of that cache: 1, 2, 3 or 6 (the default)
-  max_cycles: Count?,  // give up on a run that needs more cycles than this
+  bandwidth: Bandwidth = 8,      // bytes that a node can send in a cycle
+  header_bytes: u8 = 8,          // bytes that every packet has, beside its contents
+  cache: LineCount?,             // also fetch with a cache of this many lines on each node
+  line_words: LineWords?,        // the words in a line of that cache: 1, 2, 3 or 6 (the default)
+  max_cycles: Count?,            // give up on a run that needs more cycles than this
   // give up after more instructions than this with no return (10000000 + 100 per entry by default)
   max_stall: Count?,
 }
