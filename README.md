@@ -113,29 +113,34 @@ A byte program is `ff 72 6f 61 6d 00 01`, then 0, 1 or 2 for entry, file or fold
 | 4 to 7 | The VALUE or OFFSET |
 
 ## What's proved, and what's tested
-Proved of the machine, for every program, catalog and setting, after every step of a run (src/machine_rules.stet):
-- **A thread is at exactly one node or in transit.** Until its result is home it's in exactly one of the machine's queues, and that queue agrees with where the thread is, or else it waits at a node while one of its slow writes is crossing. The proof doesn't say that it ever gets its turn.
-- **Its live registers arrive unchanged.** It arrives at the load that sent it, on the node that holds that load's record, with every live register as it was at that load.
-- **It only migrates to read.** A node only sends a thread when its next instruction is a load from a record on another node. The fetching machine never sends one, with or without a cache.
-- **It sees its own earlier writes.** A write is made at once, sent, or held behind one that was sent. A thread's writes to each word reach memory unchanged, at most once and in order, and one that hasn't is still in the network, or held behind one that is. Only a tally may pass, and only tallies, which leaves the same sum (src/late_write_rules.stet). When it loads a word, all that it wrote to that word has landed, and a load that isn't a hit gives it what memory then holds. A hit gives it a word that memory held at some time since its node's last write to that line landed. Other threads may have written there since. Four things are only tested: that loads and writes use the addresses, values and registers that their instructions name, that nothing else changes memory, that a load waits no longer than it has to, and that a run goes on until its last write has landed.
-- **A cached word differs from memory only while an invalidation of its line is on its way to that node** (src/cache_rules.stet). That would be true of a cache that kept nothing, so which loads hit, which line is dropped and that no needless invalidation is sent are only tested.
+Proved of the machine, for every program, catalog and setting (src/machine_rules.stet, src/late_write_rules.stet and src/cache_rules.stet):
+- **A thread is at exactly one node or in transit.** Once it has started, it's never lost or copied.
+- **Its live registers arrive unchanged.** It carries on from the load that sent it.
+- **It only migrates to read.** It leaves only when its next instruction loads from another node, and it goes to that node. On the fetching machine it never leaves, with or without a cache.
+- **It sees its own earlier writes.** When it loads a word, all that it wrote there has landed, though other threads may have written there since. The load gives it what memory holds. A cache hit may give an older value, but none from before its node's last write to that line. That a load waits no longer than it has to is only tested.
+- **Its writes to one word land in order,** unchanged and at most once, and none is lost on the way. The one exception to the order is that its tallies may pass each other, which leaves the same sum.
 - **A thread starts only when every write of the one that it replaces has landed,** and every invalidation that they caused has arrived.
-- **A node has no more threads in slots than it has slots,** and no thread waits while one is free.
+- **A cached word differs from memory only while an invalidation of its line is on its way to that node.** Which loads hit, which line is dropped, and that no needless invalidation is sent are only tested.
+- **A node has no more threads in slots than it has slots,** and no thread waits for a slot while its node has one free.
 
 Proved of programs:
-- Registers that the machine leaves behind never affect an instruction, or the live registers after it. That it carries no more than it needs is only tested.
-- Every instruction reads back from its bytes, no file can panic the byte decoder, and no accepted program can jump or run outside itself.
+- The registers that a thread leaves behind never change what it does. That it carries no more than it needs is only tested.
+- No accepted program can jump or run outside itself.
+- Every instruction reads back from its bytes, and no file can make the reader of byte programs panic.
 
-The proofs of the machine say nothing about a run that panics or runs out of memory, and don't show that a run ends.
+The machine's proofs share these gaps:
+- They hold after each step of a run, until it ends, faults, reaches a limit, panics or runs out of memory. That each thread gets its turn, that each write lands in the end and that a run ends are only tested.
+- It's only tested that loads and writes use the addresses, values and registers that their instructions name, that just the bad addresses fault, and that nothing else changes memory.
+- No figure in the report is proved, including the bytes, the cycles and the answer.
 
 Checked during every run, which panics otherwise:
 - Every thread has finished when the run ends.
-- A request that a cache makes is for words of one record, on another node.
+- A cache asks only for words of one record, on another node.
 - Indexes are in range, and counts don't overflow.
 
-Only tested:
-- Answers, final memory, traffic, visits and bounces match a plain version that runs one thread at a time and applies each write at once (src/model.tests), on generated programs and machines. With `--threads 1`, that includes programs whose threads share words. A cached run's hits, replies and invalidations depend on timing, so that version gives them only for `--threads 1`.
-- With many threads, even ones that race, every figure of a run matches a second plain version that goes through each cycle (src/timing.tests). That covers the cycles, with and without slow pairs, the order of turns and slots, the crowding, every byte and hit of a cached run, and the threads left when a run is stopped. Both versions share the machine's memory, layouts and arithmetic, which have tests of their own.
+Only tested, partly against two plain versions of the machine that were written for the tests:
+- Answers, final memory, traffic, visits and bounces match the first plain version, which runs one thread at a time and applies each write at once (src/model.tests), on generated programs and machines. With `--threads 1`, that includes programs whose threads share words. A cached run's hits, replies and invalidations depend on timing, so that version gives them only for `--threads 1`.
+- With many threads, even ones that race, every figure of a run matches the second plain version, which goes through each cycle (src/timing.tests). That covers the cycles, with and without slow pairs, the order of turns and slots, the crowding, every byte and hit of a cached run, and the threads left when a run is stopped. Both versions share the machine's memory, layouts and arithmetic, which have tests of their own.
 - Every run ends, on generated programs that may loop or wait forever. It stops just where the second plain version does.
 - Threads start evenly, and unless they race or have a cache, the traffic doesn't depend on the machine's speed, its slow pairs, its slots or `--threads`.
 - The programs in programs/ give the answers that they promise, on generated trees.
