@@ -1,5 +1,34 @@
 # Reviews
 
+## 2027-01-09, at 4f55d4c
+**Two small bugs.** Neither changes an answer, a byte count or a run's cycles. This review looked where the one below didn't, and that one's list for the owner still stands.
+
+### Bugs
+1. **The report says "No thread lost a cycle waiting for a slot" when one did.**
+   - Input: `roam run programs/depth.asm --entries 4 --layout folders --nodes 8 --threads 2 --slots 1`, and then the same with `--slots 2`.
+   - Right answer: the first report lists a crowded node for its migrate run. That run takes 295 cycles with one slot and 294 with two, and nothing else differs, so a cycle was lost for want of a slot.
+   - What it did: both reports say "No thread lost a cycle waiting for a slot."
+   - How often: of 18,271 random runs of the samples that printed that sentence, 28 took other cycles with `--slots 100000`, by 1 to 4. One is `programs/list.asm --entries 2488 --layout striped --nodes 8 --threads 4 --slots 2`, with 102,099 against 102,097. It didn't show when only `--slots` and `--layout` were given (all samples but usage.asm).
+2. **An error gives the wrong range for `--bandwidth`.**
+   - Input: `roam run programs/list.asm --bandwidth 65536`, or `-1`.
+   - Right answer: a message that gives the range as 1 to 65535, since 0 is refused with "must be at least 1".
+   - What it did: it exits with 2, rightly, but says "--bandwidth must be from 0 to 65535 (see --help)". The help says "at least 1", and neither it nor README.md gives the upper limit.
+
+### What was tried
+- **Whether more slots change a run that's called uncrowded,** on 30,000 random settings. That found bug 1.
+- **The ticket's "as today, and no slower",** against a build of 0346146. Output and exit code were the same on 3,000 random commands with no slow pair. Times on a million entries were the same within noise, with and without a cache, though the program now runs 3 to 6% more host instructions.
+- **README.md's four figures for size.** The memory is about as it says. 100 million entries took 49 s where it says 35, and the other three took no longer than it says. Larger catalogs, and all layouts over 100 million, weren't tried, for lack of memory.
+- **Slow cases:** 65,536 nodes with one thread (7 times as long as 16 nodes), loops that never end (stopped in 1 to 18 s), and 65,536 instructions that each jump backward (10 s to `show`).
+- **All five samples on a real tree** of 148,658 paths, with a cache and a slow pair. Each answer matched one worked out separately.
+- **About 30 odd spellings in assembly,** extreme seeds, repeated options, input through links and pipes, a closed input, and each command's output piped back in.
+
+### For the owner to decide
+Each of these exits with 0 and no warning.
+1. **A jump's target may be a number, even a signed one, and it's always an index from the start.** README.md gives only labels. In `set r1, 1`, `jump +3`, `set r1, 2`, `return r1`, `return 9`, the jump goes to `return r1`. Someone who meant "three ahead" expects 9, and gets 1.
+2. **Spaces that pad a size become part of the path.** `4096 .\n5    ./a\n70   ./b\n`, as `%-4s %p` prints it, is a catalog of 5 entries and not 3, with a made-up folder for each width of padding. A name can begin with a space, so it can't simply be trimmed.
+3. **The tree depends on how find's starting point is spelled.** depth.asm gives 2 for `1 b/x` and 6 for the same file as `1 ../c/../a/b/x`. `5 ./etc/a` and `7 /etc/b` land in one folder. Only NOTES.md says that `..` is an ordinary name and that `.` and `/` are one root.
+4. **A list from Windows with backslashes is one flat folder.** Its CR LF endings are accepted, but only `/` divides a path, so depth.asm counts 1 for every file.
+
 ## 2027-01-09, at f71b98e
 **No bug found.**
 
