@@ -201,6 +201,21 @@ test "a name that ends in a carriage return keeps it" with scenarios {
   })
 }
 
+fn mixed_at(line: Int) -> CommandResult {
+  refused(
+    "line {line} of the catalog: some lines end in CR LF and others in LF alone: "
+      + "end them all alike, or use --null to list a name that ends in CR"
+  )
+}
+
+test "a list that mixes line endings is refused, whichever comes first" with scenarios {
+  with_tool(() => {
+    expect run_command(folders_run, input: "4096 .\r\n4096 ./a\r\n5 ./a/x\r\n3 ./y\n")
+      == mixed_at(4)
+    expect run_command(folders_run, input: "4096 .\n4096 ./a\r\n5 ./a/x\r\n") == mixed_at(2)
+  })
+}
+
 test "an empty line doesn't decide how a list's lines end" with scenarios {
   lines = each("", "\u{feff}") + each("\n", "\r\n") + "4096 ./a\r\n\n3 ./a/x\r\n\r\n\n"
   with_tool(() => {
