@@ -335,6 +335,52 @@ test "any tree reads back from find's list, and from a Windows editor's copy of 
   with_tool(() => { expect run_command(folders_run, input: list) == expected })
 }
 
+// Each entry is inside the one before it, so an ending that's left in a name changes the tree.
+data Row { content: Content, ending: Ending }
+type Content = empty | entry | malformed
+
+fn expect_rows(rows: [Row], has_mark: Bool, ends_last_line: Bool) {
+  var list: Text = mark_if(has_mark), tree = Catalog(), endings = List<(Int, Ending)>()
+  for index, Row { content, ending } in rows {
+    if content == :entry {
+      list.add("{index} ." + "/a".repeat(tree.count()))
+      tree.add(u32(tree.count() - 1), index)
+    }
+
+    if content == :malformed { list.add("x") }
+    if index + 1 < rows.size or ends_last_line {
+      list.add(ending.text)
+      if content != :empty { endings.push((index + 1, ending)) }
+    }
+  }
+
+  expected = if endings.first_where(line => line.1 != endings[0].1) is some((line, _)) {
+    mixed_at(line)
+  } else if rows.find_where(row => row.content == :malformed) is some(index) {
+    refused("line {index + 1} of the catalog: expected a size, a space and a path")
+  } else if tree.count() == 1 {
+    refused(is_empty)
+  } else {
+    report_on(tree)
+  }
+
+  expect run_command(folders_run, input: list) == expected
+  expect run_command(folders_run, input: "{list}\u{0}") == refused(has_null)
+}
+
+test "however each line ends, no ending is read as part of a name" (
+  rows: List<Row>,
+  usual: Ending,
+  has_mark: Bool,
+  ends_last_line: Bool,
+) with scenarios {
+  sound = rows.filter(row => row.content != :malformed)
+  alike = sound.map(row => if row.content == :empty { row } else { Row { ..row, ending: usual } })
+  with_tool(() => {
+    for list in [sound, alike, rows] { expect_rows(list, has_mark, ends_last_line) }
+  })
+}
+
 test "with --null, any tree reads back whatever its names, and no line is read in part" (
   entries: List<Listed>,
   has_mark: Bool,
