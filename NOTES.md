@@ -2,6 +2,7 @@
 
 ## Open questions
 - **Is a wait the right price for a thread that outruns its own write?** With a slow pair, a migrating thread can write to a far node, and get there first by way of a third node. Taken to the letter, the ticket would then have it read the old word, or have the old write land on top of a newer one. That breaks rules 4 and 7, so the load or the newer write waits at that node, as below. Crossings and bytes are as the ticket says, and so is every run in which this doesn't happen. Holding every thread until its writes had landed would be simpler to build, but would slow runs that don't need it.
+- **Should a list that ends in a CR with no LF be refused too?** That last line has no ending, so its CR is part of its name. But a CR LF list that has lost only its last LF, as in a shell's `$(…)`, looks the same. If that line names a folder, it's read as one more file: `5 a/x\r\n4096 a\r` adds up to 4,101, with exit code 0.
 
 ## Rules that must always hold
 1. A thread is always at exactly one node or in transit.
@@ -13,13 +14,14 @@
 7. With `--threads 1`, every run that ends gives the answer and the memory of running the threads one after another, with or without a cache.
 8. No run goes on forever.
 9. A cached word differs from memory only while an invalidation of its line has yet to reach that node.
+10. Without `--null`, no line's ending is read as part of a name.
 
 ## Other rules
 - A folder is an entry that has entries in it, so an empty directory counts as a file.
 - A catalog's lines may come in any order. A folder with no line of its own has size 0, a path that's listed twice is refused, and `..` is an ordinary name.
 - A listed entry counts as made where it's first named, so the order of the lines changes the layouts. The root is `.` or `/`, so the folders above find's starting point are entries too.
-- Without `--null`, a catalog's lines may end in LF or in CR LF. If any that isn't empty ends in LF alone, a CR at the end of another is part of a name, so one list can't mix the two.
-- Without `--null`, a list that has a bad line is still read to its end, because a NUL further on is the error to report.
+- Without `--null`, only an LF and one CR just before it are a line's ending. Any other CR is part of the line.
+- Without `--null`, a NUL anywhere in a list is the error to report. Next come mixed endings, even if a bad line is before them.
 - `--null` is refused without `--catalog`.
 - A slow pair is just digits, a comma and digits, with no sign or space.
 - The root is entry 0, and entry n is at address 6 × (n + 1).

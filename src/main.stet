@@ -99,6 +99,7 @@ fn read_catalog(file: cli.FileOrDash, ends_in_null: Bool) -> Catalog {
     fail Failure.bad_input(match e {
       path_reader.LineError(error) => "line {line_number} of the catalog: {error.message}"
       find_list.ListError(error) => error.message
+      find_list.MixedEndings(mixed) => mixed.message()
       io.Error(error) => "{error.unquoted()}"
     })
   }

@@ -193,10 +193,12 @@ test "a catalog can come from a file or from standard input" with scenarios {
 }
 
 // A shell script that was saved with CR LF makes such names, and so does a Mac's folder icon.
-test "a name that ends in a carriage return keeps it" with scenarios {
-  lines = each("4096 .\n4096 ./build\r\n3 ./build\r/a\n", "4096 .\n1 ./Icon\n2 ./Icon\r\n")
+test "a name that ends in a carriage return needs --null, and then keeps it" with scenarios {
+  (lines, line) =
+    each(("4096 .\n4096 ./build\r\n3 ./build\r/a\n", 2), ("4096 .\n1 ./Icon\n2 ./Icon\r\n", 3))
   with_tool(() => {
-    report = run_command("run size.asm --catalog -", input: lines).stdout
+    expect run_command(folders_run, input: lines) == mixed_at(line)
+    report = run_command("{folders_run} --null", input: lines.replace("\n", "\u{0}")).stdout
     expect report.contains("a catalog of 3 entries\n") and report.contains("the answer 3,")
   })
 }
@@ -220,6 +222,14 @@ test "an empty line doesn't decide how a list's lines end" with scenarios {
   lines = each("", "\u{feff}") + each("\n", "\r\n") + "4096 ./a\r\n\n3 ./a/x\r\n\r\n\n"
   with_tool(() => {
     expect run_command("run size.asm --catalog -", input: lines).stdout.contains("the answer 3,")
+  })
+}
+
+test "a last line with no ending is taken as it is, even if it ends in a carriage return"
+    with scenarios {
+  lines = "1 a" + each("\n", "\r\n") + "2 a\r"
+  with_tool(() => {
+    expect run_command(folders_run, input: lines).stdout.contains("the answer 3,")
   })
 }
 
@@ -331,7 +341,14 @@ test "any tree reads back from find's list, and from a Windows editor's copy of 
   (tree, lines) = list_tree(entries, has_line_feeds: false)
   list =
     mark_if(has_mark) + lines.join(ending.text) + (if ends_last_line { ending.text } else { "" })
-  expected = report_on(tree)
+
+  // A name's last CR and the LF after it look like another ending.
+  ended = if ends_last_line { lines.size } else { lines.size - 1 }
+  expected = match lines[..ended].find_where(line => line.ends_with("\r")) {
+    some(index) if ending == :lf => mixed_at(index + 1)
+    else => report_on(tree)
+  }
+
   with_tool(() => { expect run_command(folders_run, input: list) == expected })
 }
 
@@ -625,6 +642,43 @@ const five_files = "1 a\n2 b\n3 c\n4 d\n5 e\n"
 
 const nested_files =
   "1 a/x\n2 a/y\n3 a/b/x\n4 a/b/y\n5 a/b/z\n6 c/x\n7 c/y\n8 c/d/e/x\n9 c/d/e/y\n10 x\n"
+
+const usage_source = """
+  .each file
+  load r1, [r0 + size]
+  load r0, [r0 + parent]
+  jeq r0, 0, 5
+  tally [r0 + total], r1
+  jump 1
+  return r1
+  """
+
+test "an empty line and a last line with no ending don't make a list mixed" with scenarios {
+  stdout = """
+    2 threads, one for each file in a catalog of 4 entries
+    2 at a time, on 2 nodes with 16 slots each
+
+    Traffic
+    layout   strategy  migrations  bytes carried  fetches  writes  all bytes  cycles
+    striped  migrate            5            114        0       3        202     501
+    striped  fetch              0              0        5       1        184     696
+
+    Migrating against fetching (below 1, migrating wins)
+    layout   bytes  cycles
+    striped   1.10    0.72
+
+    No thread lost a cycle waiting for a slot.
+
+    Loads that most often send a thread straight back where it came from
+    layout   load                       migrations  bounces  share
+    striped  1: load r0, [r0 + parent]           3        3   100%
+
+    Every run gave the answer 8, and left the same memory.
+
+    """
+  list = "4096 .\r\n\n4096 ./ a\r\n5 ./ a/x\r\n3 ./y"
+  expect_run(usage_source, list, "--nodes 2", CommandResult { stdout })
+}
 
 const barrier_source = """
   .each file

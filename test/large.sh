@@ -22,13 +22,21 @@ cached=$(answer "$programs/usage.asm" --layout scattered --nodes 65536 --threads
 awk 'BEGIN { printf "1 "; for (i = 0; i < 500000; i++) printf "d/"; print "file" }' > deep.txt
 answer "$programs/depth.asm" --catalog deep.txt | grep -qF 'answer 500,001,'
 
-# A list with CR LF endings is only known to be one when all of it has been seen.
-awk 'BEGIN { for (i = 0; i < 300000; i++) printf "5 d%d\r\n1 d%d/file\r\n", i, i }' |
-  answer "$programs/usage.asm" --catalog - --layout blocked | grep -qF 'answer 300,000,'
+# A long list with CR LF endings is read, and refused once a line with another is added.
+awk 'BEGIN { for (i = 0; i < 300000; i++) printf "5 d%d\r\n1 d%d/file\r\n", i, i }' > windows.txt
+answer "$programs/usage.asm" --catalog - --layout blocked < windows.txt | grep -qF 'answer 300,000,'
+echo '1 late' >> windows.txt
+"$PROGRAM" run "$programs/usage.asm" --catalog windows.txt 2>&1 | grep -qF 'line 600001 '
 
 # A NUL is found however long after a bad line it comes.
 { printf '1 a\nb\n'; yes c | head -n 1000000; printf '\0'; } > late.txt
-"$PROGRAM" run "$programs/list.asm" --catalog late.txt 2>&1 | grep -qF -- --null
+"$PROGRAM" run "$programs/list.asm" --catalog late.txt 2>&1 | grep -qF 'NUL byte: give --null'
+
+# Or after mixed endings. It's refused without waiting for the end of its line.
+{ cat windows.txt; yes '1 c' | head -n 1000000; cat /dev/zero; } |
+  timeout 20 "$PROGRAM" run "$programs/list.asm" --catalog - 2>&1 | grep -qF 'NUL byte: give --null'
+timeout 20 "$PROGRAM" run "$programs/list.asm" --catalog - < /dev/zero 2>&1 |
+  grep -qF 'NUL byte: give --null'
 
 # The largest machine, with the root's node as far as can be from a thousand others.
 pairs=$(awk 'BEGIN { for (i = 64536; i < 65536; i++) print "--slow-pair", "0," i }')
