@@ -474,6 +474,21 @@ test "a catalog that can't be used is refused with the reason" with scenarios {
   })
 }
 
+fn padded_at(line: Int) -> CommandResult {
+  refused(
+    "line {line} of the catalog: the path begins with a space: "
+      + "put just one after the size, and list a name that begins with one as './ name'"
+  )
+}
+
+test "a list whose sizes are padded is refused, with or without --null" with scenarios {
+  (ending, option) = each(("\n", ""), ("\r\n", ""), ("\u{0}", " --null"))
+  list = "4096 .{ending}5    ./a{ending}70   ./b{ending}"
+  with_tool(() => {
+    expect run_command(folders_run + option, input: list) == padded_at(2)
+  })
+}
+
 test "a race between threads is pointed out" with scenarios {
   with_tool(() => {
     write_file("race.asm", ".each file\nload r1, [r2 + 10]\nstore [r2 + 10], r0\nreturn r1")
