@@ -489,6 +489,34 @@ test "a list whose sizes are padded is refused, with or without --null" with sce
   })
 }
 
+test "sizes in a column of any width give the right tree, or the first line that's in doubt" (
+  entries: List<Listed>,
+  width: u8,
+  pads_start: Bool,
+  keeps_dot: Bool,
+) with scenarios {
+  (tree, lines) = list_tree(entries, has_line_feeds: true)
+  columns = Int(width) % 12
+  var list = "", refusal: CommandResult? = none
+  for index, line in lines {
+    (size, some(full_path)) = line.cut(' ') else panic("each line has a path")
+    path = if keeps_dot { full_path } else { full_path.trim_prefix("./") }
+    column = if pads_start { size.pad_start(columns) } else { size.pad_end(columns) }
+    list.add("{column} {path}\u{0}")
+    if refusal is not none { continue }
+    if column.starts_with(" ") {
+      refusal = refused("line {index + 1} of the catalog: expected a size, a space and a path")
+    } else if column != size or path.starts_with(" ") {
+      refusal = padded_at(index + 1)
+    }
+  }
+
+  expected = refusal else report_on(tree)
+  with_tool(() => {
+    expect run_command("{folders_run} --null", input: list) == expected
+  })
+}
+
 test "a race between threads is pointed out" with scenarios {
   with_tool(() => {
     write_file("race.asm", ".each file\nload r1, [r2 + 10]\nstore [r2 + 10], r0\nreturn r1")
