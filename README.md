@@ -17,6 +17,8 @@ With `--null`, each line of a catalog ends in a NUL byte, and the last one has t
 
 Without `--null`, a list is also refused if one line ends in CR LF and another in LF alone, since that CR could be part of a name. Empty lines, and a last line with no ending, count for neither. The message gives the first line whose ending differs from those before it. To list a name that ends in CR, use `--null`.
 
+Each line is a size, one space and a path. With or without `--null`, a path that begins with a space is refused, so sizes can't be padded. List a name that begins with one as `./ name`.
+
 A run is stopped once its nodes, taken together, have run more than `--max-stall` instructions in a row with no `return` among them. A load that's run again after a migration counts again. The default is 10,000,000, plus 100 for each entry of the catalog. A sound run can reach that, if its threads are long or very many run at once. Raise it then, as in `--max-stall 1000000000`. `--max-cycles` has no default.
 
 When the report says that every run "left the same memory", it has compared 64-bit checksums, and not the words. A difference in one word always shows, but differences in several can cancel out.

@@ -477,7 +477,7 @@ test "a catalog that can't be used is refused with the reason" with scenarios {
 fn padded_at(line: Int) -> CommandResult {
   refused(
     "line {line} of the catalog: the path begins with a space: "
-      + "put just one after the size, and list a name that begins with one as './ name'"
+      + "don't pad sizes, or list it as './ name'"
   )
 }
 

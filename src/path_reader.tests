@@ -19,6 +19,11 @@ test "a line without a size, and a path that's listed twice, are refused" {
   expect read_lines(["1 a/b", "2 ./a//b"]) fails :repeated
 }
 
+test "a space can be anywhere in a path but at its start" {
+  expect read_lines([each("1  a", "1  ", "1  /a")]) fails :padded
+  expect read_lines(["1 ./ a", "2 a", "3 a ", "4 / a/ "]).parents == [0, 0, 0, 0, 1]
+}
+
 test "any bytes are read or refused, without a panic" (lines: List<List<u8>>) {
   var reader = PathReader()
   for line in lines {
