@@ -733,6 +733,40 @@ const barrier_source = """
   return r3
   """
 
+test "a thread whose slot is freed in the cycle that it comes has waited for one" with scenarios {
+  stdout = """
+    3 threads, one for each file in a catalog of 4 entries
+    2 at a time, on 8 nodes with 1 slot each
+
+    Traffic
+    layout   strategy  migrations  bytes carried  fetches  writes  all bytes  cycles
+    folders  migrate            2             52        0       0         84     295
+    folders  fetch              0              0        4       0        128     494
+
+    Migrating against fetching (below 1, migrating wins)
+    layout   bytes  cycles
+    folders   0.66    0.60
+
+    Crowded nodes, where threads spent the most cycles waiting for a slot
+    layout   strategy  node  visits  had to wait  longest queue  mean wait
+    folders  migrate      0       3            1              1          1
+
+    No load bounced.
+
+    Every run gave the answer 3, and left the same memory.
+
+    """
+  command = "run p.asm --catalog - --layout folders --nodes 8 --threads 2"
+  with_tool(() => {
+    write_file("p.asm", depth_source)
+    expect run_command("{command} --slots 1", input: "1 a\n2 b\n3 c\n") == CommandResult { stdout }
+
+    roomy = run_command("{command} --slots 2", input: "1 a\n2 b\n3 c\n").stdout
+    expect traffic_rows(roomy)[0] == "migrate 2 52 0 0 84 294"
+    expect roomy.contains("No thread lost a cycle waiting for a slot.")
+  })
+}
+
 test "a cache adds a run to each layout, and a verdict" with scenarios {
   stdout = """
     5 threads, one for each file in a catalog of 6 entries
