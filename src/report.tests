@@ -1,7 +1,9 @@
-// The report, on made-up outcomes in which every figure would give a different ranking.
+// The report, mostly on made-up outcomes in which every figure would give a different ranking.
 import ./catalog
+import ./comparison
 import ./layout { Layout }
-import ./machine { LoadStats, NodeStats, Outcome }
+import ./machine { LoadStats, NodeStats, Outcome, Strategy }
+import ./model { Part, SmallHardware }
 import ./network { Flow, Traffic }
 
 fn quiet_run() -> Outcome {
@@ -60,6 +62,30 @@ test "nodes are ranked by the cycles waited, and not by visits, waits, queues or
     striped  fetch        1       6            3              2          2
 
     """
+}
+
+// Slots are added one at a time, since the last wait to go is the likeliest to be very short.
+test "the report says that no thread waited just if none did, and then more slots change nothing" (
+  parts: List<Part>,
+  small: SmallHardware,
+  layout: Layout,
+  seed: Int,
+) {
+  workload = model.racing(model.workload_of(parts.first_items(4), [], seed), seed)
+  roomy = Hardware { ..small.hardware(), slots: Int.max_value() }
+  for slots in 1..=roomy.threads {
+    hardware = Hardware { ..roomy, slots }
+    runs = comparison.compare(workload, hardware, [layout])
+    is_denied = report(workload, hardware, runs).contains("No thread lost a cycle")
+    if is_denied { expect runs == comparison.compare(workload, roomy, [layout]) }
+
+    nodes = Strategy.all.flat_map(strategy => runs[0].outcome(strategy).nodes)
+    expect is_denied == nodes.all(node => node.waits == 0)
+    expect nodes.all(node => node.cycles_waited >= node.waits)
+    if is_denied { return }
+  }
+
+  panic("a thread waited though every one had a slot")
 }
 
 test "loads are ranked by their bounces, and not by their migrations or their share" {
