@@ -15,6 +15,7 @@
 8. No run goes on forever.
 9. A cached word differs from memory only while an invalidation of its line has yet to reach that node.
 10. Without `--null`, no line's ending is read as part of a name.
+11. If a report says that no thread lost a cycle waiting for a slot, more slots change none of its results.
 
 ## Other rules
 - A folder is an entry that has entries in it, so an empty directory counts as a file.
@@ -44,5 +45,5 @@
 - A node that has dropped a line, or left it out, is still sent its invalidation. A write makes the holder forget all who asked for the line, the writer's node too.
 - The hit rate is rounded to the nearest percent, and a half goes up.
 - Threads that race can give different answers in different runs. The report then lists each run's answer, and the exit code is still 0.
-- The report lists at most three crowded nodes and three bouncing loads for each run, worst first. Nodes are ranked by the cycles that threads waited there, and loads by their bounces.
+- The report lists at most three crowded nodes and three bouncing loads for each run, worst first. Loads are ranked by their bounces.
 - `assemble` refuses to overwrite its own input.

@@ -40,6 +40,7 @@ On four cores, all ten runs of list.asm over 10 million entries take about 8 sec
 - **Memory** is 64-bit words. Each catalog entry is a record of six: `size`, `next` (in its folder), `child` (the first), `parent`, and `total` and `spare`, which start at 0. A link is a record's address, or 0. An access that isn't inside one record is a fault.
 - **A layout** puts each record on a node. `striped` deals the entries out in turn, and `scattered` hashes them. `folders` keeps each folder's entries together. `blocked` cuts them into equal runs in the order they were made, and `subtrees` does so in depth-first order.
 - **A node** runs one instruction a cycle, taking its ready threads in turn. A thread holds a slot until it ends or has left, and one that finds no free slot queues at the node. A load stalls only its own thread.
+- **A wait for a slot** counts every cycle from the one in which the thread came to the one in which a slot was freed for it, both included, so it's at least 1. Crowded nodes are ranked by the totals of these waits. The report says "No thread lost a cycle waiting for a slot" only if none had to wait, and then more slots change none of its results.
 - **A remote load** moves the thread, or on the fetching machine sends a request and waits for those words. Only a `cached` run has a cache.
 - **A remote write** is a message on both machines. The thread waits for it to leave the node, but not to arrive.
 - **A packet** is a header and its contents: 2 bytes and 8 for each live register for a thread, 8 for a request, 8 a word for a reply, 16 for a write and 8 for a result. Each node sends one at a time, and those from one node to another arrive in the order they left.

@@ -877,7 +877,8 @@ fn Machine.release_slot(edit self, node: Node) {
   edit state = @nodes[node]
   match state.waiting.pop_front() {
     some(waiter) => {
-      state.stats.cycles_waited += @now - waiter.since
+      // This cycle counts too, since the node has already run its instruction.
+      state.stats.cycles_waited += @now - waiter.since + 1
       @make_ready(node, waiter.client)
     }
     none => state.free_slots += 1

@@ -219,7 +219,7 @@ test "threads wait for a slot in turn, and their waits are counted" {
   outcome = run(workload, hardware, :striped, :migrate)
   expect outcome.cycles == 3 * 11
   expect outcome.nodes
-    == [NodeStats { visits: 3, waits: 2, longest_queue: 2, cycles_waited: 10 + 21 }]
+    == [NodeStats { visits: 3, waits: 2, longest_queue: 2, cycles_waited: 11 + 22 }]
 
   // With a slot each, they overlap their loads.
   roomy = run(workload, Hardware { ..hardware, slots: 3 }, :striped, :migrate)
@@ -250,7 +250,7 @@ test "ready threads take turns after every instruction that doesn't stall" {
   outcome = run(workload, Hardware { ..three_nodes, nodes: 1, slots: 2 }, :striped, :migrate)
 
   // The second thread gets cycle 1, so the first only returns and frees its slot in cycle 2.
-  expect outcome.nodes == [NodeStats { visits: 3, waits: 1, longest_queue: 1, cycles_waited: 2 }]
+  expect outcome.nodes == [NodeStats { visits: 3, waits: 1, longest_queue: 1, cycles_waited: 3 }]
 }
 
 test "the longest queue is the most threads that waited at once" {
@@ -259,7 +259,7 @@ test "the longest queue is the most threads that waited at once" {
 
   // Each takes 11 cycles. The second waits for one other thread, and the last four for two.
   expect run(workload, hardware, :striped, :migrate).nodes
-    == [NodeStats { visits: 6, waits: 5, longest_queue: 2, cycles_waited: 10 + 4 * 21 }]
+    == [NodeStats { visits: 6, waits: 5, longest_queue: 2, cycles_waited: 11 + 4 * 22 }]
 }
 
 test "a client's next thread doesn't start in the cycle that its last one ended, on any node" {
@@ -282,7 +282,7 @@ test "a thread that waits for its writes to land holds no slot" {
   // The first and the last of four threads start on node 0, and write to node 1.
   workload = flat_workload(".each entry\ntally [r1 + 16], r0\nreturn 0", [0, 0, 0])
   outcome = run(workload, Hardware { ..three_nodes, slots: 1 }, :striped, each(Strategy.all))
-  expect outcome.nodes[0] == NodeStats { visits: 2, waits: 1, longest_queue: 1, cycles_waited: 3 }
+  expect outcome.nodes[0] == NodeStats { visits: 2, waits: 1, longest_queue: 1, cycles_waited: 4 }
 }
 
 test "threads that run one at a time don't all start on the root's node" {

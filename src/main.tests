@@ -156,8 +156,8 @@ test "every option reaches the run that's reported" with scenarios {
 test "a crowded node is reported" with scenarios {
   expected = """
     layout   strategy  node  visits  had to wait  longest queue  mean wait
-    striped  migrate      0       4            3              3         41
-    striped  fetch        0       4            3              3         41
+    striped  migrate      0       4            3              3         42
+    striped  fetch        0       4            3              3         42
     """
   with_tool(() => {
     result = run_command("run size.asm --entries 5 --nodes 1 --slots 1 --layout striped")
@@ -869,20 +869,20 @@ test "loads may span lines, and cached runs are among the crowded nodes" with sc
 
     Crowded nodes, where threads spent the most cycles waiting for a slot
     layout    strategy  node  visits  had to wait  longest queue  mean wait
-    striped   migrate      0      18           10              5         86
-    striped   migrate      2       5            1              1         40
-    striped   migrate      3       7            1              1         40
-    striped   fetch        1       3            1              1      1,389
-    striped   fetch        0       3            1              1      1,181
-    striped   cached       1       3            1              1      1,396
-    striped   cached       0       3            1              1      1,187
-    subtrees  migrate      0      12            7              4         74
-    subtrees  migrate      1       4            2              1          3
-    subtrees  migrate      3       4            1              1          2
-    subtrees  fetch        1       3            1              1      1,452
-    subtrees  fetch        0       3            1              1        166
-    subtrees  cached       1       3            1              1      1,461
-    subtrees  cached       0       3            1              1        166
+    striped   migrate      0      18           10              5         87
+    striped   migrate      2       5            1              1         41
+    striped   migrate      3       7            1              1         41
+    striped   fetch        1       3            1              1      1,390
+    striped   fetch        0       3            1              1      1,182
+    striped   cached       1       3            1              1      1,397
+    striped   cached       0       3            1              1      1,188
+    subtrees  migrate      0      12            7              4         75
+    subtrees  migrate      1       4            2              1          4
+    subtrees  migrate      3       4            1              1          3
+    subtrees  fetch        1       3            1              1      1,453
+    subtrees  fetch        0       3            1              1        167
+    subtrees  cached       1       3            1              1      1,462
+    subtrees  cached       0       3            1              1        167
 
     Loads that most often send a thread straight back where it came from
     layout    load                       migrations  bounces  share
@@ -1113,18 +1113,18 @@ test "several pairs may be slow, named in either order or twice" with scenarios 
 
     Crowded nodes, where threads spent the most cycles waiting for a slot
     layout    strategy  node  visits  had to wait  longest queue  mean wait
-    striped   migrate      0      18           16              7         90
-    striped   migrate      1       9            6              3         33
-    striped   migrate      2       5            4              2         26
-    striped   fetch        1       3            2              2        192
-    striped   fetch        0       3            2              2        179
-    striped   fetch        3       2            1              1        133
-    subtrees  migrate      0      12           11              5        106
-    subtrees  migrate      2       6            4              1         30
-    subtrees  migrate      1       4            3              2         26
-    subtrees  fetch        1       3            2              2        201
-    subtrees  fetch        0       3            2              2        135
-    subtrees  fetch        3       2            1              1        135
+    striped   migrate      0      18           16              7         91
+    striped   migrate      1       9            6              3         34
+    striped   migrate      2       5            4              2         27
+    striped   fetch        1       3            2              2        193
+    striped   fetch        0       3            2              2        180
+    striped   fetch        3       2            1              1        134
+    subtrees  migrate      0      12           11              5        107
+    subtrees  migrate      2       6            4              1         31
+    subtrees  migrate      1       4            3              2         27
+    subtrees  fetch        1       3            2              2        202
+    subtrees  fetch        0       3            2              2        136
+    subtrees  fetch        3       2            1              1        136
 
     Loads that most often send a thread straight back where it came from
     layout    load                       migrations  bounces  share
@@ -1251,12 +1251,12 @@ test "a slow pair at the usual latency gives the report of no slow pair" with sc
 
     Crowded nodes, where threads spent the most cycles waiting for a slot
     layout   strategy  node  visits  had to wait  longest queue  mean wait
-    striped  migrate      0      18           16              7         97
-    striped  migrate      1       9            6              3         36
-    striped  migrate      2       5            4              2         26
-    striped  fetch        1       3            2              2        190
-    striped  fetch        0       3            2              2        179
-    striped  fetch        3       2            1              1        133
+    striped  migrate      0      18           16              7         98
+    striped  migrate      1       9            6              3         37
+    striped  migrate      2       5            4              2         27
+    striped  fetch        1       3            2              2        191
+    striped  fetch        0       3            2              2        180
+    striped  fetch        3       2            1              1        134
 
     Loads that most often send a thread straight back where it came from
     layout   load                       migrations  bounces  share

@@ -29,7 +29,7 @@ type Message =
 
 type Activity =
   | starting
-  | waiting(since: Int)
+  | waiting
   | ready
   | reading(until: Int)
   | serving(until: Int, words: Int)
@@ -88,17 +88,17 @@ fn Model.admit(edit self, job: Int, node: Int) {
     return @add(job, node, :ready)
   }
 
-  @add(job, node, :waiting(@now))
-  queue = @items.count(item => item.node == node and item.activity is :waiting(_))
+  @add(job, node, :waiting)
+  queue = @items.count(item => item.node == node and item.activity is :waiting)
   edit stats = @outcome.nodes[node]
   stats.waits += 1
+  stats.cycles_waited += 1
   if queue > stats.longest_queue { stats.longest_queue = queue }
 }
 
 fn Model.leave(edit self, job: Int, node: Int) {
   @threads[job].slot = none
-  waiter = @take_oldest(item => item.node == node and item.activity is :waiting(_)) else return
-  if waiter.activity is :waiting(since) { @outcome.nodes[node].cycles_waited += @now - since }
+  waiter = @take_oldest(item => item.node == node and item.activity is :waiting) else return
   @threads[waiter.job].slot = node
   @add(waiter.job, node, :ready)
 }
@@ -361,7 +361,7 @@ fn Model.complete(edit self, item: Item) {
     }
     :serving(_, words) => @send(job, node, @threads[job].route[0], :reply, 8 * words)
     :invalidating(_, line, to) => @send(job, node, to, :invalidation(line), 8)
-    :waiting(_) | :ready | :sending(_, _, _) | :held(_) | :held_load(_, _) =>
+    :waiting | :ready | :sending(_, _, _) | :held(_) | :held_load(_, _) =>
       panic("time alone doesn't complete this")
   }
 }
@@ -380,6 +380,12 @@ fn Model.stopped_at(self, limit: Limit) -> OutOfTime {
 
 fn Model.run_cycle(edit self) {
   if @now == @hardware.max_cycles { fail @stopped_at(:cycles) }
+
+  // A wait counts the cycle in which its thread came, and each one that begins with it waiting.
+  for item in @items {
+    if item.activity is :waiting { @outcome.nodes[item.node].cycles_waited += 1 }
+  }
+
   now = @now
   while @take_oldest(item => item.activity is :crossing(_, until) and until == now) is some(item) {
     @complete(item)
