@@ -42,6 +42,20 @@ test "a program that can't be read is refused with the reason" with scenarios {
   })
 }
 
+test "a target with a sign is refused in every kind of jump" with scenarios {
+  jump = each("jump", "jeq r1, 1,", "jne r1, 1,", "jlt r1, 1,", "jge r1, -1,")
+  with_tool(() => {
+    for target in ["+3", "+0", "-0", "-1", "+ 3", "+end"] {
+      source = ".each entry\nset r1, 1\n{jump} {target}\nset r1, 2\nreturn r1\nend: return 9\n"
+      write_file("p.asm", source)
+      for command in ["run p.asm --entries 2", "show p.asm", "assemble p.asm -o p.bin"] {
+        expect run_command(command)
+          == refused("p.asm:3: expected a label or an index with no sign, but found '{target}'")
+      }
+    }
+  })
+}
+
 test "assembling never overwrites the source, and says if it can't save" with scenarios {
   with_tool(() => {
     expect run_command("assemble size.asm -o ./size.asm")
