@@ -96,7 +96,7 @@ With no slow pair, migrating takes 1.60 times the cycles of fetching here. With 
             jump again
     done:   return r1
 
-One thread runs for each entry of that kind, with the entry's address in r0 and 0 in r1 to r15. The run's answer is the sum of what they return. A VALUE is a register, a field's name or a signed 32-bit number. Arithmetic is signed and wraps.
+One thread runs for each entry of that kind, with the entry's address in r0 and 0 in r1 to r15. The run's answer is the sum of what they return. A VALUE is a register, a field's name or a signed 32-bit number. Arithmetic is signed and wraps. In place of a LABEL, a jump may have digits alone, which are an instruction's index from the start, as `show` prints it. A target with a sign, as in `jump +3`, is refused.
 
 | Kind | Instruction | What it does |
 |-|-|-|

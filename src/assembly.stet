@@ -141,9 +141,12 @@ fn parse_location(text: Str) -> Location {
   fail expected("an address such as [r1 + next]", text)
 }
 
-// A target is a label, or an instruction's index as a listing shows it.
+// A target is a label, or an instruction's index as a listing shows it. A sign would make it look
+// like a distance from the jump.
 fn parse_target(text: Str, labels: Labels) -> Position {
-  index = labels.get(text) else text.to_int() else fail expected("a label that's defined", text)
+  if text.get(0) is some('+' | '-') { fail expected("a label or an index with no sign", text) }
+  index =
+    labels.get(text) else text.parse_digits(10) else fail expected("a label that's defined", text)
   Position.of(index) else fail expected("a target inside the program", text)
 }
 

@@ -46,7 +46,8 @@ test "a mistake is reported with its line" {
     ("load r3-r2, [r0]", "expected the lower register first, but found 'r3-r2'"),
     ("store r0, r1", "expected an address such as [r1 + next], but found 'r0'"),
     ("jump nowhere", "expected a label that's defined, but found 'nowhere'"),
-    ("jump -1", "expected a target inside the program, but found '-1'"),
+    ("jump -1", "expected a label or an index with no sign, but found '-1'"),
+    ("jump 65536", "expected a target inside the program, but found '65536'"),
     ("jump 9", "a thread could run past the end of the program"),
     ("1st: return 0", "expected a name for the label, but found '1st'"),
     ("top: return 0", "there's already a label 'top'"),
