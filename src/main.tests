@@ -667,6 +667,26 @@ test "a machine that can't exist is refused" with scenarios {
   })
 }
 
+test "the errors and the help for --bandwidth and --entries give their ranges" with scenarios {
+  (option, highest) = each(("--bandwidth", 65_535), ("--entries", 4_294_967_295))
+  with_tool(() => {
+    for number in [highest + 1, 0, -1] {
+      expect run_command("run size.asm {option} {number}")
+        == refused("{option} must be 1 to {highest} (see --help)")
+    }
+
+    help = run_command("run --help").stdout
+    expect help.lines().any(line => line.contains(option) and line.contains("(1 to {highest})"))
+  })
+}
+
+test "the error for a size that's too large gives its line and the largest size" with scenarios {
+  with_tool(() => {
+    expect run_command(folders_run, input: "1 a\n9223372036854775808 b\n")
+      == refused("line 2 of the catalog: a size can be at most 9223372036854775807")
+  })
+}
+
 test "a line has to divide a record, and needs a cache" with scenarios {
   with_tool(() => {
     for words in [-1, 0, 4, 5, 7, 12] {
