@@ -680,6 +680,53 @@ test "the errors and the help for --bandwidth and --entries give their ranges" w
   })
 }
 
+// Finds "1 to 9" or "at least 1" in a message or a line of the help.
+fn stated_range(text: Str) -> (Int, Int)? {
+  words = text.words().map(word => word.trim_chars(parentheses))
+  for at in 0..words.size {
+    match words[at..] {
+      [low, "to", high, ..] if low.to_int() is some(lowest) and high.to_int() is some(highest) =>
+        return (lowest, highest)
+      ["at", "least", low, ..] => return (try low.to_int(), Int.max_value())
+      else => {}
+    }
+  }
+
+  none
+}
+
+const parentheses = ascii_set("()")
+
+// An option is accepted if the command gets as far as looking for the program.
+fn try_option(option: Str, number: Int) -> CommandResult? {
+  partners = if option == "--slow-latency" { " --slow-pair 0,1 --latency 1" } else { "" }
+  result = run_command("run x {option} {number}{partners}")
+  if result == refused("x: no such file or folder") { none } else { result }
+}
+
+fn expect_true_range(option: Str, range: (Int, Int)) {
+  (low, high) = range
+  expect try_option(option, low) is none and try_option(option, high) is none
+  expect try_option(option, low - 1) is not none
+  if high < Int.max_value() { expect try_option(option, high + 1) is not none }
+}
+
+test "any number that an option refuses gets its true range, and the help gives no other" (
+  number: Int,
+) with scenarios {
+  with_tool(() => {
+    for line in run_command("run --help").stdout.lines() {
+      [option, "N", ..] = line.words().list() else continue
+      if option == "--line-words" { continue }  // It takes a few values, and not a range.
+      if stated_range(line) is some(range) { expect_true_range(option, range) }
+      refusal = try_option(option, number) else continue
+      range = stated_range(refusal.stderr) else panic("no range in {refusal.stderr}")
+      expect_true_range(option, range)
+      expect number < range.0 or number > range.1
+    }
+  })
+}
+
 test "the error for a size that's too large gives its line and the largest size" with scenarios {
   with_tool(() => {
     expect run_command(folders_run, input: "1 a\n9223372036854775808 b\n")

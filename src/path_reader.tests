@@ -19,6 +19,21 @@ test "a line without a size, and a path that's listed twice, are refused" {
   expect read_lines(["1 a/b", "2 ./a//b"]) fails :repeated
 }
 
+test "a size of any digits is read as it is, or else refused for being too large" (
+  low: u64,
+  high: u8,
+  zeros: u8,
+) {
+  size = i128(low) + i128(high / 64) * 100_000_000_000_000_000_000
+  line = "0".repeat(zeros % 32) + "{size} a"
+  tree = read_lines([line]) catch e {
+    expect size > Int.max_value() and e.message.contains("{Int.max_value()}")
+    return
+  }
+
+  expect i128(tree.sizes[1]) == size
+}
+
 test "a space can be anywhere in a path but at its start" {
   expect read_lines([each("1  a", "1  ", "1  /a")]) fails :padded
   expect read_lines(["1 ./ a", "2 a", "3 a ", "4 / a/ "]).parents == [0, 0, 0, 0, 1]
