@@ -3,7 +3,7 @@ import random
 import ./program { Subject }
 import ./record { Entry }
 
-pub const max_entries = Int(u32.max_value())
+pub const max_entries = 4_294_967_295  // The largest u32, written out so that --help can show it.
 pub type EntryCount = Int where 1 <= it <= max_entries
 
 // The root is entry 0, and is listed as its own parent.

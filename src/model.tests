@@ -335,7 +335,7 @@ pub fn SmallHardware.hardware(self) -> Hardware {
     threads: @threads * @threads,
     latency: @latency * @latency,
     memory_latency: @memory_latency * @memory_latency,
-    bandwidth: u16(@bandwidth * @bandwidth),
+    bandwidth: @bandwidth * @bandwidth,
     header_bytes: u8(2 * (@header_bytes - 1)),
     slow: @slow(@latency * @latency),
     start: @start,

@@ -11,7 +11,7 @@ import ./routes { Routes }
 const word_bytes = 8
 const program_counter_bytes = 2
 
-pub type Bandwidth = u16 where it >= 1  // In bytes a cycle.
+pub type Bandwidth = Int where 1 <= it <= 65_535  // In bytes a cycle.
 
 // A client runs one thread at a time, so a packet names its thread by the client.
 pub type Client = u32

@@ -4,6 +4,7 @@ import ./record { Entry }
 
 pub table LineError | message: Str {
   no_size           | "expected a size, a space and a path"
+  too_large         | "a size can be at most 9223372036854775807"
   padded            | "the path begins with a space: don't pad sizes, or list it as './ name'"
   repeated          | "this path was already listed"
   too_many          | "a catalog can have at most 4,294,967,295 entries"
@@ -21,7 +22,10 @@ pub fn PathReader.new() -> PathReader { PathReader {} }
 pub fn PathReader.add_line(edit self, line: [u8]) {
   if line.is_empty() { return }
   (digits, some(path)) = line.cut(' ') else fail LineError.no_size
-  size = digits.parse_digits(10) else fail LineError.no_size
+  size = digits.parse_digits(10) else {
+    is_number = not digits.is_empty() and digits.all(byte => byte.is_digit())
+    fail if is_number { LineError.too_large } else { LineError.no_size }
+  }
 
   // That could be the size's padding or the start of a name, so it can't just be trimmed.
   if path.starts_with(" ") { fail LineError.padded }

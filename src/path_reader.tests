@@ -15,8 +15,13 @@ test "a folder may be listed late, or never" {
 }
 
 test "a line without a size, and a path that's listed twice, are refused" {
-  expect read_lines([each("a", "12", "-1 a", " a", "9223372036854775808 a")]) fails :no_size
+  expect read_lines([each("a", "12", "-1 a", " a", "9223372036854775808x a")]) fails :no_size
   expect read_lines(["1 a/b", "2 ./a//b"]) fails :repeated
+}
+
+test "the largest size is the largest Int" {
+  expect read_lines(["9223372036854775807 a"]).sizes == [0, Int.max_value()]
+  expect read_lines(["9223372036854775808 a"]) fails :too_large
 }
 
 test "a size of any digits is read as it is, or else refused for being too large" (
