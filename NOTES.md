@@ -1,7 +1,6 @@
 # Notes
 
 ## Open questions
-- **Is a wait the right price for a thread that outruns its own write?** With a slow pair, a migrating thread can write to a far node, and get there first by way of a third node. Taken to the letter, the ticket would then have it read the old word, or have the old write land on top of a newer one. That breaks rules 4 and 7, so the load or the newer write waits at that node, as below. Crossings and bytes are as the ticket says, and so is every run in which this doesn't happen. Holding every thread until its writes had landed would be simpler to build, but would slow runs that don't need it.
 - **Should a list that ends in a CR with no LF be refused too?** That last line has no ending, so its CR is part of its name. But a CR LF list that has lost only its last LF, as in a shell's `$(…)`, looks the same. If that line names a folder, it's read as one more file: `5 a/x\r\n4096 a\r` adds up to 4,101, with exit code 0.
 
 ## Rules that must always hold

@@ -149,5 +149,8 @@ Only tested, partly against two plain versions of the machine that were written 
 - Every run ends, on generated programs that may loop or wait forever. It stops just where the second plain version does.
 - Threads start evenly, and unless they race or have a cache, the traffic doesn't depend on the machine's speed, its slow pairs, its slots or `--threads`.
 - The programs in programs/ give the answers that they promise, on generated trees.
+- If the report says that no thread lost a cycle waiting for a slot, unlimited slots give the same figures, on generated programs and machines.
+- Without `--null`, no line's ending is read as part of a name, on generated lists.
+- Each range that the help or an option's error gives is the one that's accepted.
 - Each option reaches the machine, the same command gives the same report, and the tables and the example above match real runs.
 - The assembler, the layouts, the catalogs and the report, with its rankings and its verdict on whether the runs agree.
