@@ -21,8 +21,6 @@ Each line is a size, one space and a path. With or without `--null`, a path that
 
 A run is stopped once its nodes, taken together, have run more than `--max-stall` instructions in a row with no `return` among them. A load that's run again after a migration counts again. The default is 10,000,000, plus 100 for each entry of the catalog. A sound run can reach that, if its threads are long or very many run at once. Raise it then, as in `--max-stall 1000000000`. `--max-cycles` has no default.
 
-When the report says that every run "left the same memory", it has compared 64-bit checksums, and not the words. A difference in one word always shows, but differences in several can cancel out.
-
 Here is what migrating costs as a share of fetching, with the default settings:
 
 | programs/ | What it shows | Layout | Bytes | Cycles |
@@ -35,6 +33,16 @@ Here is what migrating costs as a share of fetching, with the default settings:
 | usage.asm | The same, with a write at each step | subtrees | 0.25 | 0.55 |
 
 On four cores, all ten runs of list.asm over 10 million entries take about 8 seconds and 2 GB. One layout over 100 million takes 35 seconds and 11 GB. With `--cache 256`, all fifteen runs over 10 million take about 18 seconds and 4 GB, and one layout over 50 million takes 48 seconds and 9 GB.
+
+## Limits
+Each of these can give you an answer that you didn't expect, with exit code 0 and no warning.
+- **An empty directory counts as a file,** because a folder is just an entry that has entries in it.
+- **Paths are taken as they're written.** Only `/` divides a path, so a list with backslashes is one flat folder. `..` is an ordinary name, and the folders above find's starting point are entries too, so run `find .` from the top of the tree that you mean.
+- **Without `--null`, a name that holds a line feed can be read as two files.** That happens if what follows the line feed looks like a size and a path.
+- **A last line that ends in CR with no LF keeps that CR in its name.** So if a CR LF list has lost its last LF, and that line names a folder, it's read as one more file.
+- **The sum that makes the answer wraps,** as a signed 64-bit number. Threads that return 9223372036854775807 and 1 give a negative answer.
+- **Runs that agree may still have raced,** since a race can come out the same way in all of them. To get the answer of threads that don't overlap, use `--threads 1`. When runs do disagree, the report lists each one's answer, and the exit code is still 0.
+- **"Left the same memory" compares 64-bit checksums,** and not the words. A difference in one word always shows, but differences in several can cancel out.
 
 ## The machine
 - **Memory** is 64-bit words. Each catalog entry is a record of six: `size`, `next` (in its folder), `child` (the first), `parent`, and `total` and `spare`, which start at 0. A link is a record's address, or 0. An access that isn't inside one record is a fault.
