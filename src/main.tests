@@ -7,12 +7,22 @@ fn with_tool(scene: fn()) {
   scenarios.run(main, autostart: false, files: [("size.asm", size_source)], scene)
 }
 
+fn printed(output: Str) -> CommandResult { CommandResult { stdout: output } }
+
 fn refused(message: Str) -> CommandResult {
   CommandResult { exit_code: 2, stderr: "roam: {message}\n" }
 }
 
 fn stopped(message: Str) -> CommandResult {
   CommandResult { exit_code: 1, stderr: "roam: {message}\n" }
+}
+
+// Runs a program over a listed catalog, striped.
+fn expect_run(source: Str, list: Str, options: Str, expected: CommandResult) {
+  with_tool(() => {
+    write_file("p.asm", source)
+    expect run_command("run p.asm --catalog - --layout striped {options}", input: list) == expected
+  })
 }
 
 test "assembly and its bytes have the same listing" with scenarios {
@@ -24,9 +34,9 @@ test "assembly and its bytes have the same listing" with scenarios {
 
     """
   with_tool(() => {
-    expect run_command("show size.asm") == CommandResult { stdout: expected }
+    expect run_command("show size.asm") == printed(expected)
     expect run_command("assemble size.asm -o size.bin") == CommandResult {}
-    expect run_command("show size.bin") == CommandResult { stdout: expected }
+    expect run_command("show size.bin") == printed(expected)
   })
 }
 
@@ -74,7 +84,6 @@ test "a reader that goes away ends the tool with 141" with scenarios {
 
 // Striped over two nodes, the root and its second file are on node 0, and its first is on node 1.
 const tiny_run = "--entries 3 --nodes 2 --layout striped"
-const listed_run = "--catalog - --nodes 2 --layout striped"
 const hop_source = """
   .each folder
   load r1, [r0 + child]
@@ -109,7 +118,7 @@ test "a run prints its report" with scenarios {
     """
   with_tool(() => {
     write_file("hop.asm", hop_source)
-    expect run_command("run hop.asm {tiny_run}") == CommandResult { stdout: expected }
+    expect run_command("run hop.asm {tiny_run}") == printed(expected)
   })
 }
 
@@ -162,7 +171,7 @@ test "every option reaches the run that's reported" with scenarios {
   with_tool(() => {
     write_file("up.asm", source)
     result = run_command("run up.asm {options}")
-    expect result == CommandResult { stdout: report.report(workload, hardware, comparisons) }
+    expect result == printed(report.report(workload, hardware, comparisons))
     expect result.stdout.contains("\n11 at a time, on 3 nodes with 2 slots each\n")
   })
 }
@@ -196,6 +205,36 @@ test "threads that start at their entries read them without any traffic" with sc
   })
 }
 
+fn refused_as_empty() -> CommandResult { refused("the catalog is empty") }
+
+fn refused_for_null() -> CommandResult {
+  refused("the catalog holds a NUL byte: give --null if its lines end in one")
+}
+
+fn refused_as_cut_short() -> CommandResult {
+  refused("the catalog's last line doesn't end in a NUL byte")
+}
+
+fn refused_at(line: Int, reason: Str) -> CommandResult {
+  refused("line {line} of the catalog: {reason}")
+}
+
+fn malformed_at(line: Int) -> CommandResult {
+  refused_at(line, "expected a size, a space and a path")
+}
+
+fn padded_at(line: Int) -> CommandResult {
+  refused_at(line, "the path begins with a space: don't pad sizes, or list it as './ name'")
+}
+
+fn mixed_at(line: Int) -> CommandResult {
+  refused_at(
+    line,
+    "some lines end in CR LF and others in LF alone: "
+      + "end them all alike, or use --null to list a name that ends in CR",
+  )
+}
+
 test "a catalog can come from a file or from standard input" with scenarios {
   lines = "4096 .\n4096 ./a\n1000 ./a/x\n234 ./y\n"
   with_tool(() => {
@@ -215,13 +254,6 @@ test "a name that ends in a carriage return needs --null, and then keeps it" wit
     report = run_command("{folders_run} --null", input: lines.replace("\n", "\u{0}")).stdout
     expect report.contains("a catalog of 3 entries\n") and report.contains("the answer 3,")
   })
-}
-
-fn mixed_at(line: Int) -> CommandResult {
-  refused(
-    "line {line} of the catalog: some lines end in CR LF and others in LF alone: "
-      + "end them all alike, or use --null to list a name that ends in CR"
-  )
 }
 
 test "a list that mixes line endings is refused, whichever comes first" with scenarios {
@@ -270,18 +302,11 @@ test "with --null, a name may hold a line feed or a carriage return" with scenar
     Every run gave the answer 15, and left the same memory.
 
     """
-  with_tool(() => {
-    expect run_command("run size.asm {listed_run} --null", input: null_list)
-      == CommandResult { stdout: expected }
-  })
+  expect_run(size_source, null_list, "--nodes 2 --null", printed(expected))
 }
 
-const has_null = "the catalog holds a NUL byte: give --null if its lines end in one"
-
 test "without --null, find's list of lines that end in NUL is refused" with scenarios {
-  with_tool(() => {
-    expect run_command("run size.asm {listed_run}", input: null_list) == refused(has_null)
-  })
+  expect_run(size_source, null_list, "--nodes 2", refused_for_null())
 }
 
 // What a name may have in it that a reader of lines or paths could take for something else.
@@ -339,7 +364,7 @@ fn report_on(tree: Catalog) -> CommandResult {
   }.hardware()
 
   comparisons = comparison.compare(workload, hardware, [:folders])
-  CommandResult { stdout: report.report(workload, hardware, comparisons) }
+  printed(report.report(workload, hardware, comparisons))
 }
 
 fn mark_if(has_mark: Bool) -> Str {
@@ -388,15 +413,15 @@ fn expect_rows(rows: [Row], has_mark: Bool, ends_last_line: Bool) {
   expected = if endings.first_where(line => line.1 != endings[0].1) is some((line, _)) {
     mixed_at(line)
   } else if rows.find_where(row => row.content == :malformed) is some(index) {
-    refused("line {index + 1} of the catalog: expected a size, a space and a path")
+    malformed_at(index + 1)
   } else if tree.count() == 1 {
-    refused(is_empty)
+    refused_as_empty()
   } else {
     report_on(tree)
   }
 
   expect run_command(folders_run, input: list) == expected
-  expect run_command(folders_run, input: "{list}\u{0}") == refused(has_null)
+  expect run_command(folders_run, input: "{list}\u{0}") == refused_for_null()
 }
 
 test "however each line ends, no ending is read as part of a name" (
@@ -424,8 +449,7 @@ test "with --null, any tree reads back whatever its names, and no line is read i
   with_tool(() => {
     expect run_command("{folders_run} --null", input: list) == expected
     expect run_command("{folders_run} --null", input: "{list}\u{0}") == expected
-    expect run_command("{folders_run} --null", input: cut)
-      == refused("the catalog's last line doesn't end in a NUL byte")
+    expect run_command("{folders_run} --null", input: cut) == refused_as_cut_short()
   })
 }
 
@@ -441,16 +465,12 @@ test "without --null, any list that holds a NUL is refused for that, whatever el
     + "\u{0}"
     + after.map(piece => piece.text).join("")
   with_tool(() => {
-    expect run_command(folders_run, input: list) == refused(has_null)
+    expect run_command(folders_run, input: list) == refused_for_null()
   })
 }
 
-const is_empty = "the catalog is empty"
-
 test "the list from a find that failed is refused" with scenarios {
-  with_tool(() => {
-    expect run_command("run size.asm --catalog - --layout striped", input: "") == refused(is_empty)
-  })
+  expect_run(size_source, "", "", refused_as_empty())
 }
 
 test "any list of empty lines is refused, and is fine once it has the root" (
@@ -469,7 +489,7 @@ test "any list of empty lines is refused, and is fine once it has the root" (
   root = if has_nulls { "0 .\u{0}" } else { "0 .\r\n" }
   expected = report_on(Catalog())
   with_tool(() => {
-    expect run_command(command, input: list) == refused(is_empty)
+    expect run_command(command, input: list) == refused_as_empty()
     expect run_command(command, input: list + root) == expected
   })
 }
@@ -477,22 +497,14 @@ test "any list of empty lines is refused, and is fine once it has the root" (
 test "a catalog that can't be used is refused with the reason" with scenarios {
   with_tool(() => {
     expect run_command("run size.asm --catalog x") == refused("x: no such file or folder")
-    expect run_command("run size.asm --catalog -", input: "1 a\nb\n")
-      == refused("line 2 of the catalog: expected a size, a space and a path")
+    expect run_command("run size.asm --catalog -", input: "1 a\nb\n") == malformed_at(2)
     expect run_command("run size.asm --catalog - --entries 5").exit_code == 2
     expect run_command("run size.asm --null") == refused("--null needs --catalog (see --help)")
     expect run_command("run size.asm --catalog - --null", input: "1 a\nb\u{0}c\u{0}")
-      == refused("line 2 of the catalog: expected a size, a space and a path")
+      == malformed_at(2)
     expect run_command("run size.asm --catalog - --null", input: "1 a\n2 b\n")
-      == refused("the catalog's last line doesn't end in a NUL byte")
+      == refused_as_cut_short()
   })
-}
-
-fn padded_at(line: Int) -> CommandResult {
-  refused(
-    "line {line} of the catalog: the path begins with a space: "
-      + "don't pad sizes, or list it as './ name'"
-  )
 }
 
 test "a list whose sizes are padded is refused, with or without --null" with scenarios {
@@ -519,7 +531,7 @@ test "sizes in a column of any width give the right tree, or the first line that
     list.add("{column} {path}\u{0}")
     if refusal is not none { continue }
     if column.starts_with(" ") {
-      refusal = refused("line {index + 1} of the catalog: expected a size, a space and a path")
+      refusal = malformed_at(index + 1)
     } else if column != size or path.starts_with(" ") {
       refusal = padded_at(index + 1)
     }
@@ -576,36 +588,30 @@ test "threads that run one at a time don't race" with scenarios {
     Every run gave the answer 15, and left the same memory.
 
     """
-  with_tool(() => {
-    write_file("count.asm", source)
-    expect run_command("run count.asm {listed_run} --threads 1", input: "1 a\n1 b\n1 c\n1 d\n1 e\n")
-      == CommandResult { stdout: expected }
-  })
+  list = "1 a\n1 b\n1 c\n1 d\n1 e\n"
+  expect_run(source, list, "--nodes 2 --threads 1", printed(expected))
 }
 
 test "a thread whose write is still on its way is one of the threads left" with scenarios {
-  with_tool(() => {
-    write_file("send.asm", ".each folder\nset r1, 12\nstore [r1 + total], r1\nreturn 0\n")
-    expect run_command("run send.asm {listed_run} --max-cycles 50", input: "1 a\n")
-      == stopped("the striped layout's migrate run reached --max-cycles with 1 thread left")
-  })
+  source = ".each folder\nset r1, 12\nstore [r1 + total], r1\nreturn 0\n"
+  message = "the striped layout's migrate run reached --max-cycles with 1 thread left"
+  expect_run(source, "1 a\n", "--nodes 2 --max-cycles 50", stopped(message))
 }
 
 test "a fault names its instruction and its thread" with scenarios {
-  message = "roam: instruction 1 (load r1, [r1 + next]), in the thread for entry 0: "
-    + "the access at address 1 isn't inside one record\n"
+  message = "instruction 1 (load r1, [r1 + next]), in the thread for entry 0: "
+    + "the access at address 1 isn't inside one record"
   with_tool(() => {
     write_file("null.asm", ".each folder\nload r1, [r0 + parent]\nload r1, [r1 + next]\nreturn 0")
-    expect run_command("run null.asm {tiny_run}") == CommandResult { exit_code: 1, stderr: message }
+    expect run_command("run null.asm {tiny_run}") == stopped(message)
   })
 }
 
 test "an endless program stops at --max-cycles" with scenarios {
-  message = "roam: the striped layout's migrate run reached --max-cycles with 2 threads left\n"
+  message = "the striped layout's migrate run reached --max-cycles with 2 threads left"
   with_tool(() => {
     write_file("spin.asm", ".each file\nagain: jump again")
-    expect run_command("run spin.asm {tiny_run} --max-cycles 500")
-      == CommandResult { exit_code: 1, stderr: message }
+    expect run_command("run spin.asm {tiny_run} --max-cycles 500") == stopped(message)
   })
 }
 
@@ -631,24 +637,21 @@ test "the nodes together may run --max-stall instructions with no return, and no
     Every run gave the answer 24, and left the same memory.
 
     """
-  with_tool(() => {
-    write_file("add.asm", ".each file\nset r1, 3\nadd r1, r1, 4\nadd r1, r1, 5\nreturn r1\n")
-    expect run_command("run add.asm {listed_run} --max-stall 6", input: "1 a\n2 b\n")
-      == CommandResult { stdout: expected }
-    expect run_command("run add.asm {listed_run} --max-stall 5", input: "1 a\n2 b\n")
-      == stopped("the striped layout's migrate run reached --max-stall with 2 threads left")
-  })
+  source = ".each file\nset r1, 3\nadd r1, r1, 4\nadd r1, r1, 5\nreturn r1\n"
+  message = "the striped layout's migrate run reached --max-stall with 2 threads left"
+  expect_run(source, "1 a\n2 b\n", "--nodes 2 --max-stall 6", printed(expected))
+  expect_run(source, "1 a\n2 b\n", "--nodes 2 --max-stall 5", stopped(message))
 }
 
 test "if several runs fail, the message is that of the first in the report's order" with scenarios {
   with_tool(() => {
     // A migrating thread runs its first load twice, so it stalls before it gets to the fault.
-    write_file("late.asm", ".each folder\nload r1, [r0 + 6]\nload r1, [r2]\nreturn 0")
-    expect run_command("run late.asm {tiny_run} --layout blocked --max-stall 1")
+    write_file("stray.asm", ".each folder\nload r1, [r0 + 6]\nload r1, [r2]\nreturn 0")
+    expect run_command("run stray.asm {tiny_run} --layout blocked --max-stall 1")
       == stopped("the striped layout's migrate run reached --max-stall with 1 thread left")
 
     // A fetching thread takes longer to get to the fault, so it reaches --max-cycles.
-    expect run_command("run late.asm {tiny_run} --max-cycles 150").stderr.contains("address 0")
+    expect run_command("run stray.asm {tiny_run} --max-cycles 150").stderr.contains("address 0")
 
     write_file("spin.asm", ".each file\nagain: jump again")
     expect run_command("run spin.asm --entries 2 --layout subtrees --layout blocked --max-stall 9")
@@ -730,7 +733,7 @@ test "any number that an option refuses gets its true range, and the help gives 
 test "the error for a size that's too large gives its line and the largest size" with scenarios {
   with_tool(() => {
     expect run_command(folders_run, input: "1 a\n9223372036854775808 b\n")
-      == refused("line 2 of the catalog: a size can be at most 9223372036854775807")
+      == refused_at(2, "a size can be at most 9223372036854775807")
   })
 }
 
@@ -743,14 +746,6 @@ test "a line has to divide a record, and needs a cache" with scenarios {
 
     expect run_command("run size.asm --line-words 6")
       == refused("--line-words needs --cache (see --help)")
-  })
-}
-
-// Runs a program over a listed catalog, striped.
-fn expect_run(source: Str, list: Str, options: Str, expected: CommandResult) {
-  with_tool(() => {
-    write_file("p.asm", source)
-    expect run_command("run p.asm --catalog - --layout striped {options}", input: list) == expected
   })
 }
 
@@ -778,7 +773,7 @@ const usage_source = """
   """
 
 test "an empty line and a last line with no ending don't make a list mixed" with scenarios {
-  stdout = """
+  expected = """
     2 threads, one for each file in a catalog of 4 entries
     2 at a time, on 2 nodes with 16 slots each
 
@@ -801,7 +796,7 @@ test "an empty line and a last line with no ending don't make a list mixed" with
 
     """
   list = "4096 .\r\n\n4096 ./ a\r\n5 ./ a/x\r\n3 ./y"
-  expect_run(usage_source, list, "--nodes 2", CommandResult { stdout })
+  expect_run(usage_source, list, "--nodes 2", printed(expected))
 }
 
 const barrier_source = """
@@ -815,7 +810,7 @@ const barrier_source = """
   """
 
 test "a thread whose slot is freed in the cycle that it comes has waited for one" with scenarios {
-  stdout = """
+  expected = """
     3 threads, one for each file in a catalog of 4 entries
     2 at a time, on 8 nodes with 1 slot each
 
@@ -840,7 +835,7 @@ test "a thread whose slot is freed in the cycle that it comes has waited for one
   command = "run p.asm --catalog - --layout folders --nodes 8 --threads 2"
   with_tool(() => {
     write_file("p.asm", depth_source)
-    expect run_command("{command} --slots 1", input: "1 a\n2 b\n3 c\n") == CommandResult { stdout }
+    expect run_command("{command} --slots 1", input: "1 a\n2 b\n3 c\n") == printed(expected)
 
     roomy = run_command("{command} --slots 2", input: "1 a\n2 b\n3 c\n").stdout
     expect traffic_rows(roomy)[0] == "migrate 2 52 0 0 84 294"
@@ -849,7 +844,7 @@ test "a thread whose slot is freed in the cycle that it comes has waited for one
 }
 
 test "a cache adds a run to each layout, and a verdict" with scenarios {
-  stdout = """
+  expected = """
     5 threads, one for each file in a catalog of 6 entries
     1 at a time, on 2 nodes with 16 slots each
 
@@ -877,11 +872,11 @@ test "a cache adds a run to each layout, and a verdict" with scenarios {
 
     """
   options = "--nodes 2 --threads 1 --cache 4"
-  expect_run(depth_source, five_files, options, CommandResult { stdout })
+  expect_run(depth_source, five_files, options, printed(expected))
 }
 
 test "a node's threads share its cache, whose lines may be single words" with scenarios {
-  stdout = """
+  expected = """
     10 threads, one for each file in a catalog of 16 entries
     2 at a time, on 2 nodes with 16 slots each
 
@@ -909,7 +904,7 @@ test "a node's threads share its cache, whose lines may be single words" with sc
 
     """
   options = "--nodes 2 --threads 2 --cache 3 --line-words 1"
-  expect_run(depth_source, nested_files, options, CommandResult { stdout })
+  expect_run(depth_source, nested_files, options, printed(expected))
 }
 
 test "loads may span lines, and cached runs are among the crowded nodes" with scenarios {
@@ -925,7 +920,7 @@ test "loads may span lines, and cached runs are among the crowded nodes" with sc
     jne r0, 0, again
     return r1
     """
-  stdout = """
+  expected = """
     10 threads, one for each file in a catalog of 16 entries
     10 at a time, on 4 nodes with 2 slots each
 
@@ -974,7 +969,7 @@ test "loads may span lines, and cached runs are among the crowded nodes" with sc
 
     """
   options = "--layout subtrees --nodes 4 --slots 2 --cache 4 --line-words 2"
-  expect_run(source, nested_files, options, CommandResult { stdout })
+  expect_run(source, nested_files, options, printed(expected))
 }
 
 test "threads that run one at a time never read a stale copy" with scenarios {
@@ -989,7 +984,7 @@ test "threads that run one at a time never read a stale copy" with scenarios {
     store [r1 + total], r2
     done: return r2
     """
-  stdout = """
+  expected = """
     9 threads, one for each file in a catalog of 10 entries
     1 at a time, on 2 nodes with 16 slots each
 
@@ -1018,9 +1013,7 @@ test "threads that run one at a time never read a stale copy" with scenarios {
 
     """
   options = "--nodes 2 --threads 1 --cache 4"
-  expect_run(source, "1 a\n2 b\n3 c\n4 d\n5 e\n6 f\n7 g\n8 h\n9 i\n", options, CommandResult {
-    stdout,
-  })
+  expect_run(source, "1 a\n2 b\n3 c\n4 d\n5 e\n6 f\n7 g\n8 h\n9 i\n", options, printed(expected))
 }
 
 test "a reply that was asked for before its node's write doesn't hide that write" with scenarios {
@@ -1037,7 +1030,7 @@ test "a reply that was asked for before its node's write doesn't hide that write
     load r2, [r4 + total]
     return r2
     """
-  stdout = """
+  expected = """
     3 threads, one for each file in a catalog of 4 entries
     3 at a time, on 2 nodes with 16 slots each
 
@@ -1063,11 +1056,11 @@ test "a reply that was asked for before its node's write doesn't hide that write
 
     """
   options = "--nodes 2 --start local --cache 4"
-  expect_run(source, "7 a\n2 b\n3 c\n", options, CommandResult { stdout })
+  expect_run(source, "7 a\n2 b\n3 c\n", options, printed(expected))
 }
 
 test "threads that wait on a cached word get to see it change" with scenarios {
-  stdout = """
+  expected = """
     4 threads, one for each file in a catalog of 5 entries
     4 at a time, on 3 nodes with 16 slots each
 
@@ -1095,7 +1088,7 @@ test "threads that wait on a cached word get to see it change" with scenarios {
 
     """
   options = "--nodes 3 --latency 10 --cache 1000000000"
-  expect_run(barrier_source, "1 a\n2 b\n3 c\n4 d\n", options, CommandResult { stdout })
+  expect_run(barrier_source, "1 a\n2 b\n3 c\n4 d\n", options, printed(expected))
 }
 
 test "a cached run that's stopped is named" with scenarios {
@@ -1149,7 +1142,7 @@ test "the slowest pair's two crossings take a million cycles each" with scenario
 }
 
 test "a slow pair's packets take the slow latency, in both directions" with scenarios {
-  stdout = """
+  expected = """
     1 thread, one for each file in a catalog of 2 entries
     1 at a time, on 3 nodes with 16 slots each
 
@@ -1172,11 +1165,11 @@ test "a slow pair's packets take the slow latency, in both directions" with scen
 
     """
   options = "--nodes 3 --slow-pair 0,1 --slow-latency 1000"
-  expect_run(depth_source, "1 a\n", options, CommandResult { stdout })
+  expect_run(depth_source, "1 a\n", options, printed(expected))
 }
 
 test "several pairs may be slow, named in either order or twice" with scenarios {
-  stdout = """
+  expected = """
     10 threads, one for each file in a catalog of 16 entries
     10 at a time, on 4 nodes with 1 slot each
 
@@ -1217,7 +1210,7 @@ test "several pairs may be slow, named in either order or twice" with scenarios 
     """
   options = "--layout subtrees --nodes 4 --slots 1 --latency 10 "
     + "--slow-pair 2,0 --slow-pair 1,3 --slow-pair 0,2 --slow-latency 31"
-  expect_run(depth_source, nested_files, options, CommandResult { stdout })
+  expect_run(depth_source, nested_files, options, printed(expected))
 }
 
 test "a thread is finished only when its slow write has landed" with scenarios {
@@ -1227,7 +1220,7 @@ test "a thread is finished only when its slow write has landed" with scenarios {
     tally [r4 + total], r1
     return r1
     """
-  stdout = """
+  expected = """
     5 threads, one for each file in a catalog of 6 entries
     1 at a time, on 3 nodes with 16 slots each
 
@@ -1248,7 +1241,7 @@ test "a thread is finished only when its slow write has landed" with scenarios {
 
     """
   options = "--nodes 3 --threads 1 --start local --slow-pair 0,2 --slow-latency 500"
-  expect_run(source, five_files, options, CommandResult { stdout })
+  expect_run(source, five_files, options, printed(expected))
 }
 
 test "a thread doesn't wait for a slow write before it migrates elsewhere" with scenarios {
@@ -1260,7 +1253,7 @@ test "a thread doesn't wait for a slow write before it migrates elsewhere" with 
     load r1, [r2 + size]
     done: return r1
     """
-  stdout = """
+  expected = """
     2 threads, one for each file in a catalog of 3 entries
     1 at a time, on 3 nodes with 16 slots each
 
@@ -1281,11 +1274,11 @@ test "a thread doesn't wait for a slow write before it migrates elsewhere" with 
 
     """
   options = "--nodes 3 --threads 1 --start local --slow-pair 0,1 --slow-latency 1000"
-  expect_run(source, "1 a\n2 b\n", options, CommandResult { stdout })
+  expect_run(source, "1 a\n2 b\n", options, printed(expected))
 }
 
 test "a cached run's packets are slow between a slow pair too" with scenarios {
-  stdout = """
+  expected = """
     4 threads, one for each file in a catalog of 5 entries
     4 at a time, on 3 nodes with 16 slots each
 
@@ -1313,11 +1306,11 @@ test "a cached run's packets are slow between a slow pair too" with scenarios {
 
     """
   options = "--nodes 3 --latency 10 --cache 8 --slow-pair 0,1 --slow-latency 25"
-  expect_run(barrier_source, "1 a\n2 b\n3 c\n4 d\n", options, CommandResult { stdout })
+  expect_run(barrier_source, "1 a\n2 b\n3 c\n4 d\n", options, printed(expected))
 }
 
 test "a slow pair at the usual latency gives the report of no slow pair" with scenarios {
-  stdout = """
+  expected = """
     10 threads, one for each file in a catalog of 16 entries
     10 at a time, on 4 nodes with 1 slot each
 
@@ -1347,8 +1340,6 @@ test "a slow pair at the usual latency gives the report of no slow pair" with sc
 
     """
   options = "--nodes 4 --slots 1 --latency 10 --slow-pair 0,3 --slow-latency 10"
-  expect_run(depth_source, nested_files, options, CommandResult { stdout })
-  expect_run(depth_source, nested_files, "--nodes 4 --slots 1 --latency 10", CommandResult {
-    stdout,
-  })
+  expect_run(depth_source, nested_files, options, printed(expected))
+  expect_run(depth_source, nested_files, "--nodes 4 --slots 1 --latency 10", printed(expected))
 }
