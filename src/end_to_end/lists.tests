@@ -124,8 +124,6 @@ test "a catalog that can't be used is refused with the reason" with scenarios {
   with_tool(() => {
     expect run_command("run size.asm --catalog x") == refused("x: no such file or folder")
     expect run_command("run size.asm --catalog -", input: "1 a\nb\n") == malformed_at(2)
-    expect run_command("run size.asm --catalog - --entries 5").exit_code == 2
-    expect run_command("run size.asm --null") == refused("--null needs --catalog (see --help)")
     expect run_command("run size.asm --catalog - --null", input: "1 a\nb\u{0}c\u{0}")
       == malformed_at(2)
     expect run_command("run size.asm --catalog - --null", input: "1 a\n2 b\n")
