@@ -4,11 +4,11 @@ import ./catalog { Catalog }
 import ./machine { Hardware }
 import ./workload { Workload }
 
-const depth: [u8] = embed "../programs/depth.asm"
-const largest: [u8] = embed "../programs/largest.asm"
-const list: [u8] = embed "../programs/list.asm"
-const spread: [u8] = embed "../programs/spread.asm"
-const usage: [u8] = embed "../programs/usage.asm"
+pub const depth: Str = embed "../programs/depth.asm"
+const largest: Str = embed "../programs/largest.asm"
+const list: Str = embed "../programs/list.asm"
+const spread: Str = embed "../programs/spread.asm"
+const usage: Str = embed "../programs/usage.asm"
 
 const hardware = Hardware {
   nodes: 3,
@@ -20,8 +20,8 @@ const hardware = Hardware {
   header_bytes: 8,
 }
 
-fn answer(source: [u8], tree: Catalog) -> Int {
-  workload = Workload(assembly.assemble(source.utf8_lossy()), tree, seed: 1)
+fn answer(source: Str, tree: Catalog) -> Int {
+  workload = Workload(assembly.assemble(source), tree, seed: 1)
   machine.run(workload, hardware, :striped, :migrate).answer
 }
 
