@@ -1,21 +1,22 @@
-// These tests run the real main on a simulated machine.
-import server/scenarios { CommandResult, run_command, start_command, write_file }
-import ./samples
+// Runs the real main on a simulated machine, for the tests in end_to_end/.
+import server/scenarios { CommandResult, run_command, write_file }
+
+// Inputs that several files use
 
 pub const size_source = ".each file\nload r1, [r0 + size]\nreturn r1\n"
 
+pub const five_files = "1 a\n2 b\n3 c\n4 d\n5 e\n"
+
+pub const nested_files =
+  "1 a/x\n2 a/y\n3 a/b/x\n4 a/b/y\n5 a/b/z\n6 c/x\n7 c/y\n8 c/d/e/x\n9 c/d/e/y\n10 x\n"
+
+// Striped over two nodes, the root and its second file are on node 0, and its first is on node 1.
+pub const tiny_run = "--entries 3 --nodes 2 --layout striped"
+
+// Running the command
+
 pub fn with_tool(scene: fn()) {
   scenarios.run(main, autostart: false, files: [("size.asm", size_source)], scene)
-}
-
-pub fn printed(output: Str) -> CommandResult { CommandResult { stdout: output } }
-
-pub fn refused(message: Str) -> CommandResult {
-  CommandResult { exit_code: 2, stderr: "roam: {message}\n" }
-}
-
-pub fn stopped(message: Str) -> CommandResult {
-  CommandResult { exit_code: 1, stderr: "roam: {message}\n" }
 }
 
 // Runs a program over a listed catalog, striped.
@@ -42,234 +43,19 @@ pub fn default_hardware() -> Hardware {
   }.hardware()
 }
 
-test "assembly and its bytes have the same listing" with scenarios {
-  expected = """
-    .each file
-    at  bytes             instruction           live registers
-     0  3010010000000000  load r1, [r0 + size]  r0
-     1  f000000001000000  return r1             r1
+// What it answers
 
-    """
-  with_tool(() => {
-    expect run_command("show size.asm") == printed(expected)
-    expect run_command("assemble size.asm -o size.bin") == CommandResult {}
-    expect run_command("show size.bin") == printed(expected)
-  })
+pub fn printed(output: Str) -> CommandResult { CommandResult { stdout: output } }
+
+pub fn stopped(message: Str) -> CommandResult {
+  CommandResult { exit_code: 1, stderr: "roam: {message}\n" }
 }
 
-test "a program that can't be read is refused with the reason" with scenarios {
-  with_tool(() => {
-    write_file("typo.asm", ".each file\nretrun 0\n")
-    write_file("zero.bin", concat([[u8(0xff)], "roam", [u8(0), 1], [u8(0); 9]]))
-    expect run_command("show x") == refused("x: no such file or folder")
-    expect run_command("show typo.asm")
-      == refused("typo.asm:2: expected an instruction, but found 'retrun'")
-    expect run_command("show zero.bin")
-      == refused("zero.bin: instruction 0: these bytes aren't an instruction")
-  })
+pub fn refused(message: Str) -> CommandResult {
+  CommandResult { exit_code: 2, stderr: "roam: {message}\n" }
 }
-
-test "a target with a sign is refused in every kind of jump" with scenarios {
-  jump = each("jump", "jeq r1, 1,", "jne r1, 1,", "jlt r1, 1,", "jge r1, -1,")
-  with_tool(() => {
-    for target in ["+3", "+0", "-0", "-1", "+ 3", "+end"] {
-      source = ".each entry\nset r1, 1\n{jump} {target}\nset r1, 2\nreturn r1\nend: return 9\n"
-      write_file("p.asm", source)
-      for command in ["run p.asm --entries 2", "show p.asm", "assemble p.asm -o p.bin"] {
-        expect run_command(command)
-          == refused("p.asm:3: expected a label or an index with no sign, but found '{target}'")
-      }
-    }
-  })
-}
-
-test "assembling never overwrites the source, and says if it can't save" with scenarios {
-  with_tool(() => {
-    expect run_command("assemble size.asm -o ./size.asm")
-      == refused("--out would overwrite the program")
-    expect run_command("assemble size.asm -o no/folder").exit_code == 3
-  })
-}
-
-test "a reader that goes away ends the tool with 141" with scenarios {
-  with_tool(() => {
-    process = start_command("show size.asm")
-    process.close_output()
-    expect process.wait_for_exit(1m) == 141
-  })
-}
-
-// Striped over two nodes, the root and its second file are on node 0, and its first is on node 1.
-pub const tiny_run = "--entries 3 --nodes 2 --layout striped"
 
 // Returns the first row that the report has for each strategy, as words.
 pub fn traffic_rows(report: Str) -> List<Text> {
   report.lines()[5..7].map(line => line.words().list()[1..].join(" "))
-}
-
-test "a crowded node is reported" with scenarios {
-  expected = """
-    layout   strategy  node  visits  had to wait  longest queue  mean wait
-    striped  migrate      0       4            3              3         42
-    striped  fetch        0       4            3              3         42
-    """
-  with_tool(() => {
-    result = run_command("run size.asm --entries 5 --nodes 1 --slots 1 --layout striped")
-    expect result.stdout.contains(expected)
-  })
-}
-
-test "a race between threads is pointed out" with scenarios {
-  with_tool(() => {
-    write_file("race.asm", ".each file\nload r1, [r2 + 10]\nstore [r2 + 10], r0\nreturn r1")
-    expect run_command("run race.asm --entries 200").stdout.contains("The runs disagree")
-  })
-}
-
-test "a race that only shows in memory is pointed out too" with scenarios {
-  with_tool(() => {
-    write_file("race.asm", ".each file\nload r1, [r0]\nstore [r2 + 10], r0\nreturn 0")
-    expect run_command("run race.asm --entries 200").stdout.contains("The runs disagree")
-  })
-}
-
-test "threads that run one at a time don't race" with scenarios {
-  source = """
-    .each file
-    load r1, [r0 + parent]
-    load r2, [r1 + total]
-    add r2, r2, 1
-    store [r1 + total], r2
-    return r2
-    """
-  expected = """
-    5 threads, one for each file in a catalog of 6 entries
-    1 at a time, on 2 nodes with 16 slots each
-
-    Traffic
-    layout   strategy  migrations  bytes carried  fetches  writes  all bytes  cycles
-    striped  migrate            6            108        0       0        140   1,027
-    striped  fetch              0              0        5       2        208   1,425
-
-    Migrating against fetching (below 1, migrating wins)
-    layout   bytes  cycles
-    striped   0.67    0.72
-
-    No thread lost a cycle waiting for a slot.
-
-    Loads that most often send a thread straight back where it came from
-    layout   load                      migrations  bounces  share
-    striped  1: load r2, [r1 + total]           3        2    67%
-
-    Every run gave the answer 15, and left the same memory.
-
-    """
-  list = "1 a\n1 b\n1 c\n1 d\n1 e\n"
-  expect_run(source, list, "--nodes 2 --threads 1", printed(expected))
-}
-
-test "a thread whose write is still on its way is one of the threads left" with scenarios {
-  source = ".each folder\nset r1, 12\nstore [r1 + total], r1\nreturn 0\n"
-  message = "the striped layout's migrate run reached --max-cycles with 1 thread left"
-  expect_run(source, "1 a\n", "--nodes 2 --max-cycles 50", stopped(message))
-}
-
-test "a fault names its instruction and its thread" with scenarios {
-  message = "instruction 1 (load r1, [r1 + next]), in the thread for entry 0: "
-    + "the access at address 1 isn't inside one record"
-  with_tool(() => {
-    write_file("null.asm", ".each folder\nload r1, [r0 + parent]\nload r1, [r1 + next]\nreturn 0")
-    expect run_command("run null.asm {tiny_run}") == stopped(message)
-  })
-}
-
-test "an endless program stops at --max-cycles" with scenarios {
-  message = "the striped layout's migrate run reached --max-cycles with 2 threads left"
-  with_tool(() => {
-    write_file("spin.asm", ".each file\nagain: jump again")
-    expect run_command("run spin.asm {tiny_run} --max-cycles 500") == stopped(message)
-  })
-}
-
-test "the nodes together may run --max-stall instructions with no return, and no more"
-    with scenarios {
-  expected = """
-    2 threads, one for each file in a catalog of 3 entries
-    2 at a time, on 2 nodes with 16 slots each
-
-    Traffic
-    layout   strategy  migrations  bytes carried  fetches  writes  all bytes  cycles
-    striped  migrate            0              0        0       0          0       4
-    striped  fetch              0              0        0       0          0       4
-
-    Migrating against fetching (below 1, migrating wins)
-    layout   bytes  cycles
-    striped      -    1.00
-
-    No thread lost a cycle waiting for a slot.
-
-    No load bounced.
-
-    Every run gave the answer 24, and left the same memory.
-
-    """
-  source = ".each file\nset r1, 3\nadd r1, r1, 4\nadd r1, r1, 5\nreturn r1\n"
-  message = "the striped layout's migrate run reached --max-stall with 2 threads left"
-  expect_run(source, "1 a\n2 b\n", "--nodes 2 --max-stall 6", printed(expected))
-  expect_run(source, "1 a\n2 b\n", "--nodes 2 --max-stall 5", stopped(message))
-}
-
-test "if several runs fail, the message is that of the first in the report's order" with scenarios {
-  with_tool(() => {
-    // A migrating thread runs its first load twice, so it stalls before it gets to the fault.
-    write_file("stray.asm", ".each folder\nload r1, [r0 + 6]\nload r1, [r2]\nreturn 0")
-    expect run_command("run stray.asm {tiny_run} --layout blocked --max-stall 1")
-      == stopped("the striped layout's migrate run reached --max-stall with 1 thread left")
-
-    // A fetching thread takes longer to get to the fault, so it reaches --max-cycles.
-    expect run_command("run stray.asm {tiny_run} --max-cycles 150").stderr.contains("address 0")
-
-    write_file("spin.asm", ".each file\nagain: jump again")
-    expect run_command("run spin.asm --entries 2 --layout subtrees --layout blocked --max-stall 9")
-      == stopped("the blocked layout's migrate run reached --max-stall with 1 thread left")
-  })
-}
-
-pub const five_files = "1 a\n2 b\n3 c\n4 d\n5 e\n"
-
-pub const nested_files =
-  "1 a/x\n2 a/y\n3 a/b/x\n4 a/b/y\n5 a/b/z\n6 c/x\n7 c/y\n8 c/d/e/x\n9 c/d/e/y\n10 x\n"
-
-test "a thread whose slot is freed in the cycle that it comes has waited for one" with scenarios {
-  expected = """
-    3 threads, one for each file in a catalog of 4 entries
-    2 at a time, on 8 nodes with 1 slot each
-
-    Traffic
-    layout   strategy  migrations  bytes carried  fetches  writes  all bytes  cycles
-    folders  migrate            2             52        0       0         84     295
-    folders  fetch              0              0        4       0        128     494
-
-    Migrating against fetching (below 1, migrating wins)
-    layout   bytes  cycles
-    folders   0.66    0.60
-
-    Crowded nodes, where threads spent the most cycles waiting for a slot
-    layout   strategy  node  visits  had to wait  longest queue  mean wait
-    folders  migrate      0       3            1              1          1
-
-    No load bounced.
-
-    Every run gave the answer 3, and left the same memory.
-
-    """
-  command = "run p.asm --catalog - --layout folders --nodes 8 --threads 2"
-  with_tool(() => {
-    write_file("p.asm", samples.depth)
-    expect run_command("{command} --slots 1", input: "1 a\n2 b\n3 c\n") == printed(expected)
-
-    roomy = run_command("{command} --slots 2", input: "1 a\n2 b\n3 c\n").stdout
-    expect traffic_rows(roomy)[0] == "migrate 2 52 0 0 84 294"
-    expect roomy.contains("No thread lost a cycle waiting for a slot.")
-  })
 }
