@@ -156,6 +156,47 @@ test "any list of empty lines is refused, and is fine once it has the root" (
   })
 }
 
+// Paths
+
+test "a backslash and .. are only names, and so is a CR that ends the list" with scenarios {
+  expected = """
+    4 threads, one for each file in a catalog of 7 entries
+    4 at a time, on 2 nodes with 16 slots each
+
+    Traffic
+    layout   strategy  migrations  bytes carried  fetches  writes  all bytes  cycles
+    striped  migrate            3             54        0       0        102     227
+    striped  fetch              0              0        3       0         96     225
+
+    Migrating against fetching (below 1, migrating wins)
+    layout   bytes  cycles
+    striped   1.06    1.01
+
+    No thread lost a cycle waiting for a slot.
+
+    No load bounced.
+
+    Every run gave the answer 4,122, and left the same memory.
+
+    """
+  options = "--nodes 2"
+  expect_run(size_source, "5 a/x\r\n1 a/../y\r\n20 b\\z\r\n4096 a\r", options, printed(expected))
+}
+
+test "an empty directory counts as a file" with scenarios {
+  with_tool(() => {
+    expect run_command(folders_run, input: "4096 .\n4096 ./empty\n5 ./x\n").stdout
+      .contains("the answer 4,101,")
+  })
+}
+
+test "the folders above find's starting point are entries too" with scenarios {
+  with_tool(() => {
+    expect run_command(folders_run, input: "4096 /a/b/top\n5 /a/b/top/x\n").stdout
+      .contains("a catalog of 5 entries\n")
+  })
+}
+
 // Sizes
 
 test "a list whose sizes are padded is refused, with or without --null" with scenarios {
@@ -346,6 +387,12 @@ test "with --null, a name may hold a line feed or a carriage return" with scenar
 
     """
   expect_run(size_source, null_list, "--nodes 2 --null", printed(expected))
+}
+
+test "without --null, a name that holds a line feed can be read as two files" with scenarios {
+  with_tool(() => {
+    expect run_command(folders_run, input: "1 Chapter\n12 notes\n").stdout.starts_with("2 threads,")
+  })
 }
 
 test "without --null, find's list of lines that end in NUL is refused" with scenarios {

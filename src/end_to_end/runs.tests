@@ -1,7 +1,36 @@
-// What the command says of runs that are crowded, that race or that fail.
+// What the command says of a run's answer, its crowding, its races and its failures.
 import server/scenarios { run_command, write_file }
-import ../main { expect_run, printed, stopped, tiny_run, traffic_rows, with_tool }
+import ../main {
+  expect_run, five_files, printed, size_source, stopped, tiny_run, traffic_rows, with_tool,
+}
 import ../samples
+
+// Answers
+
+test "the sum that makes the answer wraps" with scenarios {
+  expected = """
+    3 threads, one for each file in a catalog of 4 entries
+    3 at a time, on 2 nodes with 16 slots each
+
+    Traffic
+    layout   strategy  migrations  bytes carried  fetches  writes  all bytes  cycles
+    striped  migrate            3             30        0       0         54     217
+    striped  fetch              0              0        3       0         48     215
+
+    Migrating against fetching (below 1, migrating wins)
+    layout   bytes  cycles
+    striped   1.13    1.01
+
+    No thread lost a cycle waiting for a slot.
+
+    No load bounced.
+
+    Every run gave the answer -9,223,372,036,854,775,808, and left the same memory.
+
+    """
+  options = "--nodes 2 --bandwidth 3 --header-bytes 0 --memory-latency 7"
+  expect_run(size_source, "9223372036854775807 a\n1 b\n0 c\n", options, printed(expected))
+}
 
 // Crowding
 
@@ -67,15 +96,56 @@ test "a race that only shows in memory is pointed out too" with scenarios {
   })
 }
 
-test "threads that run one at a time don't race" with scenarios {
-  source = """
-    .each file
-    load r1, [r0 + parent]
-    load r2, [r1 + total]
-    add r2, r2, 1
-    store [r1 + total], r2
-    return r2
+// Each file's thread adds 1 to its folder's total, by a load and a store, and returns the new
+// total.
+const count_source = """
+  .each file
+  load r1, [r0 + parent]
+  load r2, [r1 + total]
+  add r2, r2, 1
+  store [r1 + total], r2
+  return r2
+  """
+
+test "runs that disagree are listed with their answers, and the exit code is 0" with scenarios {
+  expected = """
+    5 threads, one for each file in a catalog of 6 entries
+    5 at a time, on 2 nodes with 16 slots each
+
+    Traffic
+    layout   strategy  migrations  bytes carried  fetches  writes  all bytes  cycles
+    striped  migrate            6            108        0       0        140     250
+    striped  fetch              0              0        5       2        208     549
+
+    Migrating against fetching (below 1, migrating wins)
+    layout   bytes  cycles
+    striped   0.67    0.46
+
+    No thread lost a cycle waiting for a slot.
+
+    Loads that most often send a thread straight back where it came from
+    layout   load                      migrations  bounces  share
+    striped  1: load r2, [r1 + total]           3        2    67%
+
+    The runs disagree, so this program's threads race
+    layout   strategy  answer   memory checksum
+    striped  migrate       11  6645a9c6b08488ca
+    striped  fetch         10  6645a9c6b08488ca
+
     """
+  options = "--nodes 2"
+  expect_run(count_source, five_files, options, printed(expected))
+}
+
+test "runs that agree may still have raced" with scenarios {
+  with_tool(() => {
+    write_file("p.asm", count_source)
+    expect run_command("run p.asm --catalog - --nodes 1", input: five_files).stdout
+      .contains("Every run gave the answer 5,")
+  })
+}
+
+test "threads that run one at a time don't race" with scenarios {
   expected = """
     5 threads, one for each file in a catalog of 6 entries
     1 at a time, on 2 nodes with 16 slots each
@@ -99,7 +169,7 @@ test "threads that run one at a time don't race" with scenarios {
 
     """
   list = "1 a\n1 b\n1 c\n1 d\n1 e\n"
-  expect_run(source, list, "--nodes 2 --threads 1", printed(expected))
+  expect_run(count_source, list, "--nodes 2 --threads 1", printed(expected))
 }
 
 // Faults and limits
@@ -111,6 +181,13 @@ test "a fault names its instruction and its thread" with scenarios {
     write_file("null.asm", ".each folder\nload r1, [r0 + parent]\nload r1, [r1 + next]\nreturn 0")
     expect run_command("run null.asm {tiny_run}") == stopped(message)
   })
+}
+
+test "a load that runs past the end of its record is a fault" with scenarios {
+  source = ".each file\nload r1-r2, [r0 + spare]\nreturn r1\n"
+  message = "instruction 0 (load r1-r2, [r0 + spare]), in the thread for entry 1: "
+    + "the access at address 17 isn't inside one record"
+  expect_run(source, "1 a\n", "--nodes 2", stopped(message))
 }
 
 test "an endless program stops at --max-cycles" with scenarios {

@@ -173,3 +173,37 @@ test "a thread doesn't wait for a slow write before it migrates elsewhere" with 
   options = "--nodes 3 --threads 1 --start local --slow-pair 0,1 --slow-latency 1000"
   expect_run(source, "1 a\n2 b\n", options, printed(expected))
 }
+
+test "a thread that outruns its store still adds to it, and reads back the sum" with scenarios {
+  source = """
+    .each folder
+    set r1, 40
+    store [r0 + 10], r1
+    load r2, [r0 + 12]
+    tally [r0 + 10], r2
+    load r3, [r0 + 10]
+    return r3
+    """
+  expected = """
+    1 thread, one for each folder in a catalog of 3 entries
+    1 at a time, on 3 nodes with 16 slots each
+
+    Traffic
+    layout   strategy  migrations  bytes carried  fetches  writes  all bytes  cycles
+    striped  migrate            2             36        0       2        100   2,025
+    striped  fetch              0              0        2       2        112   2,252
+
+    Migrating against fetching (below 1, migrating wins)
+    layout   bytes  cycles
+    striped   0.89    0.90
+
+    No thread lost a cycle waiting for a slot.
+
+    No load bounced.
+
+    Every run gave the answer 47, and left the same memory.
+
+    """
+  options = "--nodes 3 --slow-pair 0,1 --slow-latency 1000"
+  expect_run(source, "5 a\n7 b\n", options, printed(expected))
+}
