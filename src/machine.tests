@@ -1,6 +1,6 @@
 import ./assembly
 import ./catalog { Catalog }
-import ./model { Hop, Part, SmallHardware }
+import ./generators { Hop, Loop, Part, SmallHardware, hopping, looping, racing, workload_of }
 import ./network { Flow }
 import ./routes { Pair }
 
@@ -360,6 +360,86 @@ test "a run with no jobs takes no time" {
     == 0
 }
 
+// Rules of any program and machine. No plain machine is used, since one could share a mistake about
+// how threads start or end.
+
+test "threads start evenly over the nodes, however many run at a time" (
+  small: SmallHardware,
+  layout: Layout,
+  seed: Int,
+) {
+  // A thread that fetches only visits the node where it starts.
+  hardware = Hardware { ..small.hardware(), start: :spread }
+  outcome = run(workload_of([], [], seed), hardware, layout, :fetch)
+  starts = outcome.nodes.map(node => node.visits)
+  expect starts.all(one => starts.all(other => one - other <= 1))
+}
+
+test "with no cache, speed and room never change the traffic of threads that don't race" (
+  parts: List<Part>,
+  one: SmallHardware,
+  other: SmallHardware,
+  layout: Layout,
+  migrates: Bool,
+) {
+  strategy: Strategy = if migrates { :migrate } else { :fetch }
+  workload = workload_of(parts, [], seed: 1)
+  alike = SmallHardware {
+    ..other,
+    nodes: one.nodes,
+    header_bytes: one.header_bytes,
+    start: one.start,
+  }
+
+  expect run(workload, one.hardware(), layout, strategy).traffic
+    == run(workload, alike.hardware(), layout, strategy).traffic
+}
+
+test "slow pairs at the usual latency change nothing" (
+  hops: List<Hop>,
+  small: SmallHardware,
+  strategy: Strategy,
+) {
+  hardware = SmallHardware { ..small, slowness: 1 }.hardware()
+  expect run(hopping(hops), hardware, :striped, strategy)
+    == run(hopping(hops), Hardware { ..hardware, slow: none }, :striped, strategy)
+}
+
+test "a run that's stopped a cycle early has a thread left" (
+  parts: List<Part>,
+  small: SmallHardware,
+  layout: Layout,
+  strategy: Strategy,
+) {
+  workload = workload_of(parts + [:follow(:parent), :tally_other(2)], [], seed: 1)
+  cycles = run(workload, small.hardware(), layout, strategy).cycles
+  hurried = Hardware { ..small.hardware(), max_cycles: cycles - 1 }
+  expect run(workload, hurried, layout, strategy) fails OutOfTime { unfinished: 1..=24, .. }
+}
+
+test "no run goes on forever, whatever its threads loop on" (
+  parts: List<Part>,
+  back: Loop,
+  small: SmallHardware,
+  layout: Layout,
+  strategy: Strategy,
+  patience: u8,
+) {
+  workload = looping(racing(workload_of(parts, [], seed: 1), seed: 1), back, seed: 1)
+  max_stall = 1 + Int(patience)
+
+  // Each thread returns once, and no instruction keeps these small machines busy for 300 cycles,
+  // beside what a slow pair adds to its two crossings.
+  extra = small.hardware().slow.map(slow => slow.latency - small.hardware().latency) else 0
+  forever = (300 + 2 * extra) * (workload.jobs.size + 1) * (max_stall + 1)
+  hardware = Hardware { ..small.hardware(), max_stall, max_cycles: forever }
+  _ = run(workload, hardware, layout, strategy) catch OutOfTime(late) {
+    expect late.limit == :stall and late.unfinished > 0
+  }
+}
+
+// A census of the threads, between cycles
+
 // A trace of a thread in one of the machine's queues. `node` is none for a thread on the wire.
 type Sighting { client: Client, node: Node?, has_slot: Bool }
 
@@ -440,7 +520,7 @@ test "in every cycle, each thread is in exactly one place, and no node has too m
   layout: Layout,
   strategy: Strategy,
 ) {
-  workload = model.workload_of(parts.first_items(6), [], seed: 1)
+  workload = workload_of(parts.first_items(6), [], seed: 1)
   run_with_census(workload, small.hardware(), layout, strategy)
 }
 
@@ -448,5 +528,5 @@ test "so is a thread that waits for a write that it outran" (
   hops: List<Hop>,
   small: SmallHardware,
 ) {
-  run_with_census(model.hopping(hops), small.lopsided(), :striped, :migrate)
+  run_with_census(hopping(hops), small.lopsided(), :striped, :migrate)
 }

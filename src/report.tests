@@ -1,9 +1,9 @@
 // The report, mostly on made-up outcomes in which every figure would give a different ranking.
 import ./catalog
 import ./comparison
+import ./generators { Part, SmallHardware, racing, workload_of }
 import ./layout { Layout }
 import ./machine { LoadStats, NodeStats, Outcome, Strategy }
-import ./model { Part, SmallHardware }
 import ./network { Flow, Traffic }
 
 fn quiet_run() -> Outcome {
@@ -71,7 +71,7 @@ test "the report says that no thread waited just if none did, and then more slot
   layout: Layout,
   seed: Int,
 ) {
-  workload = model.racing(model.workload_of(parts.first_items(4), [], seed), seed)
+  workload = racing(workload_of(parts.first_items(4), [], seed), seed)
   roomy = Hardware { ..small.hardware(), slots: Int.max_value() }
   for slots in 1..=roomy.threads {
     hardware = Hardware { ..roomy, slots }

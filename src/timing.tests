@@ -6,13 +6,12 @@
 import ./assembly
 import ./cache { Shape }
 import ./catalog
+import ./generators { Data, Hop, Loop, Part, SmallHardware, hopping, looping, racing, workload_of }
 import ./instruction { Instruction, Span, Update }
 import ./layout { Layout }
 import ./machine { Hardware, Limit, LoadStats, NodeStats, OutOfTime, Outcome, Strategy }
 import ./memory { Memory }
-import ./model {
-  Data, Hop, Loop, Part, SmallHardware, crossing_time, is_live, looping, racing, value,
-}
+import ./model { crossing_time, is_live, value }
 import ./network { Traffic }
 import ./workload { Workload }
 
@@ -492,7 +491,7 @@ test "cycles, crowding and races come out as in the plain version" (
   layout: Layout,
   seed: Int,
 ) {
-  check(racing(model.workload_of(parts, kept, seed), seed), small.hardware(), layout)
+  check(racing(workload_of(parts, kept, seed), seed), small.hardware(), layout)
 }
 
 test "so do those of threads that all crowd to the root and race there" (
@@ -510,7 +509,7 @@ test "so do those of threads that all crowd to the root and race there" (
     :tally_other(8),
     :read_record(9),
   ]
-  check(racing(model.workload_of(parts, [8, 9], seed: 1), seed: 1), small.hardware(), layout)
+  check(racing(workload_of(parts, [8, 9], seed: 1), seed: 1), small.hardware(), layout)
 }
 
 test "so do those of threads that return with writes on their way, wherever the run is stopped" (
@@ -519,7 +518,7 @@ test "so do those of threads that return with writes on their way, wherever the 
   cycles: u8,
 ) {
   parts: List<Part> = [:follow(:parent), :read_own(8), :write_own(:replace, 2), :tally_other(8)]
-  workload = racing(model.workload_of(parts, [8], seed: 1), seed: 1)
+  workload = racing(workload_of(parts, [8], seed: 1), seed: 1)
   check(workload, small.hardware(), layout)
   check(workload, Hardware { ..small.hardware(), max_cycles: 1 + 4 * Int(cycles) }, layout)
 }
@@ -532,7 +531,7 @@ test "a run that may never end stops where the plain version's does, at either l
   patience: u8,
   cycles: u8,
 ) {
-  workload = looping(racing(model.workload_of(parts, [], seed: 1), seed: 1), back, seed: 1)
+  workload = looping(racing(workload_of(parts, [], seed: 1), seed: 1), back, seed: 1)
   max_stall = 1 + 2 * Int(patience)
   check(
     workload,
@@ -572,5 +571,5 @@ test "threads that outrun their writes wait just where they do in the plain vers
   hops: List<Hop>,
   small: SmallHardware,
 ) {
-  check(model.hopping(hops), small.lopsided(), :striped)
+  check(hopping(hops), small.lopsided(), :striped)
 }
