@@ -152,8 +152,8 @@ Checked during every run, which panics otherwise:
 - Indexes are in range, and counts don't overflow.
 
 Only tested, partly against two plain versions of the machine that were written for the tests:
-- Answers, final memory, traffic, visits and bounces match the first plain version, which runs one thread at a time and applies each write at once (src/model.tests), on generated programs and machines. With `--threads 1`, that includes programs whose threads share words. A cached run's hits, replies and invalidations depend on timing, so that version gives them only for `--threads 1`.
-- With many threads, even ones that race, every figure of a run matches the second plain version, which goes through each cycle (src/timing.tests). That covers the cycles, with and without slow pairs, the order of turns and slots, the crowding, every byte and hit of a cached run, and the threads left when a run is stopped. Both versions share the machine's memory, layouts and arithmetic, which have tests of their own.
+- Answers, final memory, traffic, visits and bounces match the first plain version, which runs one thread at a time and applies each write at once (src/plain/serial_machine.tests), on generated programs and machines. With `--threads 1`, that includes programs whose threads share words. A cached run's hits, replies and invalidations depend on timing, so that version gives them only for `--threads 1`.
+- With many threads, even ones that race, every figure of a run matches the second plain version, which goes through each cycle (src/plain/cycle_machine.tests). That covers the cycles, with and without slow pairs, the order of turns and slots, the crowding, every byte and hit of a cached run, and the threads left when a run is stopped. Both versions share the machine's memory, layouts and arithmetic, which have tests of their own.
 - Every run ends, on generated programs that may loop or wait forever. It stops just where the second plain version does.
 - Threads start evenly, and unless they race or have a cache, the traffic doesn't depend on the machine's speed, its slow pairs, its slots or `--threads`.
 - The programs in programs/ give the answers that they promise, on generated trees.

@@ -524,7 +524,7 @@ test "in every cycle, each thread is in exactly one place, and no node has too m
   run_with_census(workload, small.hardware(), layout, strategy)
 }
 
-test "so is a thread that waits for a write that it outran" (
+test "in every cycle, a thread that waits for a write that it outran is in exactly one place" (
   hops: List<Hop>,
   small: SmallHardware,
 ) {

@@ -1,19 +1,19 @@
-// A plain version of the machine with many threads at once, and tests that the real one agrees.
+// A plain machine with many threads at once, and tests that the real one agrees.
 //
 // It goes through every cycle, and keeps all that's going on in one list, oldest first. A queue is
 // just the items of one kind in that list, and slots are counted afresh each time. It shares the
 // memory, the layouts and the arithmetic with the machine.
-import ./assembly
-import ./cache { Shape }
-import ./catalog
-import ./generators { Data, Hop, Loop, Part, SmallHardware, hopping, looping, racing, workload_of }
-import ./instruction { Instruction, Span, Update }
-import ./layout { Layout }
-import ./machine { Hardware, Limit, LoadStats, NodeStats, OutOfTime, Outcome, Strategy }
-import ./memory { Memory }
-import ./model { crossing_time, is_live, value }
-import ./network { Traffic }
-import ./workload { Workload }
+import ../assembly
+import ../cache { Shape }
+import ../catalog
+import ../generators { Data, Hop, Loop, Part, SmallHardware, hopping, looping, racing, workload_of }
+import ../instruction { Instruction, Span, Update }
+import ../layout { Layout }
+import ../machine { Hardware, Limit, LoadStats, NodeStats, OutOfTime, Outcome, Strategy }
+import ../memory { Memory }
+import ../network { Traffic }
+import ../workload { Workload }
+import ./definitions { crossing_time, is_live, value }
 
 // `made` orders the writes by when they were run.
 data Write { made: Int, update: Update, address: Int, word: Int }
@@ -55,7 +55,7 @@ data Thread {
   written_since: List<Int> = [],  // The lines that its node has written since it made that.
 }
 
-type Model {
+type CycleMachine {
   steps: List<Instruction>,
   hardware: Hardware,
   layout: Layout,
@@ -72,15 +72,15 @@ type Model {
   history: List<Instruction> = [],  // Every instruction that any node has run, in order.
 }
 
-fn Model.add(edit self, job: Int, node: Int, activity: Activity) {
+fn CycleMachine.add(edit self, job: Int, node: Int, activity: Activity) {
   @items.push(Item { job, node, activity })
 }
 
-fn Model.take_oldest(edit self, is_wanted: fn(Item) -> Bool) -> Item? {
+fn CycleMachine.take_oldest(edit self, is_wanted: fn(Item) -> Bool) -> Item? {
   @items.remove(try @items.find_where(is_wanted))
 }
 
-fn Model.admit(edit self, job: Int, node: Int) {
+fn CycleMachine.admit(edit self, job: Int, node: Int) {
   @outcome.nodes[node].visits += 1
   if @threads.count(thread => thread.slot == node) < @hardware.slots {
     @threads[job].slot = node
@@ -95,14 +95,14 @@ fn Model.admit(edit self, job: Int, node: Int) {
   if queue > stats.longest_queue { stats.longest_queue = queue }
 }
 
-fn Model.leave(edit self, job: Int, node: Int) {
+fn CycleMachine.leave(edit self, job: Int, node: Int) {
   @threads[job].slot = none
   waiter = @take_oldest(item => item.node == node and item.activity is :waiting) else return
   @threads[waiter.job].slot = node
   @add(waiter.job, node, :ready)
 }
 
-fn Model.send(edit self, job: Int, node: Int, to: Int, message: Message, payload: Int) {
+fn CycleMachine.send(edit self, job: Int, node: Int, to: Int, message: Message, payload: Int) {
   edit flow = match message {
     :thread => @outcome.traffic.threads
     :request(_, _) => @outcome.traffic.requests
@@ -117,7 +117,7 @@ fn Model.send(edit self, job: Int, node: Int, to: Int, message: Message, payload
   @add(job, node, :sending(message, to, @hardware.header_bytes + payload))
 }
 
-fn Model.load(edit self, job: Int, to: Span, address: Int) {
+fn CycleMachine.load(edit self, job: Int, to: Span, address: Int) {
   for index in 0..to.count {
     @threads[job].registers[to.first + index] = @memory.read(address + index, 1)[0]
   }
@@ -126,18 +126,18 @@ fn Model.load(edit self, job: Int, to: Span, address: Int) {
 }
 
 // With no cache, there are no lines.
-fn Model.lines_touched(self, address: Int, count: Int) -> List<Int> {
+fn CycleMachine.lines_touched(self, address: Int, count: Int) -> List<Int> {
   shape = @shape else return []
   var lines = List<Int>()
   for word in address..address + count { lines.push_unique(word - word % shape.line_words) }
   lines
 }
 
-fn Model.drop_line(edit self, node: Int, line: Int) {
+fn CycleMachine.drop_line(edit self, node: Int, line: Int) {
   @caches[node].retain(held => held.line != line)
 }
 
-fn Model.make_newest(edit self, node: Int, copies: [Held]) {
+fn CycleMachine.make_newest(edit self, node: Int, copies: [Held]) {
   shape = @shape else return
   for newest in copies {
     @drop_line(node, newest.line)
@@ -148,7 +148,7 @@ fn Model.make_newest(edit self, node: Int, copies: [Held]) {
 }
 
 // Completes a remote load from the node's cache, if it can.
-fn Model.hits(edit self, job: Int, node: Int, to: Span, address: Int) -> Bool {
+fn CycleMachine.hits(edit self, job: Int, node: Int, to: Span, address: Int) -> Bool {
   lines = @lines_touched(address, to.count)
   var copies = List<Held>()
   for line in lines {
@@ -169,7 +169,7 @@ fn Model.hits(edit self, job: Int, node: Int, to: Span, address: Int) -> Bool {
 }
 
 // Returns how many words the reply carries.
-fn Model.read_lines(edit self, job: Int, address: Int, count: Int) -> Int {
+fn CycleMachine.read_lines(edit self, job: Int, address: Int, count: Int) -> Int {
   width = (@shape else return count).line_words
   lines = @lines_touched(address, count)
   @threads[job].reply = lines.map(line => Held { line, words: copy @memory.read(line, u8(width)) })
@@ -177,7 +177,14 @@ fn Model.read_lines(edit self, job: Int, address: Int, count: Int) -> Int {
   lines.size * width
 }
 
-fn Model.write_memory(edit self, job: Int, holder: Int, update: Update, address: Int, word: Int) {
+fn CycleMachine.write_memory(
+  edit self,
+  job: Int,
+  holder: Int,
+  update: Update,
+  address: Int,
+  word: Int,
+) {
   @memory.write(update, address, word)
   for line in @lines_touched(address, 1) {
     for node in 0..@hardware.nodes {
@@ -191,7 +198,7 @@ fn Model.write_memory(edit self, job: Int, holder: Int, update: Update, address:
 }
 
 // The thread's writes to these words that memory doesn't have yet.
-fn Model.unlanded(self, job: Int, address: Int, count: Int) -> List<Write> {
+fn CycleMachine.unlanded(self, job: Int, address: Int, count: Int) -> List<Write> {
   @items.filter_map(item => match item.activity {
     :sending(:write(write), _, _) | :crossing(:write(write), _) | :held(write)
       if item.job == job and address <= write.address < address + count => some(write)
@@ -199,11 +206,11 @@ fn Model.unlanded(self, job: Int, address: Int, count: Int) -> List<Write> {
   })
 }
 
-fn Model.ahead_of(self, job: Int, write: Write) -> List<Write> {
+fn CycleMachine.ahead_of(self, job: Int, write: Write) -> List<Write> {
   @unlanded(job, write.address, 1).filter(other => other.made < write.made)
 }
 
-fn Model.reach_memory(edit self, job: Int, node: Int, write: Write) {
+fn CycleMachine.reach_memory(edit self, job: Int, node: Int, write: Write) {
   if @ahead_of(job, write).any(other => other.update == :replace or write.update == :replace) {
     return @add(job, node, :held(write))
   }
@@ -217,7 +224,7 @@ fn Model.reach_memory(edit self, job: Int, node: Int, write: Write) {
   }
 }
 
-fn Model.is_free_to_go(self, item: Item) -> Bool {
+fn CycleMachine.is_free_to_go(self, item: Item) -> Bool {
   match item.activity {
     :held(write) => @ahead_of(item.job, write).is_empty()
     :held_load(address, count) => @unlanded(item.job, address, count).is_empty()
@@ -225,21 +232,21 @@ fn Model.is_free_to_go(self, item: Item) -> Bool {
   }
 }
 
-fn Model.take_result(edit self, job: Int, result: Int) {
+fn CycleMachine.take_result(edit self, job: Int, result: Int) {
   @outcome.answer = @outcome.answer +% result
   @finish_if_idle(job)
 }
 
 // A thread has finished when nothing of it is left in the list, not even a result, a write or an
 // invalidation.
-fn Model.finish_if_idle(edit self, job: Int) {
+fn CycleMachine.finish_if_idle(edit self, job: Int) {
   if @items.any(item => item.job == job) { return }
   @threads[job].is_finished = true
   next = job + @hardware.threads
   if next < @threads.size { @add(next, @threads[next].route[0], :starting) }
 }
 
-fn Model.migrate(edit self, job: Int, node: Int, to: Int) {
+fn CycleMachine.migrate(edit self, job: Int, node: Int, to: Int) {
   edit thread = @threads[job]
   thread.route.push(to)
   at = thread.at
@@ -253,7 +260,7 @@ fn Model.migrate(edit self, job: Int, node: Int, to: Int) {
   @send(job, node, to, :thread, payload)
 }
 
-fn Model.execute(edit self, job: Int, node: Int) {
+fn CycleMachine.execute(edit self, job: Int, node: Int) {
   Thread { registers, at, route, .. } = @threads[job]
   var next = at + 1
   match @steps[at] {
@@ -319,7 +326,7 @@ fn Model.execute(edit self, job: Int, node: Int) {
   @add(job, node, :ready)
 }
 
-fn Model.run_link(edit self, node: Int) {
+fn CycleMachine.run_link(edit self, node: Int) {
   at = @items.find_where(item => item.node == node and item.activity is :sending(_, _, _))
     else return
   :sending(message, to, bytes_left) = @items[at].activity else panic("it was found to be sending")
@@ -334,7 +341,7 @@ fn Model.run_link(edit self, node: Int) {
   if message is :write(_) { @add(job, node, :ready) }
 }
 
-fn Model.complete(edit self, item: Item) {
+fn CycleMachine.complete(edit self, item: Item) {
   Item { job, node, activity } = item
   match activity {
     :crossing(:thread, _) | :starting => @admit(job, node)
@@ -366,18 +373,18 @@ fn Model.complete(edit self, item: Item) {
 }
 
 // No run here is long enough to reach the default limit.
-fn Model.has_stalled(self) -> Bool {
+fn CycleMachine.has_stalled(self) -> Bool {
   @hardware.max_stall is some(limit)
     and @history.size > limit
     and not @history.last_items(limit + 1).any(step => step is :finish(_))
 }
 
-fn Model.stopped_at(self, limit: Limit) -> OutOfTime {
+fn CycleMachine.stopped_at(self, limit: Limit) -> OutOfTime {
   unfinished = @threads.count(thread => not thread.is_finished)
   OutOfTime { layout: @layout, strategy: @strategy, limit, unfinished }
 }
 
-fn Model.run_cycle(edit self) {
+fn CycleMachine.run_cycle(edit self) {
   if @now == @hardware.max_cycles { fail @stopped_at(:cycles) }
 
   // A wait counts the cycle in which its thread came, and each one that begins with it waiting.
@@ -412,7 +419,7 @@ fn Model.run_cycle(edit self) {
 }
 
 // A cached word differs from memory only while an invalidation of its line is on its way there.
-fn Model.check_caches(self) {
+fn CycleMachine.check_caches(self) {
   for node, cache in @caches {
     for Held { line, words } in cache {
       expect words == @memory.read(line, u8(words.size)) or @items.any(item => match item.activity {
@@ -431,7 +438,7 @@ fn plain_run(
   layout: Layout,
   strategy: Strategy,
 ) -> Outcome {
-  var plain = Model {
+  var plain = CycleMachine {
     steps: workload.program.instructions,
     hardware,
     layout,
@@ -473,7 +480,7 @@ fn plain_run(
 type Ending = completed(Outcome) | stopped(OutOfTime)
 
 fn ending_of<E>(run: fn() -> Outcome fails OutOfTime | E) -> Ending {
-  outcome = run() catch OutOfTime(late) { return :stopped(late) }
+  outcome = run() catch OutOfTime(stop) { return :stopped(stop) }
   :completed(outcome)
 }
 
@@ -484,7 +491,7 @@ fn check(workload: Workload, hardware: Hardware, layout: Layout) {
   }
 }
 
-test "cycles, crowding and races come out as in the plain version" (
+test "cycles, crowding and races come out as in the cycle machine" (
   parts: List<Part>,
   kept: List<Data>,
   small: SmallHardware,
@@ -494,7 +501,7 @@ test "cycles, crowding and races come out as in the plain version" (
   check(racing(workload_of(parts, kept, seed), seed), small.hardware(), layout)
 }
 
-test "so do those of threads that all crowd to the root and race there" (
+test "threads that all crowd to the root and race there get the cycle machine's figures" (
   small: SmallHardware,
   layout: Layout,
 ) {
@@ -512,7 +519,7 @@ test "so do those of threads that all crowd to the root and race there" (
   check(racing(workload_of(parts, [8, 9], seed: 1), seed: 1), small.hardware(), layout)
 }
 
-test "so do those of threads that return with writes on their way, wherever the run is stopped" (
+test "threads that return ahead of their writes match the cycle machine, wherever they're stopped" (
   small: SmallHardware,
   layout: Layout,
   cycles: u8,
@@ -523,7 +530,7 @@ test "so do those of threads that return with writes on their way, wherever the 
   check(workload, Hardware { ..small.hardware(), max_cycles: 1 + 4 * Int(cycles) }, layout)
 }
 
-test "a run that may never end stops where the plain version's does, at either limit" (
+test "a run that may never end stops where the cycle machine's does, at either limit" (
   parts: List<Part>,
   back: Loop,
   small: SmallHardware,
@@ -556,7 +563,7 @@ fn Grab.source(self, label: Int) -> Text {
   "and r14, r0, {@threads & 0b11110}\njeq r14, 2, skip{label}\n{step}\nskip{label}: "
 }
 
-test "threads that fight over a few lines read just what they do in the plain version" (
+test "threads that fight over a few lines read just what they do in the cycle machine" (
   grabs: List<Grab>,
   small: SmallHardware,
 ) {
@@ -567,7 +574,7 @@ test "threads that fight over a few lines read just what they do in the plain ve
   check(workload, small.hardware(), :striped)
 }
 
-test "threads that outrun their writes wait just where they do in the plain version" (
+test "threads that outrun their writes wait just where they do in the cycle machine" (
   hops: List<Hop>,
   small: SmallHardware,
 ) {

@@ -1,54 +1,20 @@
-// A plain version of the machine, and tests that the real one agrees.
+// A plain machine whose threads never overlap, and tests that the real one agrees.
 //
 // It runs one thread at a time to its end, applies each write at once and never drops a register.
 // So agreeing with it shows that threads see their own writes and lose nothing on the way.
 // It shares the memory, the layouts and the arithmetic with the machine. Those have their own
 // tests.
-import ./cache { Shape }
-import ./generators { Data, Hop, Link, Part, SmallHardware, hopping, racing, workload_of }
-import ./instruction { Instruction, Operand, Register }
-import ./layout { Layout }
-import ./machine { Hardware, LoadStats, Strategy }
-import ./memory { Memory }
-import ./network { Flow, Traffic }
-import ./workload { Workload }
+import ../cache { Shape }
+import ../generators { Data, Hop, Link, Part, SmallHardware, hopping, racing, workload_of }
+import ../instruction { Instruction }
+import ../layout { Layout }
+import ../machine { Hardware, LoadStats, Strategy }
+import ../memory { Memory }
+import ../network { Flow, Traffic }
+import ../workload { Workload }
+import ./definitions { crossing_time, is_live, value }
 
-// Searches for a path from `start` that reads the register before it overwrites it.
-pub fn is_live(steps: [Instruction], start: Int, register: Int) -> Bool {
-  var seen = Set<Int>(), pending: List<Int> = [start]
-  while pending.pop() is some(at) {
-    if not seen.add(at) { continue }
-    named: Operand = :register(Register(register))
-    match steps[at] {
-      :set(to, value) => {
-        if value == named { return true }
-        if to != register { pending.push(at + 1) }
-      }
-      :compute(_, to, left, right) => {
-        if left == register or right == named { return true }
-        if to != register { pending.push(at + 1) }
-      }
-      :load(to, from) => {
-        if from.base == register { return true }
-        if register < to.first or register >= to.first + to.count { pending.push(at + 1) }
-      }
-      :write(_, to, value) => {
-        if to.base == register or value == register { return true }
-        pending.push(at + 1)
-      }
-      :jump(target) => pending.push(target)
-      :branch(_, left, right, target) => {
-        if left == register or right == named { return true }
-        pending.extend([Int(target), at + 1])
-      }
-      :finish(value) => if value == named { return true }
-    }
-  }
-
-  false
-}
-
-type Model {
+type SerialMachine {
   hardware: Hardware,
   strategy: Strategy,
   holders: List<u16>,
@@ -71,27 +37,11 @@ fn send(edit flow: Flow, hardware: Hardware, payload: Int) -> Int {
   (hardware.header_bytes + payload).ceil_div(hardware.bandwidth)
 }
 
-// How many cycles a packet takes to cross from one node to another.
-pub fn crossing_time(hardware: Hardware, from: Int, to: Int) -> Int {
-  slow = hardware.slow else return hardware.latency
-  is_named = slow.pairs.any(
-    pair => (pair.one == from and pair.other == to) or (pair.one == to and pair.other == from)
-  )
-  if is_named { slow.latency } else { hardware.latency }
-}
-
 // A packet's last cycle on the link is also its first of the crossing.
-fn Model.wire(self, from: Int, to: Int) -> Int { crossing_time(@hardware, from, to) - 1 }
-
-pub fn value(registers: [Int], operand: Operand) -> Int {
-  match operand {
-    :register(register) => registers[register]
-    :number(number) => number
-  }
-}
+fn SerialMachine.wire(self, from: Int, to: Int) -> Int { crossing_time(@hardware, from, to) - 1 }
 
 // A cache here holds no words, since every load reads memory. It only decides what's sent.
-fn Model.load_cached(edit self, shape: Shape, node: Int, address: Int, count: Int) {
+fn SerialMachine.load_cached(edit self, shape: Shape, node: Int, address: Int, count: Int) {
   var lines = List<(Int, Int)>()
   for word in address..address + count { lines.push_unique((node, word / shape.line_words)) }
   if lines.all(line => @cached.has(line)) {
@@ -109,7 +59,7 @@ fn Model.load_cached(edit self, shape: Shape, node: Int, address: Int, count: In
   }
 }
 
-fn Model.invalidate(edit self, shape: Shape, writer: Int, address: Int) {
+fn SerialMachine.invalidate(edit self, shape: Shape, writer: Int, address: Int) {
   written = address / shape.line_words
   for (node, line) in @asked {
     if line == written and node != writer { _ = send(edit @traffic.invalidations, @hardware, 8) }
@@ -119,7 +69,7 @@ fn Model.invalidate(edit self, shape: Shape, writer: Int, address: Int) {
   @cached.retain(line => line.1 != written)
 }
 
-fn Model.run_thread(edit self, steps: [Instruction], entry: Int, home: Int) {
+fn SerialMachine.run_thread(edit self, steps: [Instruction], entry: Int, home: Int) {
   var registers = [0; 16], at = 0, node = home, visited: List<Int> = [home], last_landing = 0
   var landings = List<(Int, Int)>()  // Each remote write's address, and when it gets there.
   registers[0] = 6 * entry + 6
@@ -212,7 +162,7 @@ fn Model.run_thread(edit self, steps: [Instruction], entry: Int, home: Int) {
 fn check(workload: Workload, hardware: Hardware, layout: Layout, strategy: Strategy) {
   holders = layout.place(workload.catalog, hardware.nodes)
   loads = workload.program.instructions.map(_ => LoadStats {})
-  var model = Model {
+  var plain = SerialMachine {
     hardware,
     strategy,
     holders,
@@ -227,28 +177,28 @@ fn check(workload: Workload, hardware: Hardware, layout: Layout, strategy: Strat
       :local => Int(holders[entry])
     }
 
-    model.run_thread(workload.program.instructions, entry, home)
+    plain.run_thread(workload.program.instructions, entry, home)
   }
 
   outcome = machine.run(workload, hardware, layout, strategy)
-  expect outcome.answer == model.answer
-  expect outcome.checksum == model.memory.checksum()
-  expect outcome.loads == model.loads
-  expect outcome.nodes.map(node => node.visits) == model.visits
+  expect outcome.answer == plain.answer
+  expect outcome.checksum == plain.memory.checksum()
+  expect outcome.loads == plain.loads
+  expect outcome.nodes.map(node => node.visits) == plain.visits
   if strategy != :cached or hardware.threads == 1 {
-    expect outcome.traffic == model.traffic and outcome.hits == model.hits
+    expect outcome.traffic == plain.traffic and outcome.hits == plain.hits
   } else {
     // Which loads hit depends on how the threads interleave.
     expect outcome.hits + outcome.traffic.requests.packets
-      == model.hits + model.traffic.requests.packets
-    expect outcome.traffic.writes == model.traffic.writes
+      == plain.hits + plain.traffic.requests.packets
+    expect outcome.traffic.writes == plain.traffic.writes
   }
 
-  // An invalidation can hold up other packets, which only timing.tests follows.
-  if hardware.threads == 1 and strategy != :cached { expect outcome.cycles == model.cycles }
+  // An invalidation can hold up other packets, which only the cycle machine follows.
+  if hardware.threads == 1 and strategy != :cached { expect outcome.cycles == plain.cycles }
 }
 
-test "the machine agrees with the plain version" (
+test "threads that don't race get the serial machine's answer, memory and traffic" (
   parts: List<Part>,
   kept: List<Data>,
   small: SmallHardware,
