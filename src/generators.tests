@@ -94,25 +94,48 @@ pub fn looping(workload: Workload, back: Loop, seed: Int) -> Workload {
   Workload(Program(:entry, steps), workload.catalog, seed)
 }
 
-// A step on the last two words of one of the first four records, which are striped over the nodes.
-pub data Hop { kind: Hopping, record: u8, is_spare: Bool }
-pub type Hopping = load | load_both | store | tally
+// A step on one of the few words that a program uses. All that it loads goes into the answer.
+pub data Touch { kind: Touching, record: u8, word: u8, count: u8 }
+pub type Touching = load | load_all | store | tally
 
-fn Hop.source(self) -> Text {
-  total = 6 * (1 + Int(@record) % 4) + 4
-  address = total + Int(@is_spare)
+// The program uses this many of the first records, and this many of each one's last words.
+fn Touch.source(self, records: Int, words: Int) -> Text {
+  end = 6 * (2 + Int(@record) % records)
+  address = end - words + Int(@word) % words
   match @kind {
-    :load => "load r2, [r15 + {address}]\nmul r1, r1, 31\nadd r1, r1, r2\n"
-    :load_both => "load r2-r3, [r15 + {total}]\nmul r2, r2, 31\nadd r1, r1, r2\nadd r1, r1, r3\n"
+    :load => load_source(address, 1 + Int(@count) % (end - address))
+    :load_all => load_source(end - words, words)
     :store | :tally => "add r1, r1, r0\n{@kind.name} [r15 + {address}], r1\n"
   }
 }
 
-// Threads that keep coming back to the words that they've written, from one node after another.
-pub fn hopping(hops: [Hop]) -> Workload {
-  steps = hops.first_items(16).map(hop => hop.source()).join("")
-  program = assembly.assemble(".each entry\n{steps}{steps}return r1")
-  Workload(program, catalog.generate(4, seed: 1), seed: 1)
+fn load_source(address: Int, count: Int) -> Text {
+  var source = "load r2-r{1 + count}, [r15 + {address}]\n"
+  for register in 2..2 + count { source.add("mul r1, r1, 31\nadd r1, r1, r{register}\n") }
+  source
+}
+
+fn workload_from(steps: Str, entries: Int) -> Workload {
+  program = assembly.assemble(".each entry\n{steps}return r1")
+  Workload(program, catalog.generate(entries, seed: 1), seed: 1)
+}
+
+// Threads that keep coming back to the words that they've written, from one node after another, if
+// the records are striped.
+pub fn hopping(touches: [Touch]) -> Workload {
+  steps = touches.first_items(16).map(touch => touch.source(records: 4, words: 2)).join("")
+  workload_from(steps.repeat(2), entries: 4)
+}
+
+// Threads that fight over two records. The number beside each step chooses those that skip it.
+pub fn fighting(touches: [(Touch, u8)]) -> Workload {
+  var steps = ""
+  for label, (touch, threads) in touches.first_items(12) {
+    steps.add("and r14, r0, {threads & 0b11110}\njeq r14, 2, skip{label}\n")
+    steps.add(touch.source(records: 2, words: 6) + "skip{label}: ")
+  }
+
+  workload_from(steps, entries: 12)
 }
 
 // Machines

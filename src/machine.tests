@@ -1,6 +1,6 @@
 import ./assembly
 import ./catalog { Catalog }
-import ./generators { Hop, Loop, Part, SmallHardware, hopping, looping, racing, workload_of }
+import ./generators { Loop, Part, SmallHardware, Touch, hopping, looping, racing, workload_of }
 import ./network { Flow }
 import ./routes { Pair }
 
@@ -396,13 +396,13 @@ test "with no cache, speed and room never change the traffic of threads that don
 }
 
 test "slow pairs at the usual latency change nothing" (
-  hops: List<Hop>,
+  touches: List<Touch>,
   small: SmallHardware,
   strategy: Strategy,
 ) {
   hardware = SmallHardware { ..small, slowness: 1 }.hardware()
-  expect run(hopping(hops), hardware, :striped, strategy)
-    == run(hopping(hops), Hardware { ..hardware, slow: none }, :striped, strategy)
+  expect run(hopping(touches), hardware, :striped, strategy)
+    == run(hopping(touches), Hardware { ..hardware, slow: none }, :striped, strategy)
 }
 
 test "a run that's stopped a cycle early has a thread left" (
@@ -525,8 +525,8 @@ test "in every cycle, each thread is in exactly one place, and no node has too m
 }
 
 test "in every cycle, a thread that waits for a write that it outran is in exactly one place" (
-  hops: List<Hop>,
+  touches: List<Touch>,
   small: SmallHardware,
 ) {
-  run_with_census(hopping(hops), small.lopsided(), :striped, :migrate)
+  run_with_census(hopping(touches), small.lopsided(), :striped, :migrate)
 }

@@ -3,10 +3,10 @@
 // It goes through every cycle, and keeps all that's going on in one list, oldest first. A queue is
 // just the items of one kind in that list, and slots are counted afresh each time. It shares the
 // memory, the layouts and the arithmetic with the machine.
-import ../assembly
 import ../cache { Shape }
-import ../catalog
-import ../generators { Data, Hop, Loop, Part, SmallHardware, hopping, looping, racing, workload_of }
+import ../generators {
+  Data, Loop, Part, SmallHardware, Touch, fighting, hopping, looping, racing, workload_of,
+}
 import ../instruction { Instruction, Span, Update }
 import ../layout { Layout }
 import ../machine { Hardware, Limit, LoadStats, NodeStats, OutOfTime, Outcome, Strategy }
@@ -547,36 +547,16 @@ test "a run that may never end stops where the cycle machine's does, at either l
   )
 }
 
-// A step on any word of the first two records, which only some threads take.
-data Grab { kind: Grabbing, word: u8, count: u8, threads: u8 }
-type Grabbing = load | store | tally
-
-fn Grab.source(self, label: Int) -> Text {
-  address = 6 + Int(@word) % 12
-  last = 2 + Int(@count) % (6 - address % 6)
-  step = match @kind {
-    :load =>
-      "load r2-r{last}, [r15 + {address}]\nmul r1, r1, 31\nadd r1, r1, r2\nadd r1, r1, r{last}"
-    :store | :tally => "add r1, r1, r0\n{@kind.name} [r15 + {address}], r1"
-  }
-
-  "and r14, r0, {@threads & 0b11110}\njeq r14, 2, skip{label}\n{step}\nskip{label}: "
-}
-
 test "threads that fight over a few lines read just what they do in the cycle machine" (
-  grabs: List<Grab>,
+  touches: List<(Touch, u8)>,
   small: SmallHardware,
 ) {
-  var source = ".each entry\n"
-  for label, grab in grabs.first_items(12) { source.add(grab.source(label)) }
-  workload =
-    Workload(assembly.assemble("{source}return r1"), catalog.generate(12, seed: 1), seed: 1)
-  check(workload, small.hardware(), :striped)
+  check(fighting(touches), small.hardware(), :striped)
 }
 
 test "threads that outrun their writes wait just where they do in the cycle machine" (
-  hops: List<Hop>,
+  touches: List<Touch>,
   small: SmallHardware,
 ) {
-  check(hopping(hops), small.lopsided(), :striped)
+  check(hopping(touches), small.lopsided(), :striped)
 }

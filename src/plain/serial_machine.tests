@@ -5,7 +5,7 @@
 // It shares the memory, the layouts and the arithmetic with the machine. Those have their own
 // tests.
 import ../cache { Shape }
-import ../generators { Data, Hop, Link, Part, SmallHardware, hopping, racing, workload_of }
+import ../generators { Data, Link, Part, SmallHardware, Touch, hopping, racing, workload_of }
 import ../instruction { Instruction }
 import ../layout { Layout }
 import ../machine { Hardware, LoadStats, Strategy }
@@ -252,9 +252,9 @@ test "one at a time, even threads that share words run as if one after another" 
 }
 
 test "one at a time, threads that outrun their writes run as if each had landed at once" (
-  hops: List<Hop>,
+  touches: List<Touch>,
   small: SmallHardware,
 ) {
   hardware = Hardware { ..small.lopsided(), threads: 1 }
-  for strategy in Strategy.all { check(hopping(hops), hardware, :striped, strategy) }
+  for strategy in Strategy.all { check(hopping(touches), hardware, :striped, strategy) }
 }
