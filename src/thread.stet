@@ -1,7 +1,7 @@
 // A thread, and where it is. Only this module can move one.
-import ./instruction { Position, Register, Span, register_count }
+import ./instruction { Position, Span, register_count }
 import ./layout { Node }
-import ./liveness { RegisterSet, has }
+import ./liveness { RegisterSet }
 import ./record { Entry, address_of }
 import ./registers { Packed, Registers }
 
@@ -46,30 +46,6 @@ pub fn Thread.end(edit self, node: Node) {
   require @is_at(node)
 
   @place = :ended
-}
-
-// States the rule about journeys. Nothing calls it.
-pub fn live_registers_arrive_unchanged(
-  before: Thread,
-  from: Node,
-  to: Node,
-  live: RegisterSet,
-) -> ProofOnly<Bool> {
-  require before.is_at(from)
-  claim result
-
-  var thread = copy before
-  thread.depart(from, live)
-  was_in_transit = thread.place is :in_transit(_)
-  thread.arrive(to, live)
-  proof_only(
-    was_in_transit
-      and thread.place == :at(to)
-      and thread.position == before.position
-      and every register: Register {
-        if has(live, register) { thread.registers[register] == before.registers[register] }
-      }
-  )
 }
 
 test "a thread is at no node between leaving and arriving, and takes only its live registers" {
