@@ -1,78 +1,88 @@
-// The lines of a list of files. find ends each with LF or NUL, and prints a name's own CR or LF as
-// it is. A list that was saved on Windows ends them all with CR LF. So in a list that has both, a
-// CR before an LF could end either the name or the line.
+// Reads a list of files. find ends each line with LF or NUL, and prints a name's own CR or LF as it
+// is. A list that was saved on Windows ends them all with CR LF. So in a list that has both, a CR
+// before an LF could end either the name or the line.
 import io
+import ./catalog { Catalog }
+import ./path_reader { LineError, PathReader }
 
 const byte_order_mark = "\u{feff}"
 
-pub table ListError | message: Str {
-  has_null          | "the catalog holds a NUL byte: give --null if its lines end in one"
-  cut_short         | "the catalog's last line doesn't end in a NUL byte"
+pub type ListError =
+  | has_null
+  | mixed_endings(line: Int)  // The first line whose ending differs from those before it.
+  | bad_line(line: Int, LineError)
+  | cut_short
+  | empty
+
+pub fn ListError.message(self) -> Text {
+  match self {
+    :has_null => "the catalog holds a NUL byte: give --null if its lines end in one"
+    :mixed_endings(line) => about_line(
+      line,
+      "some lines end in CR LF and others in LF alone: "
+        + "end them all alike, or use --null to list a name that ends in CR",
+    )
+    :bad_line(line, error) => about_line(line, error.message)
+    :cut_short => "the catalog's last line doesn't end in a NUL byte"
+    :empty => "the catalog is empty"
+  }
 }
 
-// `line` is the first whose ending differs from those before it.
-pub data MixedEndings { line: Int }
+fn about_line(line: Int, message: Str) -> Text { "line {line} of the catalog: {message}" }
 
-pub fn MixedEndings.message(self) -> Text {
-  "line {@line} of the catalog: some lines end in CR LF and others in LF alone: "
-    + "end them all alike, or use --null to list a name that ends in CR"
-}
+type Ending = lf | cr_lf | null
 
-pub fn each_line<E>(
-  take input: io.Reader,
-  ends_in_null: Bool,
-  handle: fn([u8]) fails E | io.Error,
-) {
+// `text` leaves out the ending. The last line may not have any.
+type Line { text: List<u8>, ending: Ending? }
+
+// If lines end in NUL, the first error is the one that's reported. Otherwise a NUL anywhere comes
+// first, then mixed endings, and only then the first bad line, since either of the others means
+// that the list wasn't cut into the right lines.
+pub fn read_catalog(take input: io.Reader, ends_in_null: Bool) -> Catalog {
   _ = input.fill(byte_order_mark.size)
   if input.buffered().starts_with(byte_order_mark) { input.skip(byte_order_mark.size) }
-  if ends_in_null { each_null_line(input, handle) } else { each_text_line(input, handle) }
-}
 
-fn each_null_line<E>(take input: io.Reader, handle: fn([u8]) fails E | io.Error) {
-  loop {
-    start = input.position()
-    line = input.read_until(0) else return
-    if input.position() == start + line.size { fail ListError.cut_short }
-    handle(line)
-  }
-}
+  var paths = PathReader(), line_number = 0
+  var usual_ending: Ending? = none, bad_line: ListError? = none
+  while next_line(edit input, ends_in_null) is some(line) {
+    line_number += 1
+    if line.text.is_empty() { continue }
+    if usual_ending is none { usual_ending = line.ending }
+    if line.ending is not none and line.ending != usual_ending {
+      while input.next() is some(bytes) { refuse_null(bytes) }
+      fail ListError.mixed_endings(line_number)
+    }
 
-fn each_text_line<E>(take input: io.Reader, handle: fn([u8]) fails E | io.Error) {
-  var list = TextList { input }
-  while list.next_line() is some(line) {
-    handle(line) catch e {
-      // A NUL or another ending further on means that the lines can't be trusted, so say that.
-      while list.next_line() is not none {}
-      fail e
+    if bad_line is not none { continue }
+    paths.add_line(line.text) catch error {
+      bad_line = :bad_line(line_number, error)
+      if ends_in_null { break }
     }
   }
+
+  if bad_line is some(error) { fail error }
+  paths.finish() else fail ListError.empty
 }
 
-type Ending = lf | cr_lf
-
-type TextList {
-  input: io.Reader,
-  lines_read: Int = 0,
-  ending: Ending? = none,  // That of every line so far that isn't empty.
+fn next_line(edit input: io.Reader, ends_in_null: Bool) -> Line? {
+  if ends_in_null { next_null_line(edit input) } else { next_text_line(edit input) }
 }
 
-// Returns the next line without its ending. The last one may not have any.
-fn TextList.next_line(edit self) -> List<u8>? {
-  end = find_line_feed(edit @input) else return @input.read_until('\n')
-  var line = copy @input.buffered()[..end]
-  @input.skip(end + 1)
-  @lines_read += 1
+fn next_null_line(edit input: io.Reader) -> Line? {
+  start = input.position()
+  text = try input.read_until(0)
+  if input.position() == start + text.size { fail ListError.cut_short }
+  Line { text, ending: :null }
+}
 
-  ending: Ending = if line.last() == '\r' { :cr_lf } else { :lf }
-  if ending == :cr_lf { line.truncate(line.size - 1) }
-  if line.is_empty() { return line }
-  if @ending is some(usual) and usual != ending {
-    while @input.next() is some(bytes) { refuse_null(bytes) }
-    fail MixedEndings { line: @lines_read }
-  }
-
-  @ending = ending
-  line
+fn next_text_line(edit input: io.Reader) -> Line? {
+  end = find_line_feed(edit input)
+    else return Line { text: try input.read_until('\n'), ending: none }
+  var text = copy input.buffered()[..end]
+  input.skip(end + 1)
+  if text.last() != '\r' { return Line { text, ending: :lf } }
+  text.truncate(text.size - 1)
+  Line { text, ending: :cr_lf }
 }
 
 // Buffers the input as far as its next LF. A NUL is refused as soon as it's seen, since a list of

@@ -12,7 +12,6 @@ import ./layout { Layout, NodeCount }
 import ./listing
 import ./machine { Count, Hardware, Start }
 import ./network { Bandwidth }
-import ./path_reader { PathReader }
 import ./program { Program }
 import ./report
 import ./routes { Pair, SlowPairs }
@@ -91,20 +90,12 @@ fn read_program(file: cli.File) -> Program {
 }
 
 fn read_catalog(file: cli.FileOrDash, ends_in_null: Bool) -> Catalog {
-  var reader = PathReader(), line_number = 0
-  find_list.each_line(io.reader_or_stdin(file.path()), ends_in_null, line => {
-    line_number += 1
-    reader.add_line(line)
-  }) catch e {
+  find_list.read_catalog(io.reader_or_stdin(file.path()), ends_in_null) catch e {
     fail Failure.bad_input(match e {
-      path_reader.LineError(error) => "line {line_number} of the catalog: {error.message}"
-      find_list.ListError(error) => error.message
-      find_list.MixedEndings(mixed) => mixed.message()
+      find_list.ListError(error) => error.message()
       io.Error(error) => "{error.unquoted()}"
     })
   }
-
-  reader.finish() else fail Failure.bad_input("the catalog is empty")
 }
 
 fn Experiment.make_catalog(self) -> Catalog {

@@ -415,6 +415,10 @@ test "with --null, any tree reads back whatever its names, and no line is read i
   })
 }
 
+test "with --null, a bad line is reported ahead of a last line that's cut short" with scenarios {
+  expect_run(size_source, "1 a\u{0}\u{0}b\u{0}2 c", "--null", malformed_at(3))
+}
+
 test "without --null, any list that holds a NUL is refused for that, whatever else is wrong" (
   entries: List<Listed>,
   ending: Ending,
