@@ -105,7 +105,7 @@ type ClientState {
   writes_in_flight: Size = 0,
   held_load: HeldLoad? = none,
   invalidations_in_flight: Size = 0,  // Those that its writes caused.
-  awaits_writes: Bool = false,  // The thread's result is home, but some of those are in flight.
+  is_settling: Bool = false,  // The thread's result is home, but some of those are in flight.
   migrant: ProofOnly<Thread?> = proof_only(none),  // The thread as it was at its last remote load.
   unlanded: ProofOnly<Unlanded> = proof_only(Unlanded {}),
 }
@@ -368,7 +368,7 @@ fn Machine.read_cached(
   proved require @holders.get(address / record_words - 1) == holder
   claim @is_sound()
 
-  proof is_in_no_queue_off_wire(self, client)
+  proof is_in_no_queue_unless_crossing(self, client)
   edit caches = @caches else panic("a cached run has caches")
   words = caches.load(node, address, to.count)
     else return @send(node, client, holder, :request(to, address))
@@ -412,7 +412,7 @@ fn Machine.migrate(edit self, node: Node, client: Client, to: Node) {
   stats.migrations += 1
   if thread.came_from == to { stats.bounces += 1 }
   live = @workload.live[thread.position]
-  proof is_in_no_queue_off_wire(self, client)
+  proof is_in_no_queue_unless_crossing(self, client)
   @clients[client].migrant = proof_only(some(thread))
   @send(node, client, to, :thread(u8(live.count_ones())))
 }
@@ -439,7 +439,7 @@ fn Machine.complete_load(edit self, client: Client, to: Span, address: Int) {
     @clients[client].thread.registers[to.first + index] == @memory.words[address + index]
   }
 
-  proof is_in_no_queue_off_wire(self, client)
+  proof is_in_no_queue_unless_crossing(self, client)
   words = @memory.read(address, to.count)
   @clients[client].thread.finish_load(to, words)
 
@@ -469,7 +469,7 @@ fn Machine.write(edit self, node: Node, client: Client, update: Update, address:
     }
   }
 
-  proof is_in_no_queue_off_wire(self, client)
+  proof is_in_no_queue_unless_crossing(self, client)
   holder = @holder_of(client, address, 1)
   @clients[client].thread.position += 1
   if holder == node {
@@ -652,8 +652,8 @@ fn Machine.take_notice(edit self, packet: Packet) {
 
 inline fn Machine.retire_if_settled(edit self, client: Client) {
   edit state = @clients[client]
-  if state.awaits_writes and not state.has_any_in_flight() {
-    state.awaits_writes = false
+  if state.is_settling and not state.has_any_in_flight() {
+    state.is_settling = false
     @retire(client)
   }
 }
@@ -666,7 +666,7 @@ fn Machine.finish(edit self, node: Node, client: Client, value: Int) {
   @stall = 0
   home = @clients[client].home
   if home == node {
-    proof is_in_no_queue_off_wire(self, client)
+    proof is_in_no_queue_unless_crossing(self, client)
     @clients[client].thread.end(node)
     @take_result(client, value)
     @release_slot(node)
@@ -683,7 +683,7 @@ fn Machine.take_result(edit self, client: Client, value: Int) {
   @answer = @answer +% value
   edit state = @clients[client]
   if state.thread.place is not :ended { panic("a thread's result came before it ended") }
-  if state.has_any_in_flight() { state.awaits_writes = true } else { @retire(client) }
+  if state.has_any_in_flight() { state.is_settling = true } else { @retire(client) }
 }
 
 // A thread has finished when its result is home, all of its writes have landed, and the
@@ -771,7 +771,7 @@ fn Machine.after_sending(edit self, node: Node, packet: Packet) {
   claim @is_sound()
   claim if (old self).respects_slots() { @respects_slots() }
 
-  proof if not is_invalidation(packet) { is_in_no_queue_off_wire(self, packet.client) }
+  proof if not is_invalidation(packet) { is_in_no_queue_unless_crossing(self, packet.client) }
   edit thread = @clients[packet.client].thread
   match packet.cargo {
     :thread(_) => {
@@ -812,7 +812,7 @@ fn Machine.take_in_thread(edit self, packet: Packet) {
   claim @is_sound() and @has_arrived_intact(packet.client, packet.to)
   claim if (old self).respects_slots() { @respects_slots() }
 
-  proof is_in_no_queue_off_wire(self, packet.client)
+  proof is_in_no_queue_unless_crossing(self, packet.client)
   proof load_needs_its_base(@workload, @clients[packet.client].thread.position)
   edit state = @clients[packet.client]
   state.thread.arrive(packet.to, @workload.live[state.thread.position])
@@ -824,7 +824,7 @@ fn Machine.serve_request(edit self, packet: Packet, to: Span, address: Int) {
   claim @is_sound()
   claim if (old self).respects_slots() { @respects_slots() }
 
-  proof is_in_no_queue_off_wire(self, packet.client)
+  proof is_in_no_queue_unless_crossing(self, packet.client)
   proof requests_follow_own_writes(self, packet)
   prove every word in address..address + to.count { word / record_words == address / record_words }
 

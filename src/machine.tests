@@ -440,7 +440,7 @@ test "no run goes on forever, whatever its threads loop on" (
 
 // A census of the threads, between cycles
 
-// A trace of a thread in one of the machine's queues. `node` is none for a thread on the wire.
+// A trace of a thread in one of the machine's queues. `node` is none for a thread that's crossing.
 type Sighting { client: Client, node: Node?, has_slot: Bool }
 
 fn Machine.sighting_of(self, packet: Packet, leaving: Node?) -> Sighting? {

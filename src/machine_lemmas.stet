@@ -7,8 +7,8 @@ proof fn strangers_are_in_no_queue(machine: Machine, client: Int) {
   claim count_writes(machine.behind([]), client) == 0
 }
 
-proof fn is_in_no_queue_off_wire(machine: Machine, client: Int) {
-  require machine.times_off_wire(client) == 0
+proof fn is_in_no_queue_unless_crossing(machine: Machine, client: Int) {
+  require machine.times_not_crossing(client) == 0
   claim every state in machine.nodes {
     every each in state.ready.items() { each != client }
       and every waiter in state.waiting.items() { waiter.client != client }
@@ -42,12 +42,12 @@ proof fn transmitting_is_sound(before: Machine, after: Machine, node: Node, pack
 
   prove after.may_leave(packet, node)
   prove every client in 0..after.clients.size {
-    after.times_off_wire(client) + Int(client == packet.client and not is_invalidation(packet))
-      == before.times_off_wire(client)
+    after.times_not_crossing(client) + Int(client == packet.client and not is_invalidation(packet))
+      == before.times_not_crossing(client)
   }
 
   prove every client in 0..after.clients.size {
-    after.times_on_wire(client) == before.times_on_wire(client) + Int(holds_up(packet, client))
+    after.times_crossing(client) == before.times_crossing(client) + Int(holds_up(packet, client))
   }
 
   prove after.caches_keep_up([], [])
@@ -61,10 +61,10 @@ proof fn transmitting_is_sound(before: Machine, after: Machine, node: Node, pack
     return
   }
 
-  prove before.times_on_wire(packet.client) == 0
+  prove before.times_crossing(packet.client) == 0
   prove every item in before.network.wire.items.items() { not holds_up(item.1, packet.client) }
 
-  is_in_no_queue_off_wire(after, packet.client)
+  is_in_no_queue_unless_crossing(after, packet.client)
   prove threads_follow_their_writes(
     after.network.cable.items.items(),
     after.network.wire.items.items(),
@@ -99,7 +99,7 @@ proof fn receiving_is_sound(before: Machine, after: Machine, packet: Packet) {
   prove after.wire_agrees_with_threads()
   prove threads_follow_their_writes(cable, wire)
   prove every client in 0..after.clients.size {
-    after.times_on_wire(client) + Int(holds_up(packet, client)) == before.times_on_wire(client)
+    after.times_crossing(client) + Int(holds_up(packet, client)) == before.times_crossing(client)
   }
 
   prove after.network_has_invalidations([packet])
@@ -154,7 +154,7 @@ proof fn falling_behind_is_sound(before: Machine, after: Machine, packet: Packet
   prove after.queues_agree_with_threads()
   prove threads_follow_their_writes(after.network.cable.items.items(), wire)
   prove every client in 0..after.clients.size {
-    after.times_on_wire(client) == before.times_on_wire(client)
+    after.times_crossing(client) == before.times_crossing(client)
   }
 
   prove after.has_each_thread_once(none)

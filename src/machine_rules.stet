@@ -82,7 +82,7 @@ spec fn Machine.is_sound_sending(self, node: Node, packet: Packet) -> Bool {
   wire = @network.wire.items.items()
   @keeps_rules(if is_write(packet) { packet.client } else { none }, [], [])
     and @may_leave(packet, node)
-    and @times_off_wire(packet.client) == 0
+    and @times_not_crossing(packet.client) == 0
     and unsent_writes(@network.links, :at(node), packet.client).size == 0
     and every item in @network.cable.items.items() { not holds_up(item.1, packet.client) }
     and wire.size > 0
@@ -103,11 +103,11 @@ spec fn Machine.has_each_thread_once(self, in_hand: Client?) -> Bool {
     is_in_hand = in_hand is some(held) and held == client
     @times_queued(client)
           + Int(is_in_hand)
-          + Int(state.awaits_writes)
+          + Int(state.is_settling)
           + Int(state.held_load is not none)
         == Int(has_work)
       and (has_work or state.thread.place is :ended)
-      and (if state.awaits_writes { state.thread.place is :ended and state.has_any_in_flight() })
+      and (if state.is_settling { state.thread.place is :ended and state.has_any_in_flight() })
       and if state.held_load is some(load) {
         state.thread.is_at(load.node) and state.writes_in_flight > state.unlanded.writes.size
       }
@@ -115,23 +115,24 @@ spec fn Machine.has_each_thread_once(self, in_hand: Client?) -> Bool {
 }
 
 spec fn Machine.times_queued(self, client: Int) -> Int {
-  @times_off_wire(client) + @times_on_wire(client)
+  @times_not_crossing(client) + @times_crossing(client)
 }
 
-spec fn Machine.times_on_wire(self, client: Int) -> Int {
+// A packet is crossing while it's on the wire or the cable.
+spec fn Machine.times_crossing(self, client: Int) -> Int {
   claim result >= 0
 
   @network.wire.items.items().count(item => holds_up(item.1, client))
     + @network.cable.items.items().count(item => holds_up(item.1, client))
 }
 
-// A write that's on the wire doesn't count, since its thread has gone on without it. An
+// A write that's crossing doesn't count, since its thread has gone on without it. An
 // invalidation doesn't count anywhere.
 spec fn holds_up(packet: Packet, client: Int) -> Bool {
   packet.client == client and not is_write(packet) and not is_invalidation(packet)
 }
 
-spec fn Machine.times_off_wire(self, client: Int) -> Int {
+spec fn Machine.times_not_crossing(self, client: Int) -> Int {
   claim result >= 0
 
   @nodes.sum(state => state.ready.items().count(each => each == client))
