@@ -1,5 +1,5 @@
-// The late writes, which their threads may have overtaken. They're those that have fallen behind on
-// a slow route, and those that have reached their word and are held there until the former land.
+// The late writes, which their threads may have overtaken. They're those that are on the cable, and
+// those that have reached their word and are held there until the former land.
 part late_write_rules
 
 import ./instruction { Update }
@@ -36,7 +36,8 @@ pub inline fn LateWrites.touch(self, client: Client, first: Int, count: u8) -> B
   false
 }
 
-pub fn LateWrites.fall_behind(edit self, client: Client, update: Update, address: Int, value: Int) {
+// A write has gone onto the cable.
+pub fn LateWrites.add(edit self, client: Client, update: Update, address: Int, value: Int) {
   claim @has_added(old self, client, address, Write { update, value, is_held: false })
 
   @backlogs.get_or_insert((client, address), Backlog {})
@@ -78,8 +79,8 @@ pub inline fn LateWrites.write(
 pub fn LateWrites.land(edit self, edit memory: Memory, client: Client, address: Int) {
   claim @has_landed(old self, memory, old memory, client, address)
 
-  var backlog =
-    @backlogs.swap_remove((client, address)) else panic("a write was late without falling behind")
+  var backlog = @backlogs.swap_remove((client, address))
+    else panic("a late write arrived without having been added")
   spec all = backlog.writes.items()
   backlog.land_oldest(edit memory, address)
   while backlog.writes.first() is some(next) and next.is_held {

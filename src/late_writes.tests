@@ -11,7 +11,7 @@ test "a write is held behind an older one to its word, unless both are tallies" 
     (:increase, :increase, 3, 43),
   ] {
     var memory = small_memory(), late = LateWrites()
-    late.fall_behind(0, older, 10, 40)
+    late.add(0, older, 10, 40)
     late.write(edit memory, 0, newer, 10, 3)
     late.write(edit memory, 0, newer, 11, 5)
     expect memory.read(10, 2) == [at_once, 5]
@@ -26,10 +26,10 @@ test "a write is held behind an older one to its word, unless both are tallies" 
 
 test "a tally can't pass a held store, but can pass what's left once that has landed" {
   var memory = small_memory(), late = LateWrites()
-  late.fall_behind(0, :increase, 10, 1)
+  late.add(0, :increase, 10, 1)
   late.write(edit memory, 0, :replace, 10, 20)
   late.write(edit memory, 0, :increase, 10, 300)
-  late.fall_behind(0, :increase, 10, 4000)
+  late.add(0, :increase, 10, 4000)
   expect memory.words[10] == 0
   late.land(edit memory, 0, 10)
   expect memory.words[10] == 320
@@ -39,21 +39,21 @@ test "a tally can't pass a held store, but can pass what's left once that has la
 
 test "a late write holds up no other thread" {
   var memory = small_memory(), late = LateWrites()
-  late.fall_behind(0, :replace, 10, 40)
+  late.add(0, :replace, 10, 40)
   late.write(edit memory, 1, :replace, 10, 3)
   expect memory.words[10] == 3 and not late.touch(1, 10, 1)
 }
 
-data Step { update: Update, second_word: Bool, value: Int, is_slow: Bool, lands_one: Bool }
+data Step { update: Update, second_word: Bool, value: Int, is_late: Bool, lands_one: Bool }
 
 test "a word with no late write is as if each write had been made at once" (steps: List<Step>) {
   var memory = small_memory(), expected = small_memory()
   var late = LateWrites(), crossing = Deque<Int>()
-  for Step { update, second_word, value, is_slow, lands_one } in steps {
+  for Step { update, second_word, value, is_late, lands_one } in steps {
     address = 10 + Int(second_word)
     expected.write(update, address, value)
-    if is_slow {
-      late.fall_behind(0, update, address, value)
+    if is_late {
+      late.add(0, update, address, value)
       crossing.push_back(address)
     } else {
       late.write(edit memory, 0, update, address, value)

@@ -107,7 +107,7 @@ type ClientState {
   invalidations_in_flight: Size = 0,  // Those that its writes caused.
   is_settling: Bool = false,  // The thread's result is home, but some of those are in flight.
   migrant: ProofOnly<Thread?> = proof_only(none),  // The thread as it was at its last remote load.
-  unlanded: ProofOnly<Unlanded> = proof_only(Unlanded {}),
+  timely: ProofOnly<TimelyWrites> = proof_only(TimelyWrites {}),
 }
 
 fn ClientState.has_any_in_flight(self) -> Bool {
@@ -130,7 +130,7 @@ type Machine {
   strategy: Strategy,
   holders: List<Node>,  // For each entry.
   memory: Memory,
-  late: LateWrites = LateWrites(),
+  late_writes: LateWrites = LateWrites(),
   caches: Caches?,  // Only in a cached run.
   accesses: Delay<Access>,
   network: Network,
@@ -234,9 +234,9 @@ fn Machine.run_cycle(edit self, cycle: Cycle) {
         proof receiving_is_sound(before, self, packet)
         @deliver(packet)
       }
-      :fell_behind(packet) => {
-        @fall_behind(packet)
-        proof falling_behind_is_sound(before, self, packet)
+      :became_late(packet) => {
+        @note_late(packet)
+        proof becoming_late_is_sound(before, self, packet)
       }
     }
   }
@@ -335,7 +335,7 @@ fn Machine.read(edit self, node: Node, client: Client, to: Span, address: Int) {
   holder = @holder_of(client, address, to.count)
   if holder == node {
     // A migrating thread can get here first, by way of a third node.
-    if @late.touch(client, address, to.count) {
+    if @late_writes.touch(client, address, to.count) {
       proof late_writes_are_in_flight(self, client)
       @clients[client].held_load = HeldLoad { node, count: to.count, address }
       return
@@ -458,14 +458,16 @@ fn Machine.write(edit self, node: Node, client: Client, update: Update, address:
   // A write is either sent, or else made or held here, and never both.
   claim if succeeds {
     if @holders.get(address / record_words - 1) is some(to) and to != node {
-      @memory == old @memory and identical(@late, old @late) and @has_sent(old self, Packet {
-        client,
-        from: node,
-        to,
-        cargo: :write(update, address, value),
-      })
+      @memory == old @memory
+        and identical(@late_writes, old @late_writes)
+        and @has_sent(old self, Packet {
+          client,
+          from: node,
+          to,
+          cargo: :write(update, address, value),
+        })
     } else {
-      @late.has_made(old @late, @memory, old @memory, client, update, address, value)
+      @late_writes.has_made(old @late_writes, @memory, old @memory, client, update, address, value)
     }
   }
 
@@ -488,40 +490,59 @@ fn Machine.write(edit self, node: Node, client: Client, update: Update, address:
 fn Machine.write_here(edit self, client: Client, update: Update, address: Int, value: Int) {
   // An older write can't land on top of this one, since any that's on its way is known to be late.
   proved require @own_writes_are_late_or_landed(client, address, 1)
-  claim @late.has_made(old @late, @memory, old @memory, client, update, address, value)
+  claim @late_writes.has_made(
+    old @late_writes,
+    @memory,
+    old @memory,
+    client,
+    update,
+    address,
+    value,
+  )
 
-  @late.write(edit @memory, client, update, address, value)
+  @late_writes.write(edit @memory, client, update, address, value)
 }
 
 fn Machine.land_write(edit self, packet: Packet, update: Update, address: Int, value: Int) {
-  // A thread's messages arrive or fall behind once each, as it made them and in that order.
+  // A thread's messages arrive or become late once each, as it made them and in that order.
   proved require @is_sound_receiving(packet) and packet.cargo == :write(update, address, value)
-  proved require not @network.is_slow(packet)
+  proved require not @network.has_slow_route(packet)
   proved require packet.client < @clients.size
-    and @clients[packet.client].unlanded.writes.first() == packet
-  claim @late.has_made(old @late, @memory, old @memory, packet.client, update, address, value)
+    and @clients[packet.client].timely.writes.first() == packet
+  claim @late_writes.has_made(
+    old @late_writes,
+    @memory,
+    old @memory,
+    packet.client,
+    update,
+    address,
+    value,
+  )
   claim @is_sound()
   claim if (old self).respects_slots() { @respects_slots() }
 
   edit state = @clients[packet.client]
   state.writes_in_flight -= 1
-  state.unlanded = proof_only(state.unlanded.without_oldest())
+  state.timely = proof_only(state.timely.without_oldest())
   prove every each in @clients {
-    own_writes_are_bound_elsewhere(@holders, each.unlanded.writes, each.thread.place)
+    own_writes_are_bound_elsewhere(@holders, each.timely.writes, each.thread.place)
   }
 
   prove if @strategy != :migrate {
-    every each in @clients { are_all_from(each.unlanded.writes, each.home) }
+    every each in @clients { are_all_from(each.timely.writes, each.home) }
   }
 
-  @late.write(edit @memory, packet.client, update, address, value)
+  @late_writes.write(edit @memory, packet.client, update, address, value)
   @invalidate(packet.to, packet.client, address)
   prove @queues_agree_with_threads()
   prove @cable_agrees_with_threads()
-  prove @network_has_unlanded_writes([])
-  prove cable_has_late_writes(@late, @behind([]))
+  prove @network_has_timely_writes([])
+  prove cable_has_late_writes(@late_writes, @late_packets([]))
   prove @network_has_invalidations([])
-  prove if @caches is some(caches) { knows_of_unlanded_writes(caches, @clients, @behind([])) }
+  prove if @caches is some(caches) {
+    knows_of_writes_in_flight(caches, @clients, @late_packets([]))
+  }
+
   prove if @caches is some(caches) { @network_has_notices(caches, [], []) }
   prove @caches_keep_up([], [])
   prove @wire_agrees_with_threads()
@@ -529,60 +550,68 @@ fn Machine.land_write(edit self, packet: Packet, update: Update, address: Int, v
 }
 
 // The packet has gone from the wire to the cable, so a write is late from now on.
-fn Machine.fall_behind(edit self, packet: Packet) {
+fn Machine.note_late(edit self, packet: Packet) {
   proved require if is_write(packet) {
-    packet.client < @clients.size and @clients[packet.client].unlanded.writes.first() == packet
+    packet.client < @clients.size and @clients[packet.client].timely.writes.first() == packet
   }
 
   claim @has_noted_late(old self, packet)
 
   :write(update, address, value) = packet.cargo else return
   edit state = @clients[packet.client]
-  state.unlanded = proof_only(state.unlanded.without_oldest())
-  @late.fall_behind(packet.client, update, address, value)
+  state.timely = proof_only(state.timely.without_oldest())
+  @late_writes.add(packet.client, update, address, value)
 }
 
 fn Machine.land_late_write(edit self, packet: Packet, address: Int) {
-  proved require @is_sound_receiving(packet) and @network.is_slow(packet)
+  proved require @is_sound_receiving(packet) and @network.has_slow_route(packet)
   proved require packet.cargo is :write(_, to, _) and to == address
-  claim @late.has_landed(old @late, @memory, old @memory, packet.client, address)
+  claim @late_writes.has_landed(old @late_writes, @memory, old @memory, packet.client, address)
   claim @is_sound()
   claim if (old self).respects_slots() { @respects_slots() }
 
   prove @network_has_invalidations([])
   prove @has_each_thread_once(none)
-  prove @behind([packet]) == [packet] + @behind([])
+  prove @late_packets([packet]) == [packet] + @late_packets([])
   prove every client, state in @clients {
     state.writes_in_flight
-      == state.unlanded.writes.size
-        + count_writes(@behind([]), client)
+      == state.timely.writes.size
+        + count_writes(@late_packets([]), client)
         + Int(client == packet.client)
   }
 
-  @late.land(edit @memory, packet.client, address)
-  proof landing_late_uses_its_packet(old @late, @late, @memory, old @memory, packet, @behind([]))
+  @late_writes.land(edit @memory, packet.client, address)
+  proof landing_late_uses_its_packet(
+    old @late_writes,
+    @late_writes,
+    @memory,
+    old @memory,
+    packet,
+    @late_packets([]),
+  )
   @invalidate(packet.to, packet.client, address)
   proof if (old @caches) is some(before) and @caches is some(after) {
-    landing_late_tells_the_caches(before, after, old @clients, packet, @behind([]))
+    landing_late_tells_the_caches(before, after, old @clients, packet, @late_packets([]))
   }
 
   prove @network_has_invalidations([])
   prove @has_each_thread_once(none)
   edit state = @clients[packet.client]
   state.writes_in_flight -= 1
-  prove @network_has_unlanded_writes([])
+  prove @network_has_timely_writes([])
   prove @network_has_invalidations([])
   prove @caches_keep_up([], [])
   prove @queues_agree_with_threads()
     and @wire_agrees_with_threads()
     and @cable_agrees_with_threads()
-  prove cable_has_late_writes(@late, @behind([]))
+  prove cable_has_late_writes(@late_writes, @late_packets([]))
   proof late_writes_are_in_flight(self, packet.client)
-  if state.held_load is some(load) and not @late.touch(packet.client, load.address, load.count) {
+  if state.held_load is some(load)
+      and not @late_writes.touch(packet.client, load.address, load.count) {
     state.held_load = none
     @make_ready(load.node, packet.client)
   } else {
-    prove if state.held_load is not none { count_writes(@behind([]), packet.client) > 0 }
+    prove if state.held_load is not none { count_writes(@late_packets([]), packet.client) > 0 }
     @retire_if_settled(packet.client)
   }
 }
@@ -625,12 +654,13 @@ fn Machine.take_invalidation(edit self, packet: Packet) {
 
   @take_notice(packet)
   @clients[packet.client].invalidations_in_flight -= 1
-  prove @behind([packet]) == (if @network.is_slow(packet) { [packet] } else { [] }) + @behind([])
+  prove @late_packets([packet])
+    == (if @network.has_slow_route(packet) { [packet] } else { [] }) + @late_packets([])
   prove @queues_agree_with_threads()
     and @wire_agrees_with_threads()
     and @cable_agrees_with_threads()
-  prove cable_has_late_writes(@late, @behind([]))
-  prove @network_has_unlanded_writes([])
+  prove cable_has_late_writes(@late_writes, @late_packets([]))
+  prove @network_has_timely_writes([])
   prove @network_has_invalidations([])
   prove @caches_keep_up([], [])
   @retire_if_settled(packet.client)
@@ -702,7 +732,7 @@ fn Machine.start_thread(edit self, client: Client) {
   // A thread starts only when every write of the one before it is in memory, and every invalidation
   // that they caused has arrived.
   proved require @is_sound_holding(client) and has_finished(@clients, client)
-  proved require every address: Int { @late.writes(client, address).size == 0 }
+  proved require every address: Int { @late_writes.writes(client, address).size == 0 }
   claim @is_sound()
   claim if (old self).respects_slots() { @respects_slots() }
 
@@ -744,13 +774,16 @@ fn Machine.send(edit self, node: Node, client: Client, to: Node, cargo: Cargo) {
     if edit @caches is some(caches) { caches.send_write(node, address) }
     edit state = @clients[client]
     state.writes_in_flight += 1
-    state.unlanded = proof_only(state.unlanded.with_newest(packet))
+    state.timely = proof_only(state.timely.with_newest(packet))
   }
 
   spec before = @network
   @network.send(packet)
   proof sending_adds_its_header(before, @network, packet)
-  prove if @caches is some(caches) { knows_of_unlanded_writes(caches, @clients, @behind([])) }
+  prove if @caches is some(caches) {
+    knows_of_writes_in_flight(caches, @clients, @late_packets([]))
+  }
+
   prove if @caches is some(caches) { @network_has_notices(caches, [], []) }
   @mark_busy(node)
 }
@@ -849,7 +882,10 @@ fn Machine.serve_request(edit self, packet: Packet, to: Span, address: Int) {
         }
   }
 
-  prove if @caches is some(caches) { knows_of_unlanded_writes(caches, @clients, @behind([])) }
+  prove if @caches is some(caches) {
+    knows_of_writes_in_flight(caches, @clients, @late_packets([]))
+  }
+
   prove if @caches is some(caches) { @network_has_notices(caches, [], []) }
 }
 

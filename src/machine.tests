@@ -433,8 +433,8 @@ test "no run goes on forever, whatever its threads loop on" (
   extra = small.hardware().slow.map(slow => slow.latency - small.hardware().latency) else 0
   forever = (300 + 2 * extra) * (workload.jobs.size + 1) * (max_stall + 1)
   hardware = Hardware { ..small.hardware(), max_stall, max_cycles: forever }
-  _ = run(workload, hardware, layout, strategy) catch OutOfTime(late) {
-    expect late.limit == :stall and late.unfinished > 0
+  _ = run(workload, hardware, layout, strategy) catch OutOfTime(stop) {
+    expect stop.limit == :stall and stop.unfinished > 0
   }
 }
 

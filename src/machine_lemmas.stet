@@ -4,7 +4,7 @@ part of machine
 proof fn strangers_are_in_no_queue(machine: Machine, client: Int) {
   require machine.is_sound(), client >= machine.clients.size
   claim machine.times_queued(client) == 0 and machine.invalidations_queued(client) == 0
-  claim count_writes(machine.behind([]), client) == 0
+  claim count_writes(machine.late_packets([]), client) == 0
 }
 
 proof fn is_in_no_queue_unless_crossing(machine: Machine, client: Int) {
@@ -57,7 +57,7 @@ proof fn transmitting_is_sound(before: Machine, after: Machine, node: Node, pack
       after.network.cable.items.items(),
       after.network.wire.items.items(),
     )
-    prove after.network_has_unlanded_writes([])
+    prove after.network_has_timely_writes([])
     return
   }
 
@@ -75,7 +75,7 @@ proof fn transmitting_is_sound(before: Machine, after: Machine, node: Node, pack
     after.clients[packet.client].thread.place,
     packet.client,
   ).size == 0
-  prove after.network_has_unlanded_writes([])
+  prove after.network_has_timely_writes([])
 }
 
 proof fn receiving_is_sound(before: Machine, after: Machine, packet: Packet) {
@@ -87,13 +87,13 @@ proof fn receiving_is_sound(before: Machine, after: Machine, packet: Packet) {
   cable = after.network.cable.items.items()
   if identical(after.network.wire, before.network.wire) {
     prove every at, item in cable { before.network.cable.items.items()[at + 1] == item }
-    prove after.network.is_slow(packet)
+    prove after.network.has_slow_route(packet)
   } else {
     prove every at, item in wire { before.network.wire.items.items()[at + 1] == item }
-    prove not after.network.is_slow(packet)
+    prove not after.network.has_slow_route(packet)
   }
 
-  prove after.behind([packet]) == before.behind([])
+  prove after.late_packets([packet]) == before.late_packets([])
   prove after.cable_agrees_with_threads()
   prove after.may_cross(packet)
   prove after.wire_agrees_with_threads()
@@ -103,7 +103,7 @@ proof fn receiving_is_sound(before: Machine, after: Machine, packet: Packet) {
   }
 
   prove after.network_has_invalidations([packet])
-  prove after.network_has_unlanded_writes([packet])
+  prove after.network_has_timely_writes([packet])
   prove every lane: Lane {
     headers_sent(before.network, lane)
       == headers_in([packet], after.network.routes, lane) + headers_sent(after.network, lane)
@@ -114,38 +114,38 @@ proof fn receiving_is_sound(before: Machine, after: Machine, packet: Packet) {
   prove after.caches_keep_up([packet], [])
   if not is_write(packet) and not is_notice(packet) {
     counting_writes_in_parts(
-      if after.network.is_slow(packet) { [packet] } else { [] },
-      after.behind([]),
+      if after.network.has_slow_route(packet) { [packet] } else { [] },
+      after.late_packets([]),
     )
-    prove cable_has_late_writes(after.late, after.behind([]))
+    prove cable_has_late_writes(after.late_writes, after.late_packets([]))
     prove if after.caches is some(caches) {
-      knows_of_unlanded_writes(caches, after.clients, after.behind([]))
+      knows_of_writes_in_flight(caches, after.clients, after.late_packets([]))
     }
 
     prove after.caches_keep_up([], [])
     prove every item in wire { item.1.client != packet.client or is_invalidation(item.1) }
     prove writes_on(wire, packet.client).size == 0
-    if after.network.is_slow(packet) {
+    if after.network.has_slow_route(packet) {
       prove every item in cable { item.1.client != packet.client or is_invalidation(item.1) }
       prove count_writes(packets_on(cable), packet.client) == 0
     }
 
     prove after.network_has_invalidations([])
-    prove after.network_has_unlanded_writes([])
+    prove after.network_has_timely_writes([])
   }
 }
 
-proof fn falling_behind_is_sound(before: Machine, after: Machine, packet: Packet) {
-  require before.is_sound() and after.network.has_delayed(before.network, packet)
+proof fn becoming_late_is_sound(before: Machine, after: Machine, packet: Packet) {
+  require before.is_sound() and after.network.has_made_late(before.network, packet)
   require after.has_noted_late(Machine { ..before, network: after.network }, packet)
   claim after.is_sound()
   claim if before.respects_slots() { after.respects_slots() }
 
   wire = after.network.wire.items.items()
   prove every at, item in wire { before.network.wire.items.items()[at + 1] == item }
-  prove after.behind([]) == before.behind([]) + [packet]
+  prove after.late_packets([]) == before.late_packets([]) + [packet]
   prove if is_write(packet) {
-    before.clients[packet.client].unlanded.writes.first() == packet
+    before.clients[packet.client].timely.writes.first() == packet
   }
 
   prove after.may_cross(packet) and after.may_be_late(packet)
@@ -162,65 +162,66 @@ proof fn falling_behind_is_sound(before: Machine, after: Machine, packet: Packet
   prove every client in 0..after.clients.size {
     writes_on(before.network.wire.items.items(), client)
         == writes_in([packet], client) + writes_on(wire, client)
-      and before.clients[client].unlanded.writes
-        == writes_in([packet], client) + after.clients[client].unlanded.writes
+      and before.clients[client].timely.writes
+        == writes_in([packet], client) + after.clients[client].timely.writes
   }
 
   prove every client in 0..after.clients.size {
-    after.clients[client].unlanded.writes
+    after.clients[client].timely.writes
       == writes_on(wire, client)
         + unsent_writes(after.network.links, after.clients[client].thread.place, client)
   }
 
-  prove after.network_has_unlanded_writes([])
-  counting_writes_in_parts(before.behind([]), [packet])
+  prove after.network_has_timely_writes([])
+  counting_writes_in_parts(before.late_packets([]), [packet])
   prove every client: Client {
     every address: Int {
-      after.late.crossing(client, address) == count_writes_to(after.behind([]), client, address)
+      after.late_writes.crossing(client, address)
+        == count_writes_to(after.late_packets([]), client, address)
     }
   } by {
-    prove after.late.crossing(client, address)
-      == before.late.crossing(client, address) + count_writes_to([packet], client, address)
-    prove before.late.crossing(client, address)
-      == count_writes_to(before.behind([]), client, address)
+    prove after.late_writes.crossing(client, address)
+      == before.late_writes.crossing(client, address) + count_writes_to([packet], client, address)
+    prove before.late_writes.crossing(client, address)
+      == count_writes_to(before.late_packets([]), client, address)
   }
 
-  prove cable_has_late_writes(after.late, after.behind([]))
+  prove cable_has_late_writes(after.late_writes, after.late_packets([]))
   prove every lane: Lane {
     headers_sent(after.network, lane) == headers_sent(before.network, lane)
   } by {
-    delaying_keeps_headers(before.network, after.network, packet, lane)
+    becoming_late_keeps_headers(before.network, after.network, packet, lane)
   }
 
   if after.caches is some(caches) {
     prove every node: Node {
       every line: Int {
-        after.clients.sum(state => state.unlanded_to(node, caches.line_words, line))
+        after.clients.sum(state => state.timely_writes_to(node, caches.line_words, line))
             + count_writes_from([packet], node, caches.line_words, line)
-          == before.clients.sum(state => state.unlanded_to(node, caches.line_words, line))
+          == before.clients.sum(state => state.timely_writes_to(node, caches.line_words, line))
       }
     } by {
-      prove after.clients[packet.client].unlanded_to(node, caches.line_words, line)
+      prove after.clients[packet.client].timely_writes_to(node, caches.line_words, line)
           + count_writes_from([packet], node, caches.line_words, line)
-        == before.clients[packet.client].unlanded_to(node, caches.line_words, line)
+        == before.clients[packet.client].timely_writes_to(node, caches.line_words, line)
     }
 
     prove every node: Node {
       every line: Int {
         caches.writes_in_flight(node, line)
-          >= after.clients.sum(state => state.unlanded_to(node, caches.line_words, line))
-            + count_writes_from(after.behind([]), node, caches.line_words, line)
+          >= after.clients.sum(state => state.timely_writes_to(node, caches.line_words, line))
+            + count_writes_from(after.late_packets([]), node, caches.line_words, line)
       }
     } by {
-      prove count_writes_from(after.behind([]), node, caches.line_words, line)
-        == count_writes_from(before.behind([]), node, caches.line_words, line)
+      prove count_writes_from(after.late_packets([]), node, caches.line_words, line)
+        == count_writes_from(before.late_packets([]), node, caches.line_words, line)
           + count_writes_from([packet], node, caches.line_words, line)
       prove caches.writes_in_flight(node, line)
-        >= before.clients.sum(state => state.unlanded_to(node, caches.line_words, line))
-          + count_writes_from(before.behind([]), node, caches.line_words, line)
+        >= before.clients.sum(state => state.timely_writes_to(node, caches.line_words, line))
+          + count_writes_from(before.late_packets([]), node, caches.line_words, line)
     }
 
-    prove knows_of_unlanded_writes(caches, after.clients, after.behind([]))
+    prove knows_of_writes_in_flight(caches, after.clients, after.late_packets([]))
   }
 
   prove after.caches_keep_up([], [])
@@ -255,18 +256,18 @@ proof fn landing_late_tells_the_caches(
   packet: Packet,
   cable: [Packet],
 ) {
-  require knows_of_unlanded_writes(before, clients, [packet] + cable)
+  require knows_of_writes_in_flight(before, clients, [packet] + cable)
   require after.line_words == before.line_words
   require packet.cargo is :write(_, address, _)
     and after.has_more_in_flight(before, packet.from, address, -1)
-  claim knows_of_unlanded_writes(after, clients, cable)
+  claim knows_of_writes_in_flight(after, clients, cable)
 }
 
 proof fn late_writes_are_in_flight(machine: Machine, client: Client) {
-  require cable_has_late_writes(machine.late, machine.behind([]))
+  require cable_has_late_writes(machine.late_writes, machine.late_packets([]))
   claim every address: Int {
-    if machine.late.writes(client, address).size > 0 {
-      count_writes(machine.behind([]), client) > 0
+    if machine.late_writes.writes(client, address).size > 0 {
+      count_writes(machine.late_packets([]), client) > 0
     }
   }
 }
@@ -276,11 +277,11 @@ proof fn requests_follow_own_writes(machine: Machine, packet: Packet) {
   require machine.is_sound_receiving(packet) and packet.cargo is :request(_, _)
   claim every address: Int {
     if machine.holders.get(address / record_words - 1) == packet.to {
-      machine.late.writes(packet.client, address).size == 0
+      machine.late_writes.writes(packet.client, address).size == 0
     }
   } by {
-    prove machine.late.crossing(packet.client, address)
-      == count_writes_to(machine.behind([]), packet.client, address)
+    prove machine.late_writes.crossing(packet.client, address)
+      == count_writes_to(machine.late_packets([]), packet.client, address)
   }
 }
 
@@ -329,29 +330,36 @@ proof fn hits_follow_own_writes(
 ) {
   require client < machine.clients.size and machine.clients[client].home == node
   require machine.caches is some(caches)
-    and knows_of_unlanded_writes(caches, machine.clients, machine.behind([]))
+    and knows_of_writes_in_flight(caches, machine.clients, machine.late_packets([]))
     and every word in address..address + count {
       caches.writes_in_flight(node, word / caches.line_words) == 0
     }
 
   require machine.strategy == :cached and machine.cable_agrees_with_threads()
-  require cable_has_late_writes(machine.late, machine.behind([]))
+  require cable_has_late_writes(machine.late_writes, machine.late_packets([]))
   require own_writes_are_bound_elsewhere(
     machine.holders,
-    machine.clients[client].unlanded.writes,
+    machine.clients[client].timely.writes,
     machine.clients[client].thread.place,
   )
   claim machine.own_writes_have_landed(client, address, count)
 
   if machine.caches is some(caches) {
     prove every word in address..address + count {
-      machine.clients[client].unlanded_to(node, caches.line_words, word / caches.line_words) == 0
+      machine.clients[client].timely_writes_to(node, caches.line_words, word / caches.line_words)
+        == 0
     }
 
-    prove every word in address..address + count { machine.late.crossing(client, word) == 0 } by {
-      prove count_writes_from(machine.behind([]), node, caches.line_words, word / caches.line_words)
-        == 0
-      prove count_writes_to(machine.behind([]), client, word) == 0
+    prove every word in address..address + count {
+      machine.late_writes.crossing(client, word) == 0
+    } by {
+      prove count_writes_from(
+        machine.late_packets([]),
+        node,
+        caches.line_words,
+        word / caches.line_words,
+      ) == 0
+      prove count_writes_to(machine.late_packets([]), client, word) == 0
     }
   }
 }
@@ -372,10 +380,10 @@ proof fn sending_adds_its_header(before: Network, after: Network, packet: Packet
   }
 }
 
-// A packet that isn't slow has none of its own lane ahead of it on the cable.
+// A packet on a route that isn't slow has none of its own lane ahead of it on the cable.
 proof fn receiving_takes_its_header(before: Network, after: Network, packet: Packet, lane: Lane) {
   require after.has_received(before, packet)
-  require every item in before.cable.items.items() { before.is_slow(item.1) }
+  require every item in before.cable.items.items() { before.has_slow_route(item.1) }
   claim headers_sent(before, lane)
     == headers_in([packet], after.routes, lane) + headers_sent(after, lane)
 
@@ -394,8 +402,8 @@ proof fn receiving_takes_its_header(before: Network, after: Network, packet: Pac
   }
 }
 
-proof fn delaying_keeps_headers(before: Network, after: Network, packet: Packet, lane: Lane) {
-  require after.has_delayed(before, packet)
+proof fn becoming_late_keeps_headers(before: Network, after: Network, packet: Packet, lane: Lane) {
+  require after.has_made_late(before, packet)
   claim headers_sent(after, lane) == headers_sent(before, lane)
 
   prove packets_on(before.wire.items.items()) == [packet] + packets_on(after.wire.items.items())

@@ -3,8 +3,8 @@
 // A step takes one item off a queue and deals with it. Until the item's thread is put in another
 // queue, it's "in hand". A write, a reply or an invalidation that has come off the wire and hasn't
 // had its effect yet is "landing". One that memory has finished with, and that isn't on its link
-// yet, is "leaving". A write is "late" from when it goes onto the cable, and then late_writes.stet
-// keeps it in order.
+// yet, is "leaving". A packet is "late" from when it goes onto the cable. A write that was sent is
+// "timely" until it arrives or becomes late, and late_writes.stet keeps the late ones in order.
 part of machine
 
 spec fn Machine.is_sound(self) -> Bool {
@@ -16,20 +16,21 @@ spec fn Machine.keeps_rules(self, in_hand: Client?, landing: [Packet], leaving: 
     and @has_each_thread_once(in_hand)
     and @fetchers_stay_home()
     and @cable_agrees_with_threads()
-    and @network_has_unlanded_writes(landing)
-    and cable_has_late_writes(@late, @behind(landing))
+    and @network_has_timely_writes(landing)
+    and cable_has_late_writes(@late_writes, @late_packets(landing))
     and @network_has_invalidations(landing + leaving)
     and @caches_keep_up(landing, leaving)
     and threads_follow_their_writes(@network.cable.items.items(), @network.wire.items.items())
     and every state in @clients {
-      own_writes_are_bound_elsewhere(@holders, state.unlanded.writes, state.thread.place)
-        and if @strategy != :migrate { are_all_from(state.unlanded.writes, state.home) }
+      own_writes_are_bound_elsewhere(@holders, state.timely.writes, state.thread.place)
+        and if @strategy != :migrate { are_all_from(state.timely.writes, state.home) }
     }
 }
 
-// The packets that have fallen behind, and have yet to have their effect.
-spec fn Machine.behind(self, landing: [Packet]) -> [Packet] {
-  landing.filter(packet => @network.is_slow(packet)) + packets_on(@network.cable.items.items())
+// The packets that are late, and have yet to have their effect.
+spec fn Machine.late_packets(self, landing: [Packet]) -> [Packet] {
+  landing.filter(packet => @network.has_slow_route(packet))
+    + packets_on(@network.cable.items.items())
 }
 
 spec fn packets_on(items: [(Cycle, Packet)]) -> [Packet] { items.map(item => item.1) }
@@ -64,13 +65,13 @@ spec fn Machine.is_sound_serving(self, access: Access) -> Bool {
 // The packet has just arrived.
 spec fn Machine.is_sound_receiving(self, packet: Packet) -> Bool {
   @may_cross(packet)
-    and (if @network.is_slow(packet) { @may_be_late(packet) })
+    and (if @network.has_slow_route(packet) { @may_be_late(packet) })
     and if is_write(packet) or is_notice(packet) {
       @is_sound_landing(packet)
     } else {
       @is_sound_holding(packet.client)
         and writes_on(@network.wire.items.items(), packet.client).size == 0
-        and if @network.is_slow(packet) {
+        and if @network.has_slow_route(packet) {
           count_writes(packets_on(@network.cable.items.items()), packet.client) == 0
         }
     }
@@ -109,7 +110,7 @@ spec fn Machine.has_each_thread_once(self, in_hand: Client?) -> Bool {
       and (has_work or state.thread.place is :ended)
       and (if state.is_settling { state.thread.place is :ended and state.has_any_in_flight() })
       and if state.held_load is some(load) {
-        state.thread.is_at(load.node) and state.writes_in_flight > state.unlanded.writes.size
+        state.thread.is_at(load.node) and state.writes_in_flight > state.timely.writes.size
       }
   }
 }
@@ -171,7 +172,7 @@ spec fn Machine.cable_agrees_with_threads(self) -> Bool {
 }
 
 spec fn Machine.may_be_late(self, packet: Packet) -> Bool {
-  @network.is_slow(packet)
+  @network.has_slow_route(packet)
     and if packet.cargo is :write(_, address, _) {
       packet.client < @clients.size
         and @holders.get(address / record_words - 1) == packet.to
@@ -249,7 +250,7 @@ spec fn has_ended(clients: [ClientState], client: Client) -> Bool {
 
 spec fn has_finished(clients: [ClientState], client: Client) -> Bool {
   has_ended(clients, client)
-    and clients[client].unlanded.writes.size == 0
+    and clients[client].timely.writes.size == 0
     and clients[client].writes_in_flight == 0
     and clients[client].invalidations_in_flight == 0
 }
@@ -339,35 +340,34 @@ spec fn address_to_read(workload: Workload, thread: Thread) -> Int? {
 
 // Writes
 
-// The writes that a client's threads have sent as messages, and that have yet to arrive or to fall
-// behind, oldest first.
-spec data Unlanded { writes: List<Packet> = [] }
+// The writes that a client's threads have sent as messages, and that have yet to arrive or to
+// become late, oldest first.
+spec data TimelyWrites { writes: List<Packet> = [] }
 
-spec fn Unlanded.with_newest(self, write: Packet) -> Unlanded {
-  Unlanded { writes: @writes + [write] }
+spec fn TimelyWrites.with_newest(self, write: Packet) -> TimelyWrites {
+  TimelyWrites { writes: @writes + [write] }
 }
 
-spec fn Unlanded.without_oldest(self) -> Unlanded {
-  if @writes.size > 0 { Unlanded { writes: @writes[1..] } } else { self }
+spec fn TimelyWrites.without_oldest(self) -> TimelyWrites {
+  if @writes.size > 0 { TimelyWrites { writes: @writes[1..] } } else { self }
 }
 
 spec fn Machine.has_sent(self, before: Machine, write: Packet) -> Bool {
   write.client < min(@clients.size, before.clients.size)
-    and @clients[write.client].unlanded.writes
-      == before.clients[write.client].unlanded.writes + [write]
+    and @clients[write.client].timely.writes == before.clients[write.client].timely.writes + [write]
 }
 
-// A write has gone, unchanged, from the front of its client's unlanded ones to the late ones.
+// A write has gone, unchanged, from the front of its client's timely ones to the late ones.
 spec fn Machine.has_noted_late(self, before: Machine, packet: Packet) -> Bool {
   :write(update, address, value) = packet.cargo else return identical(self, before)
   packet.client < before.clients.size and {
     state = before.clients[packet.client]
-    identical(self, Machine { ..before, clients: @clients, late: @late })
+    identical(self, Machine { ..before, clients: @clients, late_writes: @late_writes })
       and identical(@clients, before.clients.with_item_at(packet.client, ClientState {
         ..state,
-        unlanded: proof_only(state.unlanded.without_oldest()),
+        timely: proof_only(state.timely.without_oldest()),
       }))
-      and @late.has_added(before.late, packet.client, address, Write {
+      and @late_writes.has_added(before.late_writes, packet.client, address, Write {
         update,
         value,
         is_held: false,
@@ -378,7 +378,7 @@ spec fn Machine.has_noted_late(self, before: Machine, packet: Packet) -> Bool {
 // No write to these words is still on its way, from the thread or from its client's earlier ones.
 spec fn Machine.own_writes_have_landed(self, client: Client, first: Int, count: Int) -> Bool {
   @own_writes_are_late_or_landed(client, first, count)
-    and every address in first..first + count { @late.writes(client, address).size == 0 }
+    and every address in first..first + count { @late_writes.writes(client, address).size == 0 }
 }
 
 spec fn Machine.own_writes_are_late_or_landed(
@@ -387,29 +387,30 @@ spec fn Machine.own_writes_are_late_or_landed(
   first: Int,
   count: Int,
 ) -> Bool {
-  client < @clients.size and every packet in @clients[client].unlanded.writes {
+  client < @clients.size and every packet in @clients[client].timely.writes {
     packet.cargo is :write(_, address, _) and not (first <= address < first + count)
   }
 }
 
 // No write is lost, copied, changed or reordered on its way.
-spec fn Machine.network_has_unlanded_writes(self, landing: [Packet]) -> Bool {
+spec fn Machine.network_has_timely_writes(self, landing: [Packet]) -> Bool {
   every client, state in @clients {
-    state.writes_in_flight == state.unlanded.writes.size + count_writes(@behind(landing), client)
-      and state.unlanded.writes
-        == writes_in(landing.filter(packet => not @network.is_slow(packet)), client)
+    state.writes_in_flight
+        == state.timely.writes.size + count_writes(@late_packets(landing), client)
+      and state.timely.writes
+        == writes_in(landing.filter(packet => not @network.has_slow_route(packet)), client)
           + writes_on(@network.wire.items.items(), client)
           + unsent_writes(@network.links, state.thread.place, client)
   }
 }
 
 // Each late write that isn't held has its packet, so it lands once.
-spec fn cable_has_late_writes(late: LateWrites, behind: [Packet]) -> Bool {
+spec fn cable_has_late_writes(late: LateWrites, late_packets: [Packet]) -> Bool {
   opaque
 
   every client: Client {
     every address: Int {
-      late.crossing(client, address) == count_writes_to(behind, client, address)
+      late.crossing(client, address) == count_writes_to(late_packets, client, address)
     }
   }
 }
@@ -513,20 +514,24 @@ spec fn Machine.caches_keep_up(self, landing: [Packet], leaving: [Packet]) -> Bo
     @strategy == :cached
       and caches.is_sound_for(@memory, @holders)
       and identical(caches.routes, @network.routes)
-      and knows_of_unlanded_writes(caches, @clients, @behind(landing))
+      and knows_of_writes_in_flight(caches, @clients, @late_packets(landing))
       and @network_has_notices(caches, landing, leaving)
   }
 }
 
 // So a line that the caches take to have no write in flight has none.
-spec fn knows_of_unlanded_writes(caches: Caches, clients: [ClientState], behind: [Packet]) -> Bool {
+spec fn knows_of_writes_in_flight(
+  caches: Caches,
+  clients: [ClientState],
+  late_packets: [Packet],
+) -> Bool {
   opaque
 
   every node: Node {
     every line: Int {
       caches.writes_in_flight(node, line)
-        >= clients.sum(state => state.unlanded_to(node, caches.line_words, line))
-          + count_writes_from(behind, node, caches.line_words, line)
+        >= clients.sum(state => state.timely_writes_to(node, caches.line_words, line))
+          + count_writes_from(late_packets, node, caches.line_words, line)
     }
   }
 }
@@ -539,11 +544,11 @@ spec fn count_writes_from(packets: [Packet], node: Node, line_words: LineWords, 
   )
 }
 
-spec fn ClientState.unlanded_to(self, node: Node, line_words: LineWords, line: Int) -> Int {
+spec fn ClientState.timely_writes_to(self, node: Node, line_words: LineWords, line: Int) -> Int {
   claim result >= 0
 
   if @home != node { return 0 }
-  @unlanded.writes.count(
+  @timely.writes.count(
     packet => packet.cargo is :write(_, address, _) and address / line_words == line
   )
 }

@@ -149,7 +149,7 @@ fn run_experiment(file: cli.File, experiment: Experiment) {
   comparisons = comparison.compare(workload, hardware, layouts) catch e {
     fail Failure.run_failed(match e {
       machine.Fault(fault) => report.fault_text(workload, fault)
-      machine.OutOfTime(late) => report.out_of_time_text(late)
+      machine.OutOfTime(stop) => report.out_of_time_text(stop)
     })
   }
 

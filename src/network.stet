@@ -1,8 +1,8 @@
 // The network. Each node has one outgoing link, which sends a packet at a time onto a shared wire.
 //
 // Every packet spends the usual latency on the wire. One that's on a slow route then spends the
-// rest of its time on the cable, where others can overtake it. Packets come off each of the two in
-// the order that they went on, so those on one route stay in order.
+// rest of its time on the cable, where it's called late, since others can overtake it. Packets come
+// off each of the two in the order that they went on, so those on one route stay in order.
 import ./delay { Cycle, Delay, Latency }
 import ./instruction { Span, Update }
 import ./layout { Node, NodeCount }
@@ -72,8 +72,8 @@ fn Cargo.bytes(self) -> Int {
 // `bytes_left` is how much of the first packet has yet to go, or 0 if it hasn't started.
 pub data Link { queue: Deque<Packet> = Deque(), bytes_left: Int = 0 }
 
-// A packet falls behind when it comes off the wire and goes onto the cable.
-pub type Progress = arrived(Packet) | fell_behind(Packet)
+// A packet becomes late when it comes off the wire and goes onto the cable.
+pub type Progress = arrived(Packet) | became_late(Packet)
 
 pub type Network {
   header_bytes: u8,
@@ -145,7 +145,7 @@ pub spec fn Network.has_transmitted(self, before: Network, from: Node, packet: P
     and @wire.items.items() == before.wire.items.items() + [(due, packet)]
 }
 
-// Returns the next cycle in which a packet arrives or falls behind.
+// Returns the next cycle in which a packet arrives or becomes late.
 pub fn Network.next_due(self) -> Cycle? {
   if @cable.items.is_empty() { return @wire.next_due() }
   delay.earlier(@wire.next_due(), @cable.next_due())
@@ -157,28 +157,28 @@ pub inline fn Network.receive(edit self, now: Cycle) -> Progress? {
   packet = try @wire.pop_due(now)
   if not @routes.is_slow(packet.from, packet.to) { return :arrived(packet) }
   @cable.push(now, packet)
-  :fell_behind(packet)
+  :became_late(packet)
 }
 
-pub spec fn Network.is_slow(self, packet: Packet) -> Bool {
+pub spec fn Network.has_slow_route(self, packet: Packet) -> Bool {
   @routes.is_slow(packet.from, packet.to)
 }
 
-// The packet has come off the front of the cable if it's slow, and otherwise of the wire.
+// The packet has come off the front of the cable if its route is slow, and otherwise of the wire.
 pub spec fn Network.has_received(self, before: Network, packet: Packet) -> Bool {
   identical(@links, before.links)
     and identical(@routes, before.routes)
     and ((is_next(before.cable, @cable, packet) and identical(@wire, before.wire))
       or (is_next(before.wire, @wire, packet)
         and identical(@cable, before.cable)
-        and not @is_slow(packet)))
+        and not @has_slow_route(packet)))
 }
 
 // The packet has gone from the front of the wire to the back of the cable.
-pub spec fn Network.has_delayed(self, before: Network, packet: Packet) -> Bool {
+pub spec fn Network.has_made_late(self, before: Network, packet: Packet) -> Bool {
   identical(@links, before.links)
     and identical(@routes, before.routes)
-    and @is_slow(packet)
+    and @has_slow_route(packet)
     and is_next(before.wire, @wire, packet)
     and @cable.items.items().last() is some((due, _))
     and @cable.items.items() == before.cable.items.items() + [(due, packet)]

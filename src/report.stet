@@ -31,10 +31,10 @@ pub fn fault_text(workload: Workload, fault: Fault) -> Text {
     + "the access at address {fault.address} isn't inside one record"
 }
 
-pub fn out_of_time_text(late: OutOfTime) -> Text {
-  threads = counted(late.unfinished, "thread", "threads")
-  "the {late.layout.name} layout's {late.strategy.name} run "
-    + "reached {late.limit.option} with {threads} left"
+pub fn out_of_time_text(stop: OutOfTime) -> Text {
+  threads = counted(stop.unfinished, "thread", "threads")
+  "the {stop.layout.name} layout's {stop.strategy.name} run "
+    + "reached {stop.limit.option} with {threads} left"
 }
 
 fn summary(workload: Workload, hardware: Hardware) -> Text {
