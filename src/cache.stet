@@ -3,7 +3,7 @@
 part cache_rules, cache_lemmas
 
 import lru { Lru }
-import ./layout { Node, NodeCount }
+import ./layout { Node, NodeCount, node_holding }
 import ./memory { Memory }
 import ./record { record_words }
 import ./routes { Lane, Routes, lanes_per_node }

@@ -48,9 +48,7 @@ pub spec fn Caches.memory(self) -> [Int] { @memory_at(@version) }
 
 spec fn Caches.memory_at(self, version: Int) -> [Int] { @history.versions.get(version) else [] }
 
-pub spec fn Caches.holder_of(self, address: Int) -> Node? {
-  @holders.get(address / record_words - 1)
-}
+pub spec fn Caches.holder_of(self, address: Int) -> Node? { node_holding(@holders, address) }
 
 spec fn Caches.own(self, node: Node, line: Line) -> OwnWrites {
   @own_writes.get((node, line)) else OwnWrites {}
@@ -72,7 +70,7 @@ spec fn Caches.lane_about(self, node: Node, line: Line) -> Lane? {
 spec fn line_holder(holders: [Node], line_words: Int, line: Int) -> Node? {
   opaque
 
-  holders.get(line * line_words / record_words - 1)
+  node_holding(holders, line * line_words)
 }
 
 spec fn Caches.copies_are_sound(self) -> Bool {

@@ -1,6 +1,7 @@
 // The ways to spread a catalog's records over the nodes.
 import splitmix
 import ./catalog { Catalog }
+import ./record { record_words }
 
 pub type Node = u16  // A packet's header has two bytes for one.
 pub type NodeCount = Int where 1 <= it <= 1 << 16
@@ -44,4 +45,9 @@ fn depth_first_ranks(catalog: Catalog) -> List<u32> {
   }
 
   ranks
+}
+
+// The node that has this word, given what `place` returned. Only proofs use it.
+pub spec fn node_holding(holders: [Node], address: Int) -> Node? {
+  holders.get(address / record_words - 1)
 }

@@ -10,7 +10,7 @@ import ./catalog { EntryCount }
 import ./delay { Cycle, Delay, Latency }
 import ./instruction { Position, Register, Span, Update }
 import ./late_writes { LateWrites, Write }
-import ./layout { Layout, Node, NodeCount }
+import ./layout { Layout, Node, NodeCount, node_holding }
 import ./liveness { has }
 import ./memory { Memory }
 import ./network { Bandwidth, Cargo, Client, Link, Network, Packet, Traffic }
@@ -365,7 +365,7 @@ fn Machine.read_cached(
     and is_at(@clients, client, node)
     and @strategy == :cached
   proved require is_in_one_record(address, to.count) and address + to.count <= @memory.words.size
-  proved require @holders.get(address / record_words - 1) == holder
+  proved require node_holding(@holders, address) == holder
   claim @is_sound()
 
   proof is_in_no_queue_unless_crossing(self, client)
@@ -457,7 +457,7 @@ fn Machine.write(edit self, node: Node, client: Client, update: Update, address:
 
   // A write is either sent, or else made or held here, and never both.
   claim if succeeds {
-    if @holders.get(address / record_words - 1) is some(to) and to != node {
+    if node_holding(@holders, address) is some(to) and to != node {
       @memory == old @memory
         and identical(@late_writes, old @late_writes)
         and @has_sent(old self, Packet {

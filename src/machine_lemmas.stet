@@ -276,7 +276,7 @@ proof fn late_writes_are_in_flight(machine: Machine, client: Client) {
 proof fn requests_follow_own_writes(machine: Machine, packet: Packet) {
   require machine.is_sound_receiving(packet) and packet.cargo is :request(_, _)
   claim every address: Int {
-    if machine.holders.get(address / record_words - 1) == packet.to {
+    if node_holding(machine.holders, address) == packet.to {
       machine.late_writes.writes(packet.client, address).size == 0
     }
   } by {

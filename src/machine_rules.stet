@@ -175,7 +175,7 @@ spec fn Machine.may_be_late(self, packet: Packet) -> Bool {
   @network.has_slow_route(packet)
     and if packet.cargo is :write(_, address, _) {
       packet.client < @clients.size
-        and @holders.get(address / record_words - 1) == packet.to
+        and node_holding(@holders, address) == packet.to
         and packet.from != packet.to
         and (@strategy == :migrate or packet.from == @clients[packet.client].home)
     }
@@ -191,7 +191,7 @@ spec fn Machine.may_leave(self, packet: Packet, node: Int) -> Bool {
       and is_about_to_migrate(@workload, @clients[packet.client].thread, before, count)
     :write(_, address, _) => is_at(@clients, packet.client, node)
       and packet.to != node
-      and @holders.get(address / record_words - 1) == packet.to
+      and node_holding(@holders, address) == packet.to
     :result(_) => is_at(@clients, packet.client, node)
     :request(_, _) | :reply(_) | :invalidation => @may_cross(packet)
   }
@@ -210,7 +210,7 @@ spec fn Machine.may_cross(self, packet: Packet) -> Bool {
       and is_in_one_record(address, to.count)
       and is_at_home(@clients, client)
       and packet.from == @clients[client].home
-      and @holders.get(address / record_words - 1) == packet.to
+      and node_holding(@holders, address) == packet.to
     :reply(_) => is_at(@clients, client, packet.to)
   }
 }
@@ -329,8 +329,7 @@ spec fn is_migrating(workload: Workload, thread: Thread, before: Thread, count: 
 spec fn has_to_read_at(workload: Workload, holders: [Node], thread: Thread, node: Node) -> Bool {
   opaque
 
-  address_to_read(workload, thread) is some(address)
-    and holders.get(address / record_words - 1) == node
+  address_to_read(workload, thread) is some(address) and node_holding(holders, address) == node
 }
 
 spec fn address_to_read(workload: Workload, thread: Thread) -> Int? {
@@ -472,7 +471,7 @@ spec fn own_writes_are_bound_elsewhere(holders: [Node], own: [Packet], place: Pl
 
   every packet in own {
     packet.cargo is :write(_, address, _)
-      and holders.get(address / record_words - 1) == packet.to
+      and node_holding(holders, address) == packet.to
       and packet.from != packet.to
       and place != :at(packet.to)
   }
