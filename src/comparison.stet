@@ -1,7 +1,9 @@
 // Runs one workload under several layouts: migrating, fetching, and with any cache.
 import parallel
+import ./hardware { Hardware, Strategy }
 import ./layout { Layout }
-import ./machine { Hardware, Outcome, Strategy }
+import ./machine
+import ./outcome { Outcome }
 import ./workload { Workload }
 
 pub data Comparison { layout: Layout, migrate: Outcome, fetch: Outcome, cached: Outcome? = none }

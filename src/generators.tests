@@ -2,8 +2,8 @@
 import ./assembly
 import ./cache { LineWords, Shape }
 import ./catalog
+import ./hardware { Hardware, Start }
 import ./instruction { Condition, Instruction, Location, Operator, Register, Span, Update }
-import ./machine { Hardware, Start }
 import ./program { Program }
 import ./routes { Pair, SlowPairs }
 import ./workload { Workload }

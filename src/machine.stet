@@ -5,85 +5,21 @@
 part machine_rules, machine_lemmas
 
 import bitset { BitSet }
-import ./cache { Caches, Header, LineWords, Shape }
-import ./catalog { EntryCount }
-import ./delay { Cycle, Delay, Latency }
+import ./cache { Caches, Header, LineWords }
+import ./delay { Cycle, Delay }
+import ./hardware { Count, Hardware, Strategy }
 import ./instruction { Position, Register, Span, Update }
 import ./late_writes { LateWrites, Write }
-import ./layout { Layout, Node, NodeCount, node_holding }
+import ./layout { Layout, Node, node_holding }
 import ./liveness { has }
 import ./memory { Memory }
-import ./network { Bandwidth, Cargo, Client, Link, Network, Packet, Traffic }
-import ./record { Entry, record_words }
+import ./network { Cargo, Client, Link, Network, Packet }
+import ./outcome { Fault, Limit, LoadStats, NodeStats, OutOfTime, Outcome }
+import ./record { record_words }
 import ./registers
-import ./routes { Lane, Routes, SlowPairs, lanes_per_node }
+import ./routes { Lane, Routes, lanes_per_node }
 import ./thread { Place, Thread }
 import ./workload { Workload }
-
-pub type Count = Int where it >= 1
-
-// Where a thread starts, which is also where its result has to go.
-pub type Start =
-  | spread  // on each node in turn, wherever its entry is
-  | local   // on the node that holds its entry
-
-pub data Hardware {
-  nodes: NodeCount,
-  slots: Count,    // How many threads a node can hold at once.
-  threads: Count,  // How many threads the whole machine runs at once.
-  latency: Latency,
-  memory_latency: Latency,
-  bandwidth: Bandwidth,
-  header_bytes: u8,
-  slow: SlowPairs? = none,
-  start: Start = :spread,
-  max_cycles: Count? = none,
-  max_stall: Count? = none,  // How many instructions in a row may run with no return among them.
-  cache: Shape? = none,      // Only a cached run uses it.
-}
-
-// The default grows with the catalog, since a sound thread may walk all of it before it returns.
-fn Hardware.stall_limit(self, entries: EntryCount) -> Count {
-  @max_stall else (10_000_000 + 100 * entries)
-}
-
-// What a thread does when it reads another node's memory. A cached run fetches only the words
-// that its node has no copy of.
-pub type Strategy = migrate | fetch | cached
-
-// The migrations that one load caused. A bounce is one that took the thread straight back to the
-// node that it had come from.
-pub data LoadStats { migrations: Int = 0, bounces: Int = 0 }
-
-// How crowded one node was.
-pub data NodeStats {
-  visits: Int = 0,  // The threads that started here or arrived.
-  waits: Int = 0,   // Those of them that found every slot taken.
-  longest_queue: Size = 0,
-  cycles_waited: i128 = 0,  // By all of them together.
-}
-
-pub data Outcome {
-  answer: Int,  // The sum of what the threads returned, which wraps as the machine's sums do.
-  checksum: u64,
-  cycles: Cycle,
-  traffic: Traffic,
-  hits: Int = 0,           // The remote loads that a cache answered.
-  loads: List<LoadStats>,  // For each instruction.
-  nodes: List<NodeStats>,
-}
-
-// A thread used memory that's outside the catalog, or in more than one record.
-pub data Fault { entry: Entry, position: Position, address: Int }
-
-pub table Limit | option: Str {
-  cycles        | "--max-cycles"
-  stall         | "--max-stall"
-}
-
-// A run passed one of its limits. It might never have ended, as when threads that wait in a loop
-// hold all of a node's slots.
-pub data OutOfTime { layout: Layout, strategy: Strategy, limit: Limit, unfinished: Size }
 
 // A thread holds a slot from when it's admitted until it has ended or left, even while it waits for
 // memory or for the link.

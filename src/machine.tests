@@ -1,8 +1,9 @@
 import ./assembly
+import ./cache { Shape }
 import ./catalog { Catalog }
 import ./generators { Loop, Part, SmallHardware, Touch, hopping, looping, racing, workload_of }
-import ./network { Flow }
-import ./routes { Pair }
+import ./network { Flow, Traffic }
+import ./routes { Pair, SlowPairs }
 
 const three_nodes = Hardware {
   nodes: 3,

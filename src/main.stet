@@ -8,10 +8,11 @@ import ./catalog { Catalog, EntryCount }
 import ./comparison
 import ./delay { Latency }
 import ./find_list
+import ./hardware { Count, Hardware, Start }
 import ./layout { Layout, NodeCount }
 import ./listing
-import ./machine { Count, Hardware, Start }
 import ./network { Bandwidth }
+import ./outcome { Fault, OutOfTime }
 import ./program { Program }
 import ./report
 import ./routes { Pair, SlowPairs }
@@ -148,8 +149,8 @@ fn run_experiment(file: cli.File, experiment: Experiment) {
     Layout.all.filter(layout => experiment.layouts.is_empty() or experiment.layouts.has(layout))
   comparisons = comparison.compare(workload, hardware, layouts) catch e {
     fail Failure.run_failed(match e {
-      machine.Fault(fault) => report.fault_text(workload, fault)
-      machine.OutOfTime(stop) => report.out_of_time_text(stop)
+      Fault(fault) => report.fault_text(workload, fault)
+      OutOfTime(stop) => report.out_of_time_text(stop)
     })
   }
 

@@ -3,7 +3,8 @@ import unicode { Align }
 import ./assembly
 import ./cache { Shape }
 import ./comparison { Comparison }
-import ./machine { Fault, Hardware, OutOfTime }
+import ./hardware { Hardware }
+import ./outcome { Fault, OutOfTime }
 import ./workload { Workload }
 
 type Rows = List<List<Text>>

@@ -2,9 +2,10 @@
 import ./catalog
 import ./comparison
 import ./generators { Part, SmallHardware, racing, workload_of }
+import ./hardware { Strategy }
 import ./layout { Layout }
-import ./machine { LoadStats, NodeStats, Outcome, Strategy }
 import ./network { Flow, Traffic }
+import ./outcome { LoadStats, NodeStats, Outcome }
 
 fn quiet_run() -> Outcome {
   Outcome { answer: 1234, checksum: 0xab, cycles: 10, traffic: Traffic {}, loads: [], nodes: [] }

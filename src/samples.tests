@@ -4,8 +4,8 @@ import ./cache { Shape }
 import ./catalog { Catalog }
 import ./comparison { Comparison }
 import ./generators { SmallHardware }
+import ./hardware { Hardware }
 import ./layout { Layout }
-import ./machine { Hardware }
 import ./workload { Workload }
 
 pub const depth: Str = embed "../programs/depth.asm"

@@ -4,7 +4,7 @@ import ../assembly
 import ../cache { Shape }
 import ../catalog
 import ../comparison
-import ../machine { Hardware }
+import ../hardware { Hardware }
 import ../main { expect_run, printed, refused, size_source, tiny_run, traffic_rows, with_tool }
 import ../report
 import ../workload { Workload }

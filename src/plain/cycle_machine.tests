@@ -7,11 +7,13 @@ import ../cache { Shape }
 import ../generators {
   Data, Loop, Part, SmallHardware, Touch, fighting, hopping, looping, racing, workload_of,
 }
+import ../hardware { Hardware, Strategy }
 import ../instruction { Instruction, Span, Update }
 import ../layout { Layout }
-import ../machine { Hardware, Limit, LoadStats, NodeStats, OutOfTime, Outcome, Strategy }
+import ../machine
 import ../memory { Memory }
 import ../network { Traffic }
+import ../outcome { Limit, LoadStats, NodeStats, OutOfTime, Outcome }
 import ../workload { Workload }
 import ./definitions { crossing_time, is_live, value }
 

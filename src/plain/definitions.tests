@@ -1,7 +1,7 @@
 // What both plain machines need worked out, in a slow and obvious way. The real machine has its own
 // code for each of these.
+import ../hardware { Hardware }
 import ../instruction { Instruction, Operand, Register }
-import ../machine { Hardware }
 
 // Searches for a path from `start` that reads the register before it overwrites it.
 pub fn is_live(steps: [Instruction], start: Int, register: Int) -> Bool {

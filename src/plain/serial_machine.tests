@@ -6,11 +6,13 @@
 // tests.
 import ../cache { Shape }
 import ../generators { Data, Link, Part, SmallHardware, Touch, hopping, racing, workload_of }
+import ../hardware { Hardware, Strategy }
 import ../instruction { Instruction }
 import ../layout { Layout }
-import ../machine { Hardware, LoadStats, Strategy }
+import ../machine
 import ../memory { Memory }
 import ../network { Flow, Traffic }
+import ../outcome { LoadStats }
 import ../workload { Workload }
 import ./definitions { crossing_time, is_live, value }
 
