@@ -126,7 +126,7 @@ A byte program is `ff 72 6f 61 6d 00 01`, then 0, 1 or 2 for entry, file or fold
 | 4 to 7 | The VALUE or OFFSET |
 
 ## What's proved, and what's tested
-Proved of the machine, for every program, catalog and setting (src/machine_rules.stet, src/late_write_rules.stet and src/cache_rules.stet):
+Proved of the machine, for every program, catalog and setting (src/machine/rules.stet, src/late_write_rules.stet and src/cache_rules.stet):
 - **A thread is at exactly one node or in transit.** Once it has started, it's never lost or copied.
 - **Its live registers arrive unchanged.** It carries on from the load that sent it.
 - **It only migrates to read.** It leaves only when its next instruction loads from another node, and it goes to that node. On the fetching machine it never leaves, with or without a cache.

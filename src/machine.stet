@@ -2,7 +2,8 @@
 //
 // In each cycle, packets arrive, memory accesses finish and new threads start. Then every node runs
 // one instruction of its next ready thread, and sends a little more on its link.
-part machine_rules, machine_lemmas
+part machine/threads, machine/slots, machine/packets
+part machine/rules, machine/lemmas
 
 import bitset { BitSet }
 import ./cache { Caches, Header, LineWords }
@@ -141,13 +142,6 @@ fn Machine.new(
   }
 
   machine
-}
-
-fn Machine.home_for(self, job: Size) -> Node {
-  match @hardware.start {
-    :spread => Node(job % @hardware.nodes)
-    :local => @holders[@workload.jobs[job]]
-  }
 }
 
 // Returns the next cycle in which anything happens, or none if the run is over.
@@ -616,166 +610,6 @@ fn Machine.take_notice(edit self, packet: Packet) {
   if edit @caches is some(caches) { caches.receive(@network.routes.lane(packet.from, packet.to)) }
 }
 
-inline fn Machine.retire_if_settled(edit self, client: Client) {
-  edit state = @clients[client]
-  if state.is_settling and not state.has_any_in_flight() {
-    state.is_settling = false
-    @retire(client)
-  }
-}
-
-fn Machine.finish(edit self, node: Node, client: Client, value: Int) {
-  proved require @is_sound_holding(client) and is_at(@clients, client, node)
-  claim @is_sound()
-  claim if (old self).respects_slots() { @respects_slots() }
-
-  @stall = 0
-  home = @clients[client].home
-  if home == node {
-    proof is_in_no_queue_unless_crossing(self, client)
-    @clients[client].thread.end(node)
-    @take_result(client, value)
-    @release_slot(node)
-  } else {
-    @send(node, client, home, :result(value))
-  }
-}
-
-fn Machine.take_result(edit self, client: Client, value: Int) {
-  proved require @is_sound_holding(client) and has_ended(@clients, client)
-  claim @is_sound()
-  claim if (old self).respects_slots() { @respects_slots() }
-
-  @answer = @answer +% value
-  edit state = @clients[client]
-  if state.thread.place is not :ended { panic("a thread's result came before it ended") }
-  if state.has_any_in_flight() { state.is_settling = true } else { @retire(client) }
-}
-
-// A thread has finished when its result is home, all of its writes have landed, and the
-// invalidations that they caused have arrived.
-fn Machine.retire(edit self, client: Client) {
-  proved require @is_sound_holding(client) and has_finished(@clients, client)
-  claim @is_sound()
-
-  @jobs_done += 1
-  job = @clients[client].job + @clients.size
-  @clients[client].job = job
-  if job < @workload.jobs.size { @starting.push_back(client) }
-}
-
-fn Machine.start_thread(edit self, client: Client) {
-  // A thread starts only when every write of the one before it is in memory, and every invalidation
-  // that they caused has arrived.
-  proved require @is_sound_holding(client) and has_finished(@clients, client)
-  proved require every address: Int { @late_writes.writes(client, address).size == 0 }
-  claim @is_sound()
-  claim if (old self).respects_slots() { @respects_slots() }
-
-  job = @clients[client].job
-  entry = @workload.jobs[job]
-  home = @home_for(job)
-  @clients[client].home = home
-  @clients[client].thread = Thread(entry, home)
-  @memory.prefetch(record.address_of(entry))
-  @admit(home, client)
-}
-
-// Every packet goes through here.
-fn Machine.send(edit self, node: Node, client: Client, to: Node, cargo: Cargo) {
-  // A thread migrates only when a read needs memory held elsewhere, and goes to that memory.
-  proved require if cargo is :thread(_) {
-    client < @clients.size
-      and @strategy == :migrate
-      and to != node
-      and @clients[client].thread.is_at(node)
-      and has_to_read_at(@workload, @holders, @clients[client].thread, to)
-  }
-
-  proved require @may_leave(Packet { client, from: node, to, cargo }, node)
-  proved require if cargo is :reply(_) | :invalidation {
-    @is_sound_leaving(Packet { client, from: node, to, cargo })
-  } else {
-    @is_sound_holding(client)
-  }
-
-  claim @is_sound()
-  claim if (old self).respects_slots() { @respects_slots() }
-  claim if cargo is :write(_, _, _) {
-    @has_sent(old self, Packet { client, from: node, to, cargo })
-  }
-
-  packet = Packet { client, from: node, to, cargo }
-  if cargo is :write(_, address, _) {
-    if edit @caches is some(caches) { caches.send_write(node, address) }
-    edit state = @clients[client]
-    state.writes_in_flight += 1
-    state.timely = proof_only(state.timely.with_newest(packet))
-  }
-
-  spec before = @network
-  @network.send(packet)
-  proof sending_adds_its_header(before, @network, packet)
-  prove if @caches is some(caches) {
-    knows_of_writes_in_flight(caches, @clients, @late_packets([]))
-  }
-
-  prove if @caches is some(caches) { @network_has_notices(caches, [], []) }
-  @mark_busy(node)
-}
-
-fn Machine.run_link(edit self, node: Node) {
-  proved require @is_sound()
-  claim @is_sound()
-  claim if (old self).respects_slots() { @respects_slots() }
-
-  packet = @network.transmit(node, @now) else return
-  proof transmitting_is_sound(old self, self, node, packet)
-  @after_sending(node, packet)
-}
-
-// A thread waits until its packet has left the node, but not for it to arrive.
-fn Machine.after_sending(edit self, node: Node, packet: Packet) {
-  proved require @is_sound_sending(node, packet)
-  claim @is_sound()
-  claim if (old self).respects_slots() { @respects_slots() }
-
-  proof if not is_invalidation(packet) { is_in_no_queue_unless_crossing(self, packet.client) }
-  edit thread = @clients[packet.client].thread
-  match packet.cargo {
-    :thread(_) => {
-      thread.depart(node, @workload.live[thread.position])
-      @release_slot(node)
-    }
-    :result(_) => {
-      thread.end(node)
-      @release_slot(node)
-    }
-    :write(_, _, _) => @make_ready(node, packet.client)
-    :request(_, _) | :reply(_) | :invalidation => {}
-  }
-}
-
-fn Machine.deliver(edit self, packet: Packet) {
-  proved require @is_sound_receiving(packet)
-  claim @is_sound()
-  claim if (old self).respects_slots() { @respects_slots() }
-
-  match packet.cargo {
-    :thread(_) => @take_in_thread(packet)
-    :write(_, address, _) if @network.routes.is_slow(packet.from, packet.to) =>
-      @land_late_write(packet, address)
-    :write(update, address, value) => @land_write(packet, update, address, value)
-    :result(value) => @take_result(packet.client, value)
-    :request(to, address) => @serve_request(packet, to, address)
-    :reply(_) => {
-      @take_notice(packet)
-      @make_ready(packet.to, packet.client)
-    }
-    :invalidation => @take_invalidation(packet)
-  }
-}
-
 fn Machine.take_in_thread(edit self, packet: Packet) {
   proved require @is_sound_receiving(packet) and packet.cargo is :thread(_)
   claim @is_sound() and @has_arrived_intact(packet.client, packet.to)
@@ -823,56 +657,4 @@ fn Machine.serve_request(edit self, packet: Packet, to: Span, address: Int) {
   }
 
   prove if @caches is some(caches) { @network_has_notices(caches, [], []) }
-}
-
-fn Machine.admit(edit self, node: Node, client: Client) {
-  proved require @is_sound_holding(client) and is_at(@clients, client, node)
-  claim @is_sound()
-
-  edit state = @nodes[node]
-  state.stats.visits += 1
-  if state.free_slots > 0 {
-    state.free_slots -= 1
-    return @make_ready(node, client)
-  }
-
-  state.waiting.push_back(Waiter { client, since: @now })
-  state.stats.waits += 1
-  state.stats.longest_queue = max(state.stats.longest_queue, state.waiting.size)
-}
-
-// The slot goes to the thread that has waited longest.
-fn Machine.release_slot(edit self, node: Node) {
-  proved require @is_sound()
-  claim @is_sound()
-
-  edit state = @nodes[node]
-  match state.waiting.pop_front() {
-    some(waiter) => {
-      // This cycle counts too, since the node has already run its instruction.
-      state.stats.cycles_waited += @now - waiter.since + 1
-      @make_ready(node, waiter.client)
-    }
-    none => state.free_slots += 1
-  }
-}
-
-fn Machine.make_ready(edit self, node: Node, client: Client) {
-  proved require @is_sound_holding(client) and is_at(@clients, client, node)
-  claim @is_sound()
-
-  @line_up(node, client)
-  @mark_busy(node)
-}
-
-inline fn Machine.mark_busy(edit self, node: Node) {
-  if @busy.add(node) { @busy_count += 1 }
-}
-
-// Puts a thread behind the node's other ready ones. The node has to be marked as busy too.
-fn Machine.line_up(edit self, node: Node, client: Client) {
-  proved require @is_sound_holding(client) and is_at(@clients, client, node)
-  claim @is_sound()
-
-  @nodes[node].ready.push_back(client)
 }

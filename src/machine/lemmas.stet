@@ -1,4 +1,4 @@
-// Lemmas for the proof of machine_rules.stet. You don't need them to see what's proved.
+// Lemmas for the proof of rules.stet. You don't need them to see what's proved.
 part of machine
 
 proof fn strangers_are_in_no_queue(machine: Machine, client: Int) {
