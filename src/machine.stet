@@ -1,8 +1,14 @@
 // The machine, a cycle at a time.
 //
 // In each cycle, packets arrive, memory accesses finish and new threads start. Then every node runs
-// one instruction of its next ready thread, and sends a little more on its link.
-part machine/threads, machine/slots, machine/packets
+// one instruction of its next ready thread, and sends a little more on its link. This file has the
+// state and that loop, and the parts have the steps. machine/rules.stet says what they keep true.
+part machine/threads
+part machine/slots
+part machine/loads
+part machine/writes
+part machine/invalidations
+part machine/packets
 part machine/rules, machine/lemmas
 
 import bitset { BitSet }
@@ -257,96 +263,6 @@ fn Machine.holder_of(self, client: Client, address: Int, count: u8) -> Node {
   @holders[entry]
 }
 
-fn Machine.read(edit self, node: Node, client: Client, to: Span, address: Int) {
-  proved require @is_sound_holding(client) and is_at(@clients, client, node)
-  proved require address_to_read(@workload, @clients[client].thread) == address
-  claim if succeeds { @is_sound() }
-
-  holder = @holder_of(client, address, to.count)
-  if holder == node {
-    // A migrating thread can get here first, by way of a third node.
-    if @late_writes.touch(client, address, to.count) {
-      proof late_writes_are_in_flight(self, client)
-      @clients[client].held_load = HeldLoad { node, count: to.count, address }
-      return
-    }
-
-    @complete_load(client, to, address)
-    @accesses.push(@now, :local(node, client))
-    return
-  }
-
-  match @strategy {
-    :migrate => @migrate(node, client, holder)
-    :fetch => @send(node, client, holder, :request(to, address))
-    :cached => @read_cached(node, client, holder, to, address)
-  }
-}
-
-fn Machine.read_cached(
-  edit self,
-  node: Node,
-  client: Client,
-  holder: Node,
-  to: Span,
-  address: Int,
-) {
-  proved require @is_sound_holding(client)
-    and is_at(@clients, client, node)
-    and @strategy == :cached
-  proved require is_in_one_record(address, to.count) and address + to.count <= @memory.words.size
-  proved require node_holding(@holders, address) == holder
-  claim @is_sound()
-
-  proof is_in_no_queue_unless_crossing(self, client)
-  edit caches = @caches else panic("a cached run has caches")
-  words = caches.load(node, address, to.count)
-    else return @send(node, client, holder, :request(to, address))
-  proof hits_follow_own_writes(self, node, client, address, to.count)
-  @complete_hit(node, client, to, address, words[..to.count])
-  prove @is_sound_holding(client)
-  @accesses.push(@now, :local(node, client))
-  prove @has_each_thread_once(none)
-  prove @network_has_invalidations([])
-  prove @caches_keep_up([], [])
-}
-
-fn Machine.complete_hit(
-  edit self,
-  node: Node,
-  client: Client,
-  to: Span,
-  address: Int,
-  words: [Int],
-) {
-  // A thread always sees its own earlier writes, and a cached word differs from memory only while
-  // an invalidation of its line has yet to reach the node.
-  proved require @own_writes_have_landed(client, address, to.count)
-  proved require @caches is some(caches)
-    and every index, word in words { caches.may_read(node, address + index, word) }
-  claim every index, word in words { @clients[client].thread.registers[to.first + index] == word }
-
-  @hits += 1
-  @clients[client].thread.finish_load(to, words)
-}
-
-// The thread stays at its load, and runs it again when it gets there.
-fn Machine.migrate(edit self, node: Node, client: Client, to: Node) {
-  proved require @is_sound_holding(client) and is_at(@clients, client, node)
-  proved require @strategy == :migrate and to != node
-  proved require has_to_read_at(@workload, @holders, @clients[client].thread, to)
-  claim @is_sound()
-
-  thread = @clients[client].thread
-  edit stats = @loads[thread.position]
-  stats.migrations += 1
-  if thread.came_from == to { stats.bounces += 1 }
-  live = @workload.live[thread.position]
-  proof is_in_no_queue_unless_crossing(self, client)
-  @clients[client].migrant = proof_only(some(thread))
-  @send(node, client, to, :thread(u8(live.count_ones())))
-}
-
 fn Machine.after_access(edit self, access: Access) {
   proved require @is_sound_serving(access)
   claim @is_sound()
@@ -357,304 +273,4 @@ fn Machine.after_access(edit self, access: Access) {
     :fetched(node, client, to, words) => @send(node, client, to, :reply(words))
     :invalidated(node, client, reader) => @send(node, client, reader, :invalidation)
   }
-}
-
-fn Machine.complete_load(edit self, client: Client, to: Span, address: Int) {
-  // A thread always sees its own earlier writes. Every load but a hit reads memory here.
-  proved require @own_writes_have_landed(client, address, to.count)
-  proved require @is_sound_holding(client)
-  claim @is_sound_holding(client)
-    and @clients[client].thread.place == old @clients[client].thread.place
-  claim every index in 0..Int(to.count) {
-    @clients[client].thread.registers[to.first + index] == @memory.words[address + index]
-  }
-
-  proof is_in_no_queue_unless_crossing(self, client)
-  words = @memory.read(address, to.count)
-  @clients[client].thread.finish_load(to, words)
-
-  // Any word may be a link that the thread will follow. On a large catalog that would miss the
-  // host's cache, so start bringing it in while the other threads run.
-  for word in words {
-    @holders.prefetch(word / record_words - 1)
-    @memory.prefetch(word)
-  }
-}
-
-fn Machine.write(edit self, node: Node, client: Client, update: Update, address: Int, value: Int) {
-  proved require @is_sound_holding(client) and is_at(@clients, client, node)
-  claim if succeeds { @is_sound() }
-
-  // A write is either sent, or else made or held here, and never both.
-  claim if succeeds {
-    if node_holding(@holders, address) is some(to) and to != node {
-      @memory == old @memory
-        and identical(@late_writes, old @late_writes)
-        and @has_sent(old self, Packet {
-          client,
-          from: node,
-          to,
-          cargo: :write(update, address, value),
-        })
-    } else {
-      @late_writes.has_made(old @late_writes, @memory, old @memory, client, update, address, value)
-    }
-  }
-
-  proof is_in_no_queue_unless_crossing(self, client)
-  holder = @holder_of(client, address, 1)
-  @clients[client].thread.position += 1
-  if holder == node {
-    @write_here(client, update, address, value)
-    @invalidate(node, client, address)
-    prove @has_each_thread_once(client)
-    prove @network_has_invalidations([])
-    prove @caches_keep_up([], [])
-    @line_up(node, client)
-  } else {
-    @memory.prefetch(address)
-    @send(node, client, holder, :write(update, address, value))
-  }
-}
-
-fn Machine.write_here(edit self, client: Client, update: Update, address: Int, value: Int) {
-  // An older write can't land on top of this one, since any that's on its way is known to be late.
-  proved require @own_writes_are_late_or_landed(client, address, 1)
-  claim @late_writes.has_made(
-    old @late_writes,
-    @memory,
-    old @memory,
-    client,
-    update,
-    address,
-    value,
-  )
-
-  @late_writes.write(edit @memory, client, update, address, value)
-}
-
-fn Machine.land_write(edit self, packet: Packet, update: Update, address: Int, value: Int) {
-  // A thread's messages arrive or become late once each, as it made them and in that order.
-  proved require @is_sound_receiving(packet) and packet.cargo == :write(update, address, value)
-  proved require not @network.has_slow_route(packet)
-  proved require packet.client < @clients.size
-    and @clients[packet.client].timely.writes.first() == packet
-  claim @late_writes.has_made(
-    old @late_writes,
-    @memory,
-    old @memory,
-    packet.client,
-    update,
-    address,
-    value,
-  )
-  claim @is_sound()
-  claim if (old self).respects_slots() { @respects_slots() }
-
-  edit state = @clients[packet.client]
-  state.writes_in_flight -= 1
-  state.timely = proof_only(state.timely.without_oldest())
-  prove every each in @clients {
-    own_writes_are_bound_elsewhere(@holders, each.timely.writes, each.thread.place)
-  }
-
-  prove if @strategy != :migrate {
-    every each in @clients { are_all_from(each.timely.writes, each.home) }
-  }
-
-  @late_writes.write(edit @memory, packet.client, update, address, value)
-  @invalidate(packet.to, packet.client, address)
-  prove @queues_agree_with_threads()
-  prove @cable_agrees_with_threads()
-  prove @network_has_timely_writes([])
-  prove cable_has_late_writes(@late_writes, @late_packets([]))
-  prove @network_has_invalidations([])
-  prove if @caches is some(caches) {
-    knows_of_writes_in_flight(caches, @clients, @late_packets([]))
-  }
-
-  prove if @caches is some(caches) { @network_has_notices(caches, [], []) }
-  prove @caches_keep_up([], [])
-  prove @wire_agrees_with_threads()
-  @retire_if_settled(packet.client)
-}
-
-// The packet has gone from the wire to the cable, so a write is late from now on.
-fn Machine.note_late(edit self, packet: Packet) {
-  proved require if is_write(packet) {
-    packet.client < @clients.size and @clients[packet.client].timely.writes.first() == packet
-  }
-
-  claim @has_noted_late(old self, packet)
-
-  :write(update, address, value) = packet.cargo else return
-  edit state = @clients[packet.client]
-  state.timely = proof_only(state.timely.without_oldest())
-  @late_writes.add(packet.client, update, address, value)
-}
-
-fn Machine.land_late_write(edit self, packet: Packet, address: Int) {
-  proved require @is_sound_receiving(packet) and @network.has_slow_route(packet)
-  proved require packet.cargo is :write(_, to, _) and to == address
-  claim @late_writes.has_landed(old @late_writes, @memory, old @memory, packet.client, address)
-  claim @is_sound()
-  claim if (old self).respects_slots() { @respects_slots() }
-
-  prove @network_has_invalidations([])
-  prove @has_each_thread_once(none)
-  prove @late_packets([packet]) == [packet] + @late_packets([])
-  prove every client, state in @clients {
-    state.writes_in_flight
-      == state.timely.writes.size
-        + count_writes(@late_packets([]), client)
-        + Int(client == packet.client)
-  }
-
-  @late_writes.land(edit @memory, packet.client, address)
-  proof landing_late_uses_its_packet(
-    old @late_writes,
-    @late_writes,
-    @memory,
-    old @memory,
-    packet,
-    @late_packets([]),
-  )
-  @invalidate(packet.to, packet.client, address)
-  proof if (old @caches) is some(before) and @caches is some(after) {
-    landing_late_tells_the_caches(before, after, old @clients, packet, @late_packets([]))
-  }
-
-  prove @network_has_invalidations([])
-  prove @has_each_thread_once(none)
-  edit state = @clients[packet.client]
-  state.writes_in_flight -= 1
-  prove @network_has_timely_writes([])
-  prove @network_has_invalidations([])
-  prove @caches_keep_up([], [])
-  prove @queues_agree_with_threads()
-    and @wire_agrees_with_threads()
-    and @cable_agrees_with_threads()
-  prove cable_has_late_writes(@late_writes, @late_packets([]))
-  proof late_writes_are_in_flight(self, packet.client)
-  if state.held_load is some(load)
-      and not @late_writes.touch(packet.client, load.address, load.count) {
-    state.held_load = none
-    @make_ready(load.node, packet.client)
-  } else {
-    prove if state.held_load is not none { count_writes(@late_packets([]), packet.client) > 0 }
-    @retire_if_settled(packet.client)
-  }
-}
-
-// A write has reached the holder's memory. The threads of a cached run never leave home.
-inline fn Machine.invalidate(edit self, holder: Node, client: Client, address: Int) {
-  proved require if @caches is some(caches) {
-    caches.is_sound()
-      and caches.holder_of(address) == holder
-      and cache.differ_only_at(caches.memory(), @memory.words, address)
-  }
-
-  edit caches = @caches else return
-  readers = caches.invalidate(@memory, holder, writer: @clients[client].home, address)
-  @clients[client].invalidations_in_flight += readers.size
-  spec before = @accesses.items.items()
-  for at, reader in readers {
-    invariant @accesses.items.items()
-      == before + readers[..at].map(
-        each => (@now + @accesses.latency, Access.invalidated(holder, client, each))
-      )
-
-    @accesses.push(@now, :invalidated(holder, client, reader))
-  }
-
-  proof adding_invalidations(
-    before,
-    @accesses.items.items(),
-    @network.routes,
-    holder,
-    client,
-    readers,
-  )
-}
-
-fn Machine.take_invalidation(edit self, packet: Packet) {
-  proved require @is_sound_receiving(packet) and is_invalidation(packet)
-  claim @is_sound()
-  claim if (old self).respects_slots() { @respects_slots() }
-
-  @take_notice(packet)
-  @clients[packet.client].invalidations_in_flight -= 1
-  prove @late_packets([packet])
-    == (if @network.has_slow_route(packet) { [packet] } else { [] }) + @late_packets([])
-  prove @queues_agree_with_threads()
-    and @wire_agrees_with_threads()
-    and @cable_agrees_with_threads()
-  prove cable_has_late_writes(@late_writes, @late_packets([]))
-  prove @network_has_timely_writes([])
-  prove @network_has_invalidations([])
-  prove @caches_keep_up([], [])
-  @retire_if_settled(packet.client)
-}
-
-fn Machine.take_notice(edit self, packet: Packet) {
-  // The notice that the caches act on is the one that this packet brings.
-  proved require @caches_keep_up([packet], [])
-  proved require if @caches is some(caches) {
-    caches.headers(@network.routes.lane(packet.from, packet.to)).first()
-      == Header { to: packet.to, is_reply: packet.cargo is :reply(_) }
-  }
-
-  proved require is_notice(packet)
-  claim @caches_keep_up([], [])
-
-  if edit @caches is some(caches) { caches.receive(@network.routes.lane(packet.from, packet.to)) }
-}
-
-fn Machine.take_in_thread(edit self, packet: Packet) {
-  proved require @is_sound_receiving(packet) and packet.cargo is :thread(_)
-  claim @is_sound() and @has_arrived_intact(packet.client, packet.to)
-  claim if (old self).respects_slots() { @respects_slots() }
-
-  proof is_in_no_queue_unless_crossing(self, packet.client)
-  proof load_needs_its_base(@workload, @clients[packet.client].thread.position)
-  edit state = @clients[packet.client]
-  state.thread.arrive(packet.to, @workload.live[state.thread.position])
-  @admit(packet.to, packet.client)
-}
-
-fn Machine.serve_request(edit self, packet: Packet, to: Span, address: Int) {
-  proved require @is_sound_receiving(packet) and packet.cargo == :request(to, address)
-  claim @is_sound()
-  claim if (old self).respects_slots() { @respects_slots() }
-
-  proof is_in_no_queue_unless_crossing(self, packet.client)
-  proof requests_follow_own_writes(self, packet)
-  prove every word in address..address + to.count { word / record_words == address / record_words }
-
-  // The thread is stalled until the reply comes, so the words can go straight into its registers.
-  // The reply only has to take the right time and bytes, and bring any cache its lines.
-  @complete_load(packet.client, to, address)
-  home = @clients[packet.client].home
-  words = if edit @caches is some(caches) {
-    caches.serve(@memory, holder: packet.to, home, address, to.count)
-  } else {
-    to.count
-  }
-
-  @accesses.push(@now, :fetched(packet.to, packet.client, home, words))
-  prove every lane: Lane {
-    headers_to_come(@accesses.items.items(), @network.routes, lane)
-      == headers_to_come((old @accesses).items.items(), @network.routes, lane)
-        + if lane == @network.routes.lane(packet.to, home) {
-          [Header { to: home, is_reply: true }]
-        } else {
-          []
-        }
-  }
-
-  prove if @caches is some(caches) {
-    knows_of_writes_in_flight(caches, @clients, @late_packets([]))
-  }
-
-  prove if @caches is some(caches) { @network_has_notices(caches, [], []) }
 }
