@@ -39,15 +39,7 @@ fn Machine.take_invalidation(edit self, packet: Packet) {
 
   @take_notice(packet)
   @clients[packet.client].invalidations_in_flight -= 1
-  prove @late_packets([packet])
-    == (if @network.has_slow_route(packet) { [packet] } else { [] }) + @late_packets([])
-  prove @queues_agree_with_threads()
-    and @wire_agrees_with_threads()
-    and @cable_agrees_with_threads()
-  prove cable_has_late_writes(@late_writes, @late_packets([]))
-  prove @network_has_timely_writes([])
-  prove @network_has_invalidations([])
-  prove @caches_keep_up([], [])
+  proof packets_are_accounted_for(self)
   @retire_if_settled(packet.client)
 }
 

@@ -1,6 +1,27 @@
 // Lemmas for the proof of rules.stet. You don't need them to see what's proved.
 part of machine
 
+// A step that moves a packet changes what most of the rules count, and the prover gets lost if it's
+// asked for them all at once. So the step calls this, which has it prove them one at a time, each
+// with the help of those before it. It leaves out where the threads are, since the step may still
+// have one to place.
+proof fn packets_are_accounted_for(machine: Machine) {
+  late_packets = machine.late_packets([])
+
+  require machine.queues_agree_with_threads()
+  require machine.wire_agrees_with_threads()
+  require machine.cable_agrees_with_threads()
+  require machine.network_has_timely_writes([])
+  require cable_has_late_writes(machine.late_writes, late_packets)
+  require machine.network_has_invalidations([])
+  require if machine.caches is some(caches) {
+    knows_of_writes_in_flight(caches, machine.clients, late_packets)
+  }
+
+  require if machine.caches is some(caches) { machine.network_has_notices(caches, [], []) }
+  require machine.caches_keep_up([], [])
+}
+
 proof fn strangers_are_in_no_queue(machine: Machine, client: Int) {
   require machine.is_sound(), client >= machine.clients.size
   claim machine.times_queued(client) == 0 and machine.invalidations_queued(client) == 0
@@ -227,25 +248,46 @@ proof fn becoming_late_is_sound(before: Machine, after: Machine, packet: Packet)
   prove after.caches_keep_up([], [])
 }
 
+// The packet no longer counts as late, for the late writes, the caches or its client.
 proof fn landing_late_uses_its_packet(
-  before: LateWrites,
-  after: LateWrites,
-  memory: Memory,
-  earlier: Memory,
+  before: Machine,
+  after: Machine,
   packet: Packet,
-  cable: [Packet],
+  address: Int,
 ) {
-  require cable_has_late_writes(before, [packet] + cable)
-  require packet.cargo is :write(_, address, _)
-    and after.has_landed(before, memory, earlier, packet.client, address)
-  claim cable_has_late_writes(after, cable)
+  cable = after.late_packets([])
 
+  require before.is_sound_receiving(packet) and before.network.has_slow_route(packet)
+  require packet.cargo is :write(_, to, _) and to == address
+  require identical(after.network, before.network)
+  require after.late_writes.has_landed(
+    before.late_writes, after.memory, before.memory, packet.client, address,
+  )
+  require if after.caches is some(caches) {
+    before.caches is some(earlier)
+      and caches.line_words == earlier.line_words
+      and caches.has_more_in_flight(earlier, packet.from, address, -1)
+  }
+
+  claim cable_has_late_writes(after.late_writes, cable)
+  claim if after.caches is some(caches) { knows_of_writes_in_flight(caches, before.clients, cable) }
+  claim every client, state in before.clients {
+    state.writes_in_flight
+      == state.timely.writes.size + count_writes(cable, client) + Int(client == packet.client)
+  }
+
+  prove before.late_packets([packet]) == [packet] + cable
   prove every client: Client {
-    every address: Int {
-      after.crossing(client, address) == count_writes_to(cable, client, address)
+    every word: Int {
+      after.late_writes.crossing(client, word) == count_writes_to(cable, client, word)
     }
   } by {
-    prove before.crossing(client, address) == count_writes_to([packet] + cable, client, address)
+    prove before.late_writes.crossing(client, word)
+      == count_writes_to([packet] + cable, client, word)
+  }
+
+  if before.caches is some(earlier) and after.caches is some(caches) {
+    landing_late_tells_the_caches(earlier, caches, before.clients, packet, cable)
   }
 }
 
@@ -261,6 +303,77 @@ proof fn landing_late_tells_the_caches(
   require packet.cargo is :write(_, address, _)
     and after.has_more_in_flight(before, packet.from, address, -1)
   claim knows_of_writes_in_flight(after, clients, cable)
+}
+
+// No thread has moved, and what the rules say of each timely write is still true of the rest.
+proof fn landing_leaves_the_rest(before: Machine, after: Machine, packet: Packet, address: Int) {
+  require packet.cargo is :write(_, to, _) and to == address
+  require not before.network.has_slow_route(packet)
+  require before.is_sound_landing(packet) and packet.client < before.clients.size
+  require before.clients[packet.client].timely.writes.first() == packet
+  require identical(after, Machine {
+    ..before,
+    memory: after.memory,
+    late_writes: after.late_writes,
+    caches: after.caches,
+    accesses: after.accesses,
+    clients: after.clients,
+  })
+
+  require after.clients.size == before.clients.size
+    and identical(
+      after.clients,
+      before.clients.with_item_at(packet.client, after.clients[packet.client]),
+    )
+  require identical(after.clients[packet.client], ClientState {
+    ..before.clients[packet.client],
+    writes_in_flight: after.clients[packet.client].writes_in_flight,
+    invalidations_in_flight: after.clients[packet.client].invalidations_in_flight,
+    timely: proof_only(before.clients[packet.client].timely.without_oldest()),
+  })
+
+  require every item in after.accesses.items.items() { before.may_be_served(item.1) }
+  require if after.caches is some(caches) {
+    before.caches is some(earlier)
+      and caches.line_words == earlier.line_words
+      and caches.has_more_in_flight(earlier, before.clients[packet.client].home, address, -1)
+  }
+
+  claim after.queues_agree_with_threads()
+  claim every state in after.clients {
+    own_writes_are_bound_elsewhere(after.holders, state.timely.writes, state.thread.place)
+  }
+
+  claim if after.strategy != :migrate {
+    every state in after.clients { are_all_from(state.timely.writes, state.home) }
+  }
+
+  claim if after.caches is some(caches) {
+    knows_of_writes_in_flight(caches, after.clients, after.late_packets([]))
+  }
+
+  prove before.late_packets([packet]) == after.late_packets([])
+
+  if before.caches is some(earlier) and after.caches is some(caches) {
+    home = before.clients[packet.client].home
+    width = caches.line_words
+    prove every node: Node {
+      every line: Int {
+        caches.writes_in_flight(node, line)
+          >= after.clients.sum(state => state.timely_writes_to(node, width, line))
+            + count_writes_from(after.late_packets([]), node, width, line)
+      }
+    } by {
+      landed = Int(node == home and line == address / width)
+      prove after.clients[packet.client].timely_writes_to(node, width, line) + landed
+        == before.clients[packet.client].timely_writes_to(node, width, line)
+      prove after.clients.sum(state => state.timely_writes_to(node, width, line)) + landed
+        == before.clients.sum(state => state.timely_writes_to(node, width, line))
+      prove earlier.writes_in_flight(node, line)
+        >= before.clients.sum(state => state.timely_writes_to(node, width, line))
+          + count_writes_from(after.late_packets([]), node, width, line)
+    }
+  }
 }
 
 proof fn late_writes_are_in_flight(machine: Machine, client: Client) {
@@ -377,6 +490,24 @@ proof fn sending_adds_its_header(before: Network, after: Network, packet: Packet
   claim every lane: Lane {
     headers_sent(after, lane)
       == headers_sent(before, lane) + headers_in([packet], after.routes, lane)
+  }
+}
+
+proof fn serving_adds_its_header(before: Machine, after: Machine, holder: Node, to: Node) {
+  earlier = before.accesses.items.items()
+  accesses = after.accesses.items.items()
+  routes = after.network.routes
+
+  require accesses.last() is some(item)
+    and accesses == earlier + [item]
+    and item.1 is :fetched(from, _, home, _)
+    and from == holder
+    and home == to
+
+  claim every lane: Lane {
+    headers_to_come(accesses, routes, lane)
+      == headers_to_come(earlier, routes, lane)
+        + if lane == routes.lane(holder, to) { [Header { to, is_reply: true }] } else { [] }
   }
 }
 

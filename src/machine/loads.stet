@@ -85,7 +85,6 @@ fn Machine.serve_request(edit self, packet: Packet, to: Span, address: Int) {
 
   proof is_in_no_queue_unless_crossing(self, packet.client)
   proof requests_follow_own_writes(self, packet)
-  prove every word in address..address + to.count { word / record_words == address / record_words }
 
   // The thread is stalled until the reply comes, so the words can go straight into its registers.
   // The reply only has to take the right time and bytes, and bring any cache its lines.
@@ -98,21 +97,8 @@ fn Machine.serve_request(edit self, packet: Packet, to: Span, address: Int) {
   }
 
   @accesses.push(@now, :fetched(packet.to, packet.client, home, words))
-  prove every lane: Lane {
-    headers_to_come(@accesses.items.items(), @network.routes, lane)
-      == headers_to_come((old @accesses).items.items(), @network.routes, lane)
-        + if lane == @network.routes.lane(packet.to, home) {
-          [Header { to: home, is_reply: true }]
-        } else {
-          []
-        }
-  }
-
-  prove if @caches is some(caches) {
-    knows_of_writes_in_flight(caches, @clients, @late_packets([]))
-  }
-
-  prove if @caches is some(caches) { @network_has_notices(caches, [], []) }
+  proof serving_adds_its_header(old self, self, packet.to, home)
+  proof packets_are_accounted_for(self)
 }
 
 fn Machine.read_cached(
@@ -136,11 +122,8 @@ fn Machine.read_cached(
     else return @send(node, client, holder, :request(to, address))
   proof hits_follow_own_writes(self, node, client, address, to.count)
   @complete_hit(node, client, to, address, words[..to.count])
-  prove @is_sound_holding(client)
   @accesses.push(@now, :local(node, client))
-  prove @has_each_thread_once(none)
-  prove @network_has_invalidations([])
-  prove @caches_keep_up([], [])
+  proof packets_are_accounted_for(self)
 }
 
 fn Machine.complete_hit(

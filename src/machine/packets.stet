@@ -36,11 +36,7 @@ fn Machine.send(edit self, node: Node, client: Client, to: Node, cargo: Cargo) {
   spec before = @network
   @network.send(packet)
   proof sending_adds_its_header(before, @network, packet)
-  prove if @caches is some(caches) {
-    knows_of_writes_in_flight(caches, @clients, @late_packets([]))
-  }
-
-  prove if @caches is some(caches) { @network_has_notices(caches, [], []) }
+  proof packets_are_accounted_for(self)
   @mark_busy(node)
 }
 

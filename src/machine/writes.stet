@@ -27,9 +27,7 @@ fn Machine.write(edit self, node: Node, client: Client, update: Update, address:
   if holder == node {
     @write_here(client, update, address, value)
     @invalidate(node, client, address)
-    prove @has_each_thread_once(client)
-    prove @network_has_invalidations([])
-    prove @caches_keep_up([], [])
+    proof packets_are_accounted_for(self)
     @line_up(node, client)
   } else {
     @memory.prefetch(address)
@@ -74,28 +72,10 @@ fn Machine.land_write(edit self, packet: Packet, update: Update, address: Int, v
   edit state = @clients[packet.client]
   state.writes_in_flight -= 1
   state.timely = proof_only(state.timely.without_oldest())
-  prove every each in @clients {
-    own_writes_are_bound_elsewhere(@holders, each.timely.writes, each.thread.place)
-  }
-
-  prove if @strategy != :migrate {
-    every each in @clients { are_all_from(each.timely.writes, each.home) }
-  }
-
   @late_writes.write(edit @memory, packet.client, update, address, value)
   @invalidate(packet.to, packet.client, address)
-  prove @queues_agree_with_threads()
-  prove @cable_agrees_with_threads()
-  prove @network_has_timely_writes([])
-  prove cable_has_late_writes(@late_writes, @late_packets([]))
-  prove @network_has_invalidations([])
-  prove if @caches is some(caches) {
-    knows_of_writes_in_flight(caches, @clients, @late_packets([]))
-  }
-
-  prove if @caches is some(caches) { @network_has_notices(caches, [], []) }
-  prove @caches_keep_up([], [])
-  prove @wire_agrees_with_threads()
+  proof landing_leaves_the_rest(old self, self, packet, address)
+  proof packets_are_accounted_for(self)
   @retire_if_settled(packet.client)
 }
 
@@ -120,48 +100,19 @@ fn Machine.land_late_write(edit self, packet: Packet, address: Int) {
   claim @is_sound()
   claim if (old self).respects_slots() { @respects_slots() }
 
-  prove @network_has_invalidations([])
-  prove @has_each_thread_once(none)
-  prove @late_packets([packet]) == [packet] + @late_packets([])
-  prove every client, state in @clients {
-    state.writes_in_flight
-      == state.timely.writes.size
-        + count_writes(@late_packets([]), client)
-        + Int(client == packet.client)
-  }
-
   @late_writes.land(edit @memory, packet.client, address)
-  proof landing_late_uses_its_packet(
-    old @late_writes,
-    @late_writes,
-    @memory,
-    old @memory,
-    packet,
-    @late_packets([]),
-  )
   @invalidate(packet.to, packet.client, address)
-  proof if (old @caches) is some(before) and @caches is some(after) {
-    landing_late_tells_the_caches(before, after, old @clients, packet, @late_packets([]))
-  }
-
-  prove @network_has_invalidations([])
-  prove @has_each_thread_once(none)
+  proof landing_late_uses_its_packet(old self, self, packet, address)
+  prove @has_each_thread_once(none)  // No thread has moved yet, even if one is about to be freed.
   edit state = @clients[packet.client]
   state.writes_in_flight -= 1
-  prove @network_has_timely_writes([])
-  prove @network_has_invalidations([])
-  prove @caches_keep_up([], [])
-  prove @queues_agree_with_threads()
-    and @wire_agrees_with_threads()
-    and @cable_agrees_with_threads()
-  prove cable_has_late_writes(@late_writes, @late_packets([]))
+  proof packets_are_accounted_for(self)
   proof late_writes_are_in_flight(self, packet.client)
   if state.held_load is some(load)
       and not @late_writes.touch(packet.client, load.address, load.count) {
     state.held_load = none
     @make_ready(load.node, packet.client)
   } else {
-    prove if state.held_load is not none { count_writes(@late_packets([]), packet.client) > 0 }
     @retire_if_settled(packet.client)
   }
 }
