@@ -9,7 +9,8 @@ part machine/loads
 part machine/writes
 part machine/invalidations
 part machine/packets
-part machine/rules, machine/lemmas
+part machine/rules
+part machine/lemmas
 
 import bitset { BitSet }
 import ./cache { Caches, Header, LineWords }

@@ -1,10 +1,10 @@
 // What's proved to hold between any two steps of the machine. None of this runs.
 //
 // A step takes one item off a queue and deals with it. Until the item's thread is put in another
-// queue, it's "in hand". A write, a reply or an invalidation that has come off the wire and hasn't
-// had its effect yet is "landing". One that memory has finished with, and that isn't on its link
-// yet, is "leaving". A packet is "late" from when it goes onto the cable. A write that was sent is
-// "timely" until it arrives or becomes late, and late_writes.stet keeps the late ones in order.
+// queue, it's "in hand". A write, a reply or an invalidation that has arrived and hasn't had its
+// effect yet is "landing". One that memory has finished with, and that isn't on its link yet, is
+// "leaving". A packet is "late" from when it goes onto the cable. A write that was sent is "timely"
+// until it arrives or becomes late, and late_writes.stet keeps the late ones in order.
 part of machine
 
 spec fn Machine.is_sound(self) -> Bool {
@@ -354,6 +354,18 @@ spec fn TimelyWrites.without_oldest(self) -> TimelyWrites {
 spec fn Machine.has_sent(self, before: Machine, write: Packet) -> Bool {
   write.client < min(@clients.size, before.clients.size)
     and @clients[write.client].timely.writes == before.clients[write.client].timely.writes + [write]
+}
+
+// The write has reached its word, and is either in memory or held there.
+spec fn Machine.has_made(
+  self,
+  before: Machine,
+  client: Client,
+  update: Update,
+  address: Int,
+  value: Int,
+) -> Bool {
+  @late_writes.has_made(before.late_writes, @memory, before.memory, client, update, address, value)
 }
 
 // A write has gone, unchanged, from the front of its client's timely ones to the late ones.

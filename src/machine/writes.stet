@@ -17,7 +17,7 @@ fn Machine.write(edit self, node: Node, client: Client, update: Update, address:
           cargo: :write(update, address, value),
         })
     } else {
-      @late_writes.has_made(old @late_writes, @memory, old @memory, client, update, address, value)
+      @has_made(old self, client, update, address, value)
     }
   }
 
@@ -38,34 +38,19 @@ fn Machine.write(edit self, node: Node, client: Client, update: Update, address:
 fn Machine.write_here(edit self, client: Client, update: Update, address: Int, value: Int) {
   // An older write can't land on top of this one, since any that's on its way is known to be late.
   proved require @own_writes_are_late_or_landed(client, address, 1)
-  claim @late_writes.has_made(
-    old @late_writes,
-    @memory,
-    old @memory,
-    client,
-    update,
-    address,
-    value,
-  )
+  claim @has_made(old self, client, update, address, value)
 
   @late_writes.write(edit @memory, client, update, address, value)
 }
 
+// A write has come off the wire.
 fn Machine.land_write(edit self, packet: Packet, update: Update, address: Int, value: Int) {
   // A thread's messages arrive or become late once each, as it made them and in that order.
   proved require @is_sound_receiving(packet) and packet.cargo == :write(update, address, value)
   proved require not @network.has_slow_route(packet)
   proved require packet.client < @clients.size
     and @clients[packet.client].timely.writes.first() == packet
-  claim @late_writes.has_made(
-    old @late_writes,
-    @memory,
-    old @memory,
-    packet.client,
-    update,
-    address,
-    value,
-  )
+  claim @has_made(old self, packet.client, update, address, value)
   claim @is_sound()
   claim if (old self).respects_slots() { @respects_slots() }
 
@@ -93,6 +78,7 @@ fn Machine.note_late(edit self, packet: Packet) {
   @late_writes.add(packet.client, update, address, value)
 }
 
+// A write has come off the cable. It may free writes and a load that were held for it.
 fn Machine.land_late_write(edit self, packet: Packet, address: Int) {
   proved require @is_sound_receiving(packet) and @network.has_slow_route(packet)
   proved require packet.cargo is :write(_, to, _) and to == address
