@@ -355,7 +355,6 @@ proof fn landing_leaves_the_rest(before: Machine, after: Machine, packet: Packet
   prove before.late_packets([packet]) == after.late_packets([])
 
   if before.caches is some(earlier) and after.caches is some(caches) {
-    home = before.clients[packet.client].home
     width = caches.line_words
     prove every node: Node {
       every line: Int {
@@ -364,11 +363,6 @@ proof fn landing_leaves_the_rest(before: Machine, after: Machine, packet: Packet
             + count_writes_from(after.late_packets([]), node, width, line)
       }
     } by {
-      landed = Int(node == home and line == address / width)
-      prove after.clients[packet.client].timely_writes_to(node, width, line) + landed
-        == before.clients[packet.client].timely_writes_to(node, width, line)
-      prove after.clients.sum(state => state.timely_writes_to(node, width, line)) + landed
-        == before.clients.sum(state => state.timely_writes_to(node, width, line))
       prove earlier.writes_in_flight(node, line)
         >= before.clients.sum(state => state.timely_writes_to(node, width, line))
           + count_writes_from(after.late_packets([]), node, width, line)
