@@ -1,27 +1,56 @@
 # roam: the thread goes to the data
 
-An emulator of a machine on which a thread that reads another node's memory packs its live registers and continues there, while its writes travel as messages. It runs a program over a file catalog under five data layouts, once migrating and once fetching the data instead, and with `--cache` a third time, fetching with a cache on each node. It reports migrations, bytes carried, crowded nodes and loads that bounce.
+roam helps you find out whether it's cheaper to move a computation to its data than to fetch the data. It emulates a machine of many nodes, on which a thread that reads another node's memory packs its live registers and continues there, while its writes travel as messages.
+
+You give it a small program that follows links through a file catalog. It runs that program under five ways of laying the catalog out over the nodes, once migrating and once fetching, and reports what each run cost. It's proved that no thread is lost or copied, that a thread's live registers arrive unchanged, that it migrates only to read, and that it sees its own writes. The figures in a report are only tested. [The last section](#whats-proved-and-whats-tested) says exactly which is which.
+
+## A first run
+Build roam in this folder, and run a sample that climbs from each file to the root. With no list of your own, it makes up a catalog of 100,000 entries.
 
     stet build -o roam
-    ./roam run programs/list.asm
-    ./roam run programs/usage.asm --layout blocked --nodes 8 --slots 4 --entries 500000
-    ./roam run programs/depth.asm --cache 256 --line-words 3
-    ./roam run programs/list.asm --slow-pair 0,8 --slow-pair 1,9 --slow-latency 5000
-    find . -printf '%s %p\0' | ./roam run programs/largest.asm --catalog - --null
-    ./roam assemble programs/list.asm -o list.bin
-    ./roam show list.bin
+    ./roam run programs/depth.asm --layout scattered --layout blocked
 
-`run` and `show` take assembly or a byte program, and `./roam run --help` lists the machine's settings. The exit code is 1 if a thread faults or a run passes `--max-stall` or `--max-cycles`, 2 for bad input, and 3 if the output can't be written. If several runs fail, the message is that of the first in the report's order.
+It prints this report:
 
-With `--null`, each line of a catalog ends in a NUL byte, and the last one has to. Without it, lines end in LF or CR LF, so a name can't hold a line feed, and a list that holds a NUL is refused. So is any list that has no lines, or only empty ones.
+```text
+95,075 threads, one for each file in a catalog of 100,000 entries
+128 at a time, on 16 nodes with 16 slots each
 
-Without `--null`, a list is also refused if one line ends in CR LF and another in LF alone, since that CR could be part of a name. Empty lines, and a last line with no ending, count for neither. The message gives the first line whose ending differs from those before it. To list a name that ends in CR, use `--null`.
+Traffic
+layout     strategy  migrations  bytes carried  fetches  writes   all bytes     cycles
+scattered  migrate      821,945     21,370,570        0       0  22,796,682    942,136
+scattered  fetch              0              0  843,393       0  26,988,576  1,567,602
+blocked    migrate      319,847      8,316,022        0       0   9,742,134  2,557,564
+blocked    fetch              0              0  843,683       0  26,997,856  1,599,936
 
-Each line is a size, one space and a path. With or without `--null`, a path that begins with a space is refused, so sizes can't be padded. List a name that begins with one as `./ name`.
+Migrating against fetching (below 1, migrating wins)
+layout     bytes  cycles
+scattered   0.84    0.60
+blocked     0.36    1.60
 
-A run is stopped once its nodes, taken together, have run more than `--max-stall` instructions in a row with no `return` among them. A load that's run again after a migration counts again. The default is 10,000,000, plus 100 for each entry of the catalog. A sound run can reach that, if its threads are long or very many run at once. Raise it then, as in `--max-stall 1000000000`. `--max-cycles` has no default.
+Crowded nodes, where threads spent the most cycles waiting for a slot
+layout     strategy  node   visits  had to wait  longest queue  mean wait
+scattered  migrate     12  127,482        2,426             11         13
+scattered  migrate      0  156,317           82              4          5
+blocked    migrate      0  100,667       96,121            103      2,284
 
-Here is what migrating costs as a share of fetching, with the default settings:
+Loads that most often send a thread straight back where it came from
+layout     load                       migrations  bounces  share
+scattered  0: load r0, [r0 + parent]     821,945   68,095     8%
+blocked    0: load r0, [r0 + parent]     319,847    5,449     2%
+
+Every run gave the answer 804,598, and left the same memory.
+```
+
+Read it from the top:
+- **The first two lines** say what ran, and on what machine.
+- **Traffic** has a row for each run. "Bytes carried" are those of the migrations alone, "fetches" are reads of another node's memory, and "writes" are the ones that were sent as messages. "All bytes" counts every packet, and "cycles" is how long the run took.
+- **Migrating against fetching** divides each layout's migrating run by its fetching one. Under `scattered`, migrating wins on both counts. Under `blocked` it sends 0.36 times the bytes, but takes 1.60 times as long.
+- **Crowded nodes** shows why. Every thread ends up at the root, and `blocked` keeps that and the oldest folders on node 0. So 96,121 of the 100,667 visits there had to wait for a slot, for 2,284 cycles on average.
+- **The loads** are those that bounce, each with its index in the program. "Share" is the part of that load's migrations that went straight back. A high share suggests keeping that value in a register, or trying another layout.
+- **The last line** gives the sum of what the threads returned, which here is the files' total depth. If the runs disagree, their threads have raced, and they may not have done the same work.
+
+Here is what migrating costs the samples as a share of fetching, with the default settings:
 
 | programs/ | What it shows | Layout | Bytes | Cycles |
 |-|-|-|-:|-:|
@@ -32,7 +61,29 @@ Here is what migrating costs as a share of fetching, with the default settings:
 | depth.asm | Every thread climbs to the root, whose node gets crowded | blocked | 0.36 | 1.60 |
 | usage.asm | The same, with a write at each step | subtrees | 0.25 | 0.55 |
 
+## Commands
+You can try all five layouts, choose the machine, add a third run that fetches with a cache, put some nodes far apart, use your own files, and save and list a program as bytes:
+
+    ./roam run programs/list.asm
+    ./roam run programs/usage.asm --layout blocked --nodes 8 --slots 4 --entries 500000
+    ./roam run programs/depth.asm --cache 256 --line-words 3
+    ./roam run programs/list.asm --slow-pair 0,8 --slow-pair 1,9 --slow-latency 5000
+    find . -printf '%s %p\0' | ./roam run programs/largest.asm --catalog - --null
+    ./roam assemble programs/list.asm -o list.bin
+    ./roam show list.bin
+
+`run` and `show` take assembly or a byte program, and `./roam run --help` lists the machine's settings. The exit code is 1 if a thread faults or a run passes `--max-stall` or `--max-cycles`, 2 for bad input, and 3 if the output can't be written. If several runs fail, the message is that of the first in the report's order.
+
+A run is stopped once its nodes, taken together, have run more than `--max-stall` instructions in a row with no `return` among them. A load that's run again after a migration counts again. The default is 10,000,000, plus 100 for each entry of the catalog. A sound run can reach that, if its threads are long or very many run at once. Raise it then, as in `--max-stall 1000000000`. `--max-cycles` has no default.
+
 On four cores, all ten runs of list.asm over 10 million entries take about 8 seconds and 2 GB. One layout over 100 million takes 35 seconds and 11 GB. With `--cache 256`, all fifteen runs over 10 million take about 18 seconds and 4 GB, and one layout over 50 million takes 48 seconds and 9 GB.
+
+## Lists of files
+`--catalog FILE` reads a list of files in place of a made-up catalog, and `--catalog -` reads it from standard input. Each line is a size, one space and a path. A path that begins with a space is refused, so sizes can't be padded. List a name that begins with one as `./ name`.
+
+With `--null`, each line of a catalog ends in a NUL byte, and the last one has to. Without it, lines end in LF or CR LF, so a name can't hold a line feed, and a list that holds a NUL is refused. So is any list that has no lines, or only empty ones.
+
+Without `--null`, a list is also refused if one line ends in CR LF and another in LF alone, since that CR could be part of a name. Empty lines, and a last line with no ending, count for neither. The message gives the first line whose ending differs from those before it. To list a name that ends in CR, use `--null`.
 
 ## Limits
 Each of these can give you an answer that you didn't expect, with exit code 0 and no warning.
@@ -126,7 +177,7 @@ A byte program is `ff 72 6f 61 6d 00 01`, then 0, 1 or 2 for entry, file or fold
 | 4 to 7 | The VALUE or OFFSET |
 
 ## What's proved, and what's tested
-Proved of the machine, for every program, catalog and setting (src/machine/rules.stet, src/late_write_rules.stet and src/cache_rules.stet):
+These are proved of the machine, for every program, catalog and setting (src/machine/rules.stet, src/late_write_rules.stet and src/cache_rules.stet):
 - **A thread is at exactly one node or in transit.** Once it has started, it's never lost or copied.
 - **Its live registers arrive unchanged.** It carries on from the load that sent it.
 - **It only migrates to read.** It leaves only when its next instruction loads from another node, and it goes to that node. On the fetching machine it never leaves, with or without a cache.
@@ -136,7 +187,7 @@ Proved of the machine, for every program, catalog and setting (src/machine/rules
 - **A cached word differs from memory only while an invalidation of its line is on its way to that node.** Which loads hit, which line is dropped, and that no needless invalidation is sent are only tested.
 - **A node has no more threads in slots than it has slots,** and no thread waits for a slot while its node has one free.
 
-Proved of programs:
+These are proved of programs:
 - The registers that a thread leaves behind never change what it does. That it carries no more than it needs is only tested.
 - No accepted program can jump or run outside itself.
 - Every instruction reads back from its bytes, and no file can make the reader of byte programs panic.
@@ -146,19 +197,19 @@ The machine's proofs share these gaps:
 - It's only tested that loads and writes use the addresses, values and registers that their instructions name, that just the bad addresses fault, and that nothing else changes memory.
 - No figure in the report is proved, including the bytes, the cycles and the answer.
 
-Checked during every run, which panics otherwise:
+These are checked during every run, which panics if one is false:
 - Every thread has finished when the run ends.
 - A cache asks only for words of one record, on another node.
 - Indexes are in range, and counts don't overflow.
 
-Only tested, partly against two plain versions of the machine that were written for the tests:
-- Answers, final memory, traffic, visits and bounces match the first plain version, which runs one thread at a time and applies each write at once (src/plain/serial_machine.tests), on generated programs and machines. With `--threads 1`, that includes programs whose threads share words. A cached run's hits, replies and invalidations depend on timing, so that version gives them only for `--threads 1`.
-- With many threads, even ones that race, every figure of a run matches the second plain version, which goes through each cycle (src/plain/cycle_machine.tests). That covers the cycles, with and without slow pairs, the order of turns and slots, the crowding, every byte and hit of a cached run, and the threads left when a run is stopped. Both versions share the machine's memory, layouts and arithmetic, which have tests of their own.
-- Every run ends, on generated programs that may loop or wait forever. It stops just where the second plain version does.
+The rest is only tested, partly against two plain machines that were written for the tests:
+- Answers, final memory, traffic, visits and bounces match the serial machine, which runs one thread at a time and applies each write at once (src/plain/serial_machine.tests), on generated programs and machines. With `--threads 1`, that includes programs whose threads share words. A cached run's hits, replies and invalidations depend on timing, so the serial machine gives them only for `--threads 1`.
+- With many threads, even ones that race, every figure of a run matches the cycle machine, which goes through each cycle (src/plain/cycle_machine.tests). That covers the cycles, with and without slow pairs, the order of turns and slots, the crowding, every byte and hit of a cached run, and the threads left when a run is stopped. Both plain machines share the real one's memory, layouts and arithmetic, which have tests of their own.
+- Every run ends, on generated programs that may loop or wait forever. It stops just where the cycle machine does.
 - Threads start evenly, and unless they race or have a cache, the traffic doesn't depend on the machine's speed, its slow pairs, its slots or `--threads`.
-- The programs in programs/ give the answers that they promise, on generated trees.
+- The programs in programs/ give the answers that they promise, on generated trees, under every layout and strategy.
 - If the report says that no thread lost a cycle waiting for a slot, unlimited slots give the same figures, on generated programs and machines.
 - Without `--null`, no line's ending is read as part of a name, on generated lists.
 - Each range that the help or an option's error gives is the one that's accepted.
-- Each option reaches the machine, the same command gives the same report, and the tables and the example above match real runs.
-- The assembler, the layouts, the catalogs and the report, with its rankings and its verdict on whether the runs agree.
+- Each option reaches the machine, the same command gives the same report, and the tables and the two worked examples above match real runs.
+- The assembler, the layouts, the catalogs and the report, with its rankings and its verdict on whether the runs agree, have tests of their own.

@@ -1,7 +1,12 @@
 #!/bin/sh
-# Checks README.md's tables of results against real runs, which also pins the default settings.
+# Checks README.md's examples and tables against real runs, which also pins the default settings.
 set -eu
 top=$(dirname "$0")/..
+
+# The first run, and its whole report.
+example=$(sed -n 's|^    ./roam run ||p' "$top/README.md" | head -n 1)
+(cd "$top" && "$PROGRAM" run $example) > report
+sed -n '/^```text$/,/^```$/p' "$top/README.md" | grep -v '^```' | diff - report
 
 awk -F ' *[|] *' '$2 ~ /\.asm$/ && NF == 7 { print $2, $4, $5, $6 }' "$top/README.md" > rows
 [ "$(wc -l < rows)" -eq 6 ]
