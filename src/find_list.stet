@@ -30,10 +30,10 @@ pub fn ListError.message(self) -> Text {
 
 fn about_line(line: Int, message: Str) -> Text { "line {line} of the catalog: {message}" }
 
-type Ending = lf | cr_lf | null
+type Ending = lf | cr_lf | null | missing
 
-// `text` leaves out the ending. The last line may not have any.
-type Line { text: List<u8>, ending: Ending? }
+// `text` leaves out the ending. Only the last line's can be missing.
+type Line { text: List<u8>, ending: Ending }
 
 // If lines end in NUL, the first error is the one that's reported. Otherwise a NUL anywhere comes
 // first, then mixed endings, and only then the first bad line, since either of the others means
@@ -43,12 +43,12 @@ pub fn read_catalog(take input: io.Reader, ends_in_null: Bool) -> Catalog {
   if input.buffered().starts_with(byte_order_mark) { input.skip(byte_order_mark.size) }
 
   var paths = PathReader(), line_number = 0
-  var usual_ending: Ending? = none, bad_line: ListError? = none
+  var usual_ending: Ending = :missing, bad_line: ListError? = none
   while next_line(edit input, ends_in_null) is some(line) {
     line_number += 1
     if line.text.is_empty() { continue }
-    if usual_ending is none { usual_ending = line.ending }
-    if line.ending is not none and line.ending != usual_ending {
+    if usual_ending == :missing { usual_ending = line.ending }
+    if line.ending != usual_ending and line.ending != :missing {
       while input.next() is some(bytes) { refuse_null(bytes) }
       fail ListError.mixed_endings(line_number)
     }
@@ -64,20 +64,20 @@ pub fn read_catalog(take input: io.Reader, ends_in_null: Bool) -> Catalog {
   paths.finish() else fail ListError.empty
 }
 
-fn next_line(edit input: io.Reader, ends_in_null: Bool) -> Line? {
+inline fn next_line(edit input: io.Reader, ends_in_null: Bool) -> Line? {
   if ends_in_null { next_null_line(edit input) } else { next_text_line(edit input) }
 }
 
-fn next_null_line(edit input: io.Reader) -> Line? {
+inline fn next_null_line(edit input: io.Reader) -> Line? {
   start = input.position()
   text = try input.read_until(0)
   if input.position() == start + text.size { fail ListError.cut_short }
   Line { text, ending: :null }
 }
 
-fn next_text_line(edit input: io.Reader) -> Line? {
+inline fn next_text_line(edit input: io.Reader) -> Line? {
   end = find_line_feed(edit input)
-    else return Line { text: try input.read_until('\n'), ending: none }
+    else return Line { text: try input.read_until('\n'), ending: :missing }
   var text = copy input.buffered()[..end]
   input.skip(end + 1)
   if text.last() != '\r' { return Line { text, ending: :lf } }
